@@ -1,0 +1,30 @@
+// When a therapist works.
+import time
+import ./clock { Span }
+
+pub data Hours { shift: Span, break_time: Span? = none }
+  where break_time is not some(taken) or shift.covers(taken), "Put the break inside the hours."
+
+pub const nine_to_five = Hours { shift: Span { start: 9 * 60, end: 17 * 60 } }
+
+// Whether the therapist is at work, and not on their break, for all of `span`.
+pub fn Hours.allow(self, span: Span) -> Bool {
+  @shift.covers(span) and not (@break_time is some(taken) and taken.overlaps(span))
+}
+
+pub fn Hours.text(self) -> Text {
+  taken = @break_time else return @shift.text()
+  "{@shift.text()}, break {taken.text()}"
+}
+
+pub table Weekday | label: Str {
+  monday          | "Mon"
+  tuesday         | "Tue"
+  wednesday       | "Wed"
+  thursday        | "Thu"
+  friday          | "Fri"
+  saturday        | "Sat"
+  sunday          | "Sun"
+}
+
+pub fn weekday_of(date: time.Date) -> Weekday { Weekday.all[date.weekday() - 1] }
