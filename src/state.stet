@@ -2,21 +2,18 @@
 import server/members
 import server/saved_state
 import server/store
+import ../share/entries { Name }
 import ../share/hours { Hours, Weekday }
 import ./roles { Role }
 
-// A form shows the message that follows each `where`.
-pub type UserName = Text
-  where not it.is_blank() and it.char_count() <= 100, "Enter a name of up to 100 characters."
-
 // A therapist's name and usual week.
-pub data Profile { name: UserName, weekdays: List<Weekday>, hours: Hours }
+pub data Profile { name: Name, weekdays: List<Weekday>, hours: Hours }
 
 // Someone who has left is kept, since old appointments name them.
 pub data Therapist { profile: Profile, has_left: Bool = false }
 
 pub type State {
-  pub names: store.Table<Text, UserName> = store.Table(),        // by user id
+  pub names: store.Table<Text, Name> = store.Table(),            // by user id
   pub therapists: store.Table<Text, Therapist> = store.Table(),  // by id
 }
 

@@ -1,0 +1,103 @@
+// One therapist's day. Only the desk changes it through these functions, so a refusal may name
+// another client.
+import calls
+import ../share/clock { Minute, Span, minutes_in_day, quarter_hour }
+import ../share/hours { Hours }
+import ./appointment { Appointment, Details }
+import ./free_time
+
+// `hours` is none on a day off. A Diary that's double-booked can't be made, saved or loaded.
+pub data Diary { hours: Hours?, appointments: Map<Text, Appointment> = Map() }
+  where appointments.all(
+    (id, booked) => is_open_for(hours, booked.span())
+      and appointments.all(
+        (other_id, other) => id == other_id or not booked.span().overlaps(other.span())
+      )
+  )
+
+pub fn is_open_for(hours: Hours?, span: Span) -> Bool {
+  hours is some(worked) and worked.allow(span)
+}
+
+// Returns an appointment that's in the way of the one with this id, if that were to take `span`.
+pub fn Diary.clash(self, id: Str, span: Span) -> Appointment? {
+  claim (result is none)
+    == every other_id, other in @appointments { other_id == id or not other.span().overlaps(span) }
+
+  for other_id, other in @appointments {
+    if other_id != id and other.span().overlaps(span) { return other }
+  }
+
+  none
+}
+
+pub fn Diary.book(edit self, id: Str, start: Minute, details: Details) {
+  @check_room(id, start, details.minutes, "start")
+  @appointments[id] = Appointment { details, start }
+}
+
+pub fn Diary.correct(edit self, id: Str, details: Details) {
+  booked = @find(id)
+  @check_room(id, booked.start, details.minutes, "minutes")
+  @appointments[id] = Appointment { ..booked, details }
+}
+
+pub fn Diary.cancel(edit self, id: Str) { @appointments.swap_remove(id) }
+
+pub fn Diary.set_hours(edit self, hours: Hours?) {
+  if @appointments.values().first_where(it => not is_open_for(hours, it.span())) is some(left_out) {
+    fail calls.invalid(
+      "{left_out.details.client_name} is booked for {left_out.span().text()}, so keep that time open."
+    )
+  }
+
+  @hours = hours
+}
+
+pub fn Diary.find(self, id: Str) -> Appointment {
+  @appointments.get(id) else fail calls.not_found("That appointment has been cancelled.")
+}
+
+fn Diary.check_room(self, id: Str, start: Minute, minutes: Int, field: Str) {
+  require minutes > 0
+
+  hours = @hours else fail calls.invalid("That's the therapist's day off.")
+  end = start + minutes
+  if end > minutes_in_day or not hours.allow(Span { start, end }) {
+    fail calls.invalid("That doesn't fit the day's hours, which are {hours.text()}.", field: field)
+  }
+
+  if @clash(id, Span { start, end }) is some(other) {
+    fail calls.invalid(
+      "That overlaps {other.details.client_name}, {other.span().text()}.",
+      field: field,
+    )
+  }
+}
+
+// ## Free time
+// `elapsed` is how many minutes ago this day began, and is negative for a day that's still to come.
+// Time that has gone can't be sold, so it isn't free.
+
+pub fn Diary.free_stretches(self, elapsed: Int) -> List<Span> {
+  window = @window(elapsed) else return []
+  free_time.stretches(window, @busy())
+}
+
+pub fn Diary.largest_stretch(self, elapsed: Int) -> Span? {
+  free_time.largest(try @window(elapsed), @busy())
+}
+
+// What's left of the shift. It shrinks a quarter of an hour at a time, so that the board's figures
+// don't change while someone reads them.
+fn Diary.window(self, elapsed: Int) -> Span? {
+  shift = (try @hours).shift
+  start = max(shift.start, elapsed.clamp(0, minutes_in_day).ceil_div(quarter_hour) * quarter_hour)
+  if start < shift.end { Span { start, end: shift.end } } else { none }
+}
+
+fn Diary.busy(self) -> List<Span> {
+  var spans = @appointments.values().map(booked => booked.span())
+  if @hours?.break_time is some(taken) { spans.push(taken) }
+  spans
+}

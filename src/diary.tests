@@ -1,0 +1,78 @@
+import time
+import ../share/clock { minute_of }
+
+// How far we are into a day that's still to come.
+pub const day_before = -1000
+
+pub fn at(text: Str) -> Minute {
+  minute_of(time.TimeOfDay.parse(text) else panic("not a time"))
+}
+
+pub fn span(start: Str, end: Str) -> Span { Span { start: at(start), end: at(end) } }
+
+pub fn details_for(name: Str, minutes: Int) -> Details {
+  Details {
+    client_name: name,
+    client_email: "{name.lower_ascii()}@example.com",
+    treatment: "Half leg",
+    minutes,
+    price: 30.00,
+  }
+}
+
+// The free stretches are 09:00–10:00, 10:30–12:00, 13:30–15:00 and 16:00–17:00.
+pub fn sample_diary() -> Diary {
+  var diary = Diary {
+    hours: Hours { shift: span("09:00", "17:00"), break_time: span("13:00", "13:30") },
+  }
+
+  diary.book("ann", at("10:00"), details_for("Ann", 30))
+  diary.book("bo", at("12:00"), details_for("Bo", 60))
+  diary.book("cy", at("15:00"), details_for("Cy", 60))
+  diary
+}
+
+test "an appointment may touch another, the break and the ends of the day" {
+  var diary = sample_diary()
+  diary.book("di", at(each("09:00", "09:30", "10:30", "13:30", "16:30")), details_for("Di", 30))
+  expect diary.appointments.size == 4
+}
+
+test "an appointment that overlaps another by a minute is refused" {
+  var diary = sample_diary()
+  expect diary.book("di", at(each("09:31", "10:00", "10:29")), details_for("Di", 30)) fails e
+    and e.message == "That overlaps Ann, 10:00–10:30."
+  expect diary.correct("ann", details_for("Ann", 121)) fails e and e.message.contains("Bo")
+  diary.correct("ann", details_for("Ann", 120))
+}
+
+test "an appointment has to be within the hours, and not in the break" {
+  var diary = sample_diary()
+  expect diary.book(
+    "di",
+    at(each("08:59", "13:29", "16:31", "23:59")),
+    details_for("Di", 30),
+  ) fails e
+    and e.message == "That doesn't fit the day's hours, which are 09:00–17:00, break 13:00–13:30."
+  var day_off = Diary { hours: none }
+  expect day_off.book("di", at("10:00"), details_for("Di", 30)) fails e
+    and e.message.contains("day off")
+}
+
+test "the hours can't leave out an appointment" {
+  var diary = sample_diary()
+  expect diary.set_hours(Hours { shift: span("09:00", "15:45") }) fails e
+    and e.message == "Cy is booked for 15:00–16:00, so keep that time open."
+  expect diary.set_hours(none) fails _
+  diary.set_hours(Hours { shift: span("10:00", "16:00") })
+}
+
+test "free time leaves out the break, and what has already passed" {
+  diary = sample_diary()
+  expect diary.free_stretches(day_before).map(it => it.text())
+    == ["09:00–10:00", "10:30–12:00", "13:30–15:00", "16:00–17:00"]
+  expect diary.largest_stretch(day_before) == span("10:30", "12:00")
+  expect diary.largest_stretch(at("10:31")) == span("13:30", "15:00")
+  expect diary.free_stretches(at("16:05")) == [span("16:15", "17:00")]
+  expect diary.largest_stretch(each(at("16:46"), 5000)) is none
+}
