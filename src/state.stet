@@ -1,10 +1,14 @@
 // What the server saves, and the rules that every change has to follow.
+import time
 import server/members
+import server/private_rows { Private }
 import server/saved_state
 import server/store
 import ../share/entries { Name }
 import ../share/hours { Hours, Weekday }
+import ./diary { Diary }
 import ./roles { Role }
+import ./studio { Settings }
 
 // A therapist's name and usual week.
 pub data Profile { name: Name, weekdays: List<Weekday>, hours: Hours }
@@ -12,12 +16,26 @@ pub data Profile { name: Name, weekdays: List<Weekday>, hours: Hours }
 // Someone who has left is kept, since old appointments name them.
 pub data Therapist { profile: Profile, has_left: Bool = false }
 
+// Which diary something is in.
+pub data Place { date: time.Date, therapist_id: Text }
+
+pub type DiaryKey = (time.Date, Text)
+
+pub fn Place.key(self) -> DiaryKey { (@date, @therapist_id) }
+
 pub type State {
+  pub settings: Settings = Settings {},
   pub names: store.Table<Text, Name> = store.Table(),            // by user id
   pub therapists: store.Table<Text, Therapist> = store.Table(),  // by id
+  pub diaries: store.Table<DiaryKey, Private<Diary>> = store.Table(),
 }
 
 pub State is store.Tables
+
+// A diary has several clients in it, so none of them is its owner.
+pub fn State.save_diary(edit self, place: Place, take diary: Diary) {
+  @diaries.put(place.key(), Private("studio", diary))
+}
 
 pub const database = saved_state.Database<State>.new()
 
@@ -38,7 +56,7 @@ pub State is saved_state.Stored {
   // This runs after every change, and if a rule is broken, nothing is saved. `stet prove` shows
   // that no mutation can break one that's followed by `proved require`.
   fn rules(before: State, after: State, edit tx: saved_state.Tx) {
-    State { names, therapists } = after
+    State { settings: _, names, therapists, diaries } = after
     is_staff = tx.role >= Role.receptionist.rank()
 
     only_own_name = names.all_changes(before.names, (user_id, _, _) => user_id == tx.user_id)
@@ -47,5 +65,9 @@ pub State is saved_state.Stored {
     staff_keep_lists = therapists.all_changes(before.therapists, (_, _, _) => is_staff)
     kept_lists = tx.keeps_rule("only staff change the studio's lists", staff_keep_lists)
     proved require kept_lists
+
+    staff_keep_diaries = diaries.all_changes(before.diaries, (_, _, _) => is_staff)
+    kept_diaries = tx.keeps_rule("only staff change a diary", staff_keep_diaries)
+    proved require kept_diaries
   }
 }

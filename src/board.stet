@@ -1,0 +1,51 @@
+// A day as the desk sees it.
+import time
+import server/backend { Now, Staff }
+import ../share/clock { Span }
+import ../share/hours { Hours }
+import ./access
+import ./bookings { Booking }
+import ./diary { Diary }
+import ./state { Place, State, Therapist }
+
+// One therapist's day. `bookings` and `free` are in order of time.
+pub data Column {
+  place: Place,
+  therapist: Text,
+  hours: Hours?,
+  bookings: List<Booking>,
+  free: List<Span>,
+  largest: Span?,
+  may_plan: Bool,  // whether it takes new bookings and hours
+}
+
+// `elapsed` is how many minutes ago `date` began.
+pub data Board { date: time.Date, today: time.Date, elapsed: Int, columns: List<Column> = [] }
+
+// With no date, this gives the studio's today.
+export query day(staff: Staff, db: State, now: Now, date: time.Date?) -> Board {
+  today = db.settings.today(now)
+  shown = date else today
+  var board = Board { date: shown, today, elapsed: db.settings.elapsed(shown, now) }
+  for row in db.therapists.all() {
+    (therapist, place) = (row.value(), Place { date: shown, therapist_id: row.key() })
+    diary = access.diary_at(db, staff, place)
+    if therapist.has_left and diary.appointments.is_empty() { continue }
+    board.columns.push(column(board, place, therapist, diary))
+  }
+
+  board
+}
+
+fn column(board: Board, place: Place, therapist: Therapist, diary: Diary) -> Column {
+  bookings = diary.appointments.map((id, appointment) => Booking { id, place, appointment })
+  Column {
+    place,
+    therapist: therapist.profile.name,
+    hours: diary.hours,
+    bookings: bookings.sorted_by(booking => booking.appointment.start),
+    free: diary.free_stretches(board.elapsed),
+    largest: diary.largest_stretch(board.elapsed),
+    may_plan: not therapist.has_left and board.date >= board.today,
+  }
+}

@@ -1,0 +1,83 @@
+// The desk's changes to a diary.
+import calls { Edit, Seen }
+import codec
+import time
+import server/backend { After, Now, Staff, Tx }
+import ../share/clock { Minute, minute_of }
+import ../share/hours { Hours }
+import ./access
+import ./appointment { Appointment, Details }
+import ./state { Place, State }
+import ./therapists
+
+// An appointment as the desk sees it.
+pub data Booking { key id: Text, place: Place, appointment: Appointment }
+
+// The client is sent this id, so it's random. One from `tx.new_id` would count other bookings.
+export mutation add(
+  _: Staff,
+  place: Place,
+  start: time.TimeOfDay,
+  details: Details,
+) -> After<NewBooking, ()> {
+  After(NewBooking { id: codec.hex(Random.bytes(16)), place, start: minute_of(start), details })
+}
+
+data NewBooking { id: Text, place: Place, start: Minute, details: Details }
+
+NewBooking is backend.Change {
+  fn save(self, staff: Staff, edit db: State, edit tx: Tx) {
+    check_can_plan(db, @place, tx.now)
+    var diary = access.diary_at(db, staff, @place)
+    diary.book(@id, @start, tidied(@details))
+    db.save_diary(@place, diary)
+  }
+}
+
+export mutation correct(
+  staff: Staff,
+  edit db: State,
+  place: Place,
+  id: Text,
+  change: Edit<Details>,
+) -> Details {
+  var diary = access.diary_at(db, staff, place)
+  details = tidied(change.over(diary.find(id).details))
+  diary.correct(id, details)
+  db.save_diary(place, diary)
+  details
+}
+
+export mutation cancel(staff: Staff, edit db: State, seen: Seen<Booking>) {
+  Booking { id, place, .. } = seen.value
+  var diary = access.diary_at(db, staff, place)
+  seen.check_unchanged(Booking { id, place, appointment: diary.find(id) })
+  diary.cancel(id)
+  db.save_diary(place, diary)
+}
+
+// Sets one day's hours, where none is a day off.
+export mutation set_hours(
+  staff: Staff,
+  edit db: State,
+  now: Now,
+  place: Place,
+  change: Edit<Hours?>,
+) -> Hours? {
+  check_can_plan(db, place, now)
+  var diary = access.diary_at(db, staff, place)
+  hours = change.over(diary.hours)
+  diary.set_hours(hours)
+  db.save_diary(place, diary)
+  hours
+}
+
+fn check_can_plan(db: State, place: Place, now: Moment) {
+  _ = therapists.current_profile(db, place.therapist_id)
+  if place.date < db.settings.today(now) { fail calls.invalid("That day has already passed.") }
+}
+
+fn tidied(details: Details) -> Details {
+  address = details.client_email else return details
+  Details { ..details, client_email: address.trim().lower_ascii() }
+}

@@ -1,0 +1,55 @@
+// A small studio for scenes. They begin on Monday 2027-03-01, just after 09:00.
+import calls { ExportCall }
+import time
+import server/scenarios { TestClient }
+import ../share/hours { Hours, Weekday }
+import ./account { signed_in }
+import ./board { Column }
+import ./bookings { Booking }
+import ./diary { details_for, span }
+import ./state { Place, Profile }
+import ./therapists
+
+pub const monday = time.Date { year: 2027, month: 3, day: 1 }
+pub const tuesday = time.Date { year: 2027, month: 3, day: 2 }
+
+// The desk, and the diary that it's working on.
+pub data Salon { desk: TestClient, place: Place }
+
+// Adds a therapist who works from 09:00 to 17:00 on every day but Sunday.
+pub fn salon(therapist: Str = "Mia", date: time.Date = tuesday) -> Salon {
+  desk = signed_in("admin")
+  weekdays = Weekday.all.filter(day => day is not :sunday)
+  profile = Profile { name: therapist, weekdays, hours: Hours { shift: span("09:00", "17:00") } }
+  therapist_id = desk.send(Server.therapists.add(profile))
+  Salon { desk, place: Place { date, therapist_id } }
+}
+
+pub fn Salon.on(self, date: time.Date) -> Salon {
+  Salon { ..self, place: Place { ..@place, date } }
+}
+
+pub fn Salon.booking_call(self, name: Str, start: Str, minutes: Int) -> ExportCall<()> {
+  of_day = time.TimeOfDay.parse(start) else panic("not a time")
+  Server.bookings.add(@place, of_day, details_for(name, minutes))
+}
+
+pub fn Salon.book(self, name: Str, start: Str, minutes: Int) {
+  @desk.send(@booking_call(name, start, minutes))
+}
+
+pub fn Salon.column(self) -> Column {
+  columns = @desk.send(Server.board.day(@place.date)).columns
+  columns.first_where(it => it.place == @place) else panic("not on the board")
+}
+
+pub fn Salon.booking_of(self, name: Str) -> Booking {
+  @column().bookings.first_where(it => it.appointment.details.client_name == name)
+    else panic("not booked")
+}
+
+// The day's appointments, as in "Ann 10:00–10:30".
+pub fn Salon.lines(self) -> List<Text> {
+  @column().bookings
+    .map(it => "{it.appointment.details.client_name} {it.appointment.span().text()}")
+}
