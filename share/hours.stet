@@ -17,14 +17,14 @@ pub fn Hours.text(self) -> Text {
   "{@shift.text()}, break {taken.text()}"
 }
 
-pub table Weekday | label: Str {
-  monday          | "Mon"
-  tuesday         | "Tue"
-  wednesday       | "Wed"
-  thursday        | "Thu"
-  friday          | "Fri"
-  saturday        | "Sat"
-  sunday          | "Sun"
+pub table Weekday | label: Str | full_name: Str {
+  monday          | "Mon"      | "Monday"
+  tuesday         | "Tue"      | "Tuesday"
+  wednesday       | "Wed"      | "Wednesday"
+  thursday        | "Thu"      | "Thursday"
+  friday          | "Fri"      | "Friday"
+  saturday        | "Sat"      | "Saturday"
+  sunday          | "Sun"      | "Sunday"
 }
 
 pub fn weekday_of(date: time.Date) -> Weekday { Weekday.all[date.weekday() - 1] }

@@ -6,6 +6,16 @@
 :root {
   --radius: 0.7rem;
   --font-heading: "Iowan Old Style", "Palatino Linotype", Palatino, Georgia, serif;
+
+  /* Time has the same colors wherever it's drawn: booked, open to a move, and free. */
+  --booked: light-dark(#f8e6eb, #45252f);
+  --booked-edge: light-dark(#cf8aa1, #b06a82);
+  --flexible: light-dark(#fdeecb, #4a3812);
+  --flexible-edge: light-dark(#dc9a1c, #dca63d);
+  --flexible-text: light-dark(#7a4d00, #f5cf83);
+  --free: light-dark(#e3f4ea, #16352a);
+  --free-edge: light-dark(#4ba37a, #4ba37a);
+  --free-text: light-dark(#17603f, #93dcb8);
 }
 
 /* Signing in */
@@ -35,3 +45,7 @@ fieldset[name=code] { display: contents }
 .chips label:hover { border-color: var(--primary) }
 .chips label:has(:checked) { border-color: var(--primary); background: var(--primary); color: var(--primary-foreground) }
 .chips label:has(:focus-visible) { outline: 2px solid var(--ring); outline-offset: 2px }
+
+/* The board */
+main.flow:has(.board) { max-width: 92rem }
+.board { display: grid; align-items: start; gap: 1.5rem }

@@ -3,10 +3,10 @@ import calls { Edit, Seen }
 import codec
 import time
 import server/backend { After, Now, Staff, Tx }
+import ../share/appointment { Appointment, Details }
 import ../share/clock { Minute, minute_of }
 import ../share/hours { Hours }
 import ./access
-import ./appointment { Appointment, Details }
 import ./state { Place, State }
 import ./therapists
 

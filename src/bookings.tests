@@ -1,10 +1,10 @@
 import tasks
 import server/scenarios { anonymous, kill, start, wait }
 import ./account { joined }
+import ./board
 import ./diary { details_for, span }
 import ./main { play }
 import ./salon { monday, salon }
-import ./board
 
 with scenarios
 

@@ -1,9 +1,9 @@
 // One therapist's day. Only the desk changes it through these functions, so a refusal may name
 // another client.
 import calls
+import ../share/appointment { Appointment, Details }
 import ../share/clock { Minute, Span, minutes_in_day, quarter_hour }
 import ../share/hours { Hours }
-import ./appointment { Appointment, Details }
 import ./free_time
 
 // `hours` is none on a day off. A Diary that's double-booked can't be made, saved or loaded.

@@ -1,9 +1,12 @@
 // The page. Each screen is a view with an address. To add one, write it in a file of its own and
 // import that file here.
 import calls { CallError }
+import router
 import site
+import ../../src/account
 import ./layout { Layout, Shell }
 import ./account_screen
+import ./board_screen
 import ./people_screen
 import ./reset_screens
 import ./sign_in { SignInForm }
@@ -12,7 +15,14 @@ import ./studio_screen
 // The page's settings, which an ordinary app leaves as they are.
 const config = site.Config {}
 
-view Home() at "/" in Shell { <h1>"Move Me for a Discount"</h1> }
+// Sends each person to their own first screen.
+view Home() at "/" in Shell {
+  live me = await Server.account.me()
+
+  task go_on {
+    router.replace(if @me.is_staff { "/board" } else { "/account" })
+  }
+}
 
 // This takes a screen's place if there's no such address, or if a query that the screen awaits is
 // refused.

@@ -36,6 +36,9 @@ pub view Shell(children: view()) in Layout {
       <a class="brand" href="/"><Icon name={icons.fold_vertical}/>"Move Me"</a>
       <nav>
         if @me.is_staff {
+          <a href="/board" aria-current={current("board")}>
+            <Icon name={icons.calendar_days}/>"Board"
+          </a>
           <a href="/studio" aria-current={current("studio")}><Icon name={icons.store}/>"Studio"</a>
           <a href="/people" aria-current={current("people")}><Icon name={icons.users}/>"People"</a>
         }

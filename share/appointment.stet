@@ -1,6 +1,6 @@
 // One client's appointment.
-import ../share/clock { Minute, Span, minutes_in_day }
-import ../share/entries { Address, Amount, Length, Name }
+import ./clock { Minute, Span, minutes_in_day }
+import ./entries { Address, Amount, Length, Name }
 
 // What the desk enters, and may correct later. The time isn't among it, since only an accepted
 // offer changes that. `client_email` is in lower case, and says whose appointment this is.

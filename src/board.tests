@@ -1,0 +1,60 @@
+import test_tabs { css }
+import server/scenarios { becomes_true, wait }
+import ./account { signed_in }
+import ./main { play }
+import ./salon { monday, salon }
+
+with scenarios
+
+test "the board draws each appointment and gap where it belongs" with test_tabs {
+  play(() => {
+    (mia, zoe) = (salon(), salon("Zoe"))
+    mia.book("Bo", "14:00", 60)
+    mia.book("Ann", "10:00", 30)
+    zoe.book("Cy", "09:00", 45)
+    tab = mia.desk.open_tab("/board?day=2027-03-02")
+    expect tab.texts(css("main hgroup > *")) == ["Tuesday 2 March", "Tomorrow · 3 appointments"]
+    expect tab.texts(css(".block b")) == ["10:00 Ann", "14:00 Bo", "09:00 Cy"]
+    expect tab.texts(css(".gap span")) == ["1 h", "3 h 30 min", "2 h", "7 h 15 min"]
+    expect tab.texts(css(".gap.largest span")) == ["3 h 30 min", "7 h 15 min"]
+
+    // Five hours after 09:00, and one hour long, at a pixel and a half to the minute.
+    style = tab.attribute(css(".placed", text: "14:00 BoHalf leg"), "style") else ""
+    expect style.contains("top: 450px") and style.contains("height: 90px")
+  })
+}
+
+test "the desk starts on today, and can go to any other day" with test_tabs {
+  play(() => {
+    tab = salon().desk.open_tab("/")
+    expect tab.texts(css("main hgroup > *")) == ["Monday 1 March", "Today · 0 appointments"]
+    tab.click("Sunday 7 March")
+    expect tab.is_visible("Day off") and tab.count(css(".gap")) == 0
+    tab.click("Next week")
+    expect tab.texts(css("h1")) == ["Sunday 14 March"]
+    tab.type("Go to a date", "2027-02-26")
+    expect tab.is_visible("3 days ago · 0 appointments")
+    tab.click("Today")
+    expect tab.texts(css("h1")) == ["Monday 1 March"]
+  })
+}
+
+test "an open board follows new bookings, and the clock" with test_tabs {
+  play(() => {
+    mia = salon(date: monday)
+    tab = mia.desk.open_tab("/board")
+    mia.book("Ann", "10:00", 360)
+    wait(2m)
+    expect tab.texts(css(".gap span")) == ["45 min", "1 h"]
+    wait(15m)
+    expect tab.texts(css(".gap span")) == ["30 min", "1 h"]
+  })
+}
+
+test "a new studio is told where to begin" with test_tabs {
+  play(() => {
+    tab = signed_in("admin").open_tab("/")
+    tab.click("Set up the studio")
+    expect tab.is_visible("Add a therapist")
+  })
+}
