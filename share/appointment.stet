@@ -1,6 +1,7 @@
 // One client's appointment.
 import ./clock { Minute, Span, minutes_in_day }
-import ./entries { Address, Amount, Length, Name }
+import ./entries { Address, Length, Name }
+import ./money { Amount }
 
 // What the desk enters, and may correct later. The time isn't among it, since only an accepted
 // offer changes that. `client_email` is in lower case, and says whose appointment this is.

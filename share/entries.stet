@@ -8,6 +8,3 @@ pub type Address = Text
   where Email.read(it) is not none, "Enter an email address, such as ann@example.com."
 
 pub type Length = Int where 5 <= it <= 480, "Enter from 5 to 480 minutes."
-
-pub type Money = Decimal(2)
-pub type Amount = Money where 0.00 <= it <= 100_000.00, "Enter an amount from 0 to 100,000."

@@ -6,9 +6,11 @@ import ./account_mail
 import ./board
 import ./bookings
 import ./people
+import ./preferences
 import ./reset
 import ./state { database }
 import ./therapists
+import ./treatments
 
 // To keep one user from filling the server, add `calls_per_tenant` (`stet doc OVERLOAD`).
 pub fn config() -> http.Config {
@@ -23,8 +25,10 @@ pub fn add(edit router: backend.Router) {
   board.add_routes(edit router)
   bookings.add_routes(edit router)
   people.add_routes(edit router)
+  preferences.add_routes(edit router)
   reset.add_routes(edit router)
   therapists.add_routes(edit router)
+  treatments.add_routes(edit router)
   backend.add_sign_out(edit router, database)
   router.background(() => account_mail.send_codes(database))
   router.background(() => account_mail.send_links(database))

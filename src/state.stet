@@ -4,8 +4,9 @@ import server/members
 import server/private_rows { Private }
 import server/saved_state
 import server/store
-import ../share/entries { Name }
+import ../share/entries { Length, Name }
 import ../share/hours { Hours, Weekday }
+import ../share/money { Amount }
 import ./diary { Diary }
 import ./roles { Role }
 import ./studio { Settings }
@@ -15,6 +16,8 @@ pub data Profile { name: Name, weekdays: List<Weekday>, hours: Hours }
 
 // Someone who has left is kept, since old appointments name them.
 pub data Therapist { profile: Profile, has_left: Bool = false }
+
+pub data Treatment { name: Name, minutes: Length, price: Amount }
 
 // Which diary something is in.
 pub data Place { date: time.Date, therapist_id: Text }
@@ -27,6 +30,7 @@ pub type State {
   pub settings: Settings = Settings {},
   pub names: store.Table<Text, Name> = store.Table(),            // by user id
   pub therapists: store.Table<Text, Therapist> = store.Table(),  // by id
+  pub treatments: store.Table<Text, Treatment> = store.Table(),  // by id
   pub diaries: store.Table<DiaryKey, Private<Diary>> = store.Table(),
 }
 
@@ -56,13 +60,17 @@ pub State is saved_state.Stored {
   // This runs after every change, and if a rule is broken, nothing is saved. `stet prove` shows
   // that no mutation can break one that's followed by `proved require`.
   fn rules(before: State, after: State, edit tx: saved_state.Tx) {
-    State { settings: _, names, therapists, diaries } = after
+    State { settings, names, therapists, treatments, diaries } = after
     is_staff = tx.role >= Role.receptionist.rank()
 
     only_own_name = names.all_changes(before.names, (user_id, _, _) => user_id == tx.user_id)
     tx.guard_rule("only staff can set someone else's name", only_own_name or is_staff)
 
+    managers_keep_settings = settings == before.settings or tx.role >= Role.manager.rank()
+    tx.guard_rule("only a manager changes the settings", managers_keep_settings)
+
     staff_keep_lists = therapists.all_changes(before.therapists, (_, _, _) => is_staff)
+      and treatments.all_changes(before.treatments, (_, _, _) => is_staff)
     kept_lists = tx.keeps_rule("only staff change the studio's lists", staff_keep_lists)
     proved require kept_lists
 

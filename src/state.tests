@@ -22,4 +22,12 @@ test "only staff change the studio's lists" {
   mia = Therapist { profile: Profile { name: "Mia", weekdays: [], hours: nine_to_five } }
   expect broken_rule("desk", :receptionist, db => db.therapists.put("mia", mia)) == ""
   expect broken_rule("ann", :client, db => db.therapists.put("mia", mia)).contains("lists")
+  brows = Treatment { name: "Brows", minutes: 15, price: 12.00 }
+  expect broken_rule("ann", :client, db => db.treatments.put("brows", brows)).contains("lists")
+}
+
+test "only a manager changes the settings" {
+  expect broken_rule("boss", :manager, db => { db.settings.currency = :eur }) == ""
+  expect broken_rule("desk", :receptionist, db => { db.settings.currency = :eur })
+    .contains("settings")
 }

@@ -2,8 +2,14 @@
 import time
 import tzdata
 import ../share/clock { minute_of, minutes_in_day }
+import ../share/entries { Name }
+import ../share/money { Currency }
 
-pub data Settings { zone: Text = "Europe/London" }
+pub data Settings {
+  name: Name = "Your studio",
+  currency: Currency = :gbp,
+  zone: Text = "Europe/London",
+}
 
 pub fn Settings.today(self, now: Moment) -> time.Date { @wall_clock(now).0 }
 
