@@ -3,6 +3,7 @@ import time
 import server/backend { Now, Staff }
 import ../share/clock { Span }
 import ../share/hours { Hours }
+import ../share/money { Currency }
 import ./access
 import ./bookings { Booking }
 import ./diary { Diary }
@@ -20,13 +21,25 @@ pub data Column {
 }
 
 // `elapsed` is how many minutes ago `date` began.
-pub data Board { date: time.Date, today: time.Date, elapsed: Int, columns: List<Column> = [] }
+pub data Board {
+  date: time.Date,
+  today: time.Date,
+  elapsed: Int,
+  currency: Currency,
+  columns: List<Column> = [],
+}
 
 // With no date, this gives the studio's today.
 export query day(staff: Staff, db: State, now: Now, date: time.Date?) -> Board {
   today = db.settings.today(now)
   shown = date else today
-  var board = Board { date: shown, today, elapsed: db.settings.elapsed(shown, now) }
+  var board = Board {
+    date: shown,
+    today,
+    elapsed: db.settings.elapsed(shown, now),
+    currency: db.settings.currency,
+  }
+
   for row in db.therapists.all() {
     (therapist, place) = (row.value(), Place { date: shown, therapist_id: row.key() })
     diary = access.diary_at(db, staff, place)

@@ -1,10 +1,12 @@
 import tasks
+import test_tabs { css, role }
 import server/scenarios { anonymous, kill, start, wait }
 import ./account { joined }
 import ./board
 import ./diary { details_for, span }
 import ./main { play }
 import ./salon { monday, salon }
+import ./treatments { Terms }
 
 with scenarios
 
@@ -93,5 +95,80 @@ test "only the desk sees the board or changes a booking, even the client's own" 
     expect ann.send(mia.booking_call("Ann", "11:00", 30)) fails e and e.kind is :forbidden
     expect ann.send(Server.bookings.cancel(Seen.of(mia.booking_of("Ann")))) fails e
       and e.kind is :forbidden
+  })
+}
+
+// ## Through the page
+
+test "the desk books from a gap, picking a known client and a treatment" with test_tabs {
+  play(() => {
+    mia = salon()
+    mia.book("Ann", "10:00", 30)
+    mia.desk.send(Server.treatments.add(Terms { name: "Full leg", minutes: 60, price: 42.00 }))
+    tab = mia.desk.open_tab("/board?day=2027-03-02")
+    tab.click("Book with Mia, free 10:30–17:00")
+    tab.type("Client", "an")
+    tab.click(css("[role=option]", showing: "ann@example.com"))
+    tab.type("Treatment", "leg")
+    tab.click(css("[role=option]", showing: "1 h · £42"))
+    tab.click(css("dialog .primary"))
+    expect mia.lines() == ["Ann 10:00–10:30", "Ann 10:30–11:30"]
+    expect mia.column().bookings[1].appointment.details
+      == Details { ..details_for("Ann", 60), treatment: "Full leg", price: 42.00 }
+  })
+}
+
+test "a clash is explained, and a lost reply doesn't book twice" with test_tabs {
+  play(() => {
+    mia = salon()
+    mia.book("Ann", "10:00", 30)
+    tab = mia.desk.open_tab("/board?day=2027-03-02")
+    tab.click("Book with Mia")
+    tab.click(css("dialog .primary"))
+    expect tab.count(css(".field-error")) == 4
+    for (label, text) in [
+      ("Client", "Bo"), ("Treatment", "Back"), ("Minutes", "75"), ("Price (£)", "35"),
+    ] {
+      tab.type(label, text)
+    }
+
+    tab.click(css("dialog .primary"))
+    expect tab.is_visible("That overlaps Ann, 10:00–10:30.") and tab.value("Client") == "Bo"
+    tab.type("Starts at", "11:05")
+    tab.set_network(:lost_reply(1))
+    tab.click(css("dialog .primary"))
+    wait(40s)
+    expect mia.lines() == ["Ann 10:00–10:30", "Bo 11:05–12:20"] and tab.count(css("dialog")) == 0
+  })
+}
+
+test "the desk corrects and cancels an appointment, and gives a day off" with test_tabs {
+  play(() => {
+    mia = salon()
+    mia.book("Ann", "10:00", 30)
+    tab = mia.desk.open_tab("/board?day=2027-03-02")
+    tab.click("Ann, 10:00–10:30")
+    tab.type("Minutes", "45")
+    tab.click("Save")
+
+    tab.click("Change Mia's hours, 09:00–17:00")
+    tab.click("Working")
+    tab.click("Save")
+    expect tab.is_visible("Ann is booked for 10:00–10:45, so keep that time open.")
+    tab.click("Cancel")
+
+    tab.click("Ann, 10:00–10:45")
+    tab.click("Cancel appointment")
+    tab.click("Cancel it")
+    tab.click("Change Mia's hours, 09:00–17:00")
+    tab.click("Working")
+    tab.click("Save")
+    expect mia.column().hours is none and not tab.is_visible("Book with Mia")
+
+    tab.click("Change Mia's hours, Day off")
+    tab.click("Working")
+    tab.type("Starts", "12:00")
+    tab.click("Save")
+    expect mia.column().free == [span("12:00", "17:00")]
   })
 }

@@ -5,6 +5,7 @@ import ./account
 import ./account_mail
 import ./board
 import ./bookings
+import ./clients
 import ./people
 import ./preferences
 import ./reset
@@ -24,6 +25,7 @@ pub fn add(edit router: backend.Router) {
   account.add_routes(edit router)
   board.add_routes(edit router)
   bookings.add_routes(edit router)
+  clients.add_routes(edit router)
   people.add_routes(edit router)
   preferences.add_routes(edit router)
   reset.add_routes(edit router)

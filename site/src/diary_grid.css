@@ -18,7 +18,7 @@
 header { display: flex; align-items: center; gap: 0.5rem; height: var(--head); padding-inline: 0.6rem }
 header > div { flex: 1; min-width: 0 }
 h2 { margin: 0; overflow: hidden; font-size: 1.05rem; line-height: 1.2; text-overflow: ellipsis; white-space: nowrap }
-.hours { color: var(--muted-foreground); font-size: 0.78rem }
+.hours { display: block; min-height: 0; padding: 0; font-weight: 400; color: var(--muted-foreground); font-size: 0.78rem }
 
 .track { position: relative }
 .diary .track { border-block: 1px solid var(--border); background: var(--hatching) }
@@ -31,6 +31,7 @@ h2 { margin: 0; overflow: hidden; font-size: 1.05rem; line-height: 1.2; text-ove
   position: absolute;
   inset: 1px 5px;
   display: flex;
+  width: auto;
   min-height: 0;
   padding: 0 0.45rem;
   overflow: hidden;
@@ -41,11 +42,13 @@ h2 { margin: 0; overflow: hidden; font-size: 1.05rem; line-height: 1.2; text-ove
 }
 
 .gap { flex-direction: column; align-items: center; justify-content: center; gap: 0; color: var(--muted-foreground) }
+.gap:enabled:hover { background: var(--free); color: var(--free-text) }
 .gap.largest { border: 1px dashed var(--free-edge); background: var(--free); color: var(--free-text) }
 .gap.largest b { font-weight: 400 }
 .gap.largest span { font-size: 1rem; font-weight: 650 }
 
 .block { flex-direction: column; align-items: stretch; justify-content: start; gap: 0; border-left: 3px solid var(--booked-edge); background: var(--booked); text-align: start }
+.block:hover { box-shadow: 0 0 0 1px var(--booked-edge) }
 .block > * { flex: none; overflow: hidden; text-overflow: ellipsis }
 .block b { font-weight: 600 }
 

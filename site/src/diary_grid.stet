@@ -1,9 +1,11 @@
 // The therapists' diaries side by side, drawn to scale against one clock.
 import avatar { Avatar }
-import ../../share/clock { Span, length_text, time_text }
+import icons { Icon }
+import ../../share/clock { Minute, Span, length_text, time_text }
 import ../../share/hours { nine_to_five }
 import ../../src/board { Board, Column }
 import ../../src/bookings { Booking }
+import ./booking_dialogs { BookingEditor, DayHoursEditor, NewBooking }
 
 pub view DiaryGrid(board: Board) {
   live axis = axis_for(board.columns)
@@ -17,37 +19,95 @@ pub view DiaryGrid(board: Board) {
       </div>
     </div>
     for column in board.columns key column.place {
-      <DiaryColumn column={column} axis={@axis} elapsed={board.elapsed}/>
+      <DiaryColumn column={column} axis={@axis} board={board}/>
     }
   </div>
 }
 
-view DiaryColumn(column: Column, axis: Span, elapsed: Int) {
+type OpenDialog = new_booking(start: Minute) | booking(id: Text) | hours
+
+view DiaryColumn(column: Column, axis: Span, board: Board) {
+  var open: OpenDialog? = none
+
   <div class="diary" role="group" aria-label="{column.therapist}'s diary">
-    <header>
-      <Avatar name={column.therapist}/>
-      <div>
-        <h2>{column.therapist}</h2>
-        <p class="hours">{column.hours?.shift.text() else "Day off"}</p>
-      </div>
-    </header>
-    <div class="track" style.height="{pixels(axis.minutes())}px">
-      if column.hours is some(hours) {
-        <Placed span={hours.shift} axis={axis} class="shift"/>
-        if hours.break_time is some(taken) {
-          <Placed span={taken} axis={axis} class="break">"Break"</Placed>
-        }
+    <ColumnHeader column={column} on.open={@open = value}/>
+    <Track column={column} axis={axis} board={board} on.open={@open = value}/>
+  </div>
+  match @open {
+    some(:new_booking(start)) => <NewBooking
+      column={column}
+      start={start}
+      currency={board.currency}
+      on.close={@open = none}
+    />
+    some(:booking(id)) => {
+      for booking in column.bookings if booking.id == id {
+        <BookingEditor
+          booking={booking}
+          therapist={column.therapist}
+          currency={board.currency}
+          on.close={@open = none}
+        />
       }
-      for gap in column.free key gap.start {
-        <Placed span={gap} axis={axis}><Gap gap={gap} column={column}/></Placed>
-      }
-      for booking in column.bookings {
-        <Placed span={booking.appointment.span()} axis={axis}><Block booking={booking}/></Placed>
-      }
-      if axis.start < elapsed < axis.end {
-        <div class="now" style.top="{pixels(elapsed - axis.start)}px"></div>
+    }
+    some(:hours) => <DayHoursEditor column={column} on.close={@open = none}/>
+    none => {}
+  }
+}
+
+view ColumnHeader(column: Column, on.open: OpenDialog) {
+  live hours_text = column.hours?.shift.text() else "Day off"
+
+  <header>
+    <Avatar name={column.therapist}/>
+    <div>
+      <h2>{column.therapist}</h2>
+      if column.may_plan {
+        <button
+          class="link hours"
+          aria-label="Change {column.therapist}'s hours, {@hours_text}"
+          on.click={on.open(:hours)}
+        >
+          {@hours_text}
+        </button>
+      } else {
+        <p class="hours">{@hours_text}</p>
       }
     </div>
+    if column.may_plan and column.hours is some(hours) {
+      <button
+        class="small"
+        aria-label="Book with {column.therapist}"
+        on.click={on.open(:new_booking(column.free.first()?.start else hours.shift.start))}
+      >
+        <Icon name={icons.plus}/>
+        "Book"
+      </button>
+    }
+  </header>
+}
+
+view Track(column: Column, axis: Span, board: Board, on.open: OpenDialog) {
+  <div class="track" style.height="{pixels(axis.minutes())}px">
+    if column.hours is some(hours) {
+      <Placed span={hours.shift} axis={axis} class="shift"/>
+      if hours.break_time is some(taken) {
+        <Placed span={taken} axis={axis} class="break">"Break"</Placed>
+      }
+    }
+    for gap in column.free key gap.start {
+      <Placed span={gap} axis={axis}>
+        <Gap gap={gap} column={column} on.click={on.open(:new_booking(gap.start))}/>
+      </Placed>
+    }
+    for booking in column.bookings {
+      <Placed span={booking.appointment.span()} axis={axis}>
+        <Block booking={booking} on.click={on.open(:booking(booking.id))}/>
+      </Placed>
+    }
+    if axis.start < board.elapsed < axis.end {
+      <div class="now" style.top="{pixels(board.elapsed - axis.start)}px"></div>
+    }
   </div>
 }
 
@@ -64,22 +124,32 @@ view Placed(span: Span, axis: Span, children: view(), ...div) {
   </div>
 }
 
-view Gap(gap: Span, column: Column) {
+view Gap(gap: Span, column: Column, ...button) {
   live is_largest = column.largest == gap
 
-  <div class="gap" class.largest={@is_largest}>
+  <button
+    class="plain gap"
+    class.largest={@is_largest}
+    disabled={not column.may_plan}
+    aria-label="Book with {column.therapist}, free {gap.text()}"
+    ...
+  >
     if @is_largest { <b>"Largest free stretch "</b> }
     <span>{length_text(gap.minutes())}</span>
-  </div>
+  </button>
 }
 
-view Block(booking: Booking) {
+view Block(booking: Booking, ...button) {
   live details = booking.appointment.details
 
-  <div class="block">
+  <button
+    class="plain block"
+    aria-label="{@details.client_name}, {booking.appointment.span().text()}"
+    ...
+  >
     <b>"{time_text(booking.appointment.start)} {@details.client_name}"</b>
     <span>{@details.treatment}</span>
-  </div>
+  </button>
 }
 
 // At this scale a quarter of an hour has room for one line of text.

@@ -1,29 +1,26 @@
 // The fields for a day's working hours.
 import editing { Draft }
 import ../../share/clock { Minute, Span, minutes_in_day, quarter_hour, time_text }
-import ../../share/hours { Hours }
 
 const usual_break = Span { start: 13 * 60, end: 13 * 60 + 30 }
 
-pub view HoursFields(edit hours: Draft<Hours>) {
+pub view HoursFields(edit shift: Draft<Span>, edit break_time: Draft<Span?>) {
   <div class="field-row">
-    <TimeSelect label="Starts" minute={edit @hours.shift.start}/>
-    <TimeSelect label="Finishes" minute={edit @hours.shift.end}/>
+    <TimeSelect label="Starts" minute={edit @shift.start}/>
+    <TimeSelect label="Finishes" minute={edit @shift.end}/>
   </div>
   <label>
     <input
       type="checkbox"
-      checked={edit @hours.break_time}
-      on.change={
-        if checked and @hours.break_time.value() is none { @hours.break_time.set(usual_break) }
-      }
+      checked={edit @break_time}
+      on.change={if checked and @break_time.value() is none { @break_time.set(usual_break) }}
     />
     "Takes a break"
   </label>
-  if @hours.break_time.is_on() {
+  if @break_time.is_on() {
     <div class="field-row">
-      <TimeSelect label="Break starts" minute={edit @hours.break_time.start}/>
-      <TimeSelect label="Break ends" minute={edit @hours.break_time.end}/>
+      <TimeSelect label="Break starts" minute={edit @break_time.start}/>
+      <TimeSelect label="Break ends" minute={edit @break_time.end}/>
     </div>
   }
 }

@@ -119,5 +119,5 @@ view ProfileFields(edit profile: Draft<Profile>) {
       </label>
     }
   </fieldset>
-  <HoursFields hours={edit @profile.hours}/>
+  <HoursFields shift={edit @profile.hours.shift} break_time={edit @profile.hours.break_time}/>
 }
