@@ -1,6 +1,7 @@
-// One client's appointment.
-import ./clock { Minute, Span, minutes_in_day }
+// One client's appointment, and their offer to move it.
+import ./clock { Minute, Span, minutes_in_day, quarter_hour }
 import ./entries { Address, Length, Name }
+import ./hours { Hours }
 import ./money { Amount }
 
 // What the desk enters, and may correct later. The time isn't among it, since only an accepted
@@ -13,7 +14,42 @@ pub data Details {
   price: Amount,
 }
 
-pub data Appointment { details: Details, start: Minute }
+// The client would start at any of these times on the same day, for this much off.
+pub data Offer { starts: List<Minute>, discount: Amount }
+
+pub data Appointment { details: Details, start: Minute, offer: Offer? = none }
   where start + details.minutes <= minutes_in_day
+    and (offer is not some(posted) or posted.discount <= details.price)
 
 pub fn Appointment.span(self) -> Span { Span { start: @start, end: @start + @details.minutes } }
+
+pub fn Appointment.is_for(self, address: Str) -> Bool {
+  claim result == (@details.client_email is some(booked_under) and booked_under == address)
+
+  @details.client_email == address
+}
+
+// An offer is for one person, treatment, length and price. Only the name's spelling may differ.
+pub fn Details.has_same_terms(self, other: Details) -> Bool {
+  Details { ..self, client_name: other.client_name } == other
+}
+
+const notice_minutes = 60
+
+// Whether `start` is over an hour away, on a day that began `elapsed` minutes ago.
+pub fn has_notice(start: Minute, elapsed: Int) -> Bool { start - notice_minutes > elapsed }
+
+// The times that the client may offer. This isn't given the rest of the diary, so that it can't
+// show which of them are taken.
+pub fn Appointment.other_starts(self, hours: Hours?, elapsed: Int) -> List<Minute> {
+  var starts = List<Minute>()
+  worked = hours else return starts
+  if not has_notice(@start, elapsed) { return starts }
+
+  for start in 0..=minutes_in_day - @details.minutes by quarter_hour {
+    fits = worked.allow(Span { start, end: start + @details.minutes })
+    if fits and start != @start and has_notice(start, elapsed) { starts.push(start) }
+  }
+
+  starts
+}

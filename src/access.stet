@@ -1,19 +1,70 @@
-// Who may see what. The diaries are private, and only the functions here can look inside one.
+// Who may see and do what. The diaries are private, and only the functions here can look inside one
+// for a query or a mutation.
 import calls
-import server/backend { Staff }
+import server/backend { Staff, User }
 import server/private_rows
-import ../share/hours { weekday_of }
+import ../share/appointment { Appointment, Offer }
+import ../share/hours { Hours, weekday_of }
 import ./diary { Diary }
 import ./state { Place, State }
+
+// ## The desk
 
 // The desk may see any diary, and only the server can make a `Staff`. A day that has never been
 // changed has the therapist's usual hours.
 pub fn diary_at(db: State, _staff: Staff, place: Place) -> Diary {
-  if db.diaries.get(place.key()) is some(stored) {
-    return stored.read(private_rows.read_as(stored.owner)) else never
-  }
+  if saved_diary(db, place) is some(diary) { return diary }
 
   therapist = db.therapists.get(place.therapist_id) else fail calls.not_found()
   usual = therapist.profile
   Diary { hours: if usual.weekdays.has(weekday_of(place.date)) { usual.hours } else { none } }
+}
+
+// ## Clients
+
+// All that a client is given of a diary.
+pub data Own { place: Place, id: Text, appointment: Appointment, hours: Hours? }
+
+// In no particular order.
+pub fn own_appointments(db: State, user: User) -> List<Own> {
+  claim every own in result { own.appointment.is_for(db.email_of(user.id)) }
+
+  address = db.email_of(user.id)
+  var found = List<Own>()
+  for (date, therapist_id) in db.diaries.all_with_key(it => it.client, address).keys() {
+    place = Place { date, therapist_id }
+    diary = saved_diary(db, place) else continue
+    for id, appointment in diary.appointments {
+      if appointment.is_for(address) {
+        found.push(Own { place, id, appointment, hours: diary.hours })
+      }
+    }
+  }
+
+  found
+}
+
+// Someone else's appointment is refused just as one that doesn't exist is.
+pub fn own_appointment(db: State, user: User, place: Place, id: Str) -> Own {
+  claim if succeeds { result.appointment.is_for(db.email_of(user.id)) }
+
+  if saved_diary(db, place) is some(diary)
+      and diary.appointments.get(id) is some(appointment)
+      and appointment.is_for(db.email_of(user.id)) {
+    return Own { place, id, appointment, hours: diary.hours }
+  }
+
+  fail calls.not_found("That appointment is no longer in your name. It may have been cancelled.")
+}
+
+pub fn set_own_offer(edit db: State, user: User, place: Place, id: Str, offer: Offer?) {
+  own = own_appointment(db, user, place, id)
+  var diary = saved_diary(db, place) else panic("the appointment was just found in it")
+  diary.appointments[id] = Appointment { ..own.appointment, offer }
+  db.save_diary(place, diary)
+}
+
+fn saved_diary(db: State, place: Place) -> Diary? {
+  stored = try db.diaries.get(place.key())
+  copy stored.read(private_rows.read_as(stored.owner))
 }

@@ -1,9 +1,12 @@
+import calls { Seen }
 import server/access_test { Customer }
 import server/scenarios { anonymous }
 import server/two_worlds
 import ./account { joined, signed_in }
 import ./main { play }
 import ./people { invited }
+import ./salon { offer_call, offer_times, salon, visit_of }
+import ./visits
 
 // This fails if a user can see or change what's another's, or use what's only for staff. It finds
 // each export by itself.
@@ -30,9 +33,29 @@ test "only staff can tell what a member's email address is" with scenarios {
   })
 }
 
+// Bo is in the same diary, and goes on to offer the very time that Ann may have taken.
+test "a client can't tell that anyone else has an appointment" with scenarios {
+  set_time_limit(5m)
+  two_worlds.run(play, worlds => {
+    (mia, bo) = (salon(), joined("bo"))
+    _ = worlds.secretly(
+      owner: mia.desk,
+      outsiders: [bo, anonymous()],
+      () => mia.desk.post_call(mia.booking_call("Ann", "10:00", 60)),
+    )
+
+    mia.book("Bo", "12:00", 30)
+    offer_times(bo, ["10:00", "11:00"], 5.00)
+    bo.send(Server.visits.withdraw(Seen.of(visit_of(bo))))
+    offer_times(bo, ["10:30"], 5.00)
+    _ = bo.post_call(mia.booking_call("Bo", "10:00", 30))
+  })
+}
+
 // List what a lower role may use after `except`, so that a route that's added later is refused too.
 const only_for_staff = """
   /_calls/* except /_calls/account/* /_calls/reset/* /_calls/session /_calls/sign_out
+  /_calls/visits/*
   """
 
 const only_for_managers = """
@@ -47,6 +70,12 @@ fn set_up_users(name: Str) -> Customer {
   expect signed_out.post("/_calls/sign_out", "").status() == 204
   ((clerk, _), (leaver, leaver_id)) =
     (invited("clerk-{name}", :receptionist), invited("left-{name}", :receptionist))
+
+  // The therapist isn't named after the customer, since that's no secret of theirs.
+  salon().book(name, "10:00", 30)
+  offer_times(user, ["09:00"], 5.00)
+  user.send(Server.visits.withdraw(Seen.of(visit_of(user))))
+  offer_times(user, ["16:30"], 5.00)
   Customer {
     people: [user],
     staff: [copy admin, copy clerk],  // They may see every user's data.

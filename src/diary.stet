@@ -39,7 +39,8 @@ pub fn Diary.book(edit self, id: Str, start: Minute, details: Details) {
 pub fn Diary.correct(edit self, id: Str, details: Details) {
   booked = @find(id)
   @check_room(id, booked.start, details.minutes, "minutes")
-  @appointments[id] = Appointment { ..booked, details }
+  offer = if details.has_same_terms(booked.details) { booked.offer } else { none }
+  @appointments[id] = Appointment { ..booked, details, offer }
 }
 
 pub fn Diary.cancel(edit self, id: Str) { @appointments.swap_remove(id) }

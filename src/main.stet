@@ -18,7 +18,13 @@ import ./routes
 import ./state { database }
 
 // Nothing else can look inside a saved diary.
-claim never uses private_rows.read_as except [access.diary_at]
+claim never uses private_rows.read_as except [
+  access.diary_at,
+  access.own_appointments,
+  access.own_appointment,
+  access.set_own_offer,
+  state.State.rules,
+]
 
 fn main() {
   system.private_file_modes()  // so that this machine's other users can't read what it saves

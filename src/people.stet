@@ -22,7 +22,12 @@ pub fn add_first_admin() {
     "ADMIN_PASSWORD",
     database,
     Role.manager.rank(),
-    (draft, admin) => { draft.state.names.insert(admin.id, "Manager") },
+    (draft, admin) => {
+      draft.state.people.insert(admin.id, state.Person {
+        name: "Manager",
+        email: admin.name.lower_ascii(),
+      })
+    },
   )
 }
 
@@ -66,14 +71,14 @@ Invitation is backend.Change {
     if @role is not :client { roles.check_at_least(staff.role, :manager) }
     member = password_reset.invite(edit tx, @email, members.as_staff(staff), database)
     members.set_role(edit tx, member.id, @role.rank(), members.as_staff(staff), database)
-    db.names.put(member.id, @name)
+    db.people.put(member.id, state.Person { name: @name, email: member.name.lower_ascii() })
   }
 }
 
 // Removes someone who hasn't accepted, which ends their link and frees their address.
 export mutation withdraw(staff: Staff, edit db: State, edit tx: Tx, id: Text) {
   members.withdraw_invitation(edit tx, id, members.as_staff(staff), database)
-  db.names.remove(id)
+  db.people.remove(id)
 }
 
 export mutation set_role(staff: Staff, edit _db: State, edit tx: Tx, id: Text, role: Role) {

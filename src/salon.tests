@@ -1,14 +1,16 @@
 // A small studio for scenes. They begin on Monday 2027-03-01, just after 09:00.
-import calls { ExportCall }
+import calls { ExportCall, Seen }
 import time
 import server/scenarios { TestClient }
 import ../share/hours { Hours, Weekday }
+import ../share/money { Amount }
 import ./account { signed_in }
 import ./board { Column }
 import ./bookings { Booking }
-import ./diary { details_for, span }
+import ./diary { at, details_for, span }
 import ./state { Place, Profile }
 import ./therapists
+import ./visits { Visit }
 
 pub const monday = time.Date { year: 2027, month: 3, day: 1 }
 pub const tuesday = time.Date { year: 2027, month: 3, day: 2 }
@@ -52,4 +54,17 @@ pub fn Salon.booking_of(self, name: Str) -> Booking {
 pub fn Salon.lines(self) -> List<Text> {
   @column().bookings
     .map(it => "{it.appointment.details.client_name} {it.appointment.span().text()}")
+}
+
+// The client's earliest appointment.
+pub fn visit_of(client: TestClient) -> Visit {
+  copy client.send(Server.visits.mine()).visits[0].visit
+}
+
+pub fn offer_call(seen: Visit, starts: [Str], discount: Amount) -> ExportCall<()> {
+  Server.visits.offer(Seen.of(seen), starts.map(at), discount)
+}
+
+pub fn offer_times(client: TestClient, starts: [Str], discount: Amount) {
+  client.send(offer_call(visit_of(client), starts, discount))
 }

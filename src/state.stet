@@ -8,8 +8,12 @@ import ../share/entries { Length, Name }
 import ../share/hours { Hours, Weekday }
 import ../share/money { Amount }
 import ./diary { Diary }
+import ./diary_rules
 import ./roles { Role }
 import ./studio { Settings }
+
+// `email` is the account's confirmed address, in lower case.
+pub data Person { name: Name, email: Text }
 
 // A therapist's name and usual week.
 pub data Profile { name: Name, weekdays: List<Weekday>, hours: Hours }
@@ -26,15 +30,31 @@ pub type DiaryKey = (time.Date, Text)
 
 pub fn Place.key(self) -> DiaryKey { (@date, @therapist_id) }
 
+pub data DiaryIndexes { client: store.Index<Text> }
+
+pub DiaryIndexes is store.Indexes<DiaryKey, Private<Diary>> {
+  fn add_keys(edit self, _key: DiaryKey, stored: Private<Diary>) {
+    for _, booked in stored.read_for_index(@client).appointments {
+      if booked.details.client_email is some(address) { @client.add(address) }
+    }
+  }
+}
+
 pub type State {
   pub settings: Settings = Settings {},
-  pub names: store.Table<Text, Name> = store.Table(),            // by user id
+  pub people: store.Table<Text, Person> = store.Table(),         // by user id
   pub therapists: store.Table<Text, Therapist> = store.Table(),  // by id
   pub treatments: store.Table<Text, Treatment> = store.Table(),  // by id
-  pub diaries: store.Table<DiaryKey, Private<Diary>> = store.Table(),
+  pub diaries: store.Table<DiaryKey, Private<Diary>, store.InMemory, DiaryIndexes> = store.Table(),
 }
 
 pub State is store.Tables
+
+pub fn State.email_of(self, user_id: Str) -> Text { @people.get(user_id)?.email else "" }
+
+pub fn State.therapist_name(self, place: Place) -> Text {
+  @therapists.get(place.therapist_id)?.profile.name else panic("therapists are never deleted")
+}
 
 // A diary has several clients in it, so none of them is its owner.
 pub fn State.save_diary(edit self, place: Place, take diary: Diary) {
@@ -60,11 +80,18 @@ pub State is saved_state.Stored {
   // This runs after every change, and if a rule is broken, nothing is saved. `stet prove` shows
   // that no mutation can break one that's followed by `proved require`.
   fn rules(before: State, after: State, edit tx: saved_state.Tx) {
-    State { settings, names, therapists, treatments, diaries } = after
+    State { settings, people, therapists, treatments, diaries } = after
     is_staff = tx.role >= Role.receptionist.rank()
 
-    only_own_name = names.all_changes(before.names, (user_id, _, _) => user_id == tx.user_id)
+    only_own_name = people.all_changes(before.people, (user_id, _, _) => user_id == tx.user_id)
     tx.guard_rule("only staff can set someone else's name", only_own_name or is_staff)
+
+    // An address says whose appointments someone sees.
+    same_address = people.all_changes(before.people, (_, was, new) => {
+      was is none or new is none or was?.email == new?.email
+    })
+
+    tx.guard_rule("nobody's address changes", same_address)
 
     managers_keep_settings = settings == before.settings or tx.role >= Role.manager.rank()
     tx.guard_rule("only a manager changes the settings", managers_keep_settings)
@@ -74,8 +101,25 @@ pub State is saved_state.Stored {
     kept_lists = tx.keeps_rule("only staff change the studio's lists", staff_keep_lists)
     proved require kept_lists
 
-    staff_keep_diaries = diaries.all_changes(before.diaries, (_, _, _) => is_staff)
-    kept_diaries = tx.keeps_rule("only staff change a diary", staff_keep_diaries)
+    caller = before.email_of(tx.user_id)
+    desk_keeps_diaries = diaries.all_changes(before.diaries, (_, was, new) => {
+      is_staff or diary_rules.only_own_offers_differ(opened(was), opened(new), caller)
+    })
+
+    kept_diaries = tx.keeps_rule("a client changes nothing but their own offer", desk_keeps_diaries)
     proved require kept_diaries
+
+    clients_make_offers = diaries.all_changes(before.diaries, (_, was, new) => {
+      diary_rules.offers_are_clients_own(opened(was), opened(new), caller)
+    })
+
+    kept_offers = tx.keeps_rule("only the client can post an offer", clients_make_offers)
+    proved require kept_offers
   }
+}
+
+// A diary that isn't there counts as an empty day off. Only the rules may call this.
+fn opened(row: Private<Diary>?) -> Diary {
+  stored = row else return Diary { hours: none }
+  stored.read(private_rows.read_as(stored.owner)) else never
 }

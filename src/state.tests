@@ -1,10 +1,25 @@
 // These tests break each rule in `State.rules` on purpose. The mutations never do, so nothing else
 // would notice if a rule were weakened or removed.
+import ../share/appointment { Offer }
 import ../share/hours { nine_to_five }
+import ./diary { at, details_for, sample_diary }
+
+const place = Place { date: time.Date { year: 2027, month: 3, day: 2 }, therapist_id: "mia" }
+
+fn person(name: Str) -> Person { Person { name, email: "{name}@example.com" } }
+
+// Ann is booked for 10:00, and offers 09:00 or 16:30 for 5.00. Bo is booked for 12:00.
+fn sample_state() -> State {
+  var sample = State {}, diary = sample_diary()
+  for name in ["ann", "bo", "desk"] { sample.people.put(name, person(name)) }
+  diary.appointments["ann"].offer = Offer { starts: [at("09:00"), at("16:30")], discount: 5.00 }
+  sample.save_diary(place, diary)
+  sample
+}
 
 // Returns the name of the rule that this edit breaks, or "".
 fn broken_rule(user_id: Str, role: Role, make_edit: fn(edit State)) -> Text {
-  before = State {}
+  before = sample_state()
   var after = copy before, tx = saved_state.fake_tx(user_id, Moment.epoch(), role.rank())
   make_edit(edit after)
   saved_state.run_rules(before, after, edit tx)
@@ -12,10 +27,24 @@ fn broken_rule(user_id: Str, role: Role, make_edit: fn(edit State)) -> Text {
   "{broken.text()}"
 }
 
+// The same for an edit of the sample's diary, by "desk" or by a client.
+fn broken_by(user_id: Str, make_edit: fn(edit Diary)) -> Text {
+  broken_rule(user_id, if user_id == "desk" { :receptionist } else { :client }, db => {
+    var diary = opened(db.diaries.get(place.key()))
+    make_edit(edit diary)
+    db.save_diary(place, diary)
+  })
+}
+
 test "only staff can set someone else's name" {
-  expect broken_rule("ann", :client, db => db.names.put("ann", "Ann")) == ""
-  expect broken_rule("bo", :receptionist, db => db.names.put("ann", "Ann")) == ""
-  expect broken_rule("bo", :client, db => db.names.put("ann", "Ann")).contains("someone else's")
+  expect broken_rule("cy", :client, db => db.people.put("cy", person("cy"))) == ""
+  expect broken_rule("desk", :receptionist, db => db.people.put("cy", person("cy"))) == ""
+  expect broken_rule("bo", :client, db => db.people.put("cy", person("cy")))
+    .contains("someone else's")
+}
+
+test "nobody's address changes" {
+  expect broken_rule("bo", :client, db => db.people.put("bo", person("ann"))).contains("address")
 }
 
 test "only staff change the studio's lists" {
@@ -30,4 +59,24 @@ test "only a manager changes the settings" {
   expect broken_rule("boss", :manager, db => { db.settings.currency = :eur }) == ""
   expect broken_rule("desk", :receptionist, db => { db.settings.currency = :eur })
     .contains("settings")
+}
+
+test "a client changes nothing but their own offer" {
+  expect broken_by("ann", diary => { diary.appointments["ann"].offer = none }) == ""
+  expect broken_by("bo", diary => { diary.appointments["ann"].offer = none }).contains("own offer")
+  expect broken_by("bo", diary => { diary.appointments["bo"].details.price = 1.00 })
+    .contains("own offer")
+  expect broken_by("bo", diary => diary.cancel("bo")).contains("own offer")
+  expect broken_by("bo", diary => diary.book("new", at("09:00"), details_for("Bo", 30)))
+    .contains("own offer")
+  expect broken_by("bo", diary => diary.set_hours(nine_to_five)).contains("own offer")
+}
+
+test "only the client can post an offer, and it doesn't outlive its terms" {
+  free_move = Offer { starts: [at("09:00")], discount: 0.00 }
+  expect broken_by("bo", diary => { diary.appointments["bo"].offer = free_move }) == ""
+  expect broken_by("desk", diary => { diary.appointments[each("ann", "bo")].offer = free_move })
+    .contains("only the client")
+  expect broken_by("desk", diary => { diary.appointments["ann"].details.minutes = 45 })
+    .contains("only the client")
 }

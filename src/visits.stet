@@ -1,0 +1,110 @@
+// A client's own appointments, and their offers. Nothing here depends on the rest of a diary, so no
+// answer or refusal can tell them which times are taken.
+import calls { Seen }
+import time
+import server/backend { Now, User }
+import ../share/appointment { Appointment, Offer, has_notice }
+import ../share/clock { Minute, time_text }
+import ../share/money { Amount, Currency }
+import ./access { Own }
+import ./state { Place, State }
+
+// An appointment as its client saw it. If it has changed since, a call about it is refused.
+pub data Visit { key id: Text, place: Place, appointment: Appointment }
+
+pub data ListedVisit {
+  visit: Visit,
+  therapist: Text,
+  is_over: Bool,
+  choices: List<Minute>,   // the times that may be offered now
+  on_offer: List<Minute>,  // those in the offer that aren't yet too soon
+}
+
+pub data MyVisits {
+  studio: Text,
+  currency: Currency,
+  today: time.Date,
+  email: Text,
+  visits: List<ListedVisit>,  // earliest first
+}
+
+export query mine(user: User, db: State, now: Now) -> MyVisits {
+  owned = access.own_appointments(db, user)
+  MyVisits {
+    studio: db.settings.name,
+    currency: db.settings.currency,
+    today: db.settings.today(now),
+    email: db.email_of(user.id),
+    visits: owned
+      .sorted_by(own => (own.place.date, own.appointment.start))
+      .map(own => listed(db, own, now)),
+  }
+}
+
+fn shown(own: Own) -> Visit {
+  Visit { id: own.id, place: own.place, appointment: own.appointment }
+}
+
+fn listed(db: State, own: Own, now: Moment) -> ListedVisit {
+  Own { place, appointment, hours, .. } = own
+  elapsed = db.settings.elapsed(place.date, now)
+  offered = appointment.offer?.starts else []
+  ListedVisit {
+    visit: shown(own),
+    therapist: db.therapist_name(place),
+    is_over: appointment.span().end <= elapsed,
+    choices: appointment.other_starts(hours, elapsed),
+    on_offer: offered.filter(start => has_notice(min(start, appointment.start), elapsed)),
+  }
+}
+
+// Posts an offer, in place of any earlier one.
+export mutation offer(
+  user: User,
+  edit db: State,
+  now: Now,
+  seen: Seen<Visit>,
+  starts: List<Minute>,
+  discount: Amount,
+) {
+  own = unchanged_own(db, user, seen)
+  times = checked_times(own, starts, db.settings.elapsed(own.place.date, now))
+  most = own.appointment.details.price
+  if discount > most {
+    fail calls.invalid("Ask for {db.settings.currency.text(most)} or less.", field: "discount")
+  }
+
+  access.set_own_offer(edit db, user, own.place, own.id, Offer { starts: times, discount })
+}
+
+export mutation withdraw(user: User, edit db: State, seen: Seen<Visit>) {
+  own = unchanged_own(db, user, seen)
+  access.set_own_offer(edit db, user, own.place, own.id, none)
+}
+
+fn unchanged_own(db: State, user: User, seen: Seen<Visit>) -> Own {
+  own = access.own_appointment(db, user, seen.value.place, seen.value.id)
+  seen.check_unchanged(shown(own))
+  own
+}
+
+// Returns `starts` in order, with none repeated.
+fn checked_times(own: Own, starts: [Minute], elapsed: Int) -> List<Minute> {
+  if not has_notice(own.appointment.start, elapsed) {
+    fail calls.invalid("It's too late to move this appointment. We need an hour's notice.")
+  }
+
+  if starts.is_empty() {
+    fail calls.invalid("Pick at least one time.", field: "starts")
+  }
+
+  choices = own.appointment.other_starts(own.hours, elapsed)
+  if starts.first_where(start => not choices.has(start)) is some(odd) {
+    fail calls.invalid(
+      "{time_text(odd)} isn't one of the times that you can offer now.",
+      field: "starts",
+    )
+  }
+
+  choices.filter(start => starts.has(start))
+}
