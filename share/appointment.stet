@@ -2,7 +2,7 @@
 import ./clock { Minute, Span, minutes_in_day, quarter_hour }
 import ./entries { Address, Length, Name }
 import ./hours { Hours }
-import ./money { Amount }
+import ./money { Amount, Money }
 
 // What the desk enters, and may correct later. The time isn't among it, since only an accepted
 // offer changes that. `client_email` is in lower case, and says whose appointment this is.
@@ -17,11 +17,14 @@ pub data Details {
 // The client would start at any of these times on the same day, for this much off.
 pub data Offer { starts: List<Minute>, discount: Amount }
 
-pub data Appointment { details: Details, start: Minute, offer: Offer? = none }
+// `discount` is what the client has earned by moving from `booked_start`, in one move or several.
+pub data Appointment { details: Details, start: Minute, booked_start: Minute, discount: Amount = 0.00, offer: Offer? = none }
   where start + details.minutes <= minutes_in_day
-    and (offer is not some(posted) or posted.discount <= details.price)
+    and discount + (offer?.discount else 0.00) <= details.price
 
 pub fn Appointment.span(self) -> Span { Span { start: @start, end: @start + @details.minutes } }
+
+pub fn Appointment.to_pay(self) -> Money { @details.price - @discount }
 
 pub fn Appointment.is_for(self, address: Str) -> Bool {
   claim result == (@details.client_email is some(booked_under) and booked_under == address)

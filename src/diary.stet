@@ -33,12 +33,19 @@ pub fn Diary.clash(self, id: Str, span: Span) -> Appointment? {
 
 pub fn Diary.book(edit self, id: Str, start: Minute, details: Details) {
   @check_room(id, start, details.minutes, "start")
-  @appointments[id] = Appointment { details, start }
+  @appointments[id] = Appointment { details, start, booked_start: start }
 }
 
 pub fn Diary.correct(edit self, id: Str, details: Details) {
   booked = @find(id)
   @check_room(id, booked.start, details.minutes, "minutes")
+  if details.price < booked.discount {
+    fail calls.invalid(
+      "The price can't be less than the discount that they've earned.",
+      field: "price",
+    )
+  }
+
   offer = if details.has_same_terms(booked.details) { booked.offer } else { none }
   @appointments[id] = Appointment { ..booked, details, offer }
 }
@@ -87,6 +94,10 @@ pub fn Diary.free_stretches(self, elapsed: Int) -> List<Span> {
 
 pub fn Diary.largest_stretch(self, elapsed: Int) -> Span? {
   free_time.largest(try @window(elapsed), @busy())
+}
+
+pub fn Diary.largest_minutes(self, elapsed: Int) -> Int {
+  @largest_stretch(elapsed)?.minutes() else 0
 }
 
 // What's left of the shift. It shrinks a quarter of an hour at a time, so that the board's figures

@@ -69,7 +69,7 @@ export mutation offer(
 ) {
   own = unchanged_own(db, user, seen)
   times = checked_times(own, starts, db.settings.elapsed(own.place.date, now))
-  most = own.appointment.details.price
+  most = own.appointment.to_pay()
   if discount > most {
     fail calls.invalid("Ask for {db.settings.currency.text(most)} or less.", field: "discount")
   }

@@ -1,0 +1,55 @@
+// Tries one offered move on its own. The board's suggestions and the desk's Accept both go by this.
+import ../share/appointment { Appointment, Offer, has_notice }
+import ../share/clock { Minute, Span, minutes_in_day }
+import ./diary { Diary, is_open_for }
+
+pub type Obstacle =
+  | not_offered
+  | too_late
+  | outside_hours
+  | taken(by_client: Text)
+  | client_is_busy
+  | no_gain
+
+pub type Outcome = helps(after: Diary) | ruled_out(Obstacle)
+
+// Returns the diary as it would be if this appointment began at `start`, if that's worth
+// suggesting. `elsewhere` has the client's appointments with other therapists that day.
+pub fn try_move(diary: Diary, id: Str, start: Minute, elsewhere: [Span], elapsed: Int) -> Outcome {
+  booked = diary.appointments.get(id) else return :ruled_out(:not_offered)
+  offer = booked.offer else return :ruled_out(:not_offered)
+  if not offer.starts.has(start) { return :ruled_out(:not_offered) }
+  if not has_notice(min(booked.start, start), elapsed) { return :ruled_out(:too_late) }
+
+  end = start + booked.details.minutes
+  if end > minutes_in_day { return :ruled_out(:outside_hours) }
+  span = Span { start, end }
+  if not is_open_for(diary.hours, span) { return :ruled_out(:outside_hours) }
+  if diary.clash(id, span) is some(other) { return :ruled_out(:taken(other.details.client_name)) }
+  if elsewhere.any(other => other.overlaps(span)) { return :ruled_out(:client_is_busy) }
+
+  var after = copy diary
+  after.appointments[id] = Appointment {
+    ..booked,
+    start,
+    discount: booked.discount + offer.discount,
+    offer: none,
+  }
+
+  if after.largest_minutes(elapsed) <= diary.largest_minutes(elapsed) {
+    return :ruled_out(:no_gain)
+  }
+
+  :helps(after)
+}
+
+pub fn Obstacle.text(self) -> Text {
+  match self {
+    :not_offered => "The client doesn't offer that time."
+    :too_late => "That's less than an hour's notice."
+    :outside_hours => "The therapist isn't working then."
+    :taken(by_client) => "That overlaps {by_client}."
+    :client_is_busy => "The client has another appointment then."
+    :no_gain => "The largest free stretch would be no longer."
+  }
+}
