@@ -8,6 +8,7 @@ import ./access
 import ./bookings { Booking }
 import ./diary { Diary }
 import ./state { Place, State, Therapist }
+import ./suggestions { TriedOffer }
 
 // One therapist's day. `bookings` and `free` are in order of time.
 pub data Column {
@@ -17,7 +18,8 @@ pub data Column {
   bookings: List<Booking>,
   free: List<Span>,
   largest: Span?,
-  may_plan: Bool,  // whether it takes new bookings and hours
+  offers: List<TriedOffer>,
+  may_plan: Bool,  // whether it takes new bookings, hours and moves
 }
 
 // `elapsed` is how many minutes ago `date` began.
@@ -44,14 +46,22 @@ export query day(staff: Staff, db: State, now: Now, date: time.Date?) -> Board {
     (therapist, place) = (row.value(), Place { date: shown, therapist_id: row.key() })
     diary = access.diary_at(db, staff, place)
     if therapist.has_left and diary.appointments.is_empty() { continue }
-    board.columns.push(column(board, place, therapist, diary))
+    board.columns.push(column(db, staff, board, place, therapist, diary))
   }
 
   board
 }
 
-fn column(board: Board, place: Place, therapist: Therapist, diary: Diary) -> Column {
+fn column(
+  db: State,
+  staff: Staff,
+  board: Board,
+  place: Place,
+  therapist: Therapist,
+  diary: Diary,
+) -> Column {
   bookings = diary.appointments.map((id, appointment) => Booking { id, place, appointment })
+  may_plan = not therapist.has_left and board.date >= board.today
   Column {
     place,
     therapist: therapist.profile.name,
@@ -59,6 +69,11 @@ fn column(board: Board, place: Place, therapist: Therapist, diary: Diary) -> Col
     bookings: bookings.sorted_by(booking => booking.appointment.start),
     free: diary.free_stretches(board.elapsed),
     largest: diary.largest_stretch(board.elapsed),
-    may_plan: not therapist.has_left and board.date >= board.today,
+    offers: if may_plan {
+      suggestions.for_diary(db, staff, place, diary, board.elapsed)
+    } else {
+      []
+    },
+    may_plan,
   }
 }

@@ -72,7 +72,7 @@ export mutation set_hours(
   hours
 }
 
-fn check_can_plan(db: State, place: Place, now: Moment) {
+pub fn check_can_plan(db: State, place: Place, now: Moment) {
   _ = therapists.current_profile(db, place.therapist_id)
   if place.date < db.settings.today(now) { fail calls.invalid("That day has already passed.") }
 }

@@ -6,6 +6,7 @@ import ./account_mail
 import ./board
 import ./bookings
 import ./clients
+import ./moves
 import ./people
 import ./preferences
 import ./reset
@@ -27,6 +28,7 @@ pub fn add(edit router: backend.Router) {
   board.add_routes(edit router)
   bookings.add_routes(edit router)
   clients.add_routes(edit router)
+  moves.add_routes(edit router)
   people.add_routes(edit router)
   preferences.add_routes(edit router)
   reset.add_routes(edit router)

@@ -8,7 +8,9 @@ import ./account { signed_in }
 import ./board { Column }
 import ./bookings { Booking }
 import ./diary { at, details_for, span }
+import ./moves
 import ./state { Place, Profile }
+import ./suggestions { Move }
 import ./therapists
 import ./visits { Visit }
 
@@ -55,6 +57,13 @@ pub fn Salon.lines(self) -> List<Text> {
   @column().bookings
     .map(it => "{it.appointment.details.client_name} {it.appointment.span().text()}")
 }
+
+pub fn Salon.best_move(self, name: Str) -> Move {
+  tried = @column().offers.first_where(it => it.booking.appointment.details.client_name == name)
+  copy (tried else panic("no offer")).suggestions[0].move
+}
+
+pub fn accepting(move: Move) -> ExportCall<()> { Server.moves.accept(Seen.of(move)) }
 
 // The client's earliest appointment.
 pub fn visit_of(client: TestClient) -> Visit {

@@ -115,6 +115,27 @@ pub State is saved_state.Stored {
 
     kept_offers = tx.keeps_rule("only the client can post an offer", clients_make_offers)
     proved require kept_offers
+
+    as_offered = diaries.all_changes(before.diaries, (_, was, new) => {
+      diary_rules.moves_are_as_offered(opened(was), opened(new))
+    })
+
+    kept_as_offered = tx.keeps_rule("a client is moved only as they offer", as_offered)
+    proved require kept_as_offered
+
+    with_notice = diaries.all_changes(before.diaries, ((date, _), was, new) => {
+      diary_rules.moves_have_notice(opened(was), opened(new), settings.elapsed(date, tx.now))
+    })
+
+    kept_notice = tx.keeps_rule("nobody is moved without an hour's notice", with_notice)
+    proved require kept_notice
+
+    moves_help = diaries.all_changes(before.diaries, ((date, _), was, new) => {
+      diary_rules.moves_lengthen(opened(was), opened(new), settings.elapsed(date, tx.now))
+    })
+
+    kept_helpful = tx.keeps_rule("a move lengthens the largest free stretch", moves_help)
+    proved require kept_helpful
   }
 }
 

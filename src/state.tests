@@ -1,26 +1,32 @@
 // These tests break each rule in `State.rules` on purpose. The mutations never do, so nothing else
 // would notice if a rule were weakened or removed.
-import ../share/appointment { Offer }
+import ../share/appointment { Appointment, Offer }
 import ../share/hours { nine_to_five }
+import ../share/money { Amount }
 import ./diary { at, details_for, sample_diary }
 
 const place = Place { date: time.Date { year: 2027, month: 3, day: 2 }, therapist_id: "mia" }
 
 fn person(name: Str) -> Person { Person { name, email: "{name}@example.com" } }
 
-// Ann is booked for 10:00, and offers 09:00 or 16:30 for 5.00. Bo is booked for 12:00.
+// Ann is booked for 10:00, and offers 09:00 or 10:30 for 5.00. Bo is booked for 12:00.
 fn sample_state() -> State {
   var sample = State {}, diary = sample_diary()
   for name in ["ann", "bo", "desk"] { sample.people.put(name, person(name)) }
-  diary.appointments["ann"].offer = Offer { starts: [at("09:00"), at("16:30")], discount: 5.00 }
+  diary.appointments["ann"].offer = Offer { starts: [at("09:00"), at("10:30")], discount: 5.00 }
   sample.save_diary(place, diary)
   sample
 }
 
 // Returns the name of the rule that this edit breaks, or "".
-fn broken_rule(user_id: Str, role: Role, make_edit: fn(edit State)) -> Text {
+fn broken_rule(
+  user_id: Str,
+  role: Role,
+  now: Moment = Moment.epoch(),
+  make_edit: fn(edit State),
+) -> Text {
   before = sample_state()
-  var after = copy before, tx = saved_state.fake_tx(user_id, Moment.epoch(), role.rank())
+  var after = copy before, tx = saved_state.fake_tx(user_id, now, role.rank())
   make_edit(edit after)
   saved_state.run_rules(before, after, edit tx)
   broken = tx.broken_rule else return ""
@@ -28,8 +34,8 @@ fn broken_rule(user_id: Str, role: Role, make_edit: fn(edit State)) -> Text {
 }
 
 // The same for an edit of the sample's diary, by "desk" or by a client.
-fn broken_by(user_id: Str, make_edit: fn(edit Diary)) -> Text {
-  broken_rule(user_id, if user_id == "desk" { :receptionist } else { :client }, db => {
+fn broken_by(user_id: Str, now: Moment = Moment.epoch(), make_edit: fn(edit Diary)) -> Text {
+  broken_rule(user_id, if user_id == "desk" { :receptionist } else { :client }, now, db => {
     var diary = opened(db.diaries.get(place.key()))
     make_edit(edit diary)
     db.save_diary(place, diary)
@@ -79,4 +85,37 @@ test "only the client can post an offer, and it doesn't outlive its terms" {
     .contains("only the client")
   expect broken_by("desk", diary => { diary.appointments["ann"].details.minutes = 45 })
     .contains("only the client")
+}
+
+fn force_move(edit diary: Diary, id: Str, start: Str, discount: Amount) {
+  diary.appointments[id] = Appointment { ..diary.find(id), start: at(start), discount, offer: none }
+}
+
+test "a client is moved only to a time that they offer, at their discount" {
+  expect broken_by("desk", diary => force_move(edit diary, "ann", "09:00", 5.00)) == ""
+  wrong: (Str, Str, Amount) = each(
+    ("ann", "16:00", 5.00),
+    ("ann", "09:00", 4.99),
+    ("ann", "09:00", 5.01),
+    ("ann", "10:00", 5.00),
+    ("cy", "16:00", 0.00),
+  )
+  expect broken_by("desk", diary => force_move(edit diary, wrong.0, wrong.1, wrong.2))
+    .contains("as they offer")
+}
+
+test "nobody is moved without an hour's notice" {
+  eight_o_clock = place.date.start_of_day() + 8h
+  expect broken_by(
+    "desk",
+    eight_o_clock - 1s,
+    diary => force_move(edit diary, "ann", "09:00", 5.00),
+  ) == ""
+  expect broken_by("desk", eight_o_clock, diary => force_move(edit diary, "ann", "09:00", 5.00))
+    .contains("notice")
+}
+
+test "a move lengthens the largest free stretch" {
+  expect broken_by("desk", diary => force_move(edit diary, "ann", "10:30", 5.00))
+    .contains("lengthens")
 }

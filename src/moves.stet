@@ -1,0 +1,39 @@
+// Accepting a suggested move.
+import calls { Seen }
+import server/backend { Staff, Tx }
+import ./access
+import ./bookings { Booking }
+import ./state { State }
+import ./suggestions { Move, client_elsewhere }
+import ./trial { try_move }
+
+// The move is tried again on the diary as it is now. `seen` only says which one is meant, and what
+// the desk took it to cost and gain.
+export mutation accept(staff: Staff, edit db: State, edit tx: Tx, seen: Seen<Move>) {
+  Booking { id, place, .. } = seen.value.booking
+  start = seen.value.start
+  bookings.check_can_plan(db, place, tx.now)
+  diary = access.diary_at(db, staff, place)
+  appointment = diary.find(id)
+  elapsed = db.settings.elapsed(place.date, tx.now)
+
+  after = match try_move(
+    diary,
+    id,
+    start,
+    client_elsewhere(db, staff, place, appointment),
+    elapsed,
+  ) {
+    :helps(moved) => moved
+    :ruled_out(obstacle) =>
+      fail calls.invalid("{appointment.details.client_name} wasn't moved. {obstacle.text()}")
+  }
+
+  gain = after.largest_minutes(elapsed) - diary.largest_minutes(elapsed)
+  seen.check_unchanged(
+    Move { booking: Booking { id, place, appointment }, start, gain },
+    message: "The offer or the diary has changed, so nobody was moved. Check the move again.",
+  )
+
+  db.save_diary(place, after)
+}
