@@ -32,6 +32,9 @@ pub fn Appointment.span(self) -> Span { Span { start: @start, end: @start + @det
 
 pub fn Appointment.to_pay(self) -> Money { @details.price - @discount }
 
+// The discount in the open offer, if there is one.
+pub fn Appointment.asked(self) -> Amount { @offer?.discount else 0.00 }
+
 pub fn Appointment.is_for(self, address: Str) -> Bool {
   claim result == (@details.client_email is some(booked_under) and booked_under == address)
 

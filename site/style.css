@@ -48,4 +48,11 @@ fieldset[name=code] { display: contents }
 
 /* The board */
 main.flow:has(.board) { max-width: 92rem }
-.board { display: grid; align-items: start; gap: 1.5rem }
+.board { display: grid; grid-template-columns: minmax(0, 1fr); align-items: start; gap: 1.5rem }
+.moves h3 { margin-bottom: 0 }
+.moves > hgroup p { font-size: 0.85rem }
+
+@media (width >= 62rem) {
+  .board { grid-template-columns: minmax(0, 1fr) 23rem }
+  .moves { order: 1 }
+}

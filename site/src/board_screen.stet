@@ -4,6 +4,7 @@ import ../../share/dates { date_text, relative_text }
 import ../../src/board
 import ./diary_grid { DiaryGrid }
 import ./layout { Shell }
+import ./move_panel { MovePanel }
 import ./week_strip { WeekStrip }
 
 view BoardScreen(day: time.Date? = none) at "/board" in Shell {
@@ -26,6 +27,9 @@ view BoardScreen(day: time.Date? = none) at "/board" in Shell {
       <a class="button primary" href="/studio">"Set up the studio"</a>
     </div>
   } else {
-    <div class="board"><DiaryGrid board={@shown}/></div>
+    <div class="board">
+      <MovePanel board={@shown}/>
+      <DiaryGrid board={@shown}/>
+    </div>
   }
 }

@@ -1,0 +1,66 @@
+// The day's offers: first the moves that are worth a look, and then those that don't help.
+import ../../share/clock { time_text }
+import ../../share/money { Currency }
+import ../../src/board { Board, Column }
+import ../../src/suggestions { TriedOffer }
+import ./move_card { MoveCard, RuledOutList }
+
+data Entry { column: Column, tried: TriedOffer }
+
+pub view MovePanel(board: Board) {
+  live entries = entries_of(board)
+  live helpful = @entries.filter(it => not it.tried.suggestions.is_empty()).sorted_by(it => rank(it.tried))
+  live others = @entries.filter(it => it.tried.suggestions.is_empty())
+
+  <aside class="moves stack" aria-label="Offers">
+    <hgroup>
+      <h2>"Suggested moves"</h2>
+      <p>"Each is tried on its own. Accept one, and the rest are worked out again."</p>
+    </hgroup>
+    if @helpful.is_empty() {
+      <p class="empty">
+        if board.date < board.today {
+          "This day has passed."
+        } else if @entries.is_empty() {
+          "No offers are open for this day. Clients post them from their own page."
+        } else {
+          "None of the open offers would lengthen a largest free stretch."
+        }
+      </p>
+    }
+    for entry in @helpful key entry.tried.booking.id {
+      <MoveCard tried={entry.tried} column={entry.column} currency={board.currency}/>
+    }
+    if not @others.is_empty() {
+      <h3>"Offers that don't help now"</h3>
+      <ul class="list unhelpful">
+        for entry in @others key entry.tried.booking.id {
+          <UnhelpfulOffer entry={entry} currency={board.currency}/>
+        }
+      </ul>
+    }
+  </aside>
+}
+
+view UnhelpfulOffer(entry: Entry, currency: Currency) {
+  live appointment = entry.tried.booking.appointment
+
+  <li>
+    <div>
+      <b>{@appointment.details.client_name}</b>
+      <small>
+        "{time_text(@appointment.start)} with {entry.column.therapist}, for {currency.text(@appointment.asked())} off"
+      </small>
+      <RuledOutList ruled_out={entry.tried.ruled_out}/>
+    </div>
+  </li>
+}
+
+fn entries_of(board: Board) -> List<Entry> {
+  board.columns.flat_map(column => column.offers.map(tried => Entry { column, tried }))
+}
+
+// The greatest gain comes first, and then the smallest discount.
+fn rank(tried: TriedOffer) -> (Int, Int) {
+  (-(tried.suggestions.first()?.move.gain else 0), tried.booking.appointment.asked().units)
+}
