@@ -56,3 +56,8 @@ main.flow:has(.board) { max-width: 92rem }
   .board { grid-template-columns: minmax(0, 1fr) 23rem }
   .moves { order: 1 }
 }
+
+/* A client's offer */
+.offer-dialog { width: 34rem }
+.offer-dialog .part { margin-bottom: 0.4rem }
+.chips.times { display: grid; grid-template-columns: repeat(4, 1fr); text-align: center }

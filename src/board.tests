@@ -13,7 +13,8 @@ test "the board draws each appointment and gap where it belongs" with test_tabs 
     mia.book("Ann", "10:00", 30)
     zoe.book("Cy", "09:00", 45)
     tab = mia.desk.open_tab("/board?day=2027-03-02")
-    expect tab.texts(css(".board-header hgroup > *")) == ["Tuesday 2 March", "Tomorrow · 3 appointments"]
+    expect tab.texts(css(".board-header hgroup > *"))
+      == ["Tuesday 2 March", "Tomorrow · 3 appointments"]
     expect tab.texts(css(".block b")) == ["10:00 Ann", "14:00 Bo", "09:00 Cy"]
     expect tab.texts(css(".gap span")) == ["1 h", "3 h 30 min", "2 h", "7 h 15 min"]
     expect tab.texts(css(".gap.largest span")) == ["3 h 30 min", "7 h 15 min"]
@@ -27,7 +28,8 @@ test "the board draws each appointment and gap where it belongs" with test_tabs 
 test "the desk starts on today, and can go to any other day" with test_tabs {
   play(() => {
     tab = salon().desk.open_tab("/")
-    expect tab.texts(css(".board-header hgroup > *")) == ["Monday 1 March", "Today · 0 appointments"]
+    expect tab.texts(css(".board-header hgroup > *"))
+      == ["Monday 1 March", "Today · 0 appointments"]
     tab.click("Sunday 7 March")
     expect tab.is_visible("Day off") and tab.count(css(".gap")) == 0
     tab.click("Next week")

@@ -1,12 +1,14 @@
 import calls { Edit }
-import server/scenarios { anonymous, wait }
+import test_tabs { css }
+import server/scenarios { anonymous, becomes_true, wait }
 import ../share/appointment { Details }
 import ./account { joined }
 import ./bookings
 import ./diary { at, details_for, span }
 import ./main { play }
+import ./moves { with_offer }
 import ./people { invited }
-import ./salon { monday, offer_call, offer_times, salon, visit_of }
+import ./salon { accepting, monday, offer_call, offer_times, salon, visit_of }
 
 with scenarios
 
@@ -101,5 +103,83 @@ test "correcting a name keeps the offer, but new terms end it" {
     _ = mia.desk.send(Server.bookings.correct(mia.place, seen.id, Edit.of(renamed, changed)))
     expect mia.booking_of("Anne").appointment.offer is none
     expect ann.send(offer_call(seen, ["09:00"], 1.00)) fails _
+  })
+}
+
+// ## Through the page
+
+test "a client picks times, names a discount, and changes their mind" with test_tabs {
+  play(() => {
+    (mia, ann) = (salon(), joined("ann"))
+    mia.book("Ann", "10:00", 60)
+    mia.book("Bo", "12:00", 30)
+    tab = ann.open_tab("/")
+    expect tab.texts(css(".summary :is(p, h2)"))
+      == ["Tuesday 2 March · Tomorrow", "10:00–11:00", "Half leg with Mia", "£30"]
+
+    tab.click("Offer to move")
+    expect tab.count(css(".times label")) == 28 and not tab.is_visible("16:15")
+    tab.type("Discount you'd want (£)", "4.50")
+    expect tab.has_text(css("dialog"), "you pay £25.50 instead of £30.")
+    tab.click("Post offer")
+    expect tab.is_visible("Pick at least one time.")
+    tab.click("Any time in the morning")
+    tab.click("09:15")
+    tab.click("16:00")
+    tab.click("Post offer")
+    expect tab.is_visible("You'd move for £4.50 off")
+    expect tab.texts(css(".offered li")).join(" ")
+      == "09:00 09:30 09:45 10:15 10:30 10:45 11:00 11:15 11:30 11:45 16:00"
+
+    tab.click("Change offer")
+    tab.click("09:15")
+    tab.click("Clear the morning")
+    tab.click("Post offer")
+    expect mia.booking_of("Ann").appointment.offer
+      == Offer { starts: [at("16:00")], discount: 4.50 }
+    tab.click("Withdraw")
+    expect mia.booking_of("Ann").appointment.offer is none and tab.is_visible("Offer to move")
+    expect not tab.received_text().contains("bo@example.com")
+  })
+}
+
+test "a client's open page shows their new time and discount" with test_tabs {
+  play(() => {
+    (mia, ann) = with_offer()
+    tab = ann.open_tab("/")
+    mia.desk.send(accepting(mia.best_move("Ann")))
+    expect becomes_true(5s, () => tab.texts(css(".visit h2")) == ["09:00–09:30"])
+    expect tab.texts(css(".price > *, .moved"))
+      == ["£30", "£25", "First booked for 12:00. You get £5 off for moving."]
+    expect tab.has_text(css("main hgroup"), "has saved you £5.")
+
+    tab.close()
+    wait(23h + 30m)
+    later = ann.open_tab("/")
+    expect later.is_visible("This time is settled. See you then!")
+    later.close()
+    wait(1h)
+    expect ann.open_tab("/").texts(css(".earlier :is(small, span)"))
+      == ["Tuesday 2 March 2027, 09:00", "£5 off", "£25"]
+  })
+}
+
+test "a client who is moved while editing their offer doesn't post another unawares"
+    with test_tabs {
+  play(() => {
+    (mia, ann) = with_offer()
+    tab = ann.open_tab("/")
+    tab.click("Change offer")
+    tab.click("16:00")
+    mia.desk.send(accepting(mia.best_move("Ann")))
+    wait(5s)
+    tab.click("Post offer")
+    expect visit_of(ann).appointment.offer is none and tab.has_text(css("body"), "changed")
+  })
+}
+
+test "a client with no appointments is told how to get one" with test_tabs {
+  play(() => {
+    expect joined("ann").open_tab("/").has_text(css(".empty"), "give the studio ann@example.com")
   })
 }

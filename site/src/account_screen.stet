@@ -7,6 +7,7 @@ view AccountScreen() at "/account" in Shell {
 
   <title>"Your account"</title>
   <h1>"Your account"</h1>
+  <p><a href="/appointments">"Your own appointments"</a></p>
   <form
     class="card form-card"
     on.submit={

@@ -11,6 +11,7 @@ import ./people_screen
 import ./reset_screens
 import ./sign_in { SignInForm }
 import ./studio_screen
+import ./visits_screen
 
 // The page's settings, which an ordinary app leaves as they are.
 const config = site.Config {}
@@ -20,7 +21,7 @@ view Home() at "/" in Shell {
   live me = await Server.account.me()
 
   task go_on {
-    router.replace(if @me.is_staff { "/board" } else { "/account" })
+    router.replace(if @me.is_staff { "/board" } else { "/appointments" })
   }
 }
 

@@ -8,7 +8,9 @@ pub view DayBar(hours: Hours, others: [Span], moving: Span, largest: Span?) {
     role="img"
     aria-label="Appointment {moving.text()}, largest free stretch {largest?.text() else "none"}"
   >
-    if hours.break_time is some(taken) { <Part span={taken} shift={hours.shift} class="on-break"/> }
+    if hours.break_time is some(taken) {
+      <Part span={taken} shift={hours.shift} class="on-break"/>
+    }
     for other in others key other.start { <Part span={other} shift={hours.shift} class="booked"/> }
     <Part span={moving} shift={hours.shift} class="moving"/>
     if largest is some(stretch) { <Part span={stretch} shift={hours.shift} class="free"/> }

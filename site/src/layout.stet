@@ -41,6 +41,10 @@ pub view Shell(children: view()) in Layout {
           </a>
           <a href="/studio" aria-current={current("studio")}><Icon name={icons.store}/>"Studio"</a>
           <a href="/people" aria-current={current("people")}><Icon name={icons.users}/>"People"</a>
+        } else {
+          <a href="/appointments" aria-current={current("appointments")}>
+            <Icon name={icons.calendar_days}/>"Appointments"
+          </a>
         }
         <a href="/account" aria-current={current("account")}>
           <Icon name={icons.circle_user}/>

@@ -15,7 +15,10 @@ pub view MoveCard(tried: TriedOffer, column: Column, currency: Currency) {
   live appointment = tried.booking.appointment
   live name = @appointment.details.client_name
 
-  chosen = tried.suggestions.first_where(it => it.move.start == @picked) else tried.suggestions.first() else return
+  chosen = tried.suggestions.first_where(it => it.move.start == @picked)
+    else tried.suggestions.first()
+    else return
+
   <article class="card move" aria-label="{@name}'s move">
     <header>
       <div>
@@ -30,7 +33,11 @@ pub view MoveCard(tried: TriedOffer, column: Column, currency: Currency) {
       if tried.suggestions.size == 1 {
         <b>{time_text(chosen.move.start)}</b>
       } else {
-        <select aria-label="New time for {@name}" value={chosen.move.start} on.change={@picked = value}>
+        <select
+          aria-label="New time for {@name}"
+          value={chosen.move.start}
+          on.change={@picked = value}
+        >
           for other in tried.suggestions key other.move.start {
             <option value={other.move.start}>
               "{time_text(other.move.start)} (+{length_text(other.move.gain)})"
@@ -41,7 +48,10 @@ pub view MoveCard(tried: TriedOffer, column: Column, currency: Currency) {
     </div>
     <Comparison suggestion={chosen} column={column}/>
     if chosen.makes_room_for is some(treatment) {
-      <p class="room"><Icon name={icons.sparkles}/>"Makes room for {treatment.name} ({currency.text(treatment.price)})"</p>
+      <p class="room">
+        <Icon name={icons.sparkles}/>
+        "Makes room for {treatment.name} ({currency.text(treatment.price)})"
+      </p>
     }
     <footer>
       <AcceptButton key={chosen.move.start} move={chosen.move} currency={currency}/>
@@ -64,9 +74,17 @@ view Comparison(suggestion: Suggestion, column: Column) {
   live landing = Span { start: @start, end: @start + @booking.appointment.details.minutes }
 
   hours = column.hours else return
+
   <dl class="comparison">
     <dt>"Now"</dt>
-    <dd><DayBar hours={hours} others={@others} moving={@booking.appointment.span()} largest={column.largest}/></dd>
+    <dd>
+      <DayBar
+        hours={hours}
+        others={@others}
+        moving={@booking.appointment.span()}
+        largest={column.largest}
+      />
+    </dd>
     <dd class="length">{length_text(column.largest?.minutes() else 0)}</dd>
     <dt>"After"</dt>
     <dd><DayBar hours={hours} others={@others} moving={@landing} largest={suggestion.stretch}/></dd>

@@ -9,7 +9,8 @@ data Entry { column: Column, tried: TriedOffer }
 
 pub view MovePanel(board: Board) {
   live entries = entries_of(board)
-  live helpful = @entries.filter(it => not it.tried.suggestions.is_empty()).sorted_by(it => rank(it.tried))
+  live helpful =
+    @entries.filter(it => not it.tried.suggestions.is_empty()).sorted_by(it => rank(it.tried))
   live others = @entries.filter(it => it.tried.suggestions.is_empty())
 
   <aside class="moves stack" aria-label="Offers">
