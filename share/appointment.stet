@@ -28,7 +28,13 @@ pub data Appointment {
   where start + details.minutes <= minutes_in_day
     and discount + (offer?.discount else 0.00) <= details.price
 
-pub fn Appointment.span(self) -> Span { Span { start: @start, end: @start + @details.minutes } }
+pub fn Appointment.span(self) -> Span { @span_from(@start) }
+
+pub fn Appointment.span_from(self, start: Minute) -> Span {
+  Span { start, end: start + @details.minutes }
+}
+
+pub fn Appointment.has_moved(self) -> Bool { @start != @booked_start or @discount > 0.00 }
 
 pub fn Appointment.to_pay(self) -> Money { @details.price - @discount }
 
@@ -59,7 +65,7 @@ pub fn Appointment.other_starts(self, hours: Hours?, elapsed: Int) -> List<Minut
   if not has_notice(@start, elapsed) { return starts }
 
   for start in 0..=minutes_in_day - @details.minutes by quarter_hour {
-    fits = worked.allow(Span { start, end: start + @details.minutes })
+    fits = worked.allow(@span_from(start))
     if fits and start != @start and has_notice(start, elapsed) { starts.push(start) }
   }
 

@@ -46,15 +46,30 @@ fieldset[name=code] { display: contents }
 .chips label:has(:checked) { border-color: var(--primary); background: var(--primary); color: var(--primary-foreground) }
 .chips label:has(:focus-visible) { outline: 2px solid var(--ring); outline-offset: 2px }
 
-/* The board */
-main.flow:has(.board) { max-width: 92rem }
+.note { padding: 0.6rem 0.8rem; border-radius: var(--radius) }
+.note.free { background: var(--free); color: var(--free-text) }
+.note.flexible { background: var(--flexible); color: var(--flexible-text) }
+
+/* The board is wider than the other screens, so the bar on top always fills the window. */
+.shell > header { padding-inline: clamp(1rem, 2.8vw, 2.5rem) }
+main.flow:has(.board) { max-width: 100rem }
 .board { display: grid; grid-template-columns: minmax(0, 1fr); align-items: start; gap: 1.5rem }
 .moves h3 { margin-bottom: 0 }
 .moves > hgroup p { font-size: 0.85rem }
+.move-cards { display: grid; gap: 0.75rem }
+.move-cards:empty { display: none }
 
+/* On a wide screen the diaries stay in view while the moves scroll, to show each one's preview. */
 @media (width >= 62rem) {
   .board { grid-template-columns: minmax(0, 1fr) 23rem }
   .moves { order: 1 }
+  .diaries { position: sticky; top: 4rem }
+}
+
+/* On a narrow one the moves scroll sideways, so that the diaries aren't far below. */
+@media (width < 62rem) {
+  .move-cards { grid-auto-flow: column; grid-auto-columns: min(21rem, 92%); align-items: start; overflow-x: auto; scroll-snap-type: x proximity }
+  .move-cards > * { scroll-snap-align: start }
 }
 
 /* A client's offer */

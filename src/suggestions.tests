@@ -40,11 +40,19 @@ test "a card shows what the move gains and costs, for each time that helps" with
     expect tab.texts(css(".ruled-out li"))
       == ["11:00 The largest free stretch would be no longer.", "14:15, 14:30 That overlaps Bo."]
 
+    tab.hover(css(".move h3"))
+    expect tab.texts(css(".preview span, .preview .who")) == ["4 h 30 min", "09:00 Ann"]
+    expect tab.texts(css(".tag")) == ["£5"]
+
     tab.click("Accept for £5, and move Ann")
     expect tab.is_visible("Move Ann from 12:00 to 09:00?")
     tab.click("Move")
     expect tab.is_visible("Ann is moved from 12:00 to 09:00.")
     expect tab.texts(css(".block b")) == ["09:00 Ann", "14:00 Bo"] and tab.count(css(".move")) == 0
+    expect tab.is_visible("Tomorrow · 2 appointments · 1 moved, for £5 off")
+    expect tab.texts(css(".tag")) == ["−£5"]
+    tab.click("Ann, 09:00–09:30")
+    expect tab.is_visible("First booked for 12:00, and moved for £5 off. They pay £25.")
   })
 }
 

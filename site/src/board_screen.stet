@@ -1,7 +1,8 @@
 // The desk's screen for one day.
 import time
 import ../../share/dates { date_text, relative_text }
-import ../../src/board
+import ../../share/money { Money }
+import ../../src/board { Board }
 import ./diary_grid { DiaryGrid }
 import ./layout { Shell }
 import ./move_panel { MovePanel }
@@ -9,15 +10,12 @@ import ./week_strip { WeekStrip }
 
 view BoardScreen(day: time.Date? = none) at "/board" in Shell {
   live shown = await Server.board.day(day)
-  live booked = @shown.columns.sum(column => column.bookings.size)
 
   <title>{date_text(@shown.date)}</title>
   <header class="board-header">
     <hgroup>
       <h1>{date_text(@shown.date)}</h1>
-      <p>
-        "{relative_text(@shown.date, @shown.today)} · {@booked.with_noun("appointment", "appointments")}"
-      </p>
+      <p>{summary(@shown)}</p>
     </hgroup>
     <WeekStrip date={@shown.date} today={@shown.today}/>
   </header>
@@ -32,4 +30,19 @@ view BoardScreen(day: time.Date? = none) at "/board" in Shell {
       <DiaryGrid board={@shown}/>
     </div>
   }
+}
+
+fn summary(board: Board) -> Text {
+  booked = board.columns.flat_map(column => column.bookings).map(it => it.appointment)
+  var parts: List<Text> = [
+    relative_text(board.date, board.today),
+    booked.size.with_noun("appointment", "appointments"),
+  ]
+  moved = booked.filter(it => it.has_moved())
+  if not moved.is_empty() {
+    given = Money.units(moved.sum(it => it.discount.units))
+    parts.push("{moved.size} moved, for {board.currency.text(given)} off")
+  }
+
+  parts.join(" · ")
 }

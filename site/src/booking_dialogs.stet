@@ -2,7 +2,7 @@
 import calls
 import editing { Draft }
 import widgets/dialog
-import ../../share/appointment { Details }
+import ../../share/appointment { Appointment, Details }
 import ../../share/clock { Minute, time_text }
 import ../../share/dates { date_text }
 import ../../share/hours { nine_to_five }
@@ -68,6 +68,7 @@ pub view BookingEditor(booking: Booking, therapist: Str, currency: Currency, on.
         <h2>"{@appointment.span().text()} with {therapist}"</h2>
         <p>"{date_text(booking.place.date)}. For another time, cancel it and book again."</p>
       </hgroup>
+      <MoveNotes appointment={@appointment} currency={currency}/>
       <DetailsFields details={edit @draft} currency={currency}/>
       <footer>
         <button class="primary">"Save"</button>
@@ -78,6 +79,19 @@ pub view BookingEditor(booking: Booking, therapist: Str, currency: Currency, on.
       </footer>
     </form>
   </dialog.Dialog>
+}
+
+view MoveNotes(appointment: Appointment, currency: Currency) {
+  if appointment.has_moved() {
+    <p class="note free">
+      "First booked for {time_text(appointment.booked_start)}, and moved for {currency.text(appointment.discount)} off. They pay {currency.text(appointment.to_pay())}."
+    </p>
+  }
+  if appointment.offer is some(offer) {
+    <p class="note flexible">
+      "Would move for {currency.text(offer.discount)} off, to {offer.starts.map(time_text).join(", ")}. Changing anything but the name ends this offer."
+    </p>
+  }
 }
 
 pub view DayHoursEditor(column: Column, on.close) {

@@ -1,11 +1,11 @@
 // The therapists' diaries side by side, drawn to scale against one clock.
 import avatar { Avatar }
 import icons { Icon }
-import ../../share/clock { Minute, Span, length_text, time_text }
+import ../../share/clock { Minute, Span, time_text }
 import ../../share/hours { nine_to_five }
 import ../../src/board { Board, Column }
-import ../../src/bookings { Booking }
 import ./booking_dialogs { BookingEditor, DayHoursEditor, NewBooking }
+import ./diary_track { Track, pixels }
 
 pub view DiaryGrid(board: Board) {
   live axis = axis_for(board.columns)
@@ -31,7 +31,13 @@ view DiaryColumn(column: Column, axis: Span, board: Board) {
 
   <div class="diary" role="group" aria-label="{column.therapist}'s diary">
     <ColumnHeader column={column} on.open={@open = value}/>
-    <Track column={column} axis={axis} board={board} on.open={@open = value}/>
+    <Track
+      column={column}
+      axis={axis}
+      board={board}
+      on.book={@open = :new_booking(value)}
+      on.open={@open = :booking(value)}
+    />
   </div>
   match @open {
     some(:new_booking(start)) => <NewBooking
@@ -76,84 +82,16 @@ view ColumnHeader(column: Column, on.open: OpenDialog) {
     </div>
     if column.may_plan and column.hours is some(hours) {
       <button
-        class="small"
+        class="icon small"
+        title="Book an appointment"
         aria-label="Book with {column.therapist}"
         on.click={on.open(:new_booking(column.free.first()?.start else hours.shift.start))}
       >
         <Icon name={icons.plus}/>
-        "Book"
       </button>
     }
   </header>
 }
-
-view Track(column: Column, axis: Span, board: Board, on.open: OpenDialog) {
-  <div class="track" style.height="{pixels(axis.minutes())}px">
-    if column.hours is some(hours) {
-      <Placed span={hours.shift} axis={axis} class="shift"/>
-      if hours.break_time is some(taken) {
-        <Placed span={taken} axis={axis} class="break">"Break"</Placed>
-      }
-    }
-    for gap in column.free key gap.start {
-      <Placed span={gap} axis={axis}>
-        <Gap gap={gap} column={column} on.click={on.open(:new_booking(gap.start))}/>
-      </Placed>
-    }
-    for booking in column.bookings {
-      <Placed span={booking.appointment.span()} axis={axis}>
-        <Block booking={booking} on.click={on.open(:booking(booking.id))}/>
-      </Placed>
-    }
-    if axis.start < board.elapsed < axis.end {
-      <div class="now" style.top="{pixels(board.elapsed - axis.start)}px"></div>
-    }
-  </div>
-}
-
-view Placed(span: Span, axis: Span, children: view(), ...div) {
-  <div
-    class="placed"
-    class.short={span.minutes() < 30}
-    class.tiny={span.minutes() < 15}
-    style.top="{pixels(span.start - axis.start)}px"
-    style.height="{pixels(span.minutes())}px"
-    ...
-  >
-    children()
-  </div>
-}
-
-view Gap(gap: Span, column: Column, ...button) {
-  live is_largest = column.largest == gap
-
-  <button
-    class="plain gap"
-    class.largest={@is_largest}
-    disabled={not column.may_plan}
-    aria-label="Book with {column.therapist}, free {gap.text()}"
-    ...
-  >
-    if @is_largest { <b>"Largest free stretch "</b> }
-    <span>{length_text(gap.minutes())}</span>
-  </button>
-}
-
-view Block(booking: Booking, ...button) {
-  live details = booking.appointment.details
-
-  <button
-    class="plain block"
-    aria-label="{@details.client_name}, {booking.appointment.span().text()}"
-    ...
-  >
-    <b>"{time_text(booking.appointment.start)} {@details.client_name}"</b>
-    <span>{@details.treatment}</span>
-  </button>
-}
-
-// At this scale a quarter of an hour has room for one line of text.
-fn pixels(minutes: Int) -> F64 { F64(minutes) * 1.5 }
 
 // The whole hours that take in everyone's shift.
 fn axis_for(columns: [Column]) -> Span {

@@ -1,11 +1,12 @@
 .move { display: grid; gap: 0.7rem; padding: 1rem; font-variant-numeric: tabular-nums }
+.move > * { margin: 0 }
 header { display: flex; align-items: start; justify-content: space-between; gap: 0.75rem }
 header > div { min-width: 0; overflow-wrap: anywhere }
 h3 { margin: 0; font-size: 1.1rem }
 header p { font-size: 0.85rem }
 .gain { flex: none; padding: 0.2rem 0.65rem; border-radius: 2rem; background: var(--free); color: var(--free-text) }
 
-.times { display: flex; align-items: center; gap: 0.5rem }
+.times { display: flex; min-height: 2rem; align-items: center; gap: 0.5rem }
 .times b { font-size: 1.05rem }
 .times select { width: auto; font-weight: 600 }
 
@@ -16,7 +17,7 @@ header p { font-size: 0.85rem }
 .better { color: var(--free-text); font-weight: 650 }
 
 .room { display: flex; align-items: center; gap: 0.4rem; color: var(--free-text); font-size: 0.85rem }
-footer { display: flex; flex-wrap: wrap; align-items: center; gap: 0.4rem 0.75rem }
+footer { display: flex; justify-content: space-between; flex-wrap: wrap; align-items: center; gap: 0.4rem 0.75rem }
 details { padding: 0; border: 0 }
 summary { padding: 0; color: var(--muted-foreground); font-size: 0.8rem; font-weight: 400 }
 

@@ -3,12 +3,13 @@ import calls
 import icons { Icon }
 import widgets/dialog
 import widgets/toasts
-import ../../share/clock { Minute, Span, length_text, time_text }
+import ../../share/clock { Minute, length_text, time_text }
 import ../../share/money { Currency, Money }
 import ../../src/board { Column }
 import ../../src/moves
 import ../../src/suggestions { Move, RuledOut, Suggestion, TriedOffer }
 import ./day_bar { DayBar }
+import ./preview
 
 pub view MoveCard(tried: TriedOffer, column: Column, currency: Currency) {
   var picked: Minute? = none
@@ -19,7 +20,15 @@ pub view MoveCard(tried: TriedOffer, column: Column, currency: Currency) {
     else tried.suggestions.first()
     else return
 
-  <article class="card move" aria-label="{@name}'s move">
+  <div
+    class="card move"
+    role="group"
+    aria-label="{@name}'s move"
+    on.pointerenter={preview.show(tried.booking.id, chosen.move.start)}
+    on.focusin={preview.show(tried.booking.id, chosen.move.start)}
+    on.pointerleave={preview.hide()}
+    on.focusout={preview.hide()}
+  >
     <header>
       <div>
         <h3>{@name}</h3>
@@ -36,7 +45,10 @@ pub view MoveCard(tried: TriedOffer, column: Column, currency: Currency) {
         <select
           aria-label="New time for {@name}"
           value={chosen.move.start}
-          on.change={@picked = value}
+          on.change={
+            @picked = value
+            preview.show(tried.booking.id, value)
+          }
         >
           for other in tried.suggestions key other.move.start {
             <option value={other.move.start}>
@@ -63,15 +75,14 @@ pub view MoveCard(tried: TriedOffer, column: Column, currency: Currency) {
         <RuledOutList ruled_out={tried.ruled_out}/>
       </details>
     }
-  </article>
+  </div>
 }
 
 // The therapist's day as it is and as it would be, each with its largest free stretch.
 view Comparison(suggestion: Suggestion, column: Column) {
   live booking = suggestion.move.booking
   live others = column.bookings.filter(it => it.id != @booking.id).map(it => it.appointment.span())
-  live start = suggestion.move.start
-  live landing = Span { start: @start, end: @start + @booking.appointment.details.minutes }
+  live landing = @booking.appointment.span_from(suggestion.move.start)
 
   hours = column.hours else return
 

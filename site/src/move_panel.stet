@@ -29,9 +29,11 @@ pub view MovePanel(board: Board) {
         }
       </p>
     }
-    for entry in @helpful key entry.tried.booking.id {
-      <MoveCard tried={entry.tried} column={entry.column} currency={board.currency}/>
-    }
+    <div class="move-cards">
+      for entry in @helpful key entry.tried.booking.id {
+        <MoveCard tried={entry.tried} column={entry.column} currency={board.currency}/>
+      }
+    </div>
     if not @others.is_empty() {
       <h3>"Offers that don't help now"</h3>
       <ul class="list unhelpful">

@@ -1,11 +1,11 @@
 .visits { --gap: 1.25rem; width: 100%; max-width: 42rem; margin-inline: auto }
-.visit { display: grid; padding: 0; overflow: hidden; font-variant-numeric: tabular-nums }
+.visit { display: block; padding: 0; overflow: hidden; font-variant-numeric: tabular-nums }
 .summary { display: flex; justify-content: space-between; gap: 1rem; padding: 1.25rem; overflow-wrap: anywhere }
 .summary h2 { margin: 0.15rem 0; font-size: 2rem }
 .price { display: grid; flex: none; align-content: center; justify-items: end }
 .price b { font-size: 1.4rem }
 
-.moved { display: flex; align-items: center; gap: 0.5rem; padding: 0.7rem 1.25rem; background: var(--free); color: var(--free-text) }
+.moved { display: flex; max-width: none; align-items: center; gap: 0.5rem; padding: 0.7rem 1.25rem; background: var(--free); color: var(--free-text) }
 
 .offer { display: flex; flex-wrap: wrap; align-items: center; justify-content: space-between; gap: 0.75rem; padding: 1rem 1.25rem; border-top: 1px solid var(--border) }
 .offer > :first-child { flex: 1 1 16rem }

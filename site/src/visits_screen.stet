@@ -49,7 +49,11 @@ view VisitCard(listed: ListedVisit, today: time.Date, currency: Currency) {
   live appointment = listed.visit.appointment
   live date = listed.visit.place.date
 
-  <article class="card visit" aria-label="{date_text(@date)}, {time_text(@appointment.start)}">
+  <div
+    class="card visit"
+    role="group"
+    aria-label="{date_text(@date)}, {time_text(@appointment.start)}"
+  >
     <div class="summary">
       <div>
         <p class="muted">"{date_text(@date)} · {relative_text(@date, today)}"</p>
@@ -63,14 +67,14 @@ view VisitCard(listed: ListedVisit, today: time.Date, currency: Currency) {
         <b>{currency.text(@appointment.to_pay())}</b>
       </p>
     </div>
-    if @appointment.start != @appointment.booked_start or @appointment.discount > 0.00 {
+    if @appointment.has_moved() {
       <p class="moved">
         <Icon name={icons.circle_check}/>
         "First booked for {time_text(@appointment.booked_start)}. You get {currency.text(@appointment.discount)} off for moving."
       </p>
     }
     <OfferSection listed={listed} currency={currency}/>
-  </article>
+  </div>
 }
 
 view OfferSection(listed: ListedVisit, currency: Currency) {

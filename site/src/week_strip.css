@@ -1,5 +1,6 @@
 .week { display: flex; flex-wrap: wrap; align-items: center; gap: 0.5rem }
 input { width: auto }
+@media (width >= 62rem) { .week { flex-wrap: nowrap; width: 40rem } }
 nav { display: flex; flex: 1 1 22rem; align-items: center; gap: 2px }
 nav a { display: grid; place-items: center; padding: 0.3rem; border-radius: var(--radius); color: inherit; text-decoration: none }
 nav a:hover { background: var(--muted) }
