@@ -77,3 +77,21 @@ fn column(
     may_plan,
   }
 }
+
+// `clients` is how many have a suggested move.
+pub data DayWithMoves { key date: time.Date, clients: Int }
+
+// From today on, so that the desk needn't open each day to find them.
+export query days_with_moves(staff: Staff, db: State, now: Now) -> List<DayWithMoves> {
+  var counts = Map<time.Date, Int>()
+  for (date, therapist_id) in db.diaries.all().from(db.settings.today(now)).keys() {
+    if db.therapists.get(therapist_id)?.has_left == true { continue }
+    place = Place { date, therapist_id }
+    diary = access.diary_at(db, staff, place)
+    for tried in suggestions.for_diary(db, staff, place, diary, db.settings.elapsed(date, now)) {
+      if not tried.suggestions.is_empty() { counts.increment(date) }
+    }
+  }
+
+  counts.map((date, clients) => DayWithMoves { date, clients })
+}

@@ -1,8 +1,9 @@
 import test_tabs { css }
-import server/scenarios { becomes_true, wait }
-import ./account { signed_in }
+import server/scenarios { wait }
+import ./account { joined, signed_in }
 import ./main { play }
-import ./salon { monday, salon }
+import ./moves { with_offer }
+import ./salon { monday, offer_times, salon }
 
 with scenarios
 
@@ -58,5 +59,24 @@ test "a new studio is told where to begin" with test_tabs {
     tab = signed_in("admin").open_tab("/")
     tab.click("Set up the studio")
     expect tab.is_visible("Add a therapist")
+  })
+}
+
+test "the board counts each day's suggested moves, and not offers that don't help" with test_tabs {
+  play(() => {
+    (mia, _) = with_offer()
+    offer_times(joined("bo"), ["15:00", "16:00"], 3.00)
+    next_week = mia.on(time.Date { year: 2027, month: 3, day: 9 })
+    for (name, start, offered) in [("Cy", "10:00", "09:00"), ("Di", "16:30", "14:00")] {
+      next_week.book(name, start, 30)
+      offer_times(joined(name), [offered], 3.00)
+    }
+
+    tab = mia.desk.open_tab("/board")
+    expect tab.texts(css(".other-days li > *"))
+      == ["Tuesday 2 March", "2 moves", "Tuesday 9 March", "1 move"]
+    expect tab.texts(css(".count")) == ["2"]
+    tab.click("Tuesday 2 March, 2 to move")
+    expect tab.texts(css(".other-days a")) == ["Tuesday 9 March"]
   })
 }

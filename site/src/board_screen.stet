@@ -10,6 +10,7 @@ import ./week_strip { WeekStrip }
 
 view BoardScreen(day: time.Date? = none) at "/board" in Shell {
   live shown = await Server.board.day(day)
+  live days = await Server.board.days_with_moves()
 
   <title>{date_text(@shown.date)}</title>
   <header class="board-header">
@@ -17,7 +18,7 @@ view BoardScreen(day: time.Date? = none) at "/board" in Shell {
       <h1>{date_text(@shown.date)}</h1>
       <p>{summary(@shown)}</p>
     </hgroup>
-    <WeekStrip date={@shown.date} today={@shown.today}/>
+    <WeekStrip date={@shown.date} today={@shown.today} days={@days}/>
   </header>
   if @shown.columns.is_empty() {
     <div class="empty">
@@ -26,7 +27,7 @@ view BoardScreen(day: time.Date? = none) at "/board" in Shell {
     </div>
   } else {
     <div class="board">
-      <MovePanel board={@shown}/>
+      <MovePanel board={@shown} days={@days}/>
       <DiaryGrid board={@shown}/>
     </div>
   }

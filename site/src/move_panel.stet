@@ -1,13 +1,14 @@
 // The day's offers: first the moves that are worth a look, and then those that don't help.
 import ../../share/clock { time_text }
+import ../../share/dates { date_text }
 import ../../share/money { Currency }
-import ../../src/board { Board, Column }
+import ../../src/board { Board, Column, DayWithMoves }
 import ../../src/suggestions { TriedOffer }
 import ./move_card { MoveCard, RuledOutList }
 
 data Entry { column: Column, tried: TriedOffer }
 
-pub view MovePanel(board: Board) {
+pub view MovePanel(board: Board, days: [DayWithMoves]) {
   live entries = entries_of(board)
   live helpful =
     @entries.filter(it => not it.tried.suggestions.is_empty()).sorted_by(it => rank(it.tried))
@@ -42,7 +43,21 @@ pub view MovePanel(board: Board) {
         }
       </ul>
     }
+    <OtherDays days={days.filter(day => day.date != board.date)}/>
   </aside>
+}
+
+view OtherDays(days: [DayWithMoves]) {
+  if days.is_empty() { return }
+  <h3>"Moves on other days"</h3>
+  <ul class="list other-days">
+    for day in days {
+      <li>
+        <a href="/board?day={day.date}">{date_text(day.date)}</a>
+        <span class="muted end">{day.clients.with_noun("move", "moves")}</span>
+      </li>
+    }
+  </ul>
 }
 
 view UnhelpfulOffer(entry: Entry, currency: Currency) {

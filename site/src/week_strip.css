@@ -9,3 +9,17 @@ nav a:hover { background: var(--muted) }
 .day small { color: inherit; font-size: 0.7rem; font-weight: 400 }
 nav .day.today { color: var(--primary-text); box-shadow: inset 0 0 0 1px var(--primary) }
 nav .day[aria-current] { background: var(--primary); color: var(--primary-foreground) }
+
+.count {
+  position: absolute;
+  top: -0.4rem;
+  right: -0.2rem;
+  z-index: 1;
+  min-width: 1.15rem;
+  border-radius: 1rem;
+  background: var(--flexible-edge);
+  color: #2b1c00;
+  font-size: 0.72rem;
+  line-height: 1.15rem;
+  text-align: center;
+}

@@ -4,8 +4,9 @@ import router
 import time
 import ../../share/dates { date_text }
 import ../../share/hours { weekday_of }
+import ../../src/board { DayWithMoves }
 
-pub view WeekStrip(date: time.Date, today: time.Date) {
+pub view WeekStrip(date: time.Date, today: time.Date, days: [DayWithMoves]) {
   <div class="week">
     <nav aria-label="Days">
       if date.plus_days(-7) is some(earlier) {
@@ -14,15 +15,17 @@ pub view WeekStrip(date: time.Date, today: time.Date) {
         </a>
       }
       for day in week_of(date) key day {
+        count = days.first_where(it => it.date == day)?.clients else 0
         <a
           class="day"
           class.today={day == today}
           href="/board?day={day}"
-          aria-label={date_text(day)}
+          aria-label="{date_text(day)}{if count > 0 { ", {count} to move" } else { "" }}"
           aria-current={if day == date { "date" }}
         >
           <small>{weekday_of(day).label}</small>
           "{day.day}"
+          if count > 0 { <span class="count">"{count}"</span> }
         </a>
       }
       if date.plus_days(7) is some(later) {
