@@ -7,6 +7,7 @@ import ../share/appointment { Appointment, Details }
 import ../share/clock { Minute, minute_of }
 import ../share/hours { Hours }
 import ./access
+import ./client_mail
 import ./state { Place, State }
 import ./therapists
 
@@ -30,6 +31,7 @@ NewBooking is backend.Change {
     check_can_plan(db, @place, tx.now)
     var diary = access.diary_at(db, staff, @place)
     diary.book(@id, @start, tidied(@details))
+    client_mail.queue(db, edit tx, @place, diary.find(@id), :booked)
     db.save_diary(@place, diary)
   }
 }
@@ -37,22 +39,30 @@ NewBooking is backend.Change {
 export mutation correct(
   staff: Staff,
   edit db: State,
+  edit tx: Tx,
   place: Place,
   id: Text,
   change: Edit<Details>,
 ) -> Details {
   var diary = access.diary_at(db, staff, place)
-  details = tidied(change.over(diary.find(id).details))
+  was = diary.find(id).details
+  details = tidied(change.over(was))
   diary.correct(id, details)
+  if details.client_email != was.client_email {
+    client_mail.queue(db, edit tx, place, diary.find(id), :booked)
+  }
+
   db.save_diary(place, diary)
   details
 }
 
-export mutation cancel(staff: Staff, edit db: State, seen: Seen<Booking>) {
+export mutation cancel(staff: Staff, edit db: State, edit tx: Tx, seen: Seen<Booking>) {
   Booking { id, place, .. } = seen.value
   var diary = access.diary_at(db, staff, place)
-  seen.check_unchanged(Booking { id, place, appointment: diary.find(id) })
+  appointment = diary.find(id)
+  seen.check_unchanged(Booking { id, place, appointment })
   diary.cancel(id)
+  client_mail.queue(db, edit tx, place, appointment, :cancelled)
   db.save_diary(place, diary)
 }
 

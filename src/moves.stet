@@ -3,6 +3,7 @@ import calls { Seen }
 import server/backend { Staff, Tx }
 import ./access
 import ./bookings { Booking }
+import ./client_mail
 import ./state { State }
 import ./suggestions { Move, client_elsewhere }
 import ./trial { try_move }
@@ -35,5 +36,6 @@ export mutation accept(staff: Staff, edit db: State, edit tx: Tx, seen: Seen<Mov
     message: "The offer or the diary has changed, so nobody was moved. Check the move again.",
   )
 
+  client_mail.queue(db, edit tx, place, after.find(id), :moved(appointment.start))
   db.save_diary(place, after)
 }

@@ -5,6 +5,7 @@ import ./account
 import ./account_mail
 import ./board
 import ./bookings
+import ./client_mail
 import ./clients
 import ./moves
 import ./people
@@ -38,6 +39,7 @@ pub fn add(edit router: backend.Router) {
   backend.add_sign_out(edit router, database)
   router.background(() => account_mail.send_codes(database))
   router.background(() => account_mail.send_links(database))
+  router.background(() => client_mail.send_letters())
 }
 
 // Says who sent each request.

@@ -116,7 +116,7 @@ view AcceptButton(move: Move, currency: Currency) {
     on.click={
       times = "from {time_text(@appointment.start)} to {time_text(move.start)}"
       done = "{@name} is moved {times}."
-      detail = "They get {@discount} off. This can't be undone unless they offer again."
+      detail = "They get {@discount} off, and we'll email them. This can't be undone unless they offer again."
       if await dialog.confirm("Move {@name} {times}?", detail: detail, accept: "Move") {
         await Server.moves.accept(@decision.seen)
         toasts.show(done, kind: :success)

@@ -1,0 +1,58 @@
+import calls { Edit, Seen }
+import server/scenarios { Checkpoint, checkpoint, wait }
+import ./diary { details_for }
+import ./main { play }
+import ./moves { with_offer }
+import ./salon { accepting, monday, salon }
+import ./bookings
+
+with scenarios
+
+// The first line of each mail that they've been sent.
+fn letters_to(name: Str, since: Checkpoint) -> List<Text> {
+  wait(20s)
+  since.outgoing_calls("MAIL {name}@example.com").map(sent => Text(sent.body.lines()[0]))
+}
+
+test "a client who is moved is told their new time and what they'll pay, and nobody else is" {
+  play(() => {
+    (mia, _) = with_offer()
+    wait(20s)
+    since = checkpoint()
+    mia.desk.send(accepting(mia.best_move("Ann")))
+    expect letters_to("ann", since)
+      == ["Half leg with Mia has moved from 12:00 to 09:00 on Tuesday 2 March, as you offered."]
+    body = copy since.outgoing_calls("MAIL ann@example.com")[0].body
+    expect body.contains("You get £5 off, and pay £25.")
+    expect body.contains("https://app.example/appointments")
+    expect letters_to("bo", since).is_empty()
+  })
+}
+
+test "a booking, a corrected address and a cancellation are each mailed once" {
+  play(() => {
+    (mia, since) = (salon(), checkpoint())
+    mia.book("Anm", "10:00", 30)
+    id = mia.booking_of("Anm").id
+    for (was, now) in [(("Anm", 30), ("Ann", 30)), (("Ann", 30), ("Ann", 45))] {
+      change = Edit.of(details_for(was.0, was.1), details_for(now.0, now.1))
+      _ = mia.desk.send(Server.bookings.correct(mia.place, id, change))
+    }
+
+    wait(20s)
+    mia.desk.send(Server.bookings.cancel(Seen.of(mia.booking_of("Ann"))))
+    expect letters_to("anm", since).size == 1
+    expect letters_to("ann", since) == [
+      "Half leg with Mia is booked for 10:00 on Tuesday 2 March.",
+      "Half leg with Mia at 10:00 on Tuesday 2 March is cancelled.",
+    ]
+  })
+}
+
+test "an appointment that has already begun isn't mailed" {
+  play(() => {
+    (mia, since) = (salon(date: monday), checkpoint())
+    mia.book("Ann", "09:00", 30)
+    expect letters_to("ann", since).is_empty()
+  })
+}
