@@ -1,10 +1,10 @@
 import calls { Edit, Seen }
 import server/scenarios { Checkpoint, checkpoint, wait }
+import ./bookings
 import ./diary { details_for }
 import ./main { play }
 import ./moves { with_offer }
 import ./salon { accepting, monday, salon }
-import ./bookings
 
 with scenarios
 
