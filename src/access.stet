@@ -6,6 +6,7 @@ import server/private_rows
 import ../share/appointment { Appointment, Offer }
 import ../share/hours { Hours, weekday_of }
 import ./diary { Diary }
+import ./diary_rules
 import ./state { Place, State }
 
 // ## The desk
@@ -13,6 +14,10 @@ import ./state { Place, State }
 // The desk may see any diary, and only the server can make a `Staff`. A day that has never been
 // changed has the therapist's usual hours.
 pub fn diary_at(db: State, _staff: Staff, place: Place) -> Diary {
+  claim if succeeds {
+    identical(result.appointments, db.diary_on_file(place).appointments)
+  }
+
   if saved_diary(db, place) is some(diary) { return diary }
 
   therapist = db.therapists.get(place.therapist_id) else fail calls.not_found()
@@ -58,13 +63,20 @@ pub fn own_appointment(db: State, user: User, place: Place, id: Str) -> Own {
 }
 
 pub fn set_own_offer(edit db: State, user: User, place: Place, id: Str, offer: Offer?) {
-  own = own_appointment(db, user, place, id)
+  spec was = (old db).diary_on_file(place)
+  claim if succeeds {
+    diary_rules.is_own_offer(was, db.diary_on_file(place), db.email_of(user.id))
+  }
+
+  _ = own_appointment(db, user, place, id)
   var diary = saved_diary(db, place) else panic("the appointment was just found in it")
-  diary.appointments[id] = Appointment { ..own.appointment, offer }
+  diary.set_offer(id, offer)
   db.save_diary(place, diary)
 }
 
 fn saved_diary(db: State, place: Place) -> Diary? {
+  claim if result is some(diary) { identical(diary, db.diary_on_file(place)) }
+
   stored = try db.diaries.get(place.key())
   copy stored.read(private_rows.read_as(stored.owner))
 }

@@ -1,13 +1,13 @@
-// One therapist's day. Only the desk changes it through these functions, so a refusal may name
-// another client.
+// One therapist's day. A refusal here may name a client, so only the desk may be shown one.
 import calls
-import ../share/appointment { Appointment, Details }
+import ../share/appointment { Appointment, Details, Offer }
 import ../share/clock { Minute, Span, minutes_in_day, quarter_hour }
 import ../share/hours { Hours }
+import ./diary_rules { Appointments, is_routine }
 import ./free_time
 
 // `hours` is none on a day off. A Diary that's double-booked can't be made, saved or loaded.
-pub data Diary { hours: Hours?, appointments: Map<Text, Appointment> = Map() }
+pub data Diary { hours: Hours?, appointments: Appointments = Map() }
   where appointments.all(
     (id, booked) => is_open_for(hours, booked.span())
       and appointments.all(
@@ -32,11 +32,16 @@ pub fn Diary.clash(self, id: Str, span: Span) -> Appointment? {
 }
 
 pub fn Diary.book(edit self, id: Str, start: Minute, details: Details) {
+  claim if succeeds { is_routine(old @appointments, @appointments) }
+
+  if @appointments.has(id) { panic("a new appointment needs a new id") }
   @check_room(id, start, details.minutes, "start")
   @appointments[id] = Appointment { details, start, booked_start: start }
 }
 
 pub fn Diary.correct(edit self, id: Str, details: Details) {
+  claim if succeeds { is_routine(old @appointments, @appointments) }
+
   booked = @find(id)
   @check_room(id, booked.start, details.minutes, "minutes")
   if details.price < booked.discount {
@@ -50,9 +55,15 @@ pub fn Diary.correct(edit self, id: Str, details: Details) {
   @appointments[id] = Appointment { ..booked, details, offer }
 }
 
-pub fn Diary.cancel(edit self, id: Str) { @appointments.swap_remove(id) }
+pub fn Diary.cancel(edit self, id: Str) {
+  claim is_routine(old @appointments, @appointments)
+
+  @appointments.swap_remove(id)
+}
 
 pub fn Diary.set_hours(edit self, hours: Hours?) {
+  claim is_routine(old @appointments, @appointments)
+
   if @appointments.values().first_where(it => not is_open_for(hours, it.span())) is some(left_out) {
     fail calls.invalid(
       "{left_out.details.client_name} is booked for {left_out.span().text()}, so keep that time open."
@@ -60,6 +71,18 @@ pub fn Diary.set_hours(edit self, hours: Hours?) {
   }
 
   @hours = hours
+}
+
+// This one is the client's, so it mustn't look at any other appointment.
+pub fn Diary.set_offer(edit self, id: Str, offer: Offer?) {
+  claim every caller: Text {
+    if (old @appointments).get(id) is some(was) and was.is_for(caller) {
+      diary_rules.is_own_offer(old self, self, caller)
+    }
+  }
+
+  booked = @appointments.get(id) else return
+  @appointments[id] = Appointment { ..booked, offer }
 }
 
 pub fn Diary.find(self, id: Str) -> Appointment {

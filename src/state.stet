@@ -34,8 +34,8 @@ pub data DiaryIndexes { client: store.Index<Text> }
 
 pub DiaryIndexes is store.Indexes<DiaryKey, Private<Diary>> {
   fn add_keys(edit self, _key: DiaryKey, stored: Private<Diary>) {
-    for _, booked in stored.read_for_index(@client).appointments {
-      if booked.details.client_email is some(address) { @client.add(address) }
+    for _, appointment in stored.read_for_index(@client).appointments {
+      if appointment.details.client_email is some(address) { @client.add(address) }
     }
   }
 }
@@ -56,8 +56,14 @@ pub fn State.therapist_name(self, place: Place) -> Text {
   @therapists.get(place.therapist_id)?.profile.name else panic("therapists are never deleted")
 }
 
+pub spec fn State.diary_on_file(self, place: Place) -> Diary { opened(@diaries.row(place.key())) }
+
 // A diary has several clients in it, so none of them is its owner.
 pub fn State.save_diary(edit self, place: Place, take diary: Diary) {
+  claim identical(@diary_on_file(place), old diary)
+  claim @diaries.differs_only_at(old @diaries, place.key())
+  claim identical(self, State { ..old self, diaries: @diaries })
+
   @diaries.put(place.key(), Private("studio", diary))
 }
 
@@ -103,35 +109,40 @@ pub State is saved_state.Stored {
 
     caller = before.email_of(tx.user_id)
     desk_keeps_diaries = diaries.all_changes(before.diaries, (_, was, new) => {
-      is_staff or diary_rules.only_own_offers_differ(opened(was), opened(new), caller)
+      is_staff
+        or (opened(was).hours == opened(new).hours
+          and diary_rules.only_own_offers_differ(booked(was), booked(new), caller))
     })
 
     kept_diaries = tx.keeps_rule("a client changes nothing but their own offer", desk_keeps_diaries)
     proved require kept_diaries
 
     clients_make_offers = diaries.all_changes(before.diaries, (_, was, new) => {
-      diary_rules.offers_are_clients_own(opened(was), opened(new), caller)
+      diary_rules.offers_are_clients_own(booked(was), booked(new), caller)
     })
 
     kept_offers = tx.keeps_rule("only the client can post an offer", clients_make_offers)
     proved require kept_offers
 
     as_offered = diaries.all_changes(before.diaries, (_, was, new) => {
-      diary_rules.moves_are_as_offered(opened(was), opened(new))
+      diary_rules.moves_are_as_offered(booked(was), booked(new))
     })
 
     kept_as_offered = tx.keeps_rule("a client is moved only as they offer", as_offered)
     proved require kept_as_offered
 
     with_notice = diaries.all_changes(before.diaries, ((date, _), was, new) => {
-      diary_rules.moves_have_notice(opened(was), opened(new), settings.elapsed(date, tx.now))
+      diary_rules.nobody_moved(booked(was), booked(new))
+        or diary_rules.moves_have_notice(booked(was), booked(new), settings.elapsed(date, tx.now))
     })
 
     kept_notice = tx.keeps_rule("nobody is moved without an hour's notice", with_notice)
     proved require kept_notice
 
     moves_help = diaries.all_changes(before.diaries, ((date, _), was, new) => {
-      diary_rules.moves_lengthen(opened(was), opened(new), settings.elapsed(date, tx.now))
+      elapsed = settings.elapsed(date, tx.now)
+      diary_rules.nobody_moved(booked(was), booked(new))
+        or opened(new).largest_minutes(elapsed) > opened(was).largest_minutes(elapsed)
     })
 
     kept_helpful = tx.keeps_rule("a move lengthens the largest free stretch", moves_help)
@@ -144,3 +155,5 @@ fn opened(row: Private<Diary>?) -> Diary {
   stored = row else return Diary { hours: none }
   stored.read(private_rows.read_as(stored.owner)) else never
 }
+
+fn booked(row: Private<Diary>?) -> diary_rules.Appointments { opened(row).appointments }

@@ -2,6 +2,7 @@
 import ../share/appointment { Appointment, Offer, has_notice }
 import ../share/clock { Minute, Span, minutes_in_day }
 import ./diary { Diary, is_open_for }
+import ./diary_rules
 
 pub type Obstacle =
   | not_offered
@@ -16,6 +17,16 @@ pub type Outcome = helps(after: Diary) | ruled_out(Obstacle)
 // Returns the diary as it would be if this appointment began at `start`, if that's worth
 // suggesting. `elsewhere` has the client's appointments with other therapists that day.
 pub fn try_move(diary: Diary, id: Str, start: Minute, elsewhere: [Span], elapsed: Int) -> Outcome {
+  // A move that helps keeps the rules that every saved change has to.
+  claim if result is :helps(moved) {
+    diary_rules.moves_are_as_offered(diary.appointments, moved.appointments)
+      and diary_rules.moves_have_notice(diary.appointments, moved.appointments, elapsed)
+      and moved.largest_minutes(elapsed) > diary.largest_minutes(elapsed)
+      and every caller: Text {
+        diary_rules.offers_are_clients_own(diary.appointments, moved.appointments, caller)
+      }
+  }
+
   booked = diary.appointments.get(id) else return :ruled_out(:not_offered)
   offer = booked.offer else return :ruled_out(:not_offered)
   if not offer.starts.has(start) { return :ruled_out(:not_offered) }
