@@ -34,6 +34,10 @@ pub fn Appointment.span_from(self, start: Minute) -> Span {
   Span { start, end: start + @details.minutes }
 }
 
+pub spec fn Appointment.is_clear_of(self, span: Span) -> Bool {
+  @start + @details.minutes <= span.start or span.end <= @start
+}
+
 pub fn Appointment.has_moved(self) -> Bool { @start != @booked_start or @discount > 0.00 }
 
 pub fn Appointment.to_pay(self) -> Money { @details.price - @discount }
@@ -55,7 +59,11 @@ pub fn Details.has_same_terms(self, other: Details) -> Bool {
 const notice_minutes = 60
 
 // Whether `start` is over an hour away, on a day that began `elapsed` minutes ago.
-pub fn has_notice(start: Minute, elapsed: Int) -> Bool { start - notice_minutes > elapsed }
+pub fn has_notice(start: Minute, elapsed: Int) -> Bool {
+  claim result == (start - elapsed > 60)
+
+  start - notice_minutes > elapsed
+}
 
 // The times that the client may offer. This isn't given the rest of the diary, so that it can't
 // show which of them are taken.

@@ -9,6 +9,11 @@ pub const nine_to_five = Hours { shift: Span { start: 9 * 60, end: 17 * 60 } }
 
 // Whether the therapist is at work, and not on their break, for all of `span`.
 pub fn Hours.allow(self, span: Span) -> Bool {
+  claim result
+    == (@shift.start <= span.start
+      and span.end <= @shift.end
+      and if @break_time is some(taken) { span.end <= taken.start or taken.end <= span.start })
+
   @shift.covers(span) and not (@break_time is some(taken) and taken.overlaps(span))
 }
 

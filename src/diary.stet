@@ -110,12 +110,23 @@ fn Diary.check_room(self, id: Str, start: Minute, minutes: Int, field: Str) {
 // `elapsed` is how many minutes ago this day began, and is negative for a day that's still to come.
 // Time that has gone can't be sold, so it isn't free.
 
+pub spec fn Diary.is_free(self, span: Span, elapsed: Int) -> Bool {
+  span.start / quarter_hour * quarter_hour >= elapsed
+    and is_open_for(@hours, span)
+    and every _, booked in @appointments { booked.is_clear_of(span) }
+}
+
 pub fn Diary.free_stretches(self, elapsed: Int) -> List<Span> {
   window = @window(elapsed) else return []
   free_time.stretches(window, @busy())
 }
 
 pub fn Diary.largest_stretch(self, elapsed: Int) -> Span? {
+  claim if result is some(found) { @is_free(found, elapsed) }
+  claim every span: Span {
+    if @is_free(span, elapsed) { result is some(found) and span.minutes() <= found.minutes() }
+  }
+
   free_time.largest(try @window(elapsed), @busy())
 }
 
@@ -132,6 +143,12 @@ fn Diary.window(self, elapsed: Int) -> Span? {
 }
 
 fn Diary.busy(self) -> List<Span> {
+  claim every _, booked in @appointments { result.has(booked.span()) }
+  claim if @hours?.break_time is some(taken) { result.has(taken) }
+  claim every span in result {
+    @hours?.break_time == span or any _, booked in @appointments { booked.span() == span }
+  }
+
   var spans = @appointments.values().map(booked => booked.span())
   if @hours?.break_time is some(taken) { spans.push(taken) }
   spans

@@ -17,6 +17,28 @@ pub type Outcome = helps(after: Diary) | ruled_out(Obstacle)
 // Returns the diary as it would be if this appointment began at `start`, if that's worth
 // suggesting. `elsewhere` has the client's appointments with other therapists that day.
 pub fn try_move(diary: Diary, id: Str, start: Minute, elsewhere: [Span], elapsed: Int) -> Outcome {
+  // The client lands on nothing, and nobody else is disturbed.
+  claim if result is :helps(moved) {
+    moved.appointments.get(id) is some(landed)
+      and landed.start == start
+      and identical(moved.hours, diary.hours)
+      and is_open_for(diary.hours, landed.span())
+      and every span in elsewhere { landed.is_clear_of(span) }
+      and every other_id, other in diary.appointments {
+        other_id == id
+          or (moved.appointments.get(other_id) == other and other.is_clear_of(landed.span()))
+      }
+  }
+
+  // The studio gets a free stretch that's longer than any that it had.
+  claim if result is :helps(moved) {
+    moved.largest_stretch(elapsed) is some(gained)
+      and moved.is_free(gained, elapsed)
+      and every span: Span {
+        if diary.is_free(span, elapsed) { span.minutes() < gained.minutes() }
+      }
+  }
+
   // A move that helps keeps the rules that every saved change has to.
   claim if result is :helps(moved) {
     diary_rules.moves_are_as_offered(diary.appointments, moved.appointments)
