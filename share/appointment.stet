@@ -65,6 +65,11 @@ pub fn has_notice(start: Minute, elapsed: Int) -> Bool {
   start - notice_minutes > elapsed
 }
 
+// The offered times that aren't yet too soon. An offer with none left has run out.
+pub fn Appointment.on_offer(self, elapsed: Int) -> List<Minute> {
+  (@offer?.starts else []).filter(start => has_notice(min(start, @start), elapsed))
+}
+
 // The times that the client may offer. This isn't given the rest of the diary, so that it can't
 // show which of them are taken.
 pub fn Appointment.other_starts(self, hours: Hours?, elapsed: Int) -> List<Minute> {

@@ -66,6 +66,15 @@ export mutation cancel(staff: Staff, edit db: State, edit tx: Tx, seen: Seen<Boo
   db.save_diary(place, diary)
 }
 
+// For a client who rings to say that they're no longer flexible.
+export mutation end_offer(staff: Staff, edit db: State, seen: Seen<Booking>) {
+  Booking { id, place, .. } = seen.value
+  var diary = access.diary_at(db, staff, place)
+  seen.check_unchanged(Booking { id, place, appointment: diary.find(id) })
+  diary.end_offer(id)
+  db.save_diary(place, diary)
+}
+
 // Sets one day's hours, where none is a day off.
 export mutation set_hours(
   staff: Staff,

@@ -61,6 +61,12 @@ pub fn Diary.cancel(edit self, id: Str) {
   @appointments.swap_remove(id)
 }
 
+pub fn Diary.end_offer(edit self, id: Str) {
+  claim if succeeds { is_routine(old @appointments, @appointments) }
+
+  @appointments[id] = Appointment { ..@find(id), offer: none }
+}
+
 pub fn Diary.set_hours(edit self, hours: Hours?) {
   claim is_routine(old @appointments, @appointments)
 
@@ -76,12 +82,12 @@ pub fn Diary.set_hours(edit self, hours: Hours?) {
 // This one is the client's, so it mustn't look at any other appointment.
 pub fn Diary.set_offer(edit self, id: Str, offer: Offer?) {
   claim every caller: Text {
-    if (old @appointments).get(id) is some(was) and was.is_for(caller) {
+    if succeeds and (old @appointments).get(id) is some(was) and was.is_for(caller) {
       diary_rules.is_own_offer(old self, self, caller)
     }
   }
 
-  booked = @appointments.get(id) else return
+  booked = @find(id)
   @appointments[id] = Appointment { ..booked, offer }
 }
 

@@ -38,7 +38,7 @@ pub fn for_diary(
 ) -> List<TriedOffer> {
   var tried = List<TriedOffer>()
   for id, appointment in diary.appointments {
-    if appointment.offer is none { continue }
+    if appointment.on_offer(elapsed).is_empty() { continue }
     tried.push(try_offer(db, staff, Booking { id, place, appointment }, diary, elapsed))
   }
 

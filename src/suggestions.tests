@@ -102,3 +102,24 @@ test "a withdrawal that overtakes Accept is explained to the desk" with test_tab
     expect becomes_true(10s, () => tab.has_text(css("body"), "Ann wasn't moved."))
   })
 }
+
+test "the desk ends an offer for a client who rings" with test_tabs {
+  play(() => {
+    (mia, ann) = with_offer()
+    tab = mia.desk.open_tab(tuesday_board)
+    tab.click("Ann, 12:00–12:30")
+    expect tab.has_text(css(".note"), "Would move for £5 off, to 09:00.")
+    tab.click("End it now")
+    expect visit_of(ann).appointment.offer is none and tab.count(css(".move, .note")) == 0
+  })
+}
+
+test "an offer that has run out leaves the board" with test_tabs {
+  play(() => {
+    (mia, _) = with_offer()
+    wait(23h)
+    tab = mia.desk.open_tab("/board")
+    expect tab.count(css(".block")) == 2
+      and tab.count(css(".flexible, .move, .unhelpful, .count")) == 0
+  })
+}

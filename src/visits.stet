@@ -48,13 +48,12 @@ fn shown(own: Own) -> Visit {
 fn listed(db: State, own: Own, now: Moment) -> ListedVisit {
   Own { place, appointment, hours, .. } = own
   elapsed = db.settings.elapsed(place.date, now)
-  offered = appointment.offer?.starts else []
   ListedVisit {
     visit: shown(own),
     therapist: db.therapist_name(place),
     is_over: appointment.span().end <= elapsed,
     choices: appointment.other_starts(hours, elapsed),
-    on_offer: offered.filter(start => has_notice(min(start, appointment.start), elapsed)),
+    on_offer: appointment.on_offer(elapsed),
   }
 }
 

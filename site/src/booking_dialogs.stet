@@ -68,7 +68,11 @@ pub view BookingEditor(booking: Booking, therapist: Str, currency: Currency, on.
         <h2>"{@appointment.span().text()} with {therapist}"</h2>
         <p>"{date_text(booking.place.date)}. For another time, cancel it and book again."</p>
       </hgroup>
-      <MoveNotes appointment={@appointment} currency={currency}/>
+      <MoveNotes
+        appointment={@appointment}
+        currency={currency}
+        on.end_offer={await Server.bookings.end_offer(@decision.seen)}
+      />
       <DetailsFields details={edit @draft} currency={currency}/>
       <footer>
         <button class="primary">"Save"</button>
@@ -81,7 +85,7 @@ pub view BookingEditor(booking: Booking, therapist: Str, currency: Currency, on.
   </dialog.Dialog>
 }
 
-view MoveNotes(appointment: Appointment, currency: Currency) {
+view MoveNotes(appointment: Appointment, currency: Currency, on.end_offer) {
   if appointment.has_moved() {
     <p class="note free">
       "First booked for {time_text(appointment.booked_start)}, and moved for {currency.text(appointment.discount)} off. They pay {currency.text(appointment.to_pay())}."
@@ -89,7 +93,8 @@ view MoveNotes(appointment: Appointment, currency: Currency) {
   }
   if appointment.offer is some(offer) {
     <p class="note flexible">
-      "Would move for {currency.text(offer.discount)} off, to {offer.starts.map(time_text).join(", ")}. Changing anything but the name ends this offer."
+      "Would move for {currency.text(offer.discount)} off, to {offer.starts.map(time_text).join(", ")}. Changing anything but the name ends this offer. "
+      <button type="button" class="link" on.click={await on.end_offer()}>"End it now"</button>
     </p>
   }
 }

@@ -1,7 +1,6 @@
 // One therapist's day, drawn to scale.
 import icons { Icon }
 import ../../share/clock { Minute, Span, length_text, time_text }
-import ../../share/money { Currency }
 import ../../src/board { Board, Column }
 import ../../src/bookings { Booking }
 import ../../src/suggestions { Suggestion }
@@ -31,7 +30,7 @@ pub view Track(column: Column, axis: Span, board: Board, on.book: Minute, on.ope
         axis={axis}
         class.faded={@previewed?.move.booking.id == booking.id}
       >
-        <Block booking={booking} currency={board.currency} on.click={on.open(booking.id)}/>
+        <Block booking={booking} board={board} on.click={on.open(booking.id)}/>
       </Placed>
     }
     if @previewed is some(suggestion) { <Preview suggestion={suggestion} axis={axis}/> }
@@ -69,13 +68,14 @@ view Gap(gap: Span, column: Column, ...button) {
   </button>
 }
 
-view Block(booking: Booking, currency: Currency, ...button) {
+view Block(booking: Booking, board: Board, ...button) {
   live appointment = booking.appointment
   live details = booking.appointment.details
+  live is_flexible = not @appointment.on_offer(board.elapsed).is_empty()
 
   <button
     class="plain block"
-    class.flexible={@appointment.offer is not none}
+    class.flexible={@is_flexible}
     aria-label="{@details.client_name}, {@appointment.span().text()}"
     ...
   >
@@ -83,13 +83,13 @@ view Block(booking: Booking, currency: Currency, ...button) {
       <b>"{time_text(@appointment.start)} {@details.client_name}"</b>
       <span>{@details.treatment}</span>
     </div>
-    if @appointment.offer is some(offer) {
+    if @is_flexible {
       <span class="tag" title="Would move for this much off">
-        <Icon name={icons.arrow_up_down}/>{currency.text(offer.discount)}
+        <Icon name={icons.arrow_up_down}/>{board.currency.text(@appointment.asked())}
       </span>
     } else if @appointment.has_moved() {
       <span class="tag moved" title="Moved, for this much off">
-        "−{currency.text(@appointment.discount)}"
+        "−{board.currency.text(@appointment.discount)}"
       </span>
     }
   </button>
