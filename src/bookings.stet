@@ -98,5 +98,5 @@ pub fn check_can_plan(db: State, place: Place, now: Moment) {
 
 fn tidied(details: Details) -> Details {
   address = details.client_email else return details
-  Details { ..details, client_email: address.trim().lower_ascii() }
+  Details { ..details, client_email: address.lower_ascii() }
 }
