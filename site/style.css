@@ -20,6 +20,8 @@
 
 /* Signing in */
 .sign-in { width: 100%; max-width: 24rem; margin-inline: auto }
+.sign-in button { width: 100% }
+.sign-in a { justify-self: center }
 .signed-out { visibility: hidden }
 .sign-in-again { width: 26rem; border: 0; background: none; box-shadow: none }
 .sign-in-again[open] { display: grid; gap: 1rem }
@@ -46,7 +48,7 @@ fieldset[name=code] { display: contents }
 .chips label:has(:checked) { border-color: var(--primary); background: var(--primary); color: var(--primary-foreground) }
 .chips label:has(:focus-visible) { outline: 2px solid var(--ring); outline-offset: 2px }
 
-.note { padding: 0.6rem 0.8rem; border-radius: var(--radius) }
+.note { margin: 0; padding: 0.6rem 0.8rem; border-radius: var(--radius) }
 .note.free { background: var(--free); color: var(--free-text) }
 .note.flexible { background: var(--flexible); color: var(--flexible-text) }
 
@@ -68,7 +70,7 @@ main.flow:has(.board) { max-width: 100rem }
 
 /* On a narrow one the moves scroll sideways, so that the diaries aren't far below. */
 @media (width < 62rem) {
-  .move-cards { grid-auto-flow: column; grid-auto-columns: min(21rem, 92%); align-items: start; overflow-x: auto; scroll-snap-type: x proximity }
+  .move-cards { grid-auto-flow: column; grid-auto-columns: min(21rem, 88%); align-items: start; overflow-x: auto; scroll-snap-type: x proximity }
   .move-cards > * { scroll-snap-align: start }
 }
 

@@ -54,9 +54,7 @@ view ClientFields(edit details: Draft<Details>) {
       "Client's email"
       <input type="email" value={edit @details.client_email} autocomplete="off"/>
     </label>
-    <small class="muted">
-      "Whoever signs in with it sees this appointment, and can offer to move."
-    </small>
+    <small class="muted">"Optional. They sign in with it to see this and offer to move."</small>
   </div>
 }
 

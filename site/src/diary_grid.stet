@@ -83,7 +83,7 @@ view ColumnHeader(column: Column, on.open: OpenDialog) {
     if column.may_plan and column.hours is some(hours) {
       <button
         class="icon small"
-        title="Book an appointment"
+        data-tip="Book an appointment"
         aria-label="Book with {column.therapist}"
         on.click={on.open(:new_booking(column.free.first()?.start else hours.shift.start))}
       >

@@ -42,7 +42,7 @@
 /* A previewed move is drawn over the day, and what it would replace fades. */
 .faded { opacity: 0.3 }
 .preview { pointer-events: none }
-.preview .gap.largest { border: 2px solid var(--free-edge); background: color-mix(in srgb, var(--free) 85%, transparent) }
+.preview .gap.largest { border: 2px solid var(--free-edge) }
 
 /* A short appointment or gap has room for only one line. */
 .short .block { align-items: center }

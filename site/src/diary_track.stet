@@ -84,11 +84,11 @@ view Block(booking: Booking, board: Board, ...button) {
       <span>{@details.treatment}</span>
     </div>
     if @is_flexible {
-      <span class="tag" title="Would move for this much off">
+      <span class="tag" data-tip="Would move for this much off">
         <Icon name={icons.arrow_up_down}/>{board.currency.text(@appointment.asked())}
       </span>
     } else if @appointment.has_moved() {
-      <span class="tag moved" title="Moved, for this much off">
+      <span class="tag moved" data-tip="Moved, for this much off">
         "−{board.currency.text(@appointment.discount)}"
       </span>
     }
