@@ -1,12 +1,15 @@
-import calls { Seen }
+import calls { Edit, Seen }
 import server/access_test { Customer }
-import server/scenarios { anonymous }
+import server/scenarios { TestClient, anonymous }
 import server/two_worlds
 import ./account { joined, signed_in }
+import ./bookings { Booking }
+import ./diary { at, details_for }
 import ./main { play }
 import ./people { invited }
-import ./salon { offer_call, offer_times, salon, visit_of }
-import ./visits
+import ./salon { Salon, accepting, offer_times, salon, visit_of }
+import ./suggestions { Move }
+import ./visits { Visit }
 
 // This fails if a user can see or change what's another's, or use what's only for staff. It finds
 // each export by itself.
@@ -48,8 +51,35 @@ test "a client can't tell that anyone else has an appointment" with scenarios {
     offer_times(bo, ["10:00", "11:00"], 5.00)
     bo.send(Server.visits.withdraw(Seen.of(visit_of(bo))))
     offer_times(bo, ["10:30"], 5.00)
-    _ = bo.post_call(mia.booking_call("Bo", "10:00", 30))
+    try_as_desk(bo, mia)
   })
+}
+
+test "a client can't tell that anyone else has offered to move, or has been moved" with scenarios {
+  set_time_limit(5m)
+  two_worlds.run(play, worlds => {
+    (mia, ann, bo) = (salon(), joined("ann"), joined("bo"))
+    mia.book("Ann", "12:00", 30)
+    mia.book("Bo", "14:00", 60)
+    offer_times(bo, ["09:00"], 4.00)
+    _ = worlds.secretly(owner: ann, outsiders: [bo, anonymous()], () => {
+      offer_times(ann, ["09:00"], 5.00)
+      mia.desk.post_call(accepting(mia.best_move("Ann")))
+    })
+
+    offer_times(bo, ["09:00", "12:00"], 4.00)
+    try_as_desk(bo, mia)
+  })
+}
+
+// The desk's refusals name other clients, so Bo sends the calls that would get one.
+fn try_as_desk(bo: TestClient, mia: Salon) {
+  Visit { id, place, appointment } = visit_of(bo)
+  longer = Edit.of(appointment.details, details_for("Bo", 180))
+  move = Move { booking: Booking { id, place, appointment }, start: at("10:30"), gain: 30 }
+  expect bo.send(mia.booking_call("Bo", "10:00", 30)) fails e and e.kind is :forbidden
+  expect bo.send(Server.bookings.correct(place, id, longer)) fails e and e.kind is :forbidden
+  expect bo.send(accepting(move)) fails e and e.kind is :forbidden
 }
 
 // List what a lower role may use after `except`, so that a route that's added later is refused too.
@@ -71,7 +101,7 @@ fn set_up_users(name: Str) -> Customer {
   ((clerk, _), (leaver, leaver_id)) =
     (invited("clerk-{name}", :receptionist), invited("left-{name}", :receptionist))
 
-  // The therapist isn't named after the customer, since that's no secret of theirs.
+  // An offer needs an appointment, which the test couldn't make up for itself.
   salon().book(name, "10:00", 30)
   offer_times(user, ["09:00"], 5.00)
   user.send(Server.visits.withdraw(Seen.of(visit_of(user))))
