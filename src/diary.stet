@@ -8,12 +8,16 @@ import ./free_time
 
 // `hours` is none on a day off. A Diary that's double-booked can't be made, saved or loaded.
 pub data Diary { hours: Hours?, appointments: Appointments = Map() }
-  where appointments.all(
-    (id, booked) => is_open_for(hours, booked.span())
+  where is_sound(hours, appointments)
+
+fn is_sound(hours: Hours?, appointments: Appointments) -> Bool {
+  appointments.all((id, booked) => {
+    is_open_for(hours, booked.span())
       and appointments.all(
         (other_id, other) => id == other_id or not booked.span().overlaps(other.span())
       )
-  )
+  })
+}
 
 pub fn is_open_for(hours: Hours?, span: Span) -> Bool {
   hours is some(worked) and worked.allow(span)

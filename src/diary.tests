@@ -76,3 +76,20 @@ test "free time leaves out the break, and what has already passed" {
   expect diary.free_stretches(at("16:05")) == [span("16:15", "17:00")]
   expect diary.largest_stretch(each(at("16:46"), 5000)) is none
 }
+
+test "the type's own test refuses a diary that's double-booked, or booked out of hours" {
+  expect is_sound_with_di_at("10:30")
+  expect not is_sound_with_di_at(each("10:15", "13:00", "16:45"))
+}
+
+fn is_sound_with_di_at(start: Str) -> Bool {
+  Diary { hours, appointments } = sample_diary()
+  var with_di = copy appointments
+  with_di["di"] = Appointment {
+    details: details_for("Di", 30),
+    start: at(start),
+    booked_start: at(start),
+  }
+
+  is_sound(hours, with_di)
+}

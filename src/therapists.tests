@@ -1,7 +1,10 @@
-import test_tabs { css, in_row }
+import test_tabs { css }
 import server/scenarios
+import ../share/hours { Hours }
 import ./account { joined, signed_in }
+import ./diary { span }
 import ./main { play }
+import ./salon { monday, salon }
 
 with scenarios
 
@@ -47,5 +50,16 @@ test "a client can't open the studio's screen" with test_tabs {
   play(() => {
     tab = joined("ann").open_tab("/studio")
     expect not tab.is_visible("Add a therapist") and tab.is_visible("Back to the start")
+  })
+}
+
+test "a new usual week leaves a booked day's hours alone" {
+  play(() => {
+    mia = salon()
+    mia.book("Ann", "09:00", 30)
+    was = copy mia.desk.send(Server.therapists.list())[0].profile
+    late = Profile { ..was, hours: Hours { shift: span("12:00", "20:00") } }
+    _ = mia.desk.send(Server.therapists.update(mia.place.therapist_id, Edit.of(was, late)))
+    expect mia.column().hours == was.hours and mia.on(monday).column().hours == late.hours
   })
 }
