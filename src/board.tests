@@ -1,6 +1,10 @@
+import calls { Edit }
 import test_tabs { css }
 import server/scenarios { wait }
+import ../share/hours { Hours }
 import ./account { joined, signed_in }
+import ./bookings
+import ./diary { span }
 import ./main { play }
 import ./moves { with_offer }
 import ./salon { monday, offer_times, salon }
@@ -78,5 +82,29 @@ test "the board counts each day's suggested moves, and not offers that don't hel
     expect tab.texts(css(".count")) == ["2"]
     tab.click("Tuesday 2 March, 2 to move")
     expect tab.texts(css(".other-days a")) == ["Tuesday 9 March"]
+  })
+}
+
+test "the clock takes in everyone's hours, and a line marks the time now" with test_tabs {
+  play(() => {
+    (mia, zoe) = (salon(date: monday), salon("Zoe", monday))
+    early = Edit.of(zoe.column().hours, some(Hours { shift: span("07:30", "11:15") }))
+    _ = zoe.desk.send(Server.bookings.set_hours(zoe.place, early))
+    wait(20m)
+    tab = mia.desk.open_tab("/board")
+    hours = tab.texts(css(".axis span"))
+    expect hours.size == 11 and hours[0] == "07:00" and hours[10] == "17:00"
+    expect tab.attribute(css(".axis span", text: "09:00"), "style")?.contains("top: 180px") == true
+    expect tab.attribute(css(".diary:last-of-type .now"), "style")?.contains("top: 210px") == true
+  })
+}
+
+test "today's moves are counted too" {
+  play(() => {
+    mia = salon(date: monday)
+    mia.book("Ann", "13:00", 30)
+    offer_times(joined("ann"), ["16:30"], 3.00)
+    expect mia.desk.send(Server.board.days_with_moves())
+      == [DayWithMoves { date: monday, clients: 1 }]
   })
 }

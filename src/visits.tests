@@ -152,6 +152,10 @@ test "a client's open page shows their new time and discount" with test_tabs {
     expect tab.texts(css(".price > *, .moved"))
       == ["£30", "£25", "First booked for 12:00. You get £5 off for moving."]
     expect tab.has_text(css("main hgroup"), "has saved you £5.")
+    tab.click("Offer to move")
+    tab.type("Discount you'd want (£)", "3")
+    expect tab.has_text(css("dialog"), "you pay £22 instead of £25.")
+    tab.click("Cancel")
 
     tab.close()
     wait(23h + 30m)
