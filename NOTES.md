@@ -12,17 +12,34 @@
 Who may do what:
 
 - A **visitor** sees only the sign-in screen. Anyone may join, and is then a client.
-- A **client** sees the appointments that were booked under their own email address, with the current time and discount of each. They post, change and withdraw their own offers.
-- A **receptionist** sees every diary, books, edits and cancels appointments, accepts moves, and keeps the therapists, their hours and the treatments.
+- A **client** sees the appointments that were booked under their own email address, with the current time and discount of each. They post, change and withdraw their own offers. Staff can do the same for their own appointments.
+- A **receptionist** sees every diary, books, edits and cancels appointments, accepts moves, ends offers, invites and disables clients, and keeps the therapists, their hours and the treatments.
 - A **manager** does all that, gives out roles, and sets the studio's name, currency and time zone.
 
 The rules:
 
-1. A move is suggested, or accepted, only if it overlaps nothing and lengthens that therapist's largest free stretch.
+1. A move is suggested, or accepted, only if it overlaps nothing and lengthens that therapist's largest free stretch. That includes the client's own appointments with other therapists.
 2. A client is moved only to a time that they currently offer, and gets exactly the discount that they asked for.
-3. A client never sees anyone else's appointment, and can't work out which times are taken by trying them.
+3. A client never sees anyone else's appointment, and can't work out which times are taken by offering them.
 4. Only the client can post an offer for their appointment. The desk can't do it for them.
 5. A therapist never has two appointments at once, or one outside their hours or in their break.
 6. Nobody is moved with less than an hour's notice.
 7. Discounts never add up to more than the price.
 8. Only the desk books, edits, cancels or moves an appointment.
+
+## Other rules
+
+- A move stays on the same day, with the same therapist.
+- A client may offer any quarter hour at which their appointment would fit the therapist's hours, whether or not it's taken. One discount covers all the times in an offer, and may be nothing.
+- An offer ends when it's accepted, withdrawn or ended by the desk, or when the desk changes the appointment's email, treatment, length or price. Its times drop out as they become too soon.
+- An accepted move can't be undone, unless the client offers their old time.
+- If the offer or the gain changes while the desk is deciding, Accept is refused, and they look again.
+- Suggestions are listed by greatest gain, and then by smallest discount. A client's times are listed by greatest gain, and then by least change.
+- A break isn't free time, and splits a free stretch. A therapist has at most one a day.
+- An appointment lasts from 5 to 480 minutes, and may start at any minute. It needs no email address, but without one nobody can offer to move it.
+- The desk may book one address with two therapists at once, as for a parent and a child.
+- A day that has passed takes no bookings, hours or moves. Its appointments can still be corrected or cancelled.
+- A day follows the therapist's usual week until it's first booked or given hours of its own.
+- A therapist who is removed keeps their appointments, but takes no bookings or moves.
+- A client is emailed when an appointment that hasn't begun is booked, moved, cancelled or put under their address.
+- Times are on the studio's clock, which starts as London's, and prices start in pounds. Changing either converts nothing.
