@@ -30,7 +30,7 @@ The rules:
 ## Other rules
 
 - A move stays on the same day, with the same therapist.
-- A client may offer any quarter hour at which their appointment would fit the therapist's hours, whether or not it's taken. One discount covers all the times in an offer, and may be nothing.
+- A client may offer any quarter hour at which their appointment would fit the therapist's hours, whether or not it's taken. Those are the day's own hours if the desk has saved any, and otherwise the usual week's as it was when that client was booked. One discount covers all the times in an offer, and may be nothing.
 - An offer ends when it's accepted, withdrawn or ended by the desk, or when the desk changes the appointment's email, treatment, length or price. Its times drop out as they become too soon.
 - An accepted move can't be undone, unless the client offers their old time.
 - If the offer or the gain changes while the desk is deciding, Accept is refused, and they look again.
@@ -39,7 +39,7 @@ The rules:
 - An appointment lasts from 5 to 480 minutes, and may start at any minute. It needs no email address, but without one nobody can offer to move it.
 - The desk may book one address with two therapists at once, as for a parent and a child.
 - A day that has passed takes no bookings, hours or moves. Its appointments can still be corrected or cancelled.
-- A day follows the therapist's usual week until it's first booked or given hours of its own.
+- A day follows the therapist's usual week until it's first booked or given hours of its own. So a client who is booked after the usual week has changed may be shown other hours than the board has, or none. Saving that day's hours on the board shows them to all of its clients.
 - A therapist who is removed keeps their appointments, but takes no bookings or moves.
 - A client is emailed when an appointment that hasn't begun is booked, moved, cancelled or put under their address.
 - Times are on the studio's clock, which starts as London's, and prices start in pounds. Changing either converts nothing.

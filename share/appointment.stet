@@ -18,12 +18,14 @@ pub data Details {
 pub data Offer { starts: List<Minute>, discount: Amount }
 
 // `discount` is what the client has earned by moving from `booked_start`, in one move or several.
+// `usual_hours` is what the therapist's usual week gave this day when the appointment was booked.
 pub data Appointment {
   details: Details,
   start: Minute,
   booked_start: Minute,
   discount: Amount = 0.00,
   offer: Offer? = none,
+  usual_hours: Hours? = none,
 }
   where start + details.minutes <= minutes_in_day
     and discount + (offer?.discount else 0.00) <= details.price

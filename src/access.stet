@@ -4,7 +4,7 @@ import calls
 import server/backend { Staff, User }
 import server/private_rows
 import ../share/appointment { Appointment, Offer }
-import ../share/hours { Hours, weekday_of }
+import ../share/hours { Hours }
 import ./diary { Diary }
 import ./diary_rules
 import ./state { Place, State }
@@ -20,9 +20,8 @@ pub fn diary_at(db: State, _staff: Staff, place: Place) -> Diary {
 
   if saved_diary(db, place) is some(diary) { return diary }
 
-  therapist = db.therapists.get(place.therapist_id) else fail calls.not_found()
-  usual = therapist.profile
-  Diary { hours: if usual.weekdays.has(weekday_of(place.date)) { usual.hours } else { none } }
+  if not db.therapists.has(place.therapist_id) { fail calls.not_found() }
+  Diary { hours: db.usual_hours(place), hours_are_usual: true }
 }
 
 // ## Clients
@@ -41,7 +40,7 @@ pub fn own_appointments(db: State, user: User) -> List<Own> {
     diary = saved_diary(db, place) else continue
     for id, appointment in diary.appointments {
       if appointment.is_for(address) {
-        found.push(Own { place, id, appointment, hours: diary.hours })
+        found.push(Own { place, id, appointment, hours: diary.hours_shown_with(appointment) })
       }
     }
   }
@@ -56,7 +55,7 @@ pub fn own_appointment(db: State, user: User, place: Place, id: Str) -> Own {
   if saved_diary(db, place) is some(diary)
       and diary.appointments.get(id) is some(appointment)
       and appointment.is_for(db.email_of(user.id)) {
-    return Own { place, id, appointment, hours: diary.hours }
+    return Own { place, id, appointment, hours: diary.hours_shown_with(appointment) }
   }
 
   fail calls.not_found("That appointment is no longer in your name. It may have been cancelled.")

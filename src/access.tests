@@ -7,7 +7,7 @@ import ./bookings { Booking }
 import ./diary { at, details_for }
 import ./main { play }
 import ./people { invited }
-import ./salon { Salon, accepting, offer_times, salon, visit_of }
+import ./salon { Salon, accepting, offer_call, offer_times, salon, visit_of }
 import ./suggestions { Move }
 import ./visits { Visit }
 
@@ -68,6 +68,25 @@ test "a client can't tell that anyone else has offered to move, or has been move
     })
 
     offer_times(bo, ["09:00", "12:00"], 4.00)
+    try_as_desk(bo, mia)
+  })
+}
+
+// Ann's booking keeps the day at 09:00–17:00, and without it the day would end at 15:00.
+test "a client can't tell that a day was booked before the usual week changed" with scenarios {
+  set_time_limit(5m)
+  two_worlds.run(play, worlds => {
+    (mia, bo) = (salon(), joined("bo"))
+    _ = worlds.secretly(
+      owner: mia.desk,
+      outsiders: [bo, anonymous()],
+      () => mia.desk.post_call(mia.booking_call("Ann", "10:00", 60)),
+    )
+
+    mia.usually_works("09:00", "15:00")
+    mia.book("Bo", "12:00", 30)
+    _ = bo.post_call(offer_call(visit_of(bo), ["16:30"], 5.00))
+    offer_times(bo, ["14:30"], 5.00)
     try_as_desk(bo, mia)
   })
 }

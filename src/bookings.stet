@@ -30,7 +30,7 @@ NewBooking is backend.Change {
   fn save(self, staff: Staff, edit db: State, edit tx: Tx) {
     check_can_plan(db, @place, tx.now)
     var diary = access.diary_at(db, staff, @place)
-    diary.book(@id, @start, tidied(@details))
+    diary.book(@id, @start, tidied(@details), usual_hours: db.usual_hours(@place))
     client_mail.queue(db, edit tx, @place, diary.find(@id), :booked)
     db.save_diary(@place, diary)
   }

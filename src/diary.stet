@@ -7,7 +7,8 @@ import ./diary_rules { Appointments, is_routine }
 import ./free_time
 
 // `hours` is none on a day off. A Diary that's double-booked can't be made, saved or loaded.
-pub data Diary { hours: Hours?, appointments: Appointments = Map() }
+// `hours_are_usual` says that they were copied from the usual week, and not set for this day.
+pub data Diary { hours: Hours?, appointments: Appointments = Map(), hours_are_usual: Bool = false }
   where is_sound(hours, appointments)
 
 fn is_sound(hours: Hours?, appointments: Appointments) -> Bool {
@@ -23,6 +24,12 @@ pub fn is_open_for(hours: Hours?, span: Span) -> Bool {
   hours is some(worked) and worked.allow(span)
 }
 
+// The hours that a client may choose times from. A day's first booking fixes its usual hours, so
+// showing those would give away that someone was booked before the usual week changed.
+pub fn Diary.hours_shown_with(self, booked: Appointment) -> Hours? {
+  if @hours_are_usual { booked.usual_hours } else { @hours }
+}
+
 // Returns an appointment that's in the way of the one with this id, if that were to take `span`.
 pub fn Diary.clash(self, id: Str, span: Span) -> Appointment? {
   claim (result is none)
@@ -35,12 +42,12 @@ pub fn Diary.clash(self, id: Str, span: Span) -> Appointment? {
   none
 }
 
-pub fn Diary.book(edit self, id: Str, start: Minute, details: Details) {
+pub fn Diary.book(edit self, id: Str, start: Minute, details: Details, usual_hours: Hours? = none) {
   claim if succeeds { is_routine(old @appointments, @appointments) }
 
   if @appointments.has(id) { panic("a new appointment needs a new id") }
   @check_room(id, start, details.minutes, "start")
-  @appointments[id] = Appointment { details, start, booked_start: start }
+  @appointments[id] = Appointment { details, start, booked_start: start, usual_hours }
 }
 
 pub fn Diary.correct(edit self, id: Str, details: Details) {
@@ -81,6 +88,7 @@ pub fn Diary.set_hours(edit self, hours: Hours?) {
   }
 
   @hours = hours
+  @hours_are_usual = false
 }
 
 // This one is the client's, so it mustn't look at any other appointment.

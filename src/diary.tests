@@ -83,7 +83,7 @@ test "the type's own test refuses a diary that's double-booked, or booked out of
 }
 
 fn is_sound_with_di_at(start: Str) -> Bool {
-  Diary { hours, appointments } = sample_diary()
+  Diary { hours, appointments, .. } = sample_diary()
   var with_di = copy appointments
   with_di["di"] = Appointment {
     details: details_for("Di", 30),

@@ -1,5 +1,5 @@
 // A small studio for scenes. They begin on Monday 2027-03-01, just after 09:00.
-import calls { ExportCall, Seen }
+import calls { Edit, ExportCall, Seen }
 import time
 import server/scenarios { TestClient }
 import ../share/hours { Hours, Weekday }
@@ -40,6 +40,19 @@ pub fn Salon.booking_call(self, name: Str, start: Str, minutes: Int) -> ExportCa
 
 pub fn Salon.book(self, name: Str, start: Str, minutes: Int) {
   @desk.send(@booking_call(name, start, minutes))
+}
+
+// Changes the hours in the therapist's usual week.
+pub fn Salon.usually_works(self, start: Str, end: Str) {
+  listed = @desk.send(Server.therapists.list()).first_where(it => it.id == @place.therapist_id)
+  was = (listed else panic("not a therapist")).profile
+  profile = Profile { ..was, hours: Hours { shift: span(start, end) } }
+  _ = @desk.send(Server.therapists.update(@place.therapist_id, Edit.of(was, profile)))
+}
+
+// Gives this one day hours of its own.
+pub fn Salon.set_hours(self, hours: Hours?) {
+  _ = @desk.send(Server.bookings.set_hours(@place, Edit.of(@column().hours, hours)))
 }
 
 pub fn Salon.column(self) -> Column {

@@ -5,7 +5,7 @@ import server/private_rows { Private }
 import server/saved_state
 import server/store
 import ../share/entries { Length, Name }
-import ../share/hours { Hours, Weekday }
+import ../share/hours { Hours, Weekday, weekday_of }
 import ../share/money { Amount }
 import ./diary { Diary }
 import ./diary_rules
@@ -54,6 +54,12 @@ pub fn State.email_of(self, user_id: Str) -> Text { @people.get(user_id)?.email 
 
 pub fn State.therapist_name(self, place: Place) -> Text {
   @therapists.get(place.therapist_id)?.profile.name else panic("therapists are never deleted")
+}
+
+// What the therapist's usual week gives that day, which is none for a day off.
+pub fn State.usual_hours(self, place: Place) -> Hours? {
+  usual = (try @therapists.get(place.therapist_id)).profile
+  if usual.weekdays.has(weekday_of(place.date)) { usual.hours } else { none }
 }
 
 pub spec fn State.diary_on_file(self, place: Place) -> Diary { opened(@diaries.row(place.key())) }
@@ -152,7 +158,7 @@ pub State is saved_state.Stored {
 
 // A diary that isn't there counts as an empty day off. Only the rules may call this.
 fn opened(row: Private<Diary>?) -> Diary {
-  stored = row else return Diary { hours: none }
+  stored = row else return Diary { hours: none, hours_are_usual: true }
   stored.read(private_rows.read_as(stored.owner)) else never
 }
 

@@ -1,7 +1,8 @@
 import calls { Edit }
 import test_tabs { css }
-import server/scenarios { anonymous, becomes_true, wait }
+import server/scenarios { TestClient, anonymous, becomes_true, wait }
 import ../share/appointment { Details }
+import ../share/hours { Hours }
 import ./account { joined }
 import ./bookings
 import ./diary { at, details_for, span }
@@ -52,6 +53,40 @@ test "an offer that makes no sense is explained" {
     for odd in ["08:45", "10:00", "11:05", "16:45"] {
       expect offer_times(ann, ["11:00", odd], 5.00) fails e and e.message.starts_with("{odd} isn't")
     }
+  })
+}
+
+// The first and last times that the client may offer for their earliest appointment.
+fn range_of_choices(client: TestClient) -> Text {
+  choices = copy client.send(Server.visits.mine()).visits[0].choices
+  "{time_text(choices[0])}–{time_text(choices[choices.size - 1])}"
+}
+
+test "a client chooses from the usual hours as they were booked, until the day has its own" {
+  play(() => {
+    (mia, ann, bo, cy) = (salon(), joined("ann"), joined("bo"), joined("cy"))
+    mia.book("Ann", "10:00", 30)
+    mia.usually_works("09:00", "15:00")
+    mia.book("Bo", "12:00", 30)
+    expect [ann, bo].map(range_of_choices) == ["09:00–16:30", "09:00–14:30"]
+    expect offer_times(bo, ["16:30"], 5.00) fails e and e.message.starts_with("16:30 isn't")
+
+    mia.set_hours(Hours { shift: span("08:00", "16:00") })
+    mia.book("Cy", "13:00", 30)
+    expect [ann, bo, cy].map(range_of_choices).all(range => range == "08:00–15:30")
+  })
+}
+
+test "a time that's in the usual hours, but not in the day's, may be offered and isn't suggested" {
+  play(() => {
+    (mia, bo) = (salon(), joined("bo"))
+    mia.book("Ann", "10:00", 30)
+    mia.usually_works("09:00", "19:00")
+    mia.book("Bo", "12:00", 30)
+    offer_times(bo, ["18:30"], 5.00)
+    tried = copy mia.column().offers[0]
+    expect tried.suggestions.is_empty()
+    expect tried.ruled_out.map(it => copy it.reason) == ["The therapist isn't working then."]
   })
 }
 
