@@ -1,6 +1,7 @@
 // How a diary's appointments may change, for `State.rules`. Each of these compares them before and
 // after, and none calls the code that makes the change.
 import ../share/appointment { Appointment, has_notice }
+import ../share/hours { Hours }
 import ./diary { Diary }
 
 pub type Appointments = Map<Text, Appointment>
@@ -49,6 +50,24 @@ pub fn nobody_moved(before: Appointments, after: Appointments) -> Bool {
   })
 }
 
+// A client is shown the day's own hours, or else their appointment's usual ones. No booking, move or
+// cancellation may alter either, and a new appointment takes `usual` whatever is in the diary.
+pub fn shown_hours_ignore_bookings(before: Diary, after: Diary, usual: Hours?) -> Bool {
+  (same_own_hours(before, after) or before.appointments == after.appointments)
+    and usual_hours_are_kept(before.appointments, after.appointments, usual)
+}
+
+pub fn same_own_hours(a: Diary, b: Diary) -> Bool {
+  a.hours_are_usual == b.hours_are_usual and (a.hours_are_usual or a.hours == b.hours)
+}
+
+pub fn usual_hours_are_kept(before: Appointments, after: Appointments, usual: Hours?) -> Bool {
+  after.all((id, new) => {
+    was = before.get(id) else return new.usual_hours == usual
+    new.usual_hours == was.usual_hours
+  })
+}
+
 // What the desk's bookings and corrections claim. It's enough for every rule above.
 pub spec fn is_routine(before: Appointments, after: Appointments) -> Bool {
   nobody_moved(before, after)
@@ -59,6 +78,8 @@ pub spec fn is_routine(before: Appointments, after: Appointments) -> Bool {
 // The same for a client's change.
 pub spec fn is_own_offer(before: Diary, after: Diary, caller: Str) -> Bool {
   before.hours == after.hours
+    and before.hours_are_usual == after.hours_are_usual
+    and every usual: Hours? { shown_hours_ignore_bookings(before, after, usual) }
     and nobody_moved(before.appointments, after.appointments)
     and moves_are_as_offered(before.appointments, after.appointments)
     and only_own_offers_differ(before.appointments, after.appointments, caller)

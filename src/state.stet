@@ -117,6 +117,7 @@ pub State is saved_state.Stored {
     desk_keeps_diaries = diaries.all_changes(before.diaries, (_, was, new) => {
       is_staff
         or (opened(was).hours == opened(new).hours
+          and opened(was).hours_are_usual == opened(new).hours_are_usual
           and diary_rules.only_own_offers_differ(booked(was), booked(new), caller))
     })
 
@@ -129,6 +130,14 @@ pub State is saved_state.Stored {
 
     kept_offers = tx.keeps_rule("only the client can post an offer", clients_make_offers)
     proved require kept_offers
+
+    hours_tell_nothing = diaries.all_changes(before.diaries, ((date, therapist_id), was, new) => {
+      usual = before.usual_hours(Place { date, therapist_id })
+      diary_rules.shown_hours_ignore_bookings(opened(was), opened(new), usual)
+    })
+
+    kept_hours = tx.keeps_rule("no booking affects the hours that clients see", hours_tell_nothing)
+    proved require kept_hours
 
     as_offered = diaries.all_changes(before.diaries, (_, was, new) => {
       diary_rules.moves_are_as_offered(booked(was), booked(new))

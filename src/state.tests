@@ -76,6 +76,7 @@ test "a client changes nothing but their own offer" {
   expect broken_by("bo", diary => diary.book("new", at("09:00"), details_for("Bo", 30)))
     .contains("own offer")
   expect broken_by("bo", diary => diary.set_hours(nine_to_five)).contains("own offer")
+  expect broken_by("bo", diary => { diary.hours_are_usual = true }).contains("own offer")
 }
 
 test "only the client can post an offer, and it doesn't outlive its terms" {
@@ -85,6 +86,22 @@ test "only the client can post an offer, and it doesn't outlive its terms" {
     .contains("only the client")
   expect broken_by("desk", diary => { diary.appointments["ann"].details.minutes = 45 })
     .contains("only the client")
+}
+
+test "no booking affects the hours that clients see" {
+  di = details_for("Di", 30)
+  expect broken_by("desk", diary => diary.book("di", at("09:00"), di)) == ""
+  expect broken_by("desk", diary => diary.set_hours(nine_to_five)) == ""
+
+  // The sample's therapist has no usual week, so these hours could only come from the diary.
+  expect broken_by("desk", diary => diary.book("di", at("09:00"), di, usual_hours: nine_to_five))
+    .contains("hours that clients see")
+  expect broken_by("desk", diary => { diary.appointments["bo"].usual_hours = nine_to_five })
+    .contains("hours that clients see")
+  expect broken_by("desk", diary => {
+    diary.cancel("cy")
+    if each(true, false) { diary.hours_are_usual = true } else { diary.set_hours(nine_to_five) }
+  }).contains("hours that clients see")
 }
 
 fn force_move(edit diary: Diary, id: Str, start: Str, discount: Amount) {
