@@ -53,6 +53,10 @@ pub fn Appointment.is_for(self, address: Str) -> Bool {
   @details.client_email == address
 }
 
+pub spec fn Appointment.differs_only_in_offer(self, other: Appointment) -> Bool {
+  Appointment { ..self, offer: none } == Appointment { ..other, offer: none }
+}
+
 // An offer is for one person, treatment, length and price. Only the name's spelling may differ.
 pub fn Details.has_same_terms(self, other: Details) -> Bool {
   Details { ..self, client_name: other.client_name } == other
@@ -69,12 +73,28 @@ pub fn has_notice(start: Minute, elapsed: Int) -> Bool {
 
 // The offered times that aren't yet too soon. An offer with none left has run out.
 pub fn Appointment.on_offer(self, elapsed: Int) -> List<Minute> {
+  claim every start: Minute {
+    result.has(start)
+      == (@offer is some(offer) and offer.starts.has(start) and min(start, @start) - elapsed > 60)
+  }
+
   (@offer?.starts else []).filter(start => has_notice(min(start, @start), elapsed))
+}
+
+// Any other quarter hour at which the appointment fits these hours, with an hour's notice of both.
+pub spec fn Appointment.may_offer(self, start: Minute, hours: Hours?, elapsed: Int) -> Bool {
+  start % 15 == 0
+    and start != @start
+    and min(start, @start) - elapsed > 60
+    and hours is some(worked)
+    and worked.have_room(start, start + @details.minutes)
 }
 
 // The times that the client may offer. This isn't given the rest of the diary, so that it can't
 // show which of them are taken.
 pub fn Appointment.other_starts(self, hours: Hours?, elapsed: Int) -> List<Minute> {
+  claim every start: Minute { result.has(start) == @may_offer(start, hours, elapsed) }
+
   var starts = List<Minute>()
   worked = hours else return starts
   if not has_notice(@start, elapsed) { return starts }

@@ -7,12 +7,15 @@ pub data Hours { shift: Span, break_time: Span? = none }
 
 pub const nine_to_five = Hours { shift: Span { start: 9 * 60, end: 17 * 60 } }
 
-// Whether the therapist is at work, and not on their break, for all of `span`.
+// Whether the therapist is at work, and not on their break, from `start` until `end`.
+pub spec fn Hours.have_room(self, start: Int, end: Int) -> Bool {
+  @shift.start <= start
+    and end <= @shift.end
+    and if @break_time is some(taken) { end <= taken.start or taken.end <= start }
+}
+
 pub fn Hours.allow(self, span: Span) -> Bool {
-  claim result
-    == (@shift.start <= span.start
-      and span.end <= @shift.end
-      and if @break_time is some(taken) { span.end <= taken.start or taken.end <= span.start })
+  claim result == @have_room(span.start, span.end)
 
   @shift.covers(span) and not (@break_time is some(taken) and taken.overlaps(span))
 }

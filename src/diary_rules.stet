@@ -50,8 +50,8 @@ pub fn nobody_moved(before: Appointments, after: Appointments) -> Bool {
   })
 }
 
-// A client is shown the day's own hours, or else their appointment's usual ones. No booking, move or
-// cancellation may alter either, and a new appointment takes `usual` whatever is in the diary.
+// A client is shown the day's own hours, or else their appointment's usual ones. No booking, move
+// or cancellation may alter either, and a new appointment takes `usual` whatever is in the diary.
 pub fn shown_hours_ignore_bookings(before: Diary, after: Diary, usual: Hours?) -> Bool {
   (same_own_hours(before, after) or before.appointments == after.appointments)
     and usual_hours_are_kept(before.appointments, after.appointments, usual)

@@ -4,6 +4,7 @@ import server/members
 import server/private_rows { Private }
 import server/saved_state
 import server/store
+import ../share/appointment { Appointment }
 import ../share/entries { Length, Name }
 import ../share/hours { Hours, Weekday, weekday_of }
 import ../share/money { Amount }
@@ -63,6 +64,21 @@ pub fn State.usual_hours(self, place: Place) -> Hours? {
 }
 
 pub spec fn State.diary_on_file(self, place: Place) -> Diary { opened(@diaries.row(place.key())) }
+
+pub spec fn State.appointment_on_file(self, place: Place, id: Str) -> Appointment? {
+  @diary_on_file(place).appointments.get(id)
+}
+
+// Whether every appointment but this one is as it was, in every diary.
+pub spec fn State.differs_only_in(self, was: State, place: Place, id: Str) -> Bool {
+  every other_place: Place {
+    every other_id: Text {
+      (other_place == place and other_id == id)
+        or @appointment_on_file(other_place, other_id)
+          == was.appointment_on_file(other_place, other_id)
+    }
+  }
+}
 
 // A diary has several clients in it, so none of them is its owner.
 pub fn State.save_diary(edit self, place: Place, take diary: Diary) {

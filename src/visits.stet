@@ -66,6 +66,28 @@ export mutation offer(
   starts: List<Minute>,
   discount: Amount,
 ) {
+  spec visit = seen.value
+  spec hours = (old db).diary_on_file(visit.place).hours_shown_with(visit.appointment)
+  spec elapsed = (old db).settings.elapsed(visit.place.date, now)
+
+  // What's saved is the appointment that they saw, with just the times and discount that they sent.
+  claim if succeeds {
+    db.appointment_on_file(visit.place, visit.id) is some(saved)
+      and saved.offer is some(posted)
+      and posted.discount == discount
+      and every start: Minute { posted.starts.has(start) == starts.has(start) }
+      and saved.differs_only_in_offer(visit.appointment)
+  }
+
+  claim if succeeds { db.differs_only_in(old db, visit.place, visit.id) }
+
+  // No fair offer is refused, and no other is taken.
+  claim succeeds
+    == (is_own_and_current(old db, user, visit)
+      and discount.units + visit.appointment.discount.units <= visit.appointment.details.price.units
+      and not starts.is_empty()
+      and every start in starts { visit.appointment.may_offer(start, hours, elapsed) })
+
   own = unchanged_own(db, user, seen)
   times = checked_times(own, starts, db.settings.elapsed(own.place.date, now))
   most = own.appointment.to_pay()
@@ -77,8 +99,23 @@ export mutation offer(
 }
 
 export mutation withdraw(user: User, edit db: State, seen: Seen<Visit>) {
+  spec visit = seen.value
+  claim succeeds == is_own_and_current(old db, user, visit)
+  claim if succeeds {
+    db.appointment_on_file(visit.place, visit.id) is some(saved)
+      and saved.offer is none
+      and saved.differs_only_in_offer(visit.appointment)
+  }
+
+  claim if succeeds { db.differs_only_in(old db, visit.place, visit.id) }
+
   own = unchanged_own(db, user, seen)
   access.set_own_offer(edit db, user, own.place, own.id, none)
+}
+
+spec fn is_own_and_current(db: State, user: User, visit: Visit) -> Bool {
+  db.appointment_on_file(visit.place, visit.id) == visit.appointment
+    and visit.appointment.is_for(db.email_of(user.id))
 }
 
 fn unchanged_own(db: State, user: User, seen: Seen<Visit>) -> Own {
