@@ -29,19 +29,68 @@ pub fn diary_at(db: State, _staff: Staff, place: Place) -> Diary {
 // All that a client is given of a diary.
 pub data Own { place: Place, id: Text, appointment: Appointment, hours: Hours? }
 
+// Whether this is one of the user's appointments, as it's saved.
+pub spec fn is_own(db: State, user: User, own: Own) -> Bool {
+  db.appointment_on_file(own.place, own.id) is some(booked)
+    and identical(booked, own.appointment)
+    and booked.is_for(db.email_of(user.id))
+    and own.hours == db.diary_on_file(own.place).hours_shown_with(booked)
+}
+
 // In no particular order.
 pub fn own_appointments(db: State, user: User) -> List<Own> {
   claim every own in result { own.appointment.is_for(db.email_of(user.id)) }
+  claim every own in result { is_own(db, user, own) }
+  claim every own: Own {
+    if is_own(db, user, own) { result.has(own) }
+  }
+
+  claim result.all_distinct(own => (own.place, own.id))
+
+  keys = db.diaries.all_with_key(it => it.client, db.email_of(user.id)).keys()
+  prove every own: Own {
+    if is_own(db, user, own) { keys.has(own.place.key()) }
+  }
+
+  var found = List<Own>()
+  for done, (date, therapist_id) in keys {
+    invariant every own in found { is_own(db, user, own) and keys[..done].has(own.place.key()) }
+    invariant every own: Own {
+      if is_own(db, user, own) and keys[..done].has(own.place.key()) { found.has(own) }
+    }
+
+    invariant found.all_distinct(own => (own.place, own.id))
+
+    found.append(own_in_diary(db, user, Place { date, therapist_id }))
+  }
+
+  found
+}
+
+fn own_in_diary(db: State, user: User, place: Place) -> List<Own> {
+  claim every own in result { own.place == place and is_own(db, user, own) }
+  claim every own: Own {
+    if own.place == place and is_own(db, user, own) { result.has(own) }
+  }
+
+  claim result.all_distinct(own => own.id)
 
   address = db.email_of(user.id)
   var found = List<Own>()
-  for (date, therapist_id) in db.diaries.all_with_key(it => it.client, address).keys() {
-    place = Place { date, therapist_id }
-    diary = saved_diary(db, place) else continue
-    for id, appointment in diary.appointments {
-      if appointment.is_for(address) {
-        found.push(Own { place, id, appointment, hours: diary.hours_shown_with(appointment) })
-      }
+  diary = saved_diary(db, place) else return found
+  for id, appointment in diary.appointments {
+    invariant every own in found {
+      own.place == place and is_own(db, user, own) and not _rest.has(own.id)
+    }
+
+    invariant every own: Own {
+      if own.place == place and is_own(db, user, own) and not _rest.has(own.id) { found.has(own) }
+    }
+
+    invariant found.all_distinct(own => own.id)
+
+    if appointment.is_for(address) {
+      found.push(Own { place, id, appointment, hours: diary.hours_shown_with(appointment) })
     }
   }
 

@@ -35,6 +35,10 @@ pub data DiaryIndexes { client: store.Index<Text> }
 
 pub DiaryIndexes is store.Indexes<DiaryKey, Private<Diary>> {
   fn add_keys(edit self, _key: DiaryKey, stored: Private<Diary>) {
+    claim every _, booked in stored.read_for_index(old @client).appointments {
+      if booked.details.client_email is some(address) { @client.has(address) }
+    }
+
     for _, appointment in stored.read_for_index(@client).appointments {
       if appointment.details.client_email is some(address) { @client.add(address) }
     }

@@ -29,7 +29,24 @@ pub data MyVisits {
 }
 
 export query mine(user: User, db: State, now: Now) -> MyVisits {
+  // They see each of their own appointments as it's saved, and no other.
+  claim succeeds and every it in result.visits { is_own_and_current(db, user, it.visit) }
+  claim succeeds and every visit: Visit {
+    if is_own_and_current(db, user, visit) {
+      any it in result.visits { it.visit == visit }
+    }
+  }
+
   owned = access.own_appointments(db, user)
+  prove every visit: Visit {
+    if is_own_and_current(db, user, visit) {
+      any own in owned { shown(own) == visit }
+    }
+  } by {
+    spec hours = db.diary_on_file(visit.place).hours_shown_with(visit.appointment)
+    prove owned.has(Own { place: visit.place, id: visit.id, appointment: visit.appointment, hours })
+  }
+
   MyVisits {
     studio: db.settings.name,
     currency: db.settings.currency,
@@ -46,6 +63,8 @@ fn shown(own: Own) -> Visit {
 }
 
 fn listed(db: State, own: Own, now: Moment) -> ListedVisit {
+  claim result.visit == shown(own)
+
   Own { place, appointment, hours, .. } = own
   elapsed = db.settings.elapsed(place.date, now)
   ListedVisit {
