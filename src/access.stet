@@ -1,6 +1,7 @@
 // Who may see and do what. The diaries are private, and only the functions here can look inside one
 // for a query or a mutation.
 import calls
+import time
 import server/backend { Staff, User }
 import server/private_rows
 import ../share/appointment { Appointment, Offer }
@@ -29,6 +30,11 @@ pub fn diary_at(db: State, _staff: Staff, place: Place) -> Diary {
 // All that a client is given of a diary.
 pub data Own { place: Place, id: Text, appointment: Appointment, hours: Hours? }
 
+// Earliest first. No two tie, so the order owes nothing to how a diary happens to be stored.
+pub fn Own.order(self) -> (time.Date, Int, Text, Text) {
+  (@place.date, @appointment.start, @place.therapist_id, @id)
+}
+
 // Whether this is one of the user's appointments, as it's saved.
 pub spec fn is_own(db: State, user: User, own: Own) -> Bool {
   db.appointment_on_file(own.place, own.id) is some(booked)
@@ -37,7 +43,6 @@ pub spec fn is_own(db: State, user: User, own: Own) -> Bool {
     and own.hours == db.diary_on_file(own.place).hours_shown_with(booked)
 }
 
-// In no particular order.
 pub fn own_appointments(db: State, user: User) -> List<Own> {
   claim every own in result { own.appointment.is_for(db.email_of(user.id)) }
   claim every own in result { is_own(db, user, own) }
@@ -45,7 +50,7 @@ pub fn own_appointments(db: State, user: User) -> List<Own> {
     if is_own(db, user, own) { result.has(own) }
   }
 
-  claim result.all_distinct(own => (own.place, own.id))
+  claim result.strictly_sorted((a, b) => a.order() < b.order())
 
   keys = db.diaries.all_with_key(it => it.client, db.email_of(user.id)).keys()
   prove every own: Own {
@@ -64,7 +69,7 @@ pub fn own_appointments(db: State, user: User) -> List<Own> {
     found.append(own_in_diary(db, user, Place { date, therapist_id }))
   }
 
-  found
+  found.sorted_by(own => own.order())
 }
 
 fn own_in_diary(db: State, user: User, place: Place) -> List<Own> {
@@ -100,6 +105,12 @@ fn own_in_diary(db: State, user: User, place: Place) -> List<Own> {
 // Someone else's appointment is refused just as one that doesn't exist is.
 pub fn own_appointment(db: State, user: User, place: Place, id: Str) -> Own {
   claim if succeeds { result.appointment.is_for(db.email_of(user.id)) }
+  claim if succeeds {
+    result.place == place and result.id == id and is_own(db, user, result)
+  }
+
+  claim succeeds
+    == (db.appointment_on_file(place, id) is some(booked) and booked.is_for(db.email_of(user.id)))
 
   if saved_diary(db, place) is some(diary)
       and diary.appointments.get(id) is some(appointment)

@@ -8,6 +8,7 @@ import ../share/clock { Minute, time_text }
 import ../share/money { Amount, Currency }
 import ./access { Own }
 import ./state { Place, State }
+import ./studio { Settings }
 
 // An appointment as its client saw it. If it has changed since, a call about it is refused.
 pub data Visit { key id: Text, place: Place, appointment: Appointment }
@@ -52,9 +53,7 @@ export query mine(user: User, db: State, now: Now) -> MyVisits {
     currency: db.settings.currency,
     today: db.settings.today(now),
     email: db.email_of(user.id),
-    visits: owned
-      .sorted_by(own => (own.place.date, own.appointment.start))
-      .map(own => listed(db, own, now)),
+    visits: owned.map(own => listed(db, own, now)),
   }
 }
 
@@ -108,13 +107,8 @@ export mutation offer(
       and every start in starts { visit.appointment.may_offer(start, hours, elapsed) })
 
   own = unchanged_own(db, user, seen)
-  times = checked_times(own, starts, db.settings.elapsed(own.place.date, now))
-  most = own.appointment.to_pay()
-  if discount > most {
-    fail calls.invalid("Ask for {db.settings.currency.text(most)} or less.", field: "discount")
-  }
-
-  access.set_own_offer(edit db, user, own.place, own.id, Offer { starts: times, discount })
+  posted = checked_offer(db.settings, own, starts, discount, now)
+  access.set_own_offer(edit db, user, own.place, own.id, posted)
 }
 
 export mutation withdraw(user: User, edit db: State, seen: Seen<Visit>) {
@@ -143,8 +137,32 @@ fn unchanged_own(db: State, user: User, seen: Seen<Visit>) -> Own {
   own
 }
 
+// This isn't given the diaries, so its refusals can't depend on them.
+fn checked_offer(
+  settings: Settings,
+  own: Own,
+  starts: [Minute],
+  discount: Amount,
+  now: Moment,
+) -> Offer {
+  times = checked_times(own, starts, settings.elapsed(own.place.date, now))
+  most = own.appointment.to_pay()
+  if discount > most {
+    fail calls.invalid("Ask for {settings.currency.text(most)} or less.", field: "discount")
+  }
+
+  Offer { starts: times, discount }
+}
+
 // Returns `starts` in order, with none repeated.
 fn checked_times(own: Own, starts: [Minute], elapsed: Int) -> List<Minute> {
+  claim succeeds
+    == (not starts.is_empty()
+      and every start in starts { own.appointment.may_offer(start, own.hours, elapsed) })
+  claim if succeeds {
+    every start: Minute { result.has(start) == starts.has(start) }
+  }
+
   if not has_notice(own.appointment.start, elapsed) {
     fail calls.invalid("It's too late to move this appointment. We need an hour's notice.")
   }
