@@ -19,6 +19,10 @@ pub fn diary_at(db: State, _staff: Staff, place: Place) -> Diary {
     identical(result.appointments, db.diary_on_file(place).appointments)
   }
 
+  claim if db.diaries.row(place.key()) is not none {
+    succeeds and identical(result, db.diary_on_file(place))
+  }
+
   if saved_diary(db, place) is some(diary) { return diary }
 
   if not db.therapists.has(place.therapist_id) { fail calls.not_found() }

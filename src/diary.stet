@@ -42,6 +42,32 @@ pub fn Diary.clash(self, id: Str, span: Span) -> Appointment? {
   none
 }
 
+// Whether this diary has nothing under the same address as `booked` during `span`.
+pub spec fn Diary.leaves_client_free(self, booked: Appointment, span: Span) -> Bool {
+  address = booked.details.client_email else return true
+  every _, other in @appointments {
+    other.details.client_email != address or other.is_clear_of(span)
+  }
+}
+
+// The times that are booked under this address.
+pub fn Diary.times_of(self, address: Str) -> List<Span> {
+  claim every _, booked in @appointments {
+    if booked.is_for(address) { result.has(booked.span()) }
+  }
+
+  claim every span in result {
+    any _, booked in @appointments { booked.is_for(address) and booked.span() == span }
+  }
+
+  var spans = List<Span>()
+  for _, booked in @appointments {
+    if booked.is_for(address) { spans.push(booked.span()) }
+  }
+
+  spans
+}
+
 pub fn Diary.book(edit self, id: Str, start: Minute, details: Details, usual_hours: Hours? = none) {
   claim if succeeds { is_routine(old @appointments, @appointments) }
 

@@ -37,5 +37,13 @@ export mutation accept(staff: Staff, edit db: State, edit tx: Tx, seen: Seen<Mov
   )
 
   client_mail.queue(db, edit tx, place, after.find(id), :moved(appointment.start))
+  prove every other_id, other in after.appointments {
+    other_id == id or diary.appointments.get(other_id) == other
+  }
+
+  spec landed = after.appointments[id]
+  prove db.client_is_free(place, appointment, landed.span())
+  prove db.client_is_free(place, landed, landed.span())
   db.save_diary(place, after)
+  prove db.client_is_free(place, landed, landed.span())
 }

@@ -5,11 +5,12 @@ import server/private_rows { Private }
 import server/saved_state
 import server/store
 import ../share/appointment { Appointment }
+import ../share/clock { Span }
 import ../share/entries { Length, Name }
 import ../share/hours { Hours, Weekday, weekday_of }
 import ../share/money { Amount }
 import ./diary { Diary }
-import ./diary_rules
+import ./diary_rules { Appointments }
 import ./roles { Role }
 import ./studio { Settings }
 
@@ -80,6 +81,37 @@ pub spec fn State.differs_only_in(self, was: State, place: Place, id: Str) -> Bo
       (other_place == place and other_id == id)
         or @appointment_on_file(other_place, other_id)
           == was.appointment_on_file(other_place, other_id)
+    }
+  }
+}
+
+// The other therapists' saved diaries for the same day.
+pub fn State.other_diaries(self, place: Place) -> List<Place> {
+  claim every other in result {
+    other.date == place.date and other != place and @diaries.row(other.key()) is not none
+  }
+
+  claim every other: Place {
+    if other.date == place.date and other != place and @diaries.row(other.key()) is not none {
+      result.has(other)
+    }
+  }
+
+  keys = @diaries.all().under(place.date).keys()
+  prove every key in keys { @diaries.row(key) is not none }
+  prove every key in keys { key.0 == place.date }
+  prove every other: Place {
+    if other.date == place.date and @diaries.row(other.key()) is not none { keys.has(other.key()) }
+  }
+
+  keys.map(((date, therapist_id)) => Place { date, therapist_id }).filter(other => other != place)
+}
+
+// Whether this appointment's client is with no other therapist during `span`.
+pub spec fn State.client_is_free(self, place: Place, booked: Appointment, span: Span) -> Bool {
+  every other: Place {
+    if other.date == place.date and other.therapist_id != place.therapist_id {
+      @diary_on_file(other).leaves_client_free(booked, span)
     }
   }
 }
@@ -174,6 +206,14 @@ pub State is saved_state.Stored {
     kept_notice = tx.keeps_rule("nobody is moved without an hour's notice", with_notice)
     proved require kept_notice
 
+    one_room_at_a_time = diaries.all_changes(before.diaries, ((date, therapist_id), was, new) => {
+      moves_avoid_other_therapists(after, Place { date, therapist_id }, booked(was), booked(new))
+    })
+
+    kept_apart =
+      tx.keeps_rule("nobody is moved onto their own other appointment", one_room_at_a_time)
+    proved require kept_apart
+
     moves_help = diaries.all_changes(before.diaries, ((date, _), was, new) => {
       elapsed = settings.elapsed(date, tx.now)
       diary_rules.nobody_moved(booked(was), booked(new))
@@ -185,10 +225,38 @@ pub State is saved_state.Stored {
   }
 }
 
+fn moves_avoid_other_therapists(
+  db: State,
+  place: Place,
+  was: Appointments,
+  new: Appointments,
+) -> Bool {
+  new.all((id, landed) => {
+    earlier = was.get(id) else return true
+    landed.start == earlier.start or is_only_booking_then(db, place, landed)
+  })
+}
+
+fn is_only_booking_then(db: State, place: Place, landed: Appointment) -> Bool {
+  claim result == db.client_is_free(place, landed, landed.span())
+
+  db.other_diaries(place)
+    .all(other => not has_client_then(opened(db.diaries.get(other.key())), landed))
+}
+
+fn has_client_then(diary: Diary, landed: Appointment) -> Bool {
+  claim result == not diary.leaves_client_free(landed, landed.span())
+
+  address = landed.details.client_email else return false
+  diary.appointments.any(
+    (_, other) => other.is_for(address) and other.span().overlaps(landed.span())
+  )
+}
+
 // A diary that isn't there counts as an empty day off. Only the rules may call this.
 fn opened(row: Private<Diary>?) -> Diary {
   stored = row else return Diary { hours: none, hours_are_usual: true }
   stored.read(private_rows.read_as(stored.owner)) else never
 }
 
-fn booked(row: Private<Diary>?) -> diary_rules.Appointments { opened(row).appointments }
+fn booked(row: Private<Diary>?) -> Appointments { opened(row).appointments }

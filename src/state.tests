@@ -132,6 +132,27 @@ test "nobody is moved without an hour's notice" {
     .contains("notice")
 }
 
+// Ann is moved to 09:00–09:30, when `client` has 30 minutes in another diary.
+fn broken_with_other_diary(other: Place, client: Str, start: Str) -> Text {
+  broken_rule("desk", :receptionist, db => {
+    var diary = opened(db.diaries.get(place.key()))
+    force_move(edit diary, "ann", "09:00", 5.00)
+    db.save_diary(place, diary)
+    var others = Diary { hours: nine_to_five, hours_are_usual: true }
+    others.book("other", at(start), details_for(client, 30))
+    db.save_diary(other, others)
+  })
+}
+
+test "nobody is moved onto their appointment with another therapist" {
+  other = Place { ..place, therapist_id: each("ada", "zoe") }
+  expect broken_with_other_diary(other, "Ann", "09:29").contains("their own other")
+  expect broken_with_other_diary(other, "Ann", "09:30") == ""
+  expect broken_with_other_diary(other, "Di", "09:00") == ""
+  next_day = Place { ..other, date: time.Date { year: 2027, month: 3, day: 3 } }
+  expect broken_with_other_diary(next_day, "Ann", "09:00") == ""
+}
+
 test "a move lengthens the largest free stretch" {
   expect broken_by("desk", diary => force_move(edit diary, "ann", "10:30", 5.00))
     .contains("lengthens")

@@ -85,13 +85,27 @@ fn suggestion(
 
 // When this client is with other therapists that day. A move mustn't put them in two rooms at once.
 pub fn client_elsewhere(db: State, staff: Staff, place: Place, booked: Appointment) -> List<Span> {
+  claim succeeds and every span: Span {
+    db.client_is_free(place, booked, span) == every other in result { not other.overlaps(span) }
+  }
+
   var spans = List<Span>()
   address = booked.details.client_email else return spans
-  for (date, therapist_id) in db.diaries.all().under(place.date).keys() {
-    if therapist_id == place.therapist_id { continue }
-    for _, other in access.diary_at(db, staff, Place { date, therapist_id }).appointments {
-      if other.is_for(address) { spans.push(other.span()) }
+  places = db.other_diaries(place)
+  for done, other in places {
+    invariant every span: Span {
+      if every taken in spans { not taken.overlaps(span) } {
+        every i in 0..done { db.diary_on_file(places[i]).leaves_client_free(booked, span) }
+      }
     }
+
+    invariant every span: Span {
+      if db.client_is_free(place, booked, span) {
+        every taken in spans { not taken.overlaps(span) }
+      }
+    }
+
+    spans.append(access.diary_at(db, staff, other).times_of(address))
   }
 
   spans
