@@ -33,6 +33,8 @@ pub data Appointment {
 pub fn Appointment.span(self) -> Span { @span_from(@start) }
 
 pub fn Appointment.span_from(self, start: Minute) -> Span {
+  claim result.start == start and result.end == start + @details.minutes
+
   Span { start, end: start + @details.minutes }
 }
 

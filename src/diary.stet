@@ -175,6 +175,13 @@ pub fn Diary.largest_stretch(self, elapsed: Int) -> Span? {
 }
 
 pub fn Diary.largest_minutes(self, elapsed: Int) -> Int {
+  claim every span: Span {
+    if @is_free(span, elapsed) { span.end - span.start <= result }
+  }
+
+  claim result == 0
+    or any span: Span { @is_free(span, elapsed) and span.end - span.start == result }
+
   @largest_stretch(elapsed)?.minutes() else 0
 }
 

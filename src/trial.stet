@@ -3,6 +3,7 @@ import ../share/appointment { Appointment, Offer, has_notice }
 import ../share/clock { Minute, Span, minutes_in_day }
 import ./diary { Diary, is_open_for }
 import ./diary_rules
+import ./worth
 
 pub type Obstacle =
   | not_offered
@@ -17,6 +18,19 @@ pub type Outcome = helps(after: Diary) | ruled_out(Obstacle)
 // Returns the diary as it would be if this appointment began at `start`, if that's worth
 // suggesting. `elsewhere` has the client's appointments with other therapists that day.
 pub fn try_move(diary: Diary, id: Str, start: Minute, elsewhere: [Span], elapsed: Int) -> Outcome {
+  // Every move that's worth suggesting passes, and no other does.
+  claim (result is :helps(_))
+    == (worth.can_move(diary, id, start, elapsed)
+      and worth.would_lengthen(diary, id, start, elapsed)
+      and every span in elsewhere {
+        span.end <= start or start + diary.appointments[id].details.minutes <= span.start
+      })
+
+  claim if result is :helps(moved) {
+    moved.largest_stretch(elapsed) is some(gained)
+      and worth.would_be_largest(diary, id, start, gained, elapsed)
+  }
+
   // The client lands on nothing, and nobody else is disturbed.
   claim if result is :helps(moved) {
     moved.appointments.get(id) is some(landed)
@@ -67,6 +81,10 @@ pub fn try_move(diary: Diary, id: Str, start: Minute, elsewhere: [Span], elapsed
     start,
     discount: booked.discount + offer.discount,
     offer: none,
+  }
+
+  prove every free: Span {
+    after.is_free(free, elapsed) == worth.would_be_free(diary, id, start, free, elapsed)
   }
 
   if after.largest_minutes(elapsed) <= diary.largest_minutes(elapsed) {
