@@ -19,6 +19,7 @@ pub fn diary_at(db: State, _staff: Staff, place: Place) -> Diary {
     identical(result.appointments, db.diary_on_file(place).appointments)
   }
 
+  claim if succeeds { db.holds(place, result) }
   claim if db.diaries.row(place.key()) is not none {
     succeeds and identical(result, db.diary_on_file(place))
   }

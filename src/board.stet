@@ -33,6 +33,19 @@ pub data Board {
 
 // With no date, this gives the studio's today.
 export query day(staff: Staff, db: State, now: Now, date: time.Date?) -> Board {
+  claim succeeds and result.date == (date else db.settings.today(now))
+  claim succeeds and result.elapsed == db.settings.elapsed(result.date, now)
+  claim succeeds and every it in result.columns {
+    is_right(db, it, result.date, db.settings.today(now), result.elapsed)
+  }
+
+  // No therapist who still works here is left off.
+  claim succeeds and every id: Text {
+    if db.therapists.row(id)?.has_left == false {
+      any it in result.columns { it.place.therapist_id == id }
+    }
+  }
+
   today = db.settings.today(now)
   shown = date else today
   var board = Board {
@@ -42,14 +55,51 @@ export query day(staff: Staff, db: State, now: Now, date: time.Date?) -> Board {
     currency: db.settings.currency,
   }
 
-  for row in db.therapists.all() {
-    (therapist, place) = (row.value(), Place { date: shown, therapist_id: row.key() })
-    diary = access.diary_at(db, staff, place)
-    if therapist.has_left and diary.appointments.is_empty() { continue }
-    board.columns.push(column(db, staff, board, place, therapist, diary))
+  board.columns = columns_of(db, staff, board)
+  board
+}
+
+fn columns_of(db: State, staff: Staff, board: Board) -> List<Column> {
+  claim succeeds and every it in result { is_right(db, it, board.date, board.today, board.elapsed) }
+  claim succeeds and every id: Text {
+    if db.therapists.row(id)?.has_left == false {
+      any it in result { it.place.therapist_id == id }
+    }
   }
 
-  board
+  var columns = List<Column>()
+  everyone = db.therapists.all().to_list()
+  for done, (therapist_id, therapist) in everyone {
+    invariant every it in columns { is_right(db, it, board.date, board.today, board.elapsed) }
+    invariant every (id, earlier) in everyone[..done] {
+      earlier.has_left or any it in columns { it.place.therapist_id == id }
+    }
+
+    place = Place { date: board.date, therapist_id }
+    diary = access.diary_at(db, staff, place)
+    if therapist.has_left and diary.appointments.is_empty() { continue }
+    columns.push(column(db, staff, board, place, therapist, diary))
+  }
+
+  columns
+}
+
+// A column lists just the moves that are worth suggesting, unless the day or the therapist has
+// gone.
+spec fn is_right(
+  db: State,
+  column: Column,
+  date: time.Date,
+  today: time.Date,
+  elapsed: Int,
+) -> Bool {
+  opaque
+  column.place.date == date
+    and if db.therapists.row(column.place.therapist_id)?.has_left == false and date >= today {
+      suggestions.lists_just_worthwhile(db, column.place, column.offers, elapsed)
+    } else {
+      column.offers.is_empty()
+    }
 }
 
 fn column(
@@ -60,6 +110,12 @@ fn column(
   therapist: Therapist,
   diary: Diary,
 ) -> Column {
+  proved require db.holds(place, diary) and place.date == board.date
+  proved require db.therapists.row(place.therapist_id) == therapist
+  claim succeeds
+    and result.place == place
+    and is_right(db, result, board.date, board.today, board.elapsed)
+
   bookings = diary.appointments.map((id, appointment) => Booking { id, place, appointment })
   may_plan = not therapist.has_left and board.date >= board.today
   Column {

@@ -70,6 +70,12 @@ pub fn State.usual_hours(self, place: Place) -> Hours? {
 
 pub spec fn State.diary_on_file(self, place: Place) -> Diary { opened(@diaries.row(place.key())) }
 
+// Whether this is the saved diary, or an empty one for a day that has none.
+pub spec fn State.holds(self, place: Place, diary: Diary) -> Bool {
+  identical(diary, @diary_on_file(place))
+    or (@diaries.row(place.key()) is none and diary.appointments.is_empty())
+}
+
 pub spec fn State.appointment_on_file(self, place: Place, id: Str) -> Appointment? {
   @diary_on_file(place).appointments.get(id)
 }

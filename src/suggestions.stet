@@ -8,6 +8,7 @@ import ./diary { Diary }
 import ./state { Place, State }
 import ./treatments { Terms }
 import ./trial { try_move }
+import ./worth
 
 // All that the desk's decision depends on. The discount is in the booking's offer, and `gain` is
 // how many minutes longer the largest free stretch would be.
@@ -28,6 +29,50 @@ pub data TriedOffer {
   ruled_out: List<RuledOut> = [],
 }
 
+// Whether `tried` has every move that's worth suggesting in this diary, and no other, with the
+// right figures.
+pub spec fn lists_just_worthwhile(
+  db: State,
+  place: Place,
+  tried: [TriedOffer],
+  elapsed: Int,
+) -> Bool {
+  opaque
+  (every it in tried {
+    it.booking.place == place and is_tried_in_full(db, it, elapsed)
+  })
+    and every id: Text {
+      every start: Minute {
+        if worth.is_worth_suggesting(db, place, id, start, elapsed) {
+          any it in tried { it.booking.id == id }
+        }
+      }
+    }
+}
+
+spec fn is_tried_in_full(db: State, tried: TriedOffer, elapsed: Int) -> Bool {
+  opaque
+  Booking { id, place, appointment } = tried.booking
+  db.appointment_on_file(place, id) == appointment
+    and (every it in tried.suggestions {
+      it.move.booking == tried.booking and is_right(db, it, elapsed)
+    })
+    and every start: Minute {
+      if worth.is_worth_suggesting(db, place, id, start, elapsed) {
+        any it in tried.suggestions { it.move.start == start }
+      }
+    }
+}
+
+spec fn is_right(db: State, suggestion: Suggestion, elapsed: Int) -> Bool {
+  opaque
+  Suggestion { move: Move { booking, start, gain }, stretch, .. } = suggestion
+  diary = db.diary_on_file(booking.place)
+  worth.is_worth_suggesting(db, booking.place, booking.id, start, elapsed)
+    and worth.would_be_largest(diary, booking.id, start, stretch, elapsed)
+    and gain == stretch.end - stretch.start - diary.largest_minutes(elapsed)
+}
+
 // Tries each of the diary's offered moves on its own, as if no other were accepted.
 pub fn for_diary(
   db: State,
@@ -36,8 +81,24 @@ pub fn for_diary(
   diary: Diary,
   elapsed: Int,
 ) -> List<TriedOffer> {
+  proved require db.holds(place, diary)
+  claim succeeds and lists_just_worthwhile(db, place, result, elapsed)
+
   var tried = List<TriedOffer>()
   for id, appointment in diary.appointments {
+    invariant every it in tried {
+      it.booking.place == place and is_tried_in_full(db, it, elapsed)
+    }
+
+    invariant every done_id: Text {
+      every start: Minute {
+        if not _rest.has(done_id)
+            and worth.is_worth_suggesting(db, place, done_id, start, elapsed) {
+          any it in tried { it.booking.id == done_id }
+        }
+      }
+    }
+
     if appointment.on_offer(elapsed).is_empty() { continue }
     tried.push(try_offer(db, staff, Booking { id, place, appointment }, diary, elapsed))
   }
@@ -46,10 +107,25 @@ pub fn for_diary(
 }
 
 fn try_offer(db: State, staff: Staff, booking: Booking, diary: Diary, elapsed: Int) -> TriedOffer {
+  proved require identical(diary, db.diary_on_file(booking.place))
+  proved require diary.appointments.get(booking.id) == booking.appointment
+  claim succeeds and result.booking == booking and is_tried_in_full(db, result, elapsed)
+
   elsewhere = client_elsewhere(db, staff, booking.place, booking.appointment)
   var suggestions = List<Suggestion>(), reasons = Map<Text, List<Minute>>()
-  for start in booking.appointment.offer?.starts else [] {
-    match try_move(diary, booking.id, start, elsewhere, elapsed) {
+  offered = booking.appointment.offer?.starts else []
+  for done, start in offered {
+    invariant every it in suggestions { it.move.booking == booking and is_right(db, it, elapsed) }
+    invariant every earlier in offered[..done] {
+      if worth.is_worth_suggesting(db, booking.place, booking.id, earlier, elapsed) {
+        any it in suggestions { it.move.start == earlier }
+      }
+    }
+
+    outcome = try_move(diary, booking.id, start, elsewhere, elapsed)
+    prove (outcome is :helps(_))
+      == worth.is_worth_suggesting(db, booking.place, booking.id, start, elapsed)
+    match outcome {
       :helps(after) => suggestions.push(suggestion(db, booking, start, diary, after, elapsed))
       :ruled_out(obstacle) => reasons.get_or_insert(obstacle.text(), []).push(start)
     }
@@ -71,6 +147,11 @@ fn suggestion(
   after: Diary,
   elapsed: Int,
 ) -> Suggestion {
+  claim result.move.booking == booking and result.move.start == start
+  claim after.largest_stretch(elapsed) == result.stretch
+  claim result.move.gain
+    == result.stretch.end - result.stretch.start - before.largest_minutes(elapsed)
+
   stretch = after.largest_stretch(elapsed) else panic("a move that helps leaves free time")
   was = before.largest_minutes(elapsed)
   newly_fit = treatments.price_list(db)

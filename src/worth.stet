@@ -2,6 +2,7 @@
 // what the trial, the board and Accept are proved against, so it mustn't call any of their code.
 import ../share/clock { Minute, Span }
 import ./diary { Diary }
+import ./state { Place, State }
 
 // The client offers this time, there's an hour's notice, and it overlaps nothing in the diary.
 pub spec fn can_move(diary: Diary, id: Str, start: Minute, elapsed: Int) -> Bool {
@@ -28,12 +29,12 @@ pub spec fn would_be_free(diary: Diary, id: Str, start: Minute, span: Span, elap
     }
 }
 
-// Some stretch would be free that's longer than any that's free now. `largest_minutes` has claims
-// of its own that say just what it returns.
+// Some stretch would be free that's longer than any that's free now.
 pub spec fn would_lengthen(diary: Diary, id: Str, start: Minute, elapsed: Int) -> Bool {
   any span: Span {
-    would_be_free(diary, id, start, span, elapsed)
-      and span.end - span.start > diary.largest_minutes(elapsed)
+    would_be_free(diary, id, start, span, elapsed) and every now: Span {
+      if diary.is_free(now, elapsed) { now.end - now.start < span.end - span.start }
+    }
   }
 }
 
@@ -49,4 +50,22 @@ pub spec fn would_be_largest(
       span.end - span.start <= stretch.end - stretch.start
     }
   }
+}
+
+// The whole rule, for a move in the saved diaries.
+pub spec fn is_worth_suggesting(
+  db: State,
+  place: Place,
+  id: Str,
+  start: Minute,
+  elapsed: Int,
+) -> Bool {
+  opaque
+  diary = db.diary_on_file(place)
+  booked = diary.appointments.get(id) else return false
+  end = start + booked.details.minutes
+  end <= 1440
+    and can_move(diary, id, start, elapsed)
+    and would_lengthen(diary, id, start, elapsed)
+    and db.client_is_free(place, booked, Span { start, end })
 }
