@@ -95,7 +95,7 @@ spec fn is_right(
 ) -> Bool {
   opaque
   column.place.date == date
-    and if db.therapists.row(column.place.therapist_id)?.has_left == false and date >= today {
+    and if db.may_plan(column.place, today) {
       suggestions.lists_just_worthwhile(db, column.place, column.offers, elapsed)
     } else {
       column.offers.is_empty()

@@ -1,6 +1,7 @@
 // Accepting a suggested move.
 import calls { Seen }
 import server/backend { Staff, Tx }
+import ../share/clock { Span }
 import ./access
 import ./bookings { Booking }
 import ./client_mail
@@ -11,6 +12,31 @@ import ./trial { try_move }
 // The move is tried again on the diary as it is now. `seen` only says which one is meant, and what
 // the desk took it to cost and gain.
 export mutation accept(staff: Staff, edit db: State, edit tx: Tx, seen: Seen<Move>) {
+  spec shown = seen.value.booking
+  spec was = old db
+
+  // A move is made just when the board would suggest it now, exactly as the desk saw it.
+  claim succeeds
+    == (was.may_plan(shown.place, was.settings.today(old tx.now))
+      and was.appointment_on_file(shown.place, shown.id) == shown.appointment
+      and any stretch: Span {
+        suggestions.is_right(
+          was,
+          seen.value,
+          stretch,
+          was.settings.elapsed(shown.place.date, old tx.now),
+        )
+      })
+
+  // The client gets that time and that discount, and nobody else is affected.
+  claim if succeeds {
+    db.appointment_on_file(shown.place, shown.id) is some(moved)
+      and shown.appointment.offer is some(offer)
+      and moved.start == seen.value.start
+      and moved.discount.units == shown.appointment.discount.units + offer.discount.units
+      and db.differs_only_in(was, shown.place, shown.id)
+  }
+
   Booking { id, place, .. } = seen.value.booking
   start = seen.value.start
   bookings.check_can_plan(db, place, tx.now)

@@ -68,6 +68,11 @@ pub fn State.usual_hours(self, place: Place) -> Hours? {
   if usual.weekdays.has(weekday_of(place.date)) { usual.hours } else { none }
 }
 
+// Whether the therapist still works here, and the day hasn't passed.
+pub spec fn State.may_plan(self, place: Place, today: time.Date) -> Bool {
+  @therapists.row(place.therapist_id)?.has_left == false and place.date >= today
+}
+
 pub spec fn State.diary_on_file(self, place: Place) -> Diary { opened(@diaries.row(place.key())) }
 
 // Whether this is the saved diary, or an empty one for a day that has none.

@@ -55,7 +55,7 @@ spec fn is_tried_in_full(db: State, tried: TriedOffer, elapsed: Int) -> Bool {
   Booking { id, place, appointment } = tried.booking
   db.appointment_on_file(place, id) == appointment
     and (every it in tried.suggestions {
-      it.move.booking == tried.booking and is_right(db, it, elapsed)
+      it.move.booking == tried.booking and is_right(db, it.move, it.stretch, elapsed)
     })
     and every start: Minute {
       if worth.is_worth_suggesting(db, place, id, start, elapsed) {
@@ -64,9 +64,11 @@ spec fn is_tried_in_full(db: State, tried: TriedOffer, elapsed: Int) -> Bool {
     }
 }
 
-spec fn is_right(db: State, suggestion: Suggestion, elapsed: Int) -> Bool {
+// The move is worth suggesting, `stretch` would then be the largest, and the gain is the
+// difference.
+pub spec fn is_right(db: State, move: Move, stretch: Span, elapsed: Int) -> Bool {
   opaque
-  Suggestion { move: Move { booking, start, gain }, stretch, .. } = suggestion
+  Move { booking, start, gain } = move
   diary = db.diary_on_file(booking.place)
   worth.is_worth_suggesting(db, booking.place, booking.id, start, elapsed)
     and worth.would_be_largest(diary, booking.id, start, stretch, elapsed)
@@ -115,7 +117,10 @@ fn try_offer(db: State, staff: Staff, booking: Booking, diary: Diary, elapsed: I
   var suggestions = List<Suggestion>(), reasons = Map<Text, List<Minute>>()
   offered = booking.appointment.offer?.starts else []
   for done, start in offered {
-    invariant every it in suggestions { it.move.booking == booking and is_right(db, it, elapsed) }
+    invariant every it in suggestions {
+      it.move.booking == booking and is_right(db, it.move, it.stretch, elapsed)
+    }
+
     invariant every earlier in offered[..done] {
       if worth.is_worth_suggesting(db, booking.place, booking.id, earlier, elapsed) {
         any it in suggestions { it.move.start == earlier }
