@@ -1,0 +1,259 @@
+// Plays random days on the real server and on the slow model, and compares them after each step.
+import calls { Seen }
+import random { Rng }
+import time
+import server/scenarios { TestClient, wait }
+import ../share/appointment { Details }
+import ../share/clock { Span, time_text }
+import ../share/hours { Hours }
+import ../share/money { Money }
+import ./account { joined }
+import ./board { Column }
+import ./bookings { Booking }
+import ./diary { details_for }
+import ./main { play }
+import ./model { Day, Slot, Verdict, is_working }
+import ./salon { Salon, accepting, monday, salon, tuesday }
+import ./suggestions { Move }
+import ./visits
+
+with scenarios
+
+const names: List<Text> = ["ann", "bo", "cy"]
+
+// `verdicts` and `moves` record what the day has tried.
+data Scene {
+  diaries: List<Salon>,
+  clients: List<TestClient>,
+  model: Day,
+  rng: Rng,
+  verdicts: List<Verdict> = [],
+  moves: Int = 0,
+}
+
+fn pounds(amount: Int) -> Money { Money.units(amount * 100) }
+
+// A short day that begins at about the time the scene does, with a break more often than not.
+fn random_hours(edit rng: Rng) -> Hours {
+  shift = Span { start: 500 + rng.below(100), end: 800 + rng.below(60) }
+  rest = 620 + rng.below(120)
+  Hours {
+    shift,
+    break_time: if rng.below(3) > 0 {
+      Span { start: rest, end: rest + 5 + rng.below(30) }
+    } else {
+      none
+    },
+  }
+}
+
+fn play_day(seed: Int, date: time.Date, steps: Int) -> Scene {
+  var rng = random.new(seed)
+  hours: List<Hours> = [random_hours(edit rng), random_hours(edit rng)]
+  diaries: List<Salon> = [salon("Mia", date), salon("Zoe", date)]
+  for i, diary in diaries { diary.set_hours(hours[i]) }
+
+  var scene = Scene {
+    diaries,
+    clients: names.map(name => joined(name)),
+    model: Day { hours, now: 0 },
+    rng,
+  }
+
+  for step in 0..steps {
+    scene.let_time_pass(date)
+    match if step < 4 { 0 } else { scene.rng.below(12) } {
+      0..=2 => for attempt in 0..3 { scene.book("no. {step}.{attempt}") }
+      3 => scene.cancel()
+      4..=9 => for _ in 0..2 { scene.offer() }
+      else => scene.accept()
+    }
+
+    scene.compare_board()
+    scene.compare_clients()
+  }
+
+  scene
+}
+
+// Each step begins as a minute does, so that all of its calls are in that minute.
+fn Scene.let_time_pass(edit self, date: time.Date) {
+  minutes = (Clock.now() - date.start_of_day()).ms().floor_div(60_000) + 1 + @rng.below(4)
+  wait(date.start_of_day() + 1m * minutes + 1s - Clock.now())
+  @model.now = minutes
+}
+
+fn Scene.book(edit self, name: Str) {
+  slot = Slot {
+    name,
+    client: @rng.below(3),
+    therapist: @rng.below(2),
+    start: 540 + @rng.below(300),
+    minutes: 5 + @rng.below(45),
+  }
+
+  details = Details { ..details_for(names[slot.client], slot.minutes), treatment: name }
+  start = time.TimeOfDay.parse(time_text(slot.start)) else never
+  diary = @diaries[slot.therapist]
+  was_booked =
+    diary.desk.post_call(Server.bookings.add(diary.place, start, details)).status() == 200
+  expect was_booked == @model.has_room(slot)
+  if was_booked { @model.slots.push(slot) }
+}
+
+fn Scene.pick_slot(edit self) -> Int? {
+  if @model.slots.is_empty() { none } else { @rng.below(@model.slots.size) }
+}
+
+fn Scene.booking_of(self, slot: Slot) -> Booking {
+  listed = @diaries[slot.therapist].column().bookings
+  listed.first_where(it => it.appointment.details.treatment == slot.name) else panic("not booked")
+}
+
+fn Scene.cancel(edit self) {
+  slot = @model.slots.remove(@pick_slot() else return)
+  @diaries[0].desk.send(Server.bookings.cancel(Seen.of(@booking_of(slot))))
+}
+
+fn Scene.choices(self, slot: Slot) -> List<Int> {
+  List.filled_by(96, quarter => quarter * 15).filter(start => {
+    start != slot.start
+      and @model.has_notice(slot, start)
+      and is_working(@model.hours[slot.therapist], start, slot.minutes)
+  })
+}
+
+// Offers about half of the times, latest first. If that's none, it has to be refused.
+fn Scene.offer(edit self) {
+  index = @pick_slot() else return
+  slot = copy @model.slots[index]
+  var offered = List<Int>()
+  for start in @choices(slot) {
+    if @rng.below(2) == 0 { offered.insert(0, start) }
+  }
+
+  asked = @rng.below(12)
+  Booking { id, place, appointment } = @booking_of(slot)
+  call = Server.visits.offer(
+    Seen.of(visits.Visit { id, place, appointment }),
+    offered.map(it => it),
+    pounds(asked),
+  )
+  was_posted = @clients[slot.client].post_call(call).status() == 200
+  expect was_posted == (not offered.is_empty() and slot.discount + asked <= 30)
+  if was_posted {
+    @model.slots[index] = Slot { ..slot, offered: offered.sorted(), asked }
+  }
+}
+
+// Tries each offered time, with the model's gain, until one is accepted.
+fn Scene.accept(edit self) {
+  for index in 0..@model.slots.size {
+    if @accept_one_of(index) { return }
+  }
+}
+
+fn Scene.accept_one_of(edit self, index: Int) -> Bool {
+  slot = copy @model.slots[index]
+  booking = @booking_of(slot)
+  for start in slot.offered {
+    verdict = @model.verdict(index, start)
+    gain = if verdict is :gains(minutes) { minutes } else { 0 }
+    reply = @diaries[0].desk.post_call(accepting(Move { booking, start, gain }))
+    expect reply.status() == if gain > 0 { 200 } else { 400 }
+    if gain > 0 {
+      @model.slots[index] = Slot {
+        ..slot,
+        start,
+        discount: slot.discount + slot.asked,
+        offered: [],
+        asked: 0,
+      }
+
+      @moves += 1
+      return true
+    }
+  }
+
+  false
+}
+
+fn Scene.compare_board(edit self) {
+  var flexible = 0
+  for therapist in 0..2 {
+    column = @diaries[therapist].column()
+    expect (column.largest?.minutes() else 0) == @model.largest(therapist)
+
+    var expected = List<Text>()
+    for index in @earliest_first(slot => slot.therapist == therapist) {
+      moves = @moves_of(index)
+      expected.extend(moves)
+      if not moves.is_empty() { flexible += 1 }
+    }
+
+    expect listed_moves(column) == expected
+  }
+
+  counted = @diaries[0].desk.send(Server.board.days_with_moves())
+  expect counted.map(day => day.clients) == if flexible > 0 { [flexible] } else { [] }
+}
+
+fn Scene.earliest_first(self, counts: fn(Slot) -> Bool) -> List<Int> {
+  indexes = List.filled_by(@model.slots.size, i => i).filter(i => counts(@model.slots[i]))
+  indexes.sorted_by(i => (@model.slots[i].start, @model.slots[i].therapist))
+}
+
+// Greatest gain first, and then least change.
+fn Scene.moves_of(edit self, index: Int) -> List<Text> {
+  slot = copy @model.slots[index]
+  var helpful = List<(Int, Int)>()
+  for start in slot.offered {
+    verdict = @model.verdict(index, start)
+    if verdict is :gains(gain) { helpful.push((gain, start)) } else { @verdicts.push(verdict) }
+  }
+
+  helpful.sort_by(((gain, start)) => (-gain, (start - slot.start).abs()))
+  helpful.map(((gain, start)) => "{slot.name} to {start} gains {gain} for {pounds(slot.asked)}")
+}
+
+fn listed_moves(column: Column) -> List<Text> {
+  column.offers.flat_map(tried => tried.suggestions.map(it => {
+    Move { booking, start, gain } = it.move
+    "{booking.appointment.details.treatment} to {start} gains {gain} for {booking.appointment.asked()}"
+  }))
+}
+
+fn Scene.compare_clients(self) {
+  for client in 0..names.size {
+    listed = @clients[client].send(Server.visits.mine()).visits
+    own = @earliest_first(slot => slot.client == client).map(index => copy @model.slots[index])
+    expect listed.map(it => copy it.visit.appointment.details.treatment)
+      == own.map(it => copy it.name)
+    for i, slot in own {
+      appointment = listed[i].visit.appointment
+      expect appointment.start == slot.start and appointment.discount == pounds(slot.discount)
+      expect listed[i].choices.map(it => Int(it)) == @choices(slot)
+      expect listed[i].on_offer.map(it => Int(it))
+        == slot.offered.filter(it => @model.has_notice(slot, it))
+    }
+  }
+}
+
+test "the server agrees with the model, today and tomorrow" (seed: u32, is_today: Bool) {
+  set_time_limit(3m)
+  play(() => {
+    _ = play_day(seed, if is_today { monday } else { tuesday }, 30)
+  })
+}
+
+// Random days would show little if they never came to these.
+test "a long day on the model has moves, and every reason to refuse one" {
+  set_time_limit(3m)
+  play(() => {
+    scene = play_day(1, monday, 60)
+    expect scene.moves >= 3
+    for refusal in [Verdict.too_late, :no_room, :client_is_busy, :no_gain] {
+      expect scene.verdicts.has(refusal)
+    }
+  })
+}
