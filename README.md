@@ -6,7 +6,7 @@ An offer board for a waxing studio. The desk enters each therapist's appointment
 
     ADMIN_EMAIL=you@example.com ADMIN_PASSWORD=a-long-password stet run --watch
 
-Open http://127.0.0.1:8081, and sign in as that manager. Under Studio, add a therapist and set the time zone. Book an appointment on the board for tomorrow, with a client's email address. Then join with that address in a private window, and offer to move. The code to join is printed with the rest of the mail.
+Open http://127.0.0.1:8081, and sign in as that manager. Under Studio, add a therapist and set the time zone. Book an appointment on the board for tomorrow, with a client's email address. Then join with that address in a private window, and offer to move. With no mail settings, `stet run` prints each mail, including the code to join. The built server doesn't (see Putting it online).
 
 Managers give roles under People, and can demote or disable each other. NOTES.md has the rules, and the questions that the brief left open.
 
@@ -54,4 +54,4 @@ For a hosting service, run `stet release --verify --target x86_64-linux-gnu` and
 - STET_BEHIND_PROXY=https says that a proxy in front of it handles TLS. With no proxy, as on a local network, set it to `none`. Passwords and cookies then travel unencrypted.
 - DATA is the folder that it saves in, which has to be on a disk that lasts. After the first start, set DATA_THERE=1, so that it won't start empty if that disk is missing. Back it up with `out/backup --from FOLDER --to NEW_FOLDER`, and never with cp.
 - ADMIN_EMAIL and ADMIN_PASSWORD add a manager. Use an address that's yours, since its mail can reset the password. If no manager can sign in, a new address adds another.
-- SMTP is the mail relay's HOST:PORT, and SMTP_LOGIN is user:password@HOST if it needs a login. MAIL_FROM is the sender's address, and SITE_URL is where a mail's links lead. With none of these, mail is printed in the log and not sent.
+- SMTP is the mail relay's HOST:PORT, and SMTP_LOGIN is user:password@HOST if it needs a login. MAIL_FROM is the sender's address, and SITE_URL is where a mail's links lead. Until SMTP, MAIL_FROM and SITE_URL are all set, the built server sends and prints no mail, and nobody can join, be invited or reset a password. Letters about appointments wait, and go out once it can send them. To try the built server on your own machine, set just SMTP=log, which prints each mail in the log, codes and all.
