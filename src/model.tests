@@ -54,7 +54,9 @@ pub fn Day.largest(self, therapist: Int) -> Int {
   var best = 0, run = 0
   for minute in hours.shift.start..hours.shift.end {
     quarter_has_begun = minute - minute % 15 < @now
-    is_free = not quarter_has_begun and is_working(hours, minute, 1) and not booked.any(it => it.takes(minute))
+    is_free = not quarter_has_begun
+      and is_working(hours, minute, 1)
+      and not booked.any(it => it.takes(minute))
     run = if is_free { run + 1 } else { 0 }
     best = max(best, run)
   }

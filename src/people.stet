@@ -74,7 +74,10 @@ Invitation is backend.Change {
     if @role is not :client { roles.check_at_least(staff.role, :manager) }
     member = password_reset.invite(edit tx, @email, members.as_staff(staff), database)
     members.set_role(edit tx, member.id, @role.rank(), members.as_staff(staff), database)
-    db.people.put(member.id, state.Person { name: @name, email: member.name.lower_ascii() })
+
+    // Someone who is invited again keeps the address that their appointments go by.
+    address = db.people.get(member.id)?.email else member.name.lower_ascii()
+    db.people.put(member.id, state.Person { name: @name, email: address })
   }
 }
 

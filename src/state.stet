@@ -153,23 +153,26 @@ pub State is saved_state.Stored {
   staff_role = Role.receptionist.rank()  // The lowest rank for an export that takes `Staff`.
 
   // This runs after every change, and if a rule is broken, nothing is saved. `stet prove` shows
-  // that no mutation can break one that's followed by `proved require`.
+  // that no mutation can break one.
   fn rules(before: State, after: State, edit tx: saved_state.Tx) {
     State { settings, people, therapists, treatments, diaries } = after
     is_staff = tx.role >= Role.receptionist.rank()
 
     only_own_name = people.all_changes(before.people, (user_id, _, _) => user_id == tx.user_id)
-    tx.guard_rule("only staff can set someone else's name", only_own_name or is_staff)
+    kept_names = tx.keeps_rule("only staff can set someone else's name", only_own_name or is_staff)
+    proved require kept_names
 
     // An address says whose appointments someone sees.
     same_address = people.all_changes(before.people, (_, was, new) => {
       was is none or new is none or was?.email == new?.email
     })
 
-    tx.guard_rule("nobody's address changes", same_address)
+    kept_addresses = tx.keeps_rule("nobody's address changes", same_address)
+    proved require kept_addresses
 
     managers_keep_settings = settings == before.settings or tx.role >= Role.manager.rank()
-    tx.guard_rule("only a manager changes the settings", managers_keep_settings)
+    kept_settings = tx.keeps_rule("only a manager changes the settings", managers_keep_settings)
+    proved require kept_settings
 
     staff_keep_lists = therapists.all_changes(before.therapists, (_, _, _) => is_staff)
       and treatments.all_changes(before.treatments, (_, _, _) => is_staff)

@@ -18,6 +18,8 @@ pub type Outcome = helps(after: Diary) | ruled_out(Obstacle)
 // Returns the diary as it would be if this appointment began at `start`, if that's worth
 // suggesting. `elsewhere` has the client's appointments with other therapists that day.
 pub fn try_move(diary: Diary, id: Str, start: Minute, elsewhere: [Span], elapsed: Int) -> Outcome {
+  claim never panics
+
   // Every move that's worth suggesting passes, and no other does.
   claim (result is :helps(_))
     == (worth.can_move(diary, id, start, elapsed)
