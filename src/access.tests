@@ -2,14 +2,17 @@ import calls { Edit, Seen }
 import server/access_test { Customer }
 import server/scenarios { TestClient, anonymous }
 import server/two_worlds
+import ../share/hours { Hours, nine_to_five }
 import ./account { joined, signed_in }
 import ./bookings { Booking }
-import ./diary { at, details_for }
+import ./diary { at, details_for, span }
 import ./main { play }
 import ./people { invited }
 import ./salon { Salon, accepting, offer_call, offer_times, salon, visit_of }
+import ./state { Profile }
 import ./suggestions { Move }
 import ./visits { Visit }
+import ./therapists
 
 // This fails if a user can see or change what's another's, or use what's only for staff. It finds
 // each export by itself.
@@ -33,6 +36,10 @@ test "only staff can tell what a member's email address is" with scenarios {
       () => admin.post_call(Server.people.invite("Ann", "ann@example.com", :client)),
       () => admin.post_call(Server.people.invite("Ann", "amy@example.com", :client)),
     )
+
+    mia = salon()
+    mia.book("Bo", "12:00", 30)
+    try_as_desk(bo, mia)
   })
 }
 
@@ -99,6 +106,8 @@ fn try_as_desk(bo: TestClient, mia: Salon) {
   expect bo.send(mia.booking_call("Bo", "10:00", 30)) fails e and e.kind is :forbidden
   expect bo.send(Server.bookings.correct(place, id, longer)) fails e and e.kind is :forbidden
   expect bo.send(accepting(move)) fails e and e.kind is :forbidden
+  day_off = Edit.of(some(nine_to_five), none)
+  expect bo.send(Server.bookings.set_hours(place, day_off)) fails e and e.kind is :forbidden
 }
 
 // List what a lower role may use after `except`, so that a route that's added later is refused too.
@@ -119,6 +128,10 @@ fn set_up_users(name: Str) -> Customer {
   expect signed_out.post("/_calls/sign_out", "").status() == 204
   ((clerk, _), (leaver, leaver_id)) =
     (invited("clerk-{name}", :receptionist), invited("left-{name}", :receptionist))
+
+  // The test can't make up a break that's inside the hours.
+  hours = Hours { ..nine_to_five, break_time: span("13:00", "13:30") }
+  _ = admin.send(Server.therapists.add(Profile { name: "Zoe", weekdays: [:monday], hours }))
 
   // An offer needs an appointment, which the test couldn't make up for itself.
   salon().book(name, "10:00", 30)
