@@ -6,6 +6,7 @@
 - **How late may a client be moved?** The brief doesn't say. We ask for an hour's notice of both the old time and the new one, so that nobody is moved while they're on their way.
 - **May the desk change an appointment's time without an offer?** We say no. If a time was entered wrongly, or a client rings to change it, the desk cancels the appointment and books another.
 - **May a client be moved twice?** Yes, if they post a new offer. The second discount is added to the first.
+- **Which hours does a client choose from, once the usual week has changed?** A day that's already booked keeps its old hours, but showing those to a new client would give that booking away. We show each client the usual week as it was when they were booked, until the desk saves hours for that day.
 
 ## Rules that always hold
 
@@ -20,12 +21,18 @@ The rules:
 
 1. A move is suggested, or accepted, only if it overlaps nothing and lengthens that therapist's largest free stretch. That includes the client's own appointments with other therapists.
 2. A client is moved only to a time that they currently offer, and gets exactly the discount that they asked for.
-3. A client never sees anyone else's appointment, and can't work out which times are taken by offering them.
+3. A client never sees anyone else's appointment, and can't work out which times are taken by offering them. Nothing that they're sent depends on one, apart from what's listed under "What a client can learn".
 4. Only the client can post an offer for their appointment. The desk can't do it for them.
 5. A therapist never has two appointments at once, or one outside their hours or in their break.
 6. Nobody is moved with less than an hour's notice.
 7. Discounts never add up to more than the price.
 8. Only the desk books, edits, cancels or moves an appointment.
+
+What a client can learn:
+
+- Whatever the desk does with their own appointment. Being booked or moved shows that the time was free, and being moved shows that it lengthened the largest free stretch. Being booked outside the hours that they're shown suggests that the day was booked before the usual week changed.
+- The therapist's usual hours for that day, and any that the desk has saved for it, which the desk may have chosen to fit other bookings.
+- On a day that was saved before appointments kept their usual hours (saved/0002), its hours count as the desk's own. So such a day can still show that it was booked or changed before the usual week was.
 
 ## Other rules
 
@@ -40,6 +47,6 @@ The rules:
 - The desk may book one address with two therapists at once, as for a parent and a child.
 - A day that has passed takes no bookings, hours or moves. Its appointments can still be corrected or cancelled.
 - A day follows the therapist's usual week until it's first booked or given hours of its own. So a client who is booked after the usual week has changed may be shown other hours than the board has, or none. Saving that day's hours on the board shows them to all of its clients.
-- A therapist who is removed keeps their appointments, but takes no bookings or moves.
+- A therapist who is removed keeps their appointments, but takes no bookings or moves. Their clients can still post offers, which aren't suggested.
 - A client is emailed when an appointment that hasn't begun is booked, moved, cancelled or put under their address.
 - Times are on the studio's clock, which starts as London's, and prices start in pounds. Changing either converts nothing.

@@ -15,30 +15,45 @@ Managers give roles under People, and can demote or disable each other. NOTES.md
 
 ## What's proved
 
+Each proof is about calls that finish, and takes the store's library at its word. Those that mention the time take the studio's clock as given. Working that out from the time zone is only tested.
+
 For every mutation, including any that's added later (src/state.stet):
 
 - An appointment's time changes only to one that its client offers, and their discount then grows by exactly what they asked. The desk can still cancel it and book a new one.
-- A move lengthens that therapist's largest free stretch, and both its times are at least an hour away on the studio's clock. Working out that clock from the time zone is only tested.
+- A move leaves that therapist's largest free stretch longer, and both its times are at least an hour away.
+- A move never lands on an appointment under the same address with another therapist.
 - Only the client can post an offer. In a diary, a client can change nothing but their own offer.
+- A booking, move or cancellation doesn't alter the hours that other clients choose from. A new appointment takes its hours from the usual week, and not from the diary.
+- Only staff change therapists, treatments or other people's names, only a manager changes the settings, and no account's saved address is replaced.
 
-For the functions that decide (src/trial.stet, src/free_time.stet and src/access.stet):
+For the board (src/board.stet and src/moves.stet, against the rule in src/worth.stet):
 
-- A move that passes its trial overlaps no appointment or break in that diary, and is within the hours. It leaves a free stretch that's longer than any there was. It also avoids the client's appointments with other therapists, though finding those is only tested.
-- The two functions that give a client an appointment give only those under their own address. The compiler checks that nothing else looks inside a diary, except the desk's function, the one that saves a client's offer, and the rules.
+- The server lists a move for a day just when it's offered, has an hour's notice, overlaps nothing and lengthens the largest free stretch. None is left out, unless the day has passed or the therapist has been removed. Each comes with the right gain, the stretch that it would leave, and the saved offer.
+- Accept succeeds just when that move would be listed now, with the appointment and gain that the desk saw. The client gets that time and discount, and no other appointment changes.
 
-Checked on every change, by the saved types: no double booking, no booking out of hours, and no discount above the price.
+For clients (src/visits.stet and src/privacy.stet):
+
+- A client is sent all of the appointments under their address, as they're saved, and no others.
+- An offer is saved with exactly the times and the discount that were sent. Every fair offer or withdrawal is accepted, and no other.
+- What a client is sent about their appointments and their account, and every answer to an offer or a withdrawal, is the same whatever anyone else has booked, offered or been moved to. That holds after any number of their own requests. It doesn't cover signing in, mail, how long a reply takes, an export that's added later, or what the desk chooses to do. NOTES.md says what a client can learn from the desk, and names the one exception, for days that an earlier release saved.
+
+## What's checked, and not proved
+
+- On every change, and whenever data is loaded, the saved types check that there's no double booking, no booking out of hours, and no discount above the price.
+- The compiler checks that nothing looks inside a diary except the desk's function, three for a client's own appointments, and the rules. Which days have a diary, and which addresses are in one, aren't hidden in that way.
 
 ## What's only tested
 
-- That the board lists just the moves that pass their trial, and that every helpful move does pass. The trial is compared with a slow model.
-- That a client can't infer anything about other appointments. The same scene is played with and without one, and every reply to them is compared.
-- That an offer is saved as the client typed it.
-- Which account has which address, the mail, and everything that the page shows.
+- The order of the suggestions, that none is repeated, each day's count of them, and the largest stretch that's shown for now. Random days are played on the server and on a slow model (src/model_scenes.tests), with breaks, time that has passed, times off the quarter hour and two therapists. That also tests that a booking is accepted whenever there's room.
+- The reasons given for times that don't help, and the treatment that a move makes room for.
+- That no route at all, including a new one, tells a client about another appointment. Three scenes are played with and without one, and every reply is compared. No scene has a working link to reset a password.
+- Which account has which address, and everything that the page shows or sends.
+- The mail, on a simulated relay and a small real one without TLS or a login.
 - Stale screens, races, lost replies, crashes and restarts, and the board's speed with four busy weeks.
 
 ## Finding your way
 
-Start with share/appointment.stet, src/diary.stet and src/trial.stet. src/state.stet has the saved data and its rules, and src/access.stet says who sees what. src/routes.stet lists the files that the page calls, and the page starts in site/src/app.stet.
+Start with share/appointment.stet, src/diary.stet and src/trial.stet. src/state.stet has the saved data and its rules, and src/access.stet says who sees what. src/worth.stet and src/privacy.stet are only for proofs. src/routes.stet lists the files that the page calls, and the page starts in site/src/app.stet.
 
 The page uses Stet's look, data tables, dialogs, menus, comboboxes, toasts and tooltips. It leaves out these parts:
 
