@@ -132,6 +132,9 @@ pub fn set_own_offer(edit db: State, user: User, place: Place, id: Str, offer: O
     diary_rules.is_own_offer(was, db.diary_on_file(place), db.email_of(user.id))
   }
 
+  claim succeeds
+    == (was.appointments.get(id) is some(booked) and booked.is_for((old db).email_of(user.id)))
+
   _ = own_appointment(db, user, place, id)
   var diary = saved_diary(db, place) else panic("the appointment was just found in it")
   diary.set_offer(id, offer)

@@ -107,6 +107,7 @@ export mutation offer(
       and every start in starts { visit.appointment.may_offer(start, hours, elapsed) })
 
   own = unchanged_own(db, user, seen)
+  prove own.hours == hours and own.place == visit.place and own.appointment == visit.appointment
   posted = checked_offer(db.settings, own, starts, discount, now)
   access.set_own_offer(edit db, user, own.place, own.id, posted)
 }
@@ -145,6 +146,16 @@ fn checked_offer(
   discount: Amount,
   now: Moment,
 ) -> Offer {
+  spec elapsed = settings.elapsed(own.place.date, now)
+  claim succeeds
+    == (discount.units + own.appointment.discount.units <= own.appointment.details.price.units
+      and not starts.is_empty()
+      and every start in starts { own.appointment.may_offer(start, own.hours, elapsed) })
+  claim if succeeds {
+    result.discount == discount
+      and every start: Minute { result.starts.has(start) == starts.has(start) }
+  }
+
   times = checked_times(own, starts, settings.elapsed(own.place.date, now))
   most = own.appointment.to_pay()
   if discount > most {
