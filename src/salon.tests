@@ -2,6 +2,8 @@
 import calls { Edit, ExportCall, Seen }
 import time
 import server/scenarios { TestClient }
+import ../share/appointment { Details }
+import ../share/entries { Address }
 import ../share/hours { Hours, Weekday }
 import ../share/money { Amount }
 import ./account { signed_in }
@@ -40,6 +42,13 @@ pub fn Salon.booking_call(self, name: Str, start: Str, minutes: Int) -> ExportCa
 
 pub fn Salon.book(self, name: Str, start: Str, minutes: Int) {
   @desk.send(@booking_call(name, start, minutes))
+}
+
+// Puts an appointment under another address, or under none.
+pub fn Salon.change_address(self, name: Str, address: Address?) {
+  Booking { id, place, appointment } = @booking_of(name)
+  details = Details { ..appointment.details, client_email: address }
+  _ = @desk.send(Server.bookings.correct(place, id, Edit.of(appointment.details, details)))
 }
 
 // Changes the hours in the therapist's usual week.

@@ -141,6 +141,42 @@ test "correcting a name keeps the offer, but new terms end it" {
   })
 }
 
+test "a client isn't shown someone else's first time, or given their discount" {
+  play(() => {
+    ((mia, ann), cy) = (with_offer(), joined("cy"))
+    mia.desk.send(accepting(mia.best_move("Ann")))
+    expect mia.change_address("Ann", each(some("cy@example.com"), none)) fails e
+      and e.message.contains("cancel it and book again")
+    expect cy.send(Server.visits.mine()).visits.is_empty()
+
+    // The same address in capitals isn't another.
+    mia.change_address("Ann", "ANN@example.com")
+    expect visit_of(ann).appointment.discount == 5.00
+  })
+}
+
+test "the desk can't borrow an appointment, move it, and hand it back" {
+  play(() => {
+    (mia, ann) = (salon(), joined("ann"))
+    mia.book("Ann", "12:00", 30)
+    mia.change_address("Ann", "admin@example.com")
+    offer_times(mia.desk, ["09:00"], 0.00)
+    mia.desk.send(accepting(mia.best_move("Ann")))
+    expect mia.change_address("Ann", "ann@example.com") fails e and e.kind is :invalid
+    expect ann.send(Server.visits.mine()).visits.is_empty()
+  })
+}
+
+test "a client who is given someone else's appointment can't tell when that was booked" {
+  play(() => {
+    (mia, bo) = (salon(), joined("bo"))
+    mia.book("Ann", "10:00", 30)
+    mia.usually_works("09:00", "15:00")
+    mia.change_address("Ann", "bo@example.com")
+    expect range_of_choices(bo) == "09:00–14:30"
+  })
+}
+
 // ## Through the page
 
 test "a client picks times, names a discount, and changes their mind" with test_tabs {
