@@ -50,8 +50,23 @@ pub fn nobody_moved(before: Appointments, after: Appointments) -> Bool {
   })
 }
 
+// Nothing passes from one client to the next. An appointment keeps its first time for good, and
+// one that's new to an address is a plain booking for that first time.
+pub fn new_clients_start_afresh(before: Appointments, after: Appointments) -> Bool {
+  after.all((id, new) => {
+    Appointment { details, start, usual_hours, .. } = new
+    is_plain = new == Appointment { details, start, booked_start: start, usual_hours }
+    was = before.get(id) else return is_plain
+    new.booked_start == was.booked_start and (has_same_client(was, new) or is_plain)
+  })
+}
+
+fn has_same_client(was: Appointment, new: Appointment) -> Bool {
+  was.details.client_email == new.details.client_email
+}
+
 // A client is shown the day's own hours, or else their appointment's usual ones. No booking, move
-// or cancellation may alter either, and a new appointment takes `usual` whatever is in the diary.
+// or cancellation may alter either, and a new client gets `usual` whatever is in the diary.
 pub fn shown_hours_ignore_bookings(before: Diary, after: Diary, usual: Hours?) -> Bool {
   (same_own_hours(before, after) or before.appointments == after.appointments)
     and usual_hours_are_kept(before.appointments, after.appointments, usual)
@@ -64,13 +79,14 @@ pub fn same_own_hours(a: Diary, b: Diary) -> Bool {
 pub fn usual_hours_are_kept(before: Appointments, after: Appointments, usual: Hours?) -> Bool {
   after.all((id, new) => {
     was = before.get(id) else return new.usual_hours == usual
-    new.usual_hours == was.usual_hours
+    new.usual_hours == if has_same_client(was, new) { was.usual_hours } else { usual }
   })
 }
 
 // What the desk's bookings and corrections claim. It's enough for every rule above.
 pub spec fn is_routine(before: Appointments, after: Appointments) -> Bool {
   nobody_moved(before, after)
+    and new_clients_start_afresh(before, after)
     and moves_are_as_offered(before, after)
     and every caller: Text { offers_are_clients_own(before, after, caller) }
 }
@@ -81,6 +97,7 @@ pub spec fn is_own_offer(before: Diary, after: Diary, caller: Str) -> Bool {
     and before.hours_are_usual == after.hours_are_usual
     and every usual: Hours? { shown_hours_ignore_bookings(before, after, usual) }
     and nobody_moved(before.appointments, after.appointments)
+    and new_clients_start_afresh(before.appointments, after.appointments)
     and moves_are_as_offered(before.appointments, after.appointments)
     and only_own_offers_differ(before.appointments, after.appointments, caller)
     and offers_are_clients_own(before.appointments, after.appointments, caller)

@@ -212,6 +212,13 @@ pub State is saved_state.Stored {
     kept_as_offered = tx.keeps_rule("a client is moved only as they offer", as_offered)
     proved require kept_as_offered
 
+    nothing_passes_on = diaries.all_changes(before.diaries, (_, was, new) => {
+      diary_rules.new_clients_start_afresh(booked(was), booked(new))
+    })
+
+    kept_afresh = tx.keeps_rule("nothing passes from one client to another", nothing_passes_on)
+    proved require kept_afresh
+
     with_notice = diaries.all_changes(before.diaries, ((date, _), was, new) => {
       diary_rules.nobody_moved(booked(was), booked(new))
         or diary_rules.moves_have_notice(booked(was), booked(new), settings.elapsed(date, tx.now))

@@ -26,8 +26,19 @@ fn broken_rule(
   make_edit: fn(edit State),
 ) -> Text {
   before = sample_state()
-  var after = copy before, tx = saved_state.fake_tx(user_id, now, role.rank())
+  var after = copy before
   make_edit(edit after)
+  broken_between(before, after, user_id, role, now: now)
+}
+
+fn broken_between(
+  before: State,
+  after: State,
+  user_id: Str,
+  role: Role,
+  now: Moment = Moment.epoch(),
+) -> Text {
+  var tx = saved_state.fake_tx(user_id, now, role.rank())
   saved_state.run_rules(before, after, edit tx)
   broken = tx.broken_rule else return ""
   "{broken.text()}"
@@ -119,6 +130,28 @@ test "a client is moved only to a time that they offer, at their discount" {
   )
   expect broken_by("desk", diary => force_move(edit diary, wrong.0, wrong.1, wrong.2))
     .contains("as they offer")
+}
+
+// Di takes over Bo's appointment, once `prepare` has given it a past.
+fn broken_by_handing_on(prepare: fn(edit Appointment)) -> Text {
+  var before = sample_state(), diary = sample_diary()
+  prepare(edit diary.appointments["bo"])
+  before.save_diary(place, diary)
+  diary.appointments["bo"].details.client_email = "di@example.com"
+  var after = copy before
+  after.save_diary(place, diary)
+  broken_between(before, after, "desk", :receptionist)
+}
+
+test "nothing passes from one client to another" {
+  expect broken_by_handing_on(_ => {}) == ""
+  expect broken_by_handing_on(bo => { bo.booked_start = at("11:00") }).contains("passes")
+  expect broken_by_handing_on(bo => { bo.discount = 5.00 }).contains("passes")
+  expect broken_by_handing_on(bo => { bo.usual_hours = nine_to_five }).contains("hours")
+
+  // If its first time could be rewritten, a moved appointment could pass for a plain one.
+  expect broken_by("desk", diary => { diary.appointments["bo"].booked_start = at("11:00") })
+    .contains("passes")
 }
 
 test "nobody is moved without an hour's notice" {

@@ -58,6 +58,7 @@ pub fn try_move(diary: Diary, id: Str, start: Minute, elsewhere: [Span], elapsed
   // A move that helps keeps the rules that every saved change has to.
   claim if result is :helps(moved) {
     diary_rules.moves_are_as_offered(diary.appointments, moved.appointments)
+      and diary_rules.new_clients_start_afresh(diary.appointments, moved.appointments)
       and diary_rules.moves_have_notice(diary.appointments, moved.appointments, elapsed)
       and moved.largest_minutes(elapsed) > diary.largest_minutes(elapsed)
       and every caller: Text {
