@@ -27,6 +27,7 @@ The rules:
 6. Nobody is moved with less than an hour's notice.
 7. Discounts never add up to more than the price.
 8. Only the desk books, edits, cancels or moves an appointment.
+9. Nothing passes from one client to another. An appointment that's put under another address is as if newly booked, so one that stands moved or discounted keeps its address. To change that, the desk cancels it and books again.
 
 What a client can learn:
 

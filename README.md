@@ -23,7 +23,8 @@ For every mutation, including any that's added later (src/state.stet):
 - A move leaves that therapist's largest free stretch longer, and both its times are at least an hour away.
 - A move never lands on an appointment under the same address with another therapist.
 - Only the client can post an offer. In a diary, a client can change nothing but their own offer.
-- A booking, move or cancellation doesn't alter the hours that other clients choose from. A new appointment takes its hours from the usual week, and not from the diary.
+- An appointment that's new, or newly under an address, carries nothing over: no earlier time, discount or offer.
+- A booking, move or cancellation doesn't alter the hours that other clients choose from. An appointment that's new, or newly under an address, takes its hours from the usual week, and not from the diary.
 - Only staff change therapists, treatments or other people's names, only a manager changes the settings, and no account's saved address is replaced.
 
 For the board (src/board.stet and src/moves.stet, against the rule in src/worth.stet):

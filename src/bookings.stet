@@ -47,7 +47,7 @@ export mutation correct(
   var diary = access.diary_at(db, staff, place)
   was = diary.find(id).details
   details = tidied(change.over(was))
-  diary.correct(id, details)
+  diary.correct(id, details, usual_hours: db.usual_hours(place))
   if details.client_email != was.client_email {
     client_mail.queue(db, edit tx, place, diary.find(id), :booked)
   }

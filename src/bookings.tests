@@ -5,7 +5,8 @@ import ./account { joined }
 import ./board
 import ./diary { details_for, span }
 import ./main { play }
-import ./salon { monday, salon }
+import ./moves { with_offer }
+import ./salon { accepting, monday, salon }
 import ./treatments { Terms }
 
 with scenarios
@@ -139,6 +140,19 @@ test "a clash is explained, and a lost reply doesn't book twice" with test_tabs 
     tab.click(css("dialog .primary"))
     wait(40s)
     expect mia.lines() == ["Ann 10:00–10:30", "Bo 11:05–12:20"] and tab.count(css("dialog")) == 0
+  })
+}
+
+test "the desk is told why a moved appointment keeps its address" with test_tabs {
+  play(() => {
+    (mia, _) = with_offer()
+    mia.desk.send(accepting(mia.best_move("Ann")))
+    tab = mia.desk.open_tab("/board?day=2027-03-02")
+    tab.click("Ann, 09:00–09:30")
+    tab.type("Client's email", "cy@example.com")
+    tab.click("Save")
+    expect tab.texts(css(".field-error"))
+      == ["This was moved for Ann. To change the email, cancel it and book again."]
   })
 }
 

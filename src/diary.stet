@@ -76,11 +76,25 @@ pub fn Diary.book(edit self, id: Str, start: Minute, details: Details, usual_hou
   @appointments[id] = Appointment { details, start, booked_start: start, usual_hours }
 }
 
-pub fn Diary.correct(edit self, id: Str, details: Details) {
+// Another address is another client, who gets `usual_hours` as a new booking would.
+pub fn Diary.correct(edit self, id: Str, details: Details, usual_hours: Hours? = none) {
   claim if succeeds { is_routine(old @appointments, @appointments) }
 
   booked = @find(id)
   @check_room(id, booked.start, details.minutes, "minutes")
+  if details.client_email != booked.details.client_email {
+    if booked.has_moved() {
+      fail calls.invalid(
+        "This was moved for {booked.details.client_name}. To change the email, cancel it and book again.",
+        field: "client_email",
+      )
+    }
+
+    start = booked.start
+    @appointments[id] = Appointment { details, start, booked_start: start, usual_hours }
+    return
+  }
+
   if details.price < booked.discount {
     fail calls.invalid(
       "The price can't be less than the discount that they've earned.",
