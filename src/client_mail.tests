@@ -1,10 +1,11 @@
 import calls { Edit, Seen }
-import server/scenarios { Checkpoint, checkpoint, wait }
+import server/scenarios { Checkpoint, checkpoint, set_peer, wait }
+import ./account { joined }
 import ./bookings
 import ./diary { details_for }
 import ./main { play }
 import ./moves { with_offer }
-import ./salon { accepting, monday, salon }
+import ./salon { accepting, monday, offer_times, salon }
 
 with scenarios
 
@@ -54,5 +55,33 @@ test "an appointment that has already begun isn't mailed" {
     (mia, since) = (salon(date: monday), checkpoint())
     mia.book("Ann", "09:00", 30)
     expect letters_to("ann", since).is_empty()
+  })
+}
+
+test "a booking's letter that was held up doesn't follow the move's, with the old time" {
+  play(() => {
+    (mia, ann, since) = (salon(), joined("ann"), checkpoint())
+    set_peer("smtp", :down)
+    mia.book("Ann", "12:00", 30)
+    offer_times(ann, ["09:00"], 5.00)
+    wait(30m)
+    set_peer("smtp", :ok)
+    mia.desk.send(accepting(mia.best_move("Ann")))
+    wait(30m)
+    expect letters_to("ann", since)
+      == ["Half leg with Mia has moved from 12:00 to 09:00 on Tuesday 2 March, as you offered."]
+  })
+}
+
+test "a letter that's still waiting doesn't go to an address that has been corrected" {
+  play(() => {
+    (mia, since) = (salon(), checkpoint())
+    set_peer("smtp", :down)
+    mia.book("Anm", "12:00", 30)
+    mia.change_address("Anm", each(some("ann@example.com"), none))
+    wait(30m)
+    set_peer("smtp", :ok)
+    wait(30m)
+    expect letters_to("anm", since).is_empty()
   })
 }
