@@ -49,5 +49,5 @@ What a client can learn:
 - A day that has passed takes no bookings, hours or moves. Its appointments can still be corrected or cancelled.
 - A day follows the therapist's usual week until it's first booked or given hours of its own. So a client who is booked after the usual week has changed may be shown other hours than the board has, or none. Saving that day's hours on the board shows them to all of its clients.
 - A therapist who is removed keeps their appointments, but takes no bookings or moves. Their clients can still post offers, which aren't suggested.
-- A client is emailed when an appointment that hasn't begun is booked, moved, cancelled or put under their address.
+- A client is emailed when an appointment that hasn't begun is booked, moved, cancelled or put under their address. A letter that's still waiting is dropped when that appointment is next moved, cancelled or put under another address. Otherwise it's sent however late, or given up after the relay has failed for three days. Letters about different appointments may arrive in any order.
 - Times are on the studio's clock, which starts as London's, and prices start in pounds. Changing either converts nothing.

@@ -49,7 +49,7 @@ For clients (src/visits.stet and src/privacy.stet):
 - The reasons given for times that don't help, and the treatment that a move makes room for.
 - That no route at all, including a new one, tells a client about another appointment. Three scenes are played with and without one, and every reply is compared. No scene has a working link to reset a password.
 - Which account has which address, and everything that the page shows or sends.
-- The mail, on a simulated relay and a small real one without TLS or a login.
+- The mail, on a simulated relay and a small real one without TLS or a login. Random changes during outages test that each letter is the latest news, and goes to the current address. One that's already on its way can't be called back.
 - Stale screens, races, lost replies, crashes and restarts, and the board's speed with four busy weeks.
 
 ## Finding your way
@@ -70,4 +70,4 @@ For a hosting service, run `stet release --verify --target x86_64-linux-gnu` and
 - STET_BEHIND_PROXY=https says that a proxy in front of it handles TLS. With no proxy, as on a local network, set it to `none`. Passwords and cookies then travel unencrypted.
 - DATA is the folder that it saves in, which has to be on a disk that lasts. After the first start, set DATA_THERE=1, so that it won't start empty if that disk is missing. Back it up with `out/backup --from FOLDER --to NEW_FOLDER`, and never with cp.
 - ADMIN_EMAIL and ADMIN_PASSWORD add a manager. Use an address that's yours, since its mail can reset the password. If no manager can sign in, a new address adds another.
-- SMTP is the mail relay's HOST:PORT, and SMTP_LOGIN is user:password@HOST if it needs a login. MAIL_FROM is the sender's address, and SITE_URL is where a mail's links lead. Until SMTP, MAIL_FROM and SITE_URL are all set, the built server sends and prints no mail, and nobody can join, be invited or reset a password. Letters about appointments wait, and go out once it can send them. To try the built server on your own machine, set just SMTP=log, which prints each mail in the log, codes and all.
+- SMTP is the mail relay's HOST:PORT, and SMTP_LOGIN is user:password@HOST if it needs a login. MAIL_FROM is the sender's address, and SITE_URL is where a mail's links lead. Until SMTP, MAIL_FROM and SITE_URL are all set, the built server sends and prints no mail, and nobody can join, be invited or reset a password. The latest letter about each appointment waits, and goes out once it can be sent. To try the built server on your own machine, set just SMTP=log, which prints each mail in the log, codes and all.

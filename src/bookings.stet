@@ -31,7 +31,7 @@ NewBooking is backend.Change {
     check_can_plan(db, @place, tx.now)
     var diary = access.diary_at(db, staff, @place)
     diary.book(@id, @start, tidied(@details), usual_hours: db.usual_hours(@place))
-    client_mail.queue(db, edit tx, @place, diary.find(@id), :booked)
+    client_mail.queue(db, edit tx, @place, @id, diary.find(@id), :booked)
     db.save_diary(@place, diary)
   }
 }
@@ -49,7 +49,7 @@ export mutation correct(
   details = tidied(change.over(was))
   diary.correct(id, details, usual_hours: db.usual_hours(place))
   if details.client_email != was.client_email {
-    client_mail.queue(db, edit tx, place, diary.find(id), :booked)
+    client_mail.queue(db, edit tx, place, id, diary.find(id), :booked)
   }
 
   db.save_diary(place, diary)
@@ -62,7 +62,7 @@ export mutation cancel(staff: Staff, edit db: State, edit tx: Tx, seen: Seen<Boo
   appointment = diary.find(id)
   seen.check_unchanged(Booking { id, place, appointment })
   diary.cancel(id)
-  client_mail.queue(db, edit tx, place, appointment, :cancelled)
+  client_mail.queue(db, edit tx, place, id, appointment, :cancelled)
   db.save_diary(place, diary)
 }
 

@@ -25,12 +25,14 @@ Letters is jobs.Queue {
   Value = Letter
 }
 
-// Nothing is sent without an address, or about an appointment that has begun.
-pub fn queue(db: State, edit tx: Tx, place: Place, appointment: Appointment, news: News) {
+// This replaces any letter about the appointment that's still waiting, since that has the old time
+// or address. Nothing is sent without an address, or about an appointment that has begun.
+pub fn queue(db: State, edit tx: Tx, place: Place, id: Str, appointment: Appointment, news: News) {
+  Letters {}.remove_for(edit tx, id)
   to = appointment.details.client_email else return
   if appointment.start <= db.settings.elapsed(place.date, tx.now) { return }
   (subject, text) = wording(db, place, appointment, news)
-  Letters {}.add(edit tx, "studio", Letter { to, subject, text: "{text}\n\n{db.settings.name}" })
+  Letters {}.add(edit tx, id, Letter { to, subject, text: "{text}\n\n{db.settings.name}" })
 }
 
 fn wording(db: State, place: Place, appointment: Appointment, news: News) -> (Text, Text) {
@@ -60,7 +62,7 @@ fn send(mailer: Mailer, site_url: Href, job: jobs.Job<Letter>) {
   address = smtp.Address.parse_international(job.value.to)
     else fail jobs.give_up(error.other("bad address"))
 
-  // Letters can overtake each other, so each one points to the page, which is always right.
+  // A letter can be overtaken once it has left, so each points to the page, which is always right.
   link: Href = "{site_url}/appointments"
   message = smtp.Mail {
     sender: smtp.Mailbox { name: "", address: mailer.sender },

@@ -62,7 +62,7 @@ export mutation accept(staff: Staff, edit db: State, edit tx: Tx, seen: Seen<Mov
     message: "The offer or the diary has changed, so nobody was moved. Check the move again.",
   )
 
-  client_mail.queue(db, edit tx, place, after.find(id), :moved(appointment.start))
+  client_mail.queue(db, edit tx, place, id, after.find(id), :moved(appointment.start))
   prove every other_id, other in after.appointments {
     other_id == id or diary.appointments.get(other_id) == other
   }
