@@ -47,7 +47,7 @@ For clients (src/visits.stet and src/privacy.stet):
 
 - The order of the suggestions, that none is repeated, each day's count of them, and the largest stretch that's shown for now. Random days are played on the server and on a slow model (src/model_scenes.tests), with breaks, time that has passed, times off the quarter hour and two therapists. That also tests that a booking is accepted whenever there's room.
 - The reasons given for times that don't help, and the treatment that a move makes room for.
-- That no route at all, including a new one, tells a client about another appointment. Three scenes are played with and without one, and every reply is compared. No scene has a working link to reset a password.
+- That no route at all, including a new one, tells a client about another appointment. Three scenes are played with and without one, and every reply is compared.
 - Which account has which address, and everything that the page shows or sends.
 - The mail, on a simulated relay and a small real one without TLS or a login. Random changes during outages test that each letter is the latest news, and goes to the current address. One that's already on its way can't be called back.
 - Stale screens, races, lost replies, crashes and restarts, and the board's speed with four busy weeks.

@@ -1,13 +1,14 @@
 import calls { Edit, Seen }
 import server/access_test { Customer }
-import server/scenarios { TestClient, anonymous }
+import server/scenarios { TestClient, anonymous, checkpoint }
 import server/two_worlds
 import ../share/hours { Hours, nine_to_five }
-import ./account { joined, signed_in }
+import ./account { joined, mailed_code, signed_in }
 import ./bookings { Booking }
 import ./diary { at, details_for, span }
 import ./main { play }
 import ./people { invited }
+import ./reset
 import ./salon { Salon, accepting, offer_call, offer_times, salon, visit_of }
 import ./state { Profile }
 import ./suggestions { Move }
@@ -59,6 +60,7 @@ test "a client can't tell that anyone else has an appointment" with scenarios {
     bo.send(Server.visits.withdraw(Seen.of(visit_of(bo))))
     offer_times(bo, ["10:30"], 5.00)
     try_as_desk(bo, mia)
+    reset_a_password()
   })
 }
 
@@ -76,6 +78,7 @@ test "a client can't tell that anyone else has offered to move, or has been move
 
     offer_times(bo, ["09:00", "12:00"], 4.00)
     try_as_desk(bo, mia)
+    reset_a_password()
   })
 }
 
@@ -95,6 +98,7 @@ test "a client can't tell that a day was booked before the usual week changed" w
     _ = bo.post_call(offer_call(visit_of(bo), ["16:30"], 5.00))
     offer_times(bo, ["14:30"], 5.00)
     try_as_desk(bo, mia)
+    reset_a_password()
   })
 }
 
@@ -108,6 +112,14 @@ fn try_as_desk(bo: TestClient, mia: Salon) {
   expect bo.send(accepting(move)) fails e and e.kind is :forbidden
   day_off = Edit.of(some(nine_to_five), none)
   expect bo.send(Server.bookings.set_hours(place, day_off)) fails e and e.kind is :forbidden
+}
+
+// The test can't make up a link that works. It isn't Bo's password, since that would sign him out.
+fn reset_a_password() {
+  _ = joined("di")
+  since = checkpoint()
+  anonymous().send(Server.reset.send_link("di@example.com"))
+  anonymous().send(Server.reset.set_password(mailed_code("di", since), "another-password"))
 }
 
 // List what a lower role may use after `except`, so that a route that's added later is refused too.
