@@ -131,6 +131,7 @@ test "correcting a name keeps the offer, but new terms end it" {
     expect mia.booking_of("Anne").appointment.offer is not none
 
     changed = each(
+      Details { ..renamed, treatment: "Back" },
       Details { ..renamed, minutes: 45 },
       Details { ..renamed, price: 4.00 },
       Details { ..renamed, client_email: "bo@example.com" },
