@@ -7,6 +7,13 @@
 - **May the desk change an appointment's time without an offer?** We say no. If a time was entered wrongly, or a client rings to change it, the desk cancels the appointment and books another.
 - **May a client be moved twice?** Yes, if they post a new offer. The second discount is added to the first.
 - **Which hours does a client choose from, once the usual week has changed?** A day that's already booked keeps its old hours, but showing those to a new client would give that booking away. We show each client the usual week as it was when they were booked, until the desk saves hours for that day.
+- **Should a client be told when the desk edits their appointment?** They aren't. If it's put under another address it leaves their page with no mail, and a new price or length isn't mailed either, even after a move. So the desk can undo a discount by raising the price.
+- **May a moved appointment's address be corrected?** We say no, since the app can't tell a client's new address from another client's. The desk books again, and takes the discount off the price by hand. On a day that has passed, it can only cancel.
+- **Does disabling a client end their offers?** It doesn't, so they can be moved on an offer that they can no longer withdraw. They're emailed. The desk can end each offer by hand.
+- **Should a removed therapist's clients be asked for offers?** They still are, though the board neither lists nor suggests them.
+- **Is anyone booked at night, when the clocks go forward?** We assume not, and count notice on the studio's clock. So at 00:55 that night in London, a client can be moved to 02:00, which is five minutes away.
+- **Do clients have addresses such as zoë@example.com?** Someone can join with one, but the desk can book only plain ASCII addresses, so they'd never see an appointment.
+- **Should a letter be tried for more than three days?** It isn't, so after a longer outage a client learns of a move only from their page. Trying for good would also retry addresses that the relay refuses.
 
 ## Rules that always hold
 
@@ -24,7 +31,7 @@ The rules:
 3. A client never sees anyone else's appointment, and can't work out which times are taken by offering them. Nothing that they're sent depends on one, apart from what's listed under "What a client can learn".
 4. Only the client can post an offer for their appointment. The desk can't do it for them.
 5. A therapist never has two appointments at once, or one outside their hours or in their break.
-6. Nobody is moved with less than an hour's notice.
+6. Nobody is moved with less than an hour's notice, by the studio's clock.
 7. Discounts never add up to more than the price.
 8. Only the desk books, edits, cancels or moves an appointment.
 9. Nothing passes from one client to another. An appointment that's put under another address is as if newly booked, so one that stands moved or discounted keeps its address. To change that, the desk cancels it and books again.
@@ -48,6 +55,6 @@ What a client can learn:
 - The desk may book one address with two therapists at once, as for a parent and a child.
 - A day that has passed takes no bookings, hours or moves. Its appointments can still be corrected or cancelled.
 - A day follows the therapist's usual week until it's first booked or given hours of its own. So a client who is booked after the usual week has changed may be shown other hours than the board has, or none. Saving that day's hours on the board shows them to all of its clients.
-- A therapist who is removed keeps their appointments, but takes no bookings or moves. Their clients can still post offers, which aren't suggested.
+- A therapist who is removed keeps their appointments, but takes no bookings or moves.
 - A client is emailed when an appointment that hasn't begun is booked, moved, cancelled or put under their address. A letter that's still waiting is dropped when that appointment is next moved, cancelled or put under another address. Otherwise it's sent however late, or given up after the relay has failed for three days. Letters about different appointments may arrive in any order.
 - Times are on the studio's clock, which starts as London's, and prices start in pounds. Changing either converts nothing.

@@ -19,8 +19,8 @@ Each proof is about calls that finish, and takes the store's library at its word
 
 For every mutation, including any that's added later (src/state.stet):
 
-- An appointment's time changes only to one that its client offers, and their discount then grows by exactly what they asked. The desk can still cancel it and book a new one.
-- A move leaves that therapist's largest free stretch longer, and both its times are at least an hour away.
+- An appointment's time changes only to one that its client offers, and their discount then grows by exactly what they asked. The desk can still cancel it and book a new one, and putting it on another day or with another therapist would count as that.
+- A move leaves that therapist's largest free stretch longer, and both its times are at least an hour away on the studio's clock, which is less in real time as the clocks go forward.
 - A move never lands on an appointment under the same address with another therapist.
 - Only the client can post an offer. In a diary, a client can change nothing but their own offer.
 - An appointment that's new, or newly under an address, carries nothing over: no earlier time, discount or offer.
@@ -46,6 +46,9 @@ For clients (src/visits.stet and src/privacy.stet):
 ## What's only tested
 
 - The order of the suggestions, that none is repeated, each day's count of them, and the largest stretch that's shown for now. Random days are played on the server and on a slow model (src/model_scenes.tests), with breaks, time that has passed, times off the quarter hour and two therapists. That also tests that a booking is accepted whenever there's room.
+- That booking, correcting and cancelling save what the desk entered, and leave the other appointments alone. The proofs would let the desk's code cancel the wrong one.
+- That a new treatment, length or price ends an offer. The rule and the code compare those with the same function.
+- The therapist's name and the lists of times that a client is sent with each appointment. It's proved only that they don't depend on anyone else's.
 - The reasons given for times that don't help, and the treatment that a move makes room for.
 - That no route at all, including a new one, tells a client about another appointment. Three scenes are played with and without one, and every reply is compared.
 - Which account has which address, and everything that the page shows or sends.
