@@ -2,18 +2,10 @@
 
 ## Open questions
 
-- **Does time that has passed count as free?** We say no, since it can't be sold. On the day itself, a free stretch is measured from the next quarter hour on.
-- **How late may a client be moved?** The brief doesn't say. We ask for an hour's notice of both the old time and the new one, so that nobody is moved while they're on their way.
-- **May the desk change an appointment's time without an offer?** We say no. If a time was entered wrongly, or a client rings to change it, the desk cancels the appointment and books another.
-- **May a client be moved twice?** Yes, if they post a new offer. The second discount is added to the first.
-- **Which hours does a client choose from, once the usual week has changed?** A day that's already booked keeps its old hours, but showing those to a new client would give that booking away. We show each client the usual week as it was when they were booked, until the desk saves hours for that day.
 - **Should a client be told when the desk edits their appointment?** They aren't. If it's put under another address it leaves their page with no mail, and a new price or length isn't mailed either, even after a move. So the desk can undo a discount by raising the price.
-- **May a moved appointment's address be corrected?** We say no, since the app can't tell a client's new address from another client's. The desk books again, and takes the discount off the price by hand. On a day that has passed, it can only cancel.
 - **Does disabling a client end their offers?** It doesn't, so they can be moved on an offer that they can no longer withdraw. They're emailed. The desk can end each offer by hand.
 - **Should a removed therapist's clients be asked for offers?** They still are, though the board neither lists nor suggests them.
-- **Is anyone booked at night, when the clocks go forward?** We assume not, and count notice on the studio's clock. So at 00:55 that night in London, a client can be moved to 02:00, which is five minutes away.
 - **Do clients have addresses such as zoë@example.com?** Someone can join with one, but the desk can book only plain ASCII addresses, so they'd never see an appointment.
-- **Should a letter be tried for more than three days?** It isn't, so after a longer outage a client learns of a move only from their page. Trying for good would also retry addresses that the relay refuses.
 
 ## Rules that always hold
 
@@ -27,12 +19,12 @@ Who may do what:
 The rules:
 
 1. A move is suggested, or accepted, only if it overlaps nothing and lengthens that therapist's largest free stretch. That includes the client's own appointments with other therapists.
-2. A client is moved only to a time that they currently offer, and gets exactly the discount that they asked for.
+2. A client is moved only to a time that they currently offer, and gets exactly the discount that they asked for. The desk changes no time without an offer: it cancels the appointment and books another.
 3. A client never sees anyone else's appointment, and can't work out which times are taken by offering them. Nothing that they're sent depends on one, apart from what's listed under "What a client can learn".
 4. Only the client can post an offer for their appointment. The desk can't do it for them.
 5. A therapist never has two appointments at once, or one outside their hours or in their break.
-6. Nobody is moved with less than an hour's notice, by the studio's clock.
-7. Discounts never add up to more than the price.
+6. A move needs an hour's notice of both the old time and the new one. That's on the studio's clock, even on the night that it changes.
+7. A second discount adds to the first, and they never add up to more than the price.
 8. Only the desk books, edits, cancels or moves an appointment.
 9. Nothing passes from one client to another. An appointment that's put under another address is as if newly booked, so one that stands moved or discounted keeps its address. To change that, the desk cancels it and books again.
 
@@ -45,11 +37,12 @@ What a client can learn:
 ## Other rules
 
 - A move stays on the same day, with the same therapist.
-- A client may offer any quarter hour at which their appointment would fit the therapist's hours, whether or not it's taken. Those are the day's own hours if the desk has saved any, and otherwise the usual week's as it was when that client was booked. One discount covers all the times in an offer, and may be nothing.
+- A client may offer any quarter hour at which their appointment would fit the therapist's hours, whether or not it's taken. Those are the usual week's as it was when that client was booked, until the desk saves the day's hours. One discount covers all the times in an offer, and may be nothing.
 - An offer ends when it's accepted, withdrawn or ended by the desk, or when the desk changes the appointment's email, treatment, length or price. Its times drop out as they become too soon.
 - An accepted move can't be undone, unless the client offers their old time.
 - If the offer or the gain changes while the desk is deciding, Accept is refused, and they look again.
 - Suggestions are listed by greatest gain, and then by smallest discount. A client's times are listed by greatest gain, and then by least change.
+- Time that has passed isn't free. On the day itself, a free stretch is measured from the next quarter hour on.
 - A break isn't free time, and splits a free stretch. A therapist has at most one a day.
 - An appointment lasts from 5 to 480 minutes, and may start at any minute. It needs no email address, but without one nobody can offer to move it.
 - The desk may book one address with two therapists at once, as for a parent and a child.
