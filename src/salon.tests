@@ -11,6 +11,7 @@ import ./board { Column }
 import ./bookings { Booking }
 import ./diary { at, details_for, span }
 import ./moves
+import ./people { id_of }
 import ./state { Place, Profile }
 import ./suggestions { Move }
 import ./therapists
@@ -18,6 +19,7 @@ import ./visits { Visit }
 
 pub const monday = time.Date { year: 2027, month: 3, day: 1 }
 pub const tuesday = time.Date { year: 2027, month: 3, day: 2 }
+pub const wednesday = time.Date { year: 2027, month: 3, day: 3 }
 
 // The desk, and the diary that it's working on.
 pub data Salon { desk: TestClient, place: Place }
@@ -44,11 +46,26 @@ pub fn Salon.book(self, name: Str, start: Str, minutes: Int) {
   @desk.send(@booking_call(name, start, minutes))
 }
 
+// An hour, for £40.
+pub fn Salon.book_legs(self, name: Str, start: Str = "12:00") {
+  details = Details { ..details_for(name, 60), treatment: "Legs", price: 40.00 }
+  of_day = time.TimeOfDay.parse(start) else panic("not a time")
+  @desk.send(Server.bookings.add(@place, of_day, details))
+}
+
+pub fn Salon.correct(self, name: Str, corrected: fn(Details) -> Details) {
+  Booking { id, place, appointment } = @booking_of(name)
+  change = Edit.of(appointment.details, corrected(appointment.details))
+  _ = @desk.send(Server.bookings.correct(place, id, change))
+}
+
 // Puts an appointment under another address, or under none.
 pub fn Salon.change_address(self, name: Str, address: Address?) {
-  Booking { id, place, appointment } = @booking_of(name)
-  details = Details { ..appointment.details, client_email: address }
-  _ = @desk.send(Server.bookings.correct(place, id, Edit.of(appointment.details, details)))
+  @correct(name, was => Details { ..was, client_email: address })
+}
+
+pub fn Salon.set_disabled(self, name: Str, is_disabled: Bool) {
+  @desk.send(Server.people.set_disabled(id_of(@desk, name), is_disabled))
 }
 
 // Changes the hours in the therapist's usual week.

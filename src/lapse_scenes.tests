@@ -1,0 +1,62 @@
+// Offers that are of no more use.
+import server/scenarios { TestClient }
+import ./account { joined, signed_in }
+import ./board
+import ./diary { at }
+import ./main { play }
+import ./salon { accepting, offer_call, offer_times, salon, wednesday }
+import ./visits
+
+with scenarios
+
+// Offers 09:00 for £5 on each of their appointments.
+fn offer_on_all(client: TestClient) {
+  for listed in client.send(Server.visits.mine()).visits {
+    client.send(offer_call(listed.visit, ["09:00"], 5.00))
+  }
+}
+
+test "disabling a client ends all of their offers, and enabling them brings none back" {
+  play(() => {
+    (mia, ann) = (salon(), joined("ann"))
+    days = [mia, mia.on(wednesday)]
+    for day in days { day.book_legs("Ann") }
+    offer_on_all(ann)
+    expect days.all(day => day.best_move("Ann").gain == 180)
+
+    on_screen = accepting(mia.best_move("Ann"))
+    mia.set_disabled("ann", true)
+    expect mia.desk.send(on_screen) fails e and e.message.starts_with("Ann wasn't moved.")
+    expect days.all(day => day.column().offers.is_empty())
+    expect mia.desk.send(Server.board.days_with_moves()).is_empty()
+
+    mia.set_disabled("ann", false)
+    expect mia.desk.send(on_screen) fails e and e.message.starts_with("Ann wasn't moved.")
+    back = signed_in("ann")
+    kept = back.send(Server.visits.mine()).visits.map(it => copy it.visit.appointment)
+    expect kept.size == 2
+    expect kept.all(it => (it.start, it.discount, it.offer) == (at("12:00"), 0.00, none))
+    offer_times(back, ["09:00"], 5.00)
+    expect mia.best_move("Ann").gain == 180
+  })
+}
+
+test "a disabled client keeps their time and discount, and others keep their offers" {
+  play(() => {
+    (mia, bo, cy) = (salon(), joined("bo"), joined("cy"))
+    mia.book_legs("Bo")
+    offer_times(bo, ["09:00"], 5.00)
+    mia.desk.send(accepting(mia.best_move("Bo")))
+    offer_times(bo, ["16:00"], 2.00)
+    mia.on(wednesday).book_legs("Cy")
+    offer_on_all(cy)
+
+    mia.set_disabled("bo", true)
+    kept = mia.booking_of("Bo").appointment
+    expect (kept.start, kept.discount, kept.offer) == (at("09:00"), 5.00, none)
+
+    // Enabling someone who wasn't disabled changes nothing.
+    mia.set_disabled("cy", false)
+    expect mia.on(wednesday).best_move("Cy").gain == 180
+  })
+}
