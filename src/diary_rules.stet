@@ -1,5 +1,6 @@
 // How a diary's appointments may change, for `State.rules`. Each of these compares them before and
 // after, and none calls the code that makes the change.
+import server/members { Members }
 import ../share/appointment { Appointment, has_notice }
 import ../share/hours { Hours }
 import ./diary { Diary }
@@ -47,6 +48,14 @@ pub fn nobody_moved(before: Appointments, after: Appointments) -> Bool {
   after.all((id, new) => {
     was = before.get(id) else return true
     new.start == was.start
+  })
+}
+
+pub fn no_disabled_client_moved(before: Appointments, after: Appointments, accounts: Members) -> Bool {
+  after.all((id, new) => {
+    was = before.get(id) else return true
+    address = was.details.client_email else return true
+    new.start == was.start or accounts.by_name(address)?.disabled != true
   })
 }
 

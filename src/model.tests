@@ -48,6 +48,10 @@ pub fn Day.has_room(self, slot: Slot) -> Bool {
     and not @meets_another(slot, other => other.therapist == slot.therapist)
 }
 
+pub fn Day.end_offers(edit self, counts: fn(Slot) -> Bool) {
+  @slots = @slots.map(slot => if counts(slot) { Slot { ..slot, offered: [], asked: 0 } } else { copy slot })
+}
+
 // The length of the therapist's largest free stretch.
 pub fn Day.largest(self, therapist: Int) -> Int {
   (hours, booked) = (@hours[therapist], @slots.filter(slot => slot.therapist == therapist))

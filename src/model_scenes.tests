@@ -7,7 +7,7 @@ import ../share/appointment { Details }
 import ../share/clock { Span, time_text }
 import ../share/hours { Hours }
 import ../share/money { Money }
-import ./account { joined }
+import ./account { joined, signed_in }
 import ./board { Column }
 import ./bookings { Booking }
 import ./diary { details_for }
@@ -62,10 +62,11 @@ fn play_day(seed: Int, date: time.Date, steps: Int) -> Scene {
 
   for step in 0..steps {
     scene.let_time_pass(date)
-    match if step < 4 { 0 } else { scene.rng.below(12) } {
+    match if step < 4 { 0 } else { scene.rng.below(13) } {
       0..=2 => for attempt in 0..3 { scene.book("no. {step}.{attempt}") }
       3 => scene.cancel()
       4..=9 => for _ in 0..2 { scene.offer() }
+      10 => scene.disable_for_a_while()
       else => scene.accept()
     }
 
@@ -113,6 +114,15 @@ fn Scene.booking_of(self, slot: Slot) -> Booking {
 fn Scene.cancel(edit self) {
   slot = @model.slots.remove(@pick_slot() else return)
   @diaries[0].desk.send(Server.bookings.cancel(Seen.of(@booking_of(slot))))
+}
+
+fn Scene.disable_for_a_while(edit self) {
+  client = @rng.below(3)
+  @diaries[0].set_disabled(names[client], true)
+  @model.end_offers(slot => slot.client == client)
+  @compare_board()
+  @diaries[0].set_disabled(names[client], false)
+  @clients[client] = signed_in(names[client])
 }
 
 fn Scene.choices(self, slot: Slot) -> List<Int> {

@@ -212,6 +212,13 @@ pub State is saved_state.Stored {
     kept_as_offered = tx.keeps_rule("a client is moved only as they offer", as_offered)
     proved require kept_as_offered
 
+    able_to_withdraw = diaries.all_changes(before.diaries, (_, was, new) => {
+      diary_rules.no_disabled_client_moved(booked(was), booked(new), tx.members)
+    })
+
+    kept_able = tx.keeps_rule("nobody is moved while they're disabled", able_to_withdraw)
+    proved require kept_able
+
     nothing_passes_on = diaries.all_changes(before.diaries, (_, was, new) => {
       diary_rules.new_clients_start_afresh(booked(was), booked(new))
     })

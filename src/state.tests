@@ -132,6 +132,32 @@ test "a client is moved only to a time that they offer, at their discount" {
     .contains("as they offer")
 }
 
+// Returns a change by this caller, in a studio where this client has been disabled.
+fn tx_with_disabled(name: Str, user_id: Str, role: Role) -> saved_state.Tx {
+  var tx = saved_state.fake_tx(user_id, Moment.epoch(), role.rank())
+  address = "{name}@example.com"
+  added = members.add_account(edit tx, address, members.no_password(), database)
+  members.confirm_address(edit tx, added.id, address, members.allowed_by_app(), database)
+  members.disable(edit tx, added.id, members.allowed_by_app(), database)
+  tx
+}
+
+fn broken_in(take tx: saved_state.Tx, make_edit: fn(edit Diary)) -> Text {
+  var after = sample_state(), diary = opened(after.diaries.get(place.key())), checked = tx
+  make_edit(edit diary)
+  after.save_diary(place, diary)
+  saved_state.run_rules(sample_state(), after, edit checked)
+  broken = checked.broken_rule else return ""
+  "{broken.text()}"
+}
+
+test "nobody is moved while they're disabled" {
+  disabled = each("Ann", "Bo")
+  tx = tx_with_disabled(disabled, "desk", :receptionist)
+  broken = broken_in(tx, diary => force_move(edit diary, "ann", "09:00", 5.00))
+  expect if disabled == "Ann" { broken.contains("disabled") } else { broken == "" }
+}
+
 // Di takes over Bo's appointment, once `prepare` has given it a past.
 fn broken_by_handing_on(prepare: fn(edit Appointment)) -> Text {
   var before = sample_state(), diary = sample_diary()
