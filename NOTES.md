@@ -3,7 +3,6 @@
 ## Open questions
 
 - **Should a client be told when the desk edits their appointment?** They aren't. If it's put under another address it leaves their page with no mail, and a new price or length isn't mailed either, even after a move. So the desk can undo a discount by raising the price.
-- **Does disabling a client end their offers?** It doesn't, so they can be moved on an offer that they can no longer withdraw. They're emailed. The desk can end each offer by hand.
 - **Should a removed therapist's clients be asked for offers?** They still are, though the board neither lists nor suggests them.
 - **Do clients have addresses such as zoë@example.com?** Someone can join with one, but the desk can book only plain ASCII addresses, so they'd never see an appointment.
 
@@ -27,6 +26,7 @@ The rules:
 7. A second discount adds to the first, and they never add up to more than the price.
 8. Only the desk books, edits, cancels or moves an appointment.
 9. Nothing passes from one client to another. An appointment that's put under another address is as if newly booked, so one that stands moved or discounted keeps its address. To change that, the desk cancels it and books again.
+10. Nobody is moved while they're disabled.
 
 What a client can learn:
 
@@ -39,6 +39,7 @@ What a client can learn:
 - A move stays on the same day, with the same therapist.
 - A client may offer any quarter hour at which their appointment would fit the therapist's hours, whether or not it's taken. Those are the usual week's as it was when that client was booked, until the desk saves the day's hours. One discount covers all the times in an offer, and may be nothing.
 - An offer ends when it's accepted, withdrawn or ended by the desk, or when the desk changes the appointment's email, treatment, length or price. Its times drop out as they become too soon.
+- Disabling anyone ends all of their offers, and enabling them brings none back. Their appointments, times and earned discounts stay.
 - An accepted move can't be undone, unless the client offers their old time.
 - If the offer or the gain changes while the desk is deciding, Accept is refused, and they look again.
 - Suggestions are listed by greatest gain, and then by smallest discount. A client's times are listed by greatest gain, and then by least change.

@@ -3,6 +3,7 @@
 import calls
 import time
 import server/backend { Staff, User }
+import server/members { Members }
 import server/private_rows
 import ../share/appointment { Appointment, Offer }
 import ../share/hours { Hours }
@@ -139,6 +140,25 @@ pub fn set_own_offer(edit db: State, user: User, place: Place, id: Str, offer: O
   var diary = saved_diary(db, place) else panic("the appointment was just found in it")
   diary.set_offer(id, offer)
   db.save_diary(place, diary)
+}
+
+// ## The server
+
+// Ends every offer that has lapsed, because its client is disabled. It shows its caller nothing.
+pub fn end_lapsed_offers(edit db: State, accounts: Members) {
+  for (date, therapist_id) in db.diaries.all().keys() {
+    end_lapsed_in(edit db, accounts, Place { date, therapist_id })
+  }
+}
+
+fn end_lapsed_in(edit db: State, accounts: Members, place: Place) {
+  was = saved_diary(db, place) else return
+  for id, booked in was.appointments {
+    if booked.offer is none or not state.client_is_disabled(accounts, booked) { continue }
+    var diary = saved_diary(db, place) else panic("diaries are never deleted")
+    diary.end_offer(id)
+    db.save_diary(place, diary)
+  }
 }
 
 fn saved_diary(db: State, place: Place) -> Diary? {

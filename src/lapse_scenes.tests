@@ -1,10 +1,12 @@
 // Offers that are of no more use.
+import tasks
 import server/scenarios { TestClient }
 import ./account { joined, signed_in }
 import ./board
 import ./diary { at }
 import ./main { play }
-import ./salon { accepting, offer_call, offer_times, salon, wednesday }
+import ./people { id_of, invited }
+import ./salon { Salon, accepting, offer_call, offer_times, salon, visit_of, wednesday }
 import ./visits
 
 with scenarios
@@ -58,5 +60,35 @@ test "a disabled client keeps their time and discount, and others keep their off
     // Enabling someone who wasn't disabled changes nothing.
     mia.set_disabled("cy", false)
     expect mia.on(wednesday).best_move("Cy").gain == 180
+  })
+}
+
+test "staff who are disabled lose their offers too, even the first manager" {
+  play(() => {
+    (desk, name) = (invited("max", :manager).0, each("admin", "rae"))
+    mia = Salon { ..salon(), desk }
+    client = if name == "admin" { signed_in(name) } else { invited(name, :receptionist).0 }
+    mia.book_legs(name)
+    offer_on_all(client)
+    mia.set_disabled(name, true)
+    expect mia.booking_of(name).appointment.offer is none
+  })
+}
+
+test "a client who is disabled as they post an offer is left with none" {
+  play(() => {
+    simulate(only: [], () => {
+      (mia, ann) = (salon(), joined("ann"))
+      mia.book_legs("Ann")
+      offer = offer_call(visit_of(ann), ["09:00"], 5.00)
+      disable = Server.people.set_disabled(id_of(mia.desk, "ann"), true)
+      replies = tasks.map_index(2, i => if i == 0 {
+        mia.desk.post_call(disable)
+      } else {
+        ann.post_call(offer)
+      })
+
+      expect replies[0].status() == 200 and mia.booking_of("Ann").appointment.offer is none
+    })
   })
 }

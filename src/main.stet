@@ -24,6 +24,7 @@ claim never uses private_rows.read_as except [
   access.own_appointments,
   access.own_appointment,
   access.set_own_offer,
+  access.end_lapsed_offers,
   state.State.rules,
 ]
 

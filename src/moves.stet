@@ -19,6 +19,7 @@ export mutation accept(staff: Staff, edit db: State, edit tx: Tx, seen: Seen<Mov
   claim succeeds
     == (was.may_plan(shown.place, was.settings.today(old tx.now))
       and was.appointment_on_file(shown.place, shown.id) == shown.appointment
+      and not state.client_is_disabled((old tx).members, shown.appointment)
       and any stretch: Span {
         suggestions.is_right(
           was,
@@ -43,6 +44,9 @@ export mutation accept(staff: Staff, edit db: State, edit tx: Tx, seen: Seen<Mov
   diary = access.diary_at(db, staff, place)
   appointment = diary.find(id)
   elapsed = db.settings.elapsed(place.date, tx.now)
+  if state.client_is_disabled(tx.members, appointment) {
+    fail calls.invalid("{appointment.details.client_name} wasn't moved. Their account is disabled.")
+  }
 
   after = match try_move(
     diary,

@@ -1,6 +1,6 @@
 // What the server saves, and the rules that every change has to follow.
 import time
-import server/members
+import server/members { Members }
 import server/private_rows { Private }
 import server/saved_state
 import server/store
@@ -71,6 +71,12 @@ pub fn State.usual_hours(self, place: Place) -> Hours? {
 // Whether the therapist still works here, and the day hasn't passed.
 pub spec fn State.may_plan(self, place: Place, today: time.Date) -> Bool {
   @therapists.row(place.therapist_id)?.has_left == false and place.date >= today
+}
+
+// Whether the address that this is booked under has an account, and that has been disabled.
+pub fn client_is_disabled(accounts: Members, booked: Appointment) -> Bool {
+  address = booked.details.client_email else return false
+  accounts.by_name(address)?.disabled == true
 }
 
 pub spec fn State.diary_on_file(self, place: Place) -> Diary { opened(@diaries.row(place.key())) }
