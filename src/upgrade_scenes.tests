@@ -1,0 +1,49 @@
+// Starts the server on data that an earlier release could have left.
+import server/members
+import server/rules
+import server/saved_state
+import server/scenarios { kill, run_command, start }
+import ./account { joined, signed_in }
+import ./main { play_beside }
+import ./salon { accepting, offer_times, salon, visit_of, wednesday }
+import ./state { database }
+
+with scenarios
+
+// Stops the server, runs the other program on its data, and starts it again.
+fn upgrade() {
+  kill()
+  expect run_command("", program: "earlier").exit_code == 0
+  start([])
+}
+
+fn disable_ann_and_keep_her_offers(_name: Str) -> u8 {
+  with saved_state.Store = database.open(state.store_options) {
+    database.change(rules.no_caller(), (_, tx) => {
+      ann = tx.members.by_name("ann@example.com") else panic("she has joined")
+      members.disable(edit tx, ann.id, members.allowed_by_app(), database)
+    })
+  } catch e {
+    panic("{e}")
+  }
+
+  0
+}
+
+test "a client who was disabled by an earlier release has no offer, even once enabled" {
+  play_beside(disable_ann_and_keep_her_offers, () => {
+    (mia, ann, bo) = (salon(), joined("ann"), joined("bo"))
+    mia.book_legs("Ann")
+    offer_times(ann, ["09:00"], 5.00)
+    mia.on(wednesday).book_legs("Bo")
+    offer_times(bo, ["09:00"], 5.00)
+    on_screen = accepting(mia.best_move("Ann"))
+
+    upgrade()
+    expect mia.desk.send(on_screen) fails e and e.message.starts_with("Ann wasn't moved.")
+    expect mia.column().offers.is_empty()
+    mia.set_disabled("ann", false)
+    expect visit_of(signed_in("ann")).appointment.offer is none
+    expect visit_of(bo).appointment.offer is not none
+  })
+}
