@@ -187,10 +187,13 @@ pub State is saved_state.Stored {
 
     caller = before.email_of(tx.user_id)
     desk_keeps_diaries = diaries.all_changes(before.diaries, (_, was, new) => {
+      // The server has no user when it starts, and ends the offers that have lapsed.
+      is_tidying = tx.user_id == ""
+        and diary_rules.only_lapsed_offers_end(booked(was), booked(new), tx.members)
       is_staff
         or (opened(was).hours == opened(new).hours
           and opened(was).hours_are_usual == opened(new).hours_are_usual
-          and diary_rules.only_own_offers_differ(booked(was), booked(new), caller))
+          and (is_tidying or diary_rules.only_own_offers_differ(booked(was), booked(new), caller)))
     })
 
     kept_diaries = tx.keeps_rule("a client changes nothing but their own offer", desk_keeps_diaries)

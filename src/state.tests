@@ -132,30 +132,38 @@ test "a client is moved only to a time that they offer, at their discount" {
     .contains("as they offer")
 }
 
-// Returns a change by this caller, in a studio where this client has been disabled.
-fn tx_with_disabled(name: Str, user_id: Str, role: Role) -> saved_state.Tx {
+// The same as `broken_by`, in a studio where one client has been disabled.
+fn broken_with_disabled(name: Str, user_id: Str, make_edit: fn(edit Diary)) -> Text {
+  role: Role = if user_id == "desk" { :receptionist } else { :client }
   var tx = saved_state.fake_tx(user_id, Moment.epoch(), role.rank())
   address = "{name}@example.com"
   added = members.add_account(edit tx, address, members.no_password(), database)
   members.confirm_address(edit tx, added.id, address, members.allowed_by_app(), database)
   members.disable(edit tx, added.id, members.allowed_by_app(), database)
-  tx
-}
 
-fn broken_in(take tx: saved_state.Tx, make_edit: fn(edit Diary)) -> Text {
-  var after = sample_state(), diary = opened(after.diaries.get(place.key())), checked = tx
+  var after = sample_state(), diary = opened(after.diaries.get(place.key()))
   make_edit(edit diary)
   after.save_diary(place, diary)
-  saved_state.run_rules(sample_state(), after, edit checked)
-  broken = checked.broken_rule else return ""
+  saved_state.run_rules(sample_state(), after, edit tx)
+  broken = tx.broken_rule else return ""
   "{broken.text()}"
 }
 
 test "nobody is moved while they're disabled" {
   disabled = each("Ann", "Bo")
-  tx = tx_with_disabled(disabled, "desk", :receptionist)
-  broken = broken_in(tx, diary => force_move(edit diary, "ann", "09:00", 5.00))
+  broken =
+    broken_with_disabled(disabled, "desk", diary => force_move(edit diary, "ann", "09:00", 5.00))
   expect if disabled == "Ann" { broken.contains("disabled") } else { broken == "" }
+}
+
+test "with no user, a change can only end an offer that has lapsed" {
+  expect broken_with_disabled("Ann", "", diary => diary.end_offer("ann")) == ""
+  expect broken_with_disabled("Bo", "", diary => diary.end_offer("ann")).contains("own offer")
+  expect broken_with_disabled("Ann", "bo", diary => diary.end_offer("ann")).contains("own offer")
+  expect broken_with_disabled("Ann", "", diary => diary.cancel("ann")).contains("own offer")
+  expect broken_with_disabled("Ann", "", diary => {
+    diary.appointments["ann"].details.client_name = "Anne"
+  }).contains("own offer")
 }
 
 // Di takes over Bo's appointment, once `prepare` has given it a past.
