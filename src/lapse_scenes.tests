@@ -1,6 +1,7 @@
 // Offers that are of no more use.
 import tasks
-import server/scenarios { TestClient }
+import test_tabs { css }
+import server/scenarios { TestClient, wait }
 import ./account { joined, signed_in }
 import ./board
 import ./diary { at }
@@ -90,5 +91,49 @@ test "a client who is disabled as they post an offer is left with none" {
 
       expect replies[0].status() == 200 and mia.booking_of("Ann").appointment.offer is none
     })
+  })
+}
+
+test "removing a therapist ends the offers on their appointments, and refuses new ones" {
+  play(() => {
+    (mia, zoe, cy) = (salon(), salon("Zoe", wednesday), joined("cy"))
+    for diary in [mia, mia.on(wednesday), zoe] { diary.book_legs("Cy") }
+    before_offering = visit_of(cy)
+    offer_on_all(cy)
+
+    mia.remove_therapist()
+    listed = cy.send(Server.visits.mine()).visits
+    expect listed.size == 3
+    for it in listed {
+      is_with_mia = it.therapist == "Mia"
+      expect it.visit.appointment.start == at("12:00")
+      expect (it.visit.appointment.offer is none) == is_with_mia
+      expect it.on_offer.is_empty() == is_with_mia and it.choices.is_empty() == is_with_mia
+    }
+
+    expect cy.send(offer_call(before_offering, ["09:00"], 5.00)) fails e
+      and e.message == "This appointment can't be moved here."
+  })
+}
+
+test "a removed therapist's client keeps their discount, and is told that they can't be moved"
+    with test_tabs {
+  play(() => {
+    (mia, cy) = (salon(), joined("cy"))
+    mia.book_legs("Cy")
+    offer_times(cy, ["09:00"], 5.00)
+    mia.desk.send(accepting(mia.best_move("Cy")))
+    tab = cy.open_tab("/")
+    tab.click("Offer to move")
+    tab.click("16:00")
+    tab.type("Discount you'd want (£)", "2")
+
+    mia.remove_therapist()
+    tab.click("Post offer")
+    expect tab.has_text(css("dialog"), "This appointment can't be moved here.")
+    tab.click("Cancel")
+    wait(5s)
+    expect tab.texts(css(".visit h2, .price > *, .offer > *"))
+      == ["09:00–10:00", "£40", "£35", "This appointment can't be moved here."]
   })
 }

@@ -68,10 +68,16 @@ pub fn Salon.set_disabled(self, name: Str, is_disabled: Bool) {
   @desk.send(Server.people.set_disabled(id_of(@desk, name), is_disabled))
 }
 
+fn Salon.therapist(self) -> therapists.ListedTherapist {
+  @desk.send(Server.therapists.list()).first_where(it => it.id == @place.therapist_id)
+    else panic("not a therapist")
+}
+
+pub fn Salon.remove_therapist(self) { @desk.send(Server.therapists.remove(Seen.of(@therapist()))) }
+
 // Changes the hours in the therapist's usual week.
 pub fn Salon.usually_works(self, start: Str, end: Str) {
-  listed = @desk.send(Server.therapists.list()).first_where(it => it.id == @place.therapist_id)
-  was = (listed else panic("not a therapist")).profile
+  was = @therapist().profile
   profile = Profile { ..was, hours: Hours { shift: span(start, end) } }
   _ = @desk.send(Server.therapists.update(@place.therapist_id, Edit.of(was, profile)))
 }
