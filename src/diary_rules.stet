@@ -33,6 +33,10 @@ pub fn offers_are_clients_own(before: Appointments, after: Appointments, caller:
   })
 }
 
+pub fn no_offer_posted(before: Appointments, after: Appointments) -> Bool {
+  after.all((id, new) => new.offer is none or new.offer == before.get(id)?.offer)
+}
+
 // A time or a discount changes only by taking up the offer that stood just before, in full.
 pub fn moves_are_as_offered(before: Appointments, after: Appointments) -> Bool {
   after.all((id, new) => {

@@ -15,8 +15,9 @@ pub data Slot {
   asked: Int = 0,
 }
 
-// `hours` has each therapist's, and `now` is how many minutes ago the day began.
-pub data Day { hours: List<Hours>, slots: List<Slot> = [], now: Int }
+// `hours` has each therapist's, and `now` is how many minutes ago the day began. `removed` is a
+// therapist who no longer works here.
+pub data Day { hours: List<Hours>, slots: List<Slot> = [], now: Int, removed: Int? = none }
 
 fn is_within(minute: Int, span: Span) -> Bool { span.start <= minute < span.end }
 

@@ -60,8 +60,10 @@ fn play_day(seed: Int, date: time.Date, steps: Int) -> Scene {
     rng,
   }
 
-  for step in 0..steps {
+  // The last few steps are played with one therapist removed.
+  for step in 0..steps + 5 {
     scene.let_time_pass(date)
+    if step == steps { scene.remove_therapist() }
     match if step < 4 { 0 } else { scene.rng.below(13) } {
       0..=2 => for attempt in 0..3 { scene.book("no. {step}.{attempt}") }
       3 => scene.cancel()
@@ -98,7 +100,7 @@ fn Scene.book(edit self, name: Str) {
   diary = @diaries[slot.therapist]
   was_booked =
     diary.desk.post_call(Server.bookings.add(diary.place, start, details)).status() == 200
-  expect was_booked == @model.has_room(slot)
+  expect was_booked == (@model.has_room(slot) and @model.removed != slot.therapist)
   if was_booked { @model.slots.push(slot) }
 }
 
@@ -125,7 +127,15 @@ fn Scene.disable_for_a_while(edit self) {
   @clients[client] = signed_in(names[client])
 }
 
+fn Scene.remove_therapist(edit self) {
+  therapist = @rng.below(2)
+  @diaries[therapist].remove_therapist()
+  @model.removed = therapist
+  @model.end_offers(slot => slot.therapist == therapist)
+}
+
 fn Scene.choices(self, slot: Slot) -> List<Int> {
+  if @model.removed == slot.therapist { return [] }
   List.filled_by(96, quarter => quarter * 15).filter(start => {
     start != slot.start
       and @model.has_notice(slot, start)
@@ -191,6 +201,10 @@ fn Scene.accept_one_of(edit self, index: Int) -> Bool {
 fn Scene.compare_board(edit self) {
   var flexible = 0
   for therapist in 0..2 {
+    if @model.removed == therapist and not @model.slots.any(it => it.therapist == therapist) {
+      continue
+    }
+
     column = @diaries[therapist].column()
     expect (column.largest?.minutes() else 0) == @model.largest(therapist)
 

@@ -68,6 +68,12 @@ pub fn State.usual_hours(self, place: Place) -> Hours? {
   if usual.weekdays.has(weekday_of(place.date)) { usual.hours } else { none }
 }
 
+pub fn State.therapist_has_left(self, place: Place) -> Bool {
+  claim result == (@therapists.row(place.therapist_id)?.has_left == true)
+
+  @therapists.get(place.therapist_id)?.has_left == true
+}
+
 // Whether the therapist still works here, and the day hasn't passed.
 pub spec fn State.may_plan(self, place: Place, today: time.Date) -> Bool {
   @therapists.row(place.therapist_id)?.has_left == false and place.date >= today
@@ -205,6 +211,14 @@ pub State is saved_state.Stored {
 
     kept_offers = tx.keeps_rule("only the client can post an offer", clients_make_offers)
     proved require kept_offers
+
+    offers_are_seen = diaries.all_changes(before.diaries, ((date, therapist_id), was, new) => {
+      not after.therapist_has_left(Place { date, therapist_id })
+        or diary_rules.no_offer_posted(booked(was), booked(new))
+    })
+
+    kept_seen = tx.keeps_rule("a removed therapist takes no offers", offers_are_seen)
+    proved require kept_seen
 
     hours_tell_nothing = diaries.all_changes(before.diaries, ((date, therapist_id), was, new) => {
       usual = before.usual_hours(Place { date, therapist_id })

@@ -99,6 +99,22 @@ test "only the client can post an offer, and it doesn't outlive its terms" {
     .contains("only the client")
 }
 
+// The sample, once its therapist has been removed.
+fn sample_without_mia() -> State {
+  var sample = sample_state()
+  profile = Profile { name: "Mia", weekdays: [], hours: nine_to_five }
+  sample.therapists.put("mia", Therapist { profile, has_left: true })
+  sample
+}
+
+test "a removed therapist takes no offers" {
+  var after = sample_without_mia(), diary = opened(after.diaries.get(place.key()))
+  client = each("ann", "bo")
+  diary.set_offer(client, Offer { starts: [at("09:00")], discount: 0.00 })
+  after.save_diary(place, diary)
+  expect broken_between(sample_without_mia(), after, client, :client).contains("removed")
+}
+
 test "no booking affects the hours that clients see" {
   di = details_for("Di", 30)
   expect broken_by("desk", diary => diary.book("di", at("09:00"), di)) == ""

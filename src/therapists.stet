@@ -1,7 +1,8 @@
 // The studio's therapists, and the week that each usually works.
 import calls { Edit, Seen }
+import time
 import server/backend { Staff, Tx }
-import ./state { State, Therapist }
+import ./state { Place, State, Therapist }
 
 pub type Profile = state.Profile
 
@@ -31,6 +32,13 @@ export mutation update(_: Staff, edit db: State, id: Text, change: Edit<Profile>
 
 // Their appointments stay in the diary, but they take no new ones.
 export mutation remove(_: Staff, edit db: State, seen: Seen<ListedTherapist>) {
+  // No offer is left waiting where the board won't list it.
+  claim if succeeds {
+    every date: time.Date {
+      every _, booked in db.diary_on_file(Place { date, therapist_id: seen.value.id }).appointments { booked.offer is none }
+    }
+  }
+
   id = seen.value.id
   profile = current_profile(db, id)
   seen.check_unchanged(ListedTherapist { id, profile })
