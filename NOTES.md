@@ -3,7 +3,6 @@
 ## Open questions
 
 - **Should a client be told when the desk edits their appointment?** They aren't. If it's put under another address it leaves their page with no mail, and a new price or length isn't mailed either, even after a move. So the desk can undo a discount by raising the price.
-- **Should a removed therapist's clients be asked for offers?** They still are, though the board neither lists nor suggests them.
 - **Do clients have addresses such as zoë@example.com?** Someone can join with one, but the desk can book only plain ASCII addresses, so they'd never see an appointment.
 
 ## Rules that always hold
@@ -49,6 +48,6 @@ What a client can learn:
 - The desk may book one address with two therapists at once, as for a parent and a child.
 - A day that has passed takes no bookings, hours or moves. Its appointments can still be corrected or cancelled.
 - A day follows the therapist's usual week until it's first booked or given hours of its own. So a client who is booked after the usual week has changed may be shown other hours than the board has, or none. Saving that day's hours on the board shows them to all of its clients.
-- A therapist who is removed keeps their appointments, but takes no bookings or moves.
+- A therapist who is removed keeps their appointments, but takes no bookings, offers or moves. The offers on those appointments end. Their clients still see them, with any discount, and are told that they can't be moved here. No letter asks for an offer on one.
 - A client is emailed when an appointment that hasn't begun is booked, moved, cancelled or put under their address. A letter that's still waiting is dropped when that appointment is next moved, cancelled or put under another address. Otherwise it's sent however late, or given up after the relay has failed for three days. Letters about different appointments may arrive in any order.
 - Times are on the studio's clock, which starts as London's, and prices start in pounds. Changing either converts nothing.

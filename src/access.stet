@@ -144,7 +144,8 @@ pub fn set_own_offer(edit db: State, user: User, place: Place, id: Str, offer: O
 
 // ## The server
 
-// Ends every offer that has lapsed, because its client is disabled. It shows its caller nothing.
+// Ends every offer whose client is disabled, or whose therapist has been removed. It shows its
+// caller nothing.
 pub fn end_lapsed_offers(edit db: State, accounts: Members) {
   for (date, therapist_id) in db.diaries.all().keys() {
     end_lapsed_in(edit db, accounts, Place { date, therapist_id })
@@ -154,7 +155,7 @@ pub fn end_lapsed_offers(edit db: State, accounts: Members) {
 fn end_lapsed_in(edit db: State, accounts: Members, place: Place) {
   was = saved_diary(db, place) else return
   for id, booked in was.appointments {
-    if booked.offer is none or not state.client_is_disabled(accounts, booked) { continue }
+    if booked.offer is none or not db.has_lapsed(accounts, place, booked) { continue }
     var diary = saved_diary(db, place) else panic("diaries are never deleted")
     diary.end_offer(id)
     db.save_diary(place, diary)

@@ -35,6 +35,8 @@ pub fn queue(db: State, edit tx: Tx, place: Place, id: Str, appointment: Appoint
   Letters {}.add(edit tx, id, Letter { to, subject, text: "{text}\n\n{db.settings.name}" })
 }
 
+const call_for_offers = "\nCould you come at another time that day? Sign in with this address, and name the discount that you'd want for moving."
+
 fn wording(db: State, place: Place, appointment: Appointment, news: News) -> (Text, Text) {
   what = "{appointment.details.treatment} with {db.therapist_name(place)}"
   when = "{time_text(appointment.start)} on {date_text(place.date)}"
@@ -42,7 +44,7 @@ fn wording(db: State, place: Place, appointment: Appointment, news: News) -> (Te
   match news {
     :booked => (
       "You're booked for {when}",
-      "{what} is booked for {when}.\nCould you come at another time that day? Sign in with this address, and name the discount that you'd want for moving.",
+      "{what} is booked for {when}.{if db.therapist_has_left(place) { "" } else { call_for_offers }}",
     )
     :moved(from_start) => (
       "We've moved you to {when}",

@@ -85,3 +85,16 @@ test "a letter that's still waiting doesn't go to an address that has been corre
     expect letters_to("anm", since).is_empty()
   })
 }
+
+test "a booking's letter asks for an offer, unless the therapist has been removed" {
+  play(() => {
+    (mia, since) = (salon(), checkpoint())
+    mia.book("Anm", "12:00", 30)
+    wait(20s)
+    expect since.outgoing_calls("MAIL anm@example.com")[0].contains("name the discount")
+    mia.remove_therapist()
+    mia.change_address("Anm", "ann@example.com")
+    expect letters_to("ann", since) == ["Half leg with Mia is booked for 12:00 on Tuesday 2 March."]
+    expect not since.outgoing_calls("MAIL ann@example.com")[0].contains("name the discount")
+  })
+}

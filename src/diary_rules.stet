@@ -4,7 +4,6 @@ import server/members { Members }
 import ../share/appointment { Appointment, has_notice }
 import ../share/hours { Hours }
 import ./diary { Diary }
-import ./state { client_is_disabled }
 
 pub type Appointments = Map<Text, Appointment>
 
@@ -13,14 +12,6 @@ pub fn only_own_offers_differ(before: Appointments, after: Appointments, caller:
     was = before.get(id) else return false
     rest_is_same = Appointment { ..was, offer: none } == Appointment { ..new, offer: none }
     rest_is_same and (was.offer == new.offer or was.is_for(caller))
-  })
-}
-
-// Nothing differs, except that a disabled client's offers may have ended.
-pub fn only_lapsed_offers_end(before: Appointments, after: Appointments, accounts: Members) -> Bool {
-  before.all((id, _) => after.has(id)) and after.all((id, new) => {
-    was = before.get(id) else return false
-    new == was or (new == Appointment { ..was, offer: none } and client_is_disabled(accounts, was))
   })
 }
 

@@ -85,6 +85,11 @@ pub fn client_is_disabled(accounts: Members, booked: Appointment) -> Bool {
   accounts.by_name(address)?.disabled == true
 }
 
+// Whether an offer on this appointment couldn't be withdrawn, or wouldn't be seen.
+pub fn State.has_lapsed(self, accounts: Members, place: Place, booked: Appointment) -> Bool {
+  client_is_disabled(accounts, booked) or @therapist_has_left(place)
+}
+
 pub spec fn State.diary_on_file(self, place: Place) -> Diary { opened(@diaries.row(place.key())) }
 
 // Whether this is the saved diary, or an empty one for a day that has none.
@@ -192,10 +197,16 @@ pub State is saved_state.Stored {
     proved require kept_lists
 
     caller = before.email_of(tx.user_id)
-    desk_keeps_diaries = diaries.all_changes(before.diaries, (_, was, new) => {
+    desk_keeps_diaries = diaries.all_changes(before.diaries, ((date, therapist_id), was, new) => {
       // The server has no user when it starts, and ends the offers that have lapsed.
       is_tidying = tx.user_id == ""
-        and diary_rules.only_lapsed_offers_end(booked(was), booked(new), tx.members)
+        and only_lapsed_offers_end(
+          before,
+          tx.members,
+          Place { date, therapist_id },
+          booked(was),
+          booked(new),
+        )
       is_staff
         or (opened(was).hours == opened(new).hours
           and opened(was).hours_are_usual == opened(new).hours_are_usual
@@ -274,6 +285,21 @@ pub State is saved_state.Stored {
     kept_helpful = tx.keeps_rule("a move lengthens the largest free stretch", moves_help)
     proved require kept_helpful
   }
+}
+
+fn only_lapsed_offers_end(
+  db: State,
+  accounts: Members,
+  place: Place,
+  was: Appointments,
+  new: Appointments,
+) -> Bool {
+  was.all((id, _) => new.has(id)) and new.all((id, later) => {
+    earlier = was.get(id) else return false
+    later == earlier
+      or (later == Appointment { ..earlier, offer: none }
+        and db.has_lapsed(accounts, place, earlier))
+  })
 }
 
 fn moves_avoid_other_therapists(

@@ -4,6 +4,7 @@ import ../share/appointment { Appointment, Offer }
 import ../share/hours { nine_to_five }
 import ../share/money { Amount }
 import ./diary { at, details_for, sample_diary }
+import ./access
 
 const place = Place { date: time.Date { year: 2027, month: 3, day: 2 }, therapist_id: "mia" }
 
@@ -113,6 +114,13 @@ test "a removed therapist takes no offers" {
   diary.set_offer(client, Offer { starts: [at("09:00")], discount: 0.00 })
   after.save_diary(place, diary)
   expect broken_between(sample_without_mia(), after, client, :client).contains("removed")
+}
+
+test "the offers that an earlier release left with a removed therapist are ended at a start" {
+  var after = sample_without_mia()
+  access.end_lapsed_offers(edit after, saved_state.fake_tx("", Moment.epoch()).members)
+  expect booked(after.diaries.get(place.key())) == sample_diary().appointments
+  expect broken_between(sample_without_mia(), after, "", :client) == ""
 }
 
 test "no booking affects the hours that clients see" {

@@ -2,6 +2,7 @@
 import calls { Edit, Seen }
 import time
 import server/backend { Staff, Tx }
+import ./access
 import ./state { Place, State, Therapist }
 
 pub type Profile = state.Profile
@@ -30,12 +31,17 @@ export mutation update(_: Staff, edit db: State, id: Text, change: Edit<Profile>
   profile
 }
 
-// Their appointments stay in the diary, but they take no new ones.
-export mutation remove(_: Staff, edit db: State, seen: Seen<ListedTherapist>) {
+// Their appointments stay in the diary, but they take no new ones, and no offers.
+export mutation remove(_: Staff, edit db: State, edit tx: Tx, seen: Seen<ListedTherapist>) {
   // No offer is left waiting where the board won't list it.
   claim if succeeds {
     every date: time.Date {
-      every _, booked in db.diary_on_file(Place { date, therapist_id: seen.value.id }).appointments { booked.offer is none }
+      every _, booked in db.diary_on_file(Place {
+        date,
+        therapist_id: seen.value.id,
+      }).appointments {
+        booked.offer is none
+      }
     }
   }
 
@@ -43,6 +49,7 @@ export mutation remove(_: Staff, edit db: State, seen: Seen<ListedTherapist>) {
   profile = current_profile(db, id)
   seen.check_unchanged(ListedTherapist { id, profile })
   db.therapists.put(id, Therapist { profile, has_left: true })
+  access.end_lapsed_offers(edit db, tx.members)
 }
 
 pub fn current_profile(db: State, id: Str) -> Profile {

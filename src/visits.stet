@@ -17,6 +17,7 @@ pub data ListedVisit {
   visit: Visit,
   therapist: Text,
   is_over: Bool,
+  takes_offers: Bool,  // false once the therapist has been removed
   choices: List<Minute>,   // the times that may be offered now
   on_offer: List<Minute>,  // those in the offer that aren't yet too soon
 }
@@ -66,11 +67,13 @@ fn listed(db: State, own: Own, now: Moment) -> ListedVisit {
 
   Own { place, appointment, hours, .. } = own
   elapsed = db.settings.elapsed(place.date, now)
+  takes_offers = not db.therapist_has_left(place)
   ListedVisit {
     visit: shown(own),
     therapist: db.therapist_name(place),
     is_over: appointment.span().end <= elapsed,
-    choices: appointment.other_starts(hours, elapsed),
+    takes_offers,
+    choices: if takes_offers { appointment.other_starts(hours, elapsed) } else { [] },
     on_offer: appointment.on_offer(elapsed),
   }
 }
@@ -102,11 +105,13 @@ export mutation offer(
   // No fair offer is refused, and no other is taken.
   claim succeeds
     == (is_own_and_current(old db, user, visit)
+      and not (old db).therapist_has_left(visit.place)
       and discount.units + visit.appointment.discount.units <= visit.appointment.details.price.units
       and not starts.is_empty()
       and every start in starts { visit.appointment.may_offer(start, hours, elapsed) })
 
   own = unchanged_own(db, user, seen)
+  if db.therapist_has_left(own.place) { fail calls.invalid("This appointment can't be moved here.") }
   prove own.hours == hours and own.place == visit.place and own.appointment == visit.appointment
   posted = checked_offer(db.settings, own, starts, discount, now)
   access.set_own_offer(edit db, user, own.place, own.id, posted)

@@ -42,7 +42,7 @@ view TherapistRow(therapist: ListedTherapist) {
       class="ghost small"
       aria-label="Remove {@name}"
       on.click={
-        detail = "Their appointments stay on the board, but they can't take new ones."
+        detail = "Their appointments stay on the board, but they can't take new ones. Any offers to move them end."
         if await dialog.confirm(
           "Remove {@name}?",
           detail: detail,

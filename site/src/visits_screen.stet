@@ -84,7 +84,9 @@ view OfferSection(listed: ListedVisit, currency: Currency) {
   var is_editing = false
 
   <div class="offer" class.open={@is_open}>
-    if @is_open {
+    if not listed.takes_offers {
+      <p class="muted">"This appointment can't be moved here."</p>
+    } else if @is_open {
       <div>
         <p><b>"You'd move for {currency.text(@appointment.asked())} off"</b></p>
         <ul class="offered">
