@@ -1,11 +1,12 @@
 import calls { Edit, Seen }
-import server/scenarios { Checkpoint, checkpoint, set_peer, wait }
+import server/scenarios { Checkpoint, TestClient, checkpoint, set_peer, wait }
+import ../share/appointment { Details }
 import ./account { joined }
 import ./bookings
 import ./diary { details_for }
 import ./main { play }
 import ./moves { with_offer }
-import ./salon { accepting, monday, offer_times, salon }
+import ./salon { Salon, accepting, monday, offer_times, salon }
 
 with scenarios
 
@@ -96,5 +97,175 @@ test "a booking's letter asks for an offer, unless the therapist has been remove
     mia.change_address("Anm", "ann@example.com")
     expect letters_to("ann", since) == ["Half leg with Mia is booked for 12:00 on Tuesday 2 March."]
     expect not since.outgoing_calls("MAIL ann@example.com")[0].contains("name the discount")
+  })
+}
+
+// ## The desk's edits
+
+// The subject of each mail that they've been sent, and its text down to the studio's name.
+fn whole_letters_to(name: Str, since: Checkpoint) -> List<Text> {
+  wait(20s)
+  since.outgoing_calls("MAIL {name}@example.com").map(sent => {
+    "{sent.header("subject")}\n{sent.body.lines().join("\n").cut_text("\n\nYour studio").0}"
+  })
+}
+
+fn end_outage() {
+  wait(30m)
+  set_peer("smtp", :ok)
+  wait(30m)
+}
+
+// Bo has Legs at 12:00, has been told so, and offers 09:00 for £5.
+fn with_flexible_bo() -> (Salon, TestClient) {
+  (mia, bo) = (salon(), joined("bo"))
+  mia.book_legs("Bo")
+  offer_times(bo, ["09:00"], 5.00)
+  wait(20s)
+  (mia, bo)
+}
+
+test "a new price is mailed in full, with the offer that it ended, and a new name isn't" {
+  play(() => {
+    (mia, bo) = with_flexible_bo()
+    mia.desk.send(accepting(mia.best_move("Bo")))
+    offer_times(bo, ["16:00"], 2.00)
+    wait(20s)
+    since = checkpoint()
+    mia.correct("Bo", was => Details { ..was, price: 45.00 })
+    expect whole_letters_to("bo", since) == [
+      """
+        Your appointment at 09:00 on Tuesday 2 March has changed
+        You're now booked for Legs with Mia at 09:00 on Tuesday 2 March.
+        It takes 60 minutes, and the price is £45.
+        You get £5 off, and pay £40.
+        The offer to move that you made earlier has ended.
+        """,
+    ]
+
+    mia.correct("Bo", was => Details { ..was, client_name: "Beau" })
+    mia.correct("Beau", was => copy was)
+    expect whole_letters_to("bo", since).size == 1
+  })
+}
+
+test "a new treatment is mailed too, with no word of an offer if there was none" {
+  play(() => {
+    mia = salon()
+    mia.book_legs("Bo")
+    wait(20s)
+    since = checkpoint()
+    mia.correct("Bo", was => Details { ..was, treatment: "Brows" })
+    expect whole_letters_to("bo", since) == [
+      """
+        Your appointment at 12:00 on Tuesday 2 March has changed
+        You're now booked for Brows with Mia at 12:00 on Tuesday 2 March.
+        It takes 60 minutes, and the price is £40.
+        You get £0 off, and pay £40.
+        """,
+    ]
+  })
+}
+
+test "an edit of an appointment that has begun isn't mailed" {
+  play(() => {
+    mia = salon(date: monday)
+    mia.book_legs("Bo", "09:15")
+    wait(15m)
+    since = checkpoint()
+    mia.correct("Bo", was => Details { ..was, price: 45.00 })
+    mia.change_address("Bo", "cy@example.com")
+    wait(20s)
+    expect since.outgoing_calls("MAIL").is_empty()
+  })
+}
+
+test "an edit's letter is complete when it replaces a move's" {
+  play(() => {
+    ((mia, _), since) = (with_flexible_bo(), checkpoint())
+    set_peer("smtp", :down)
+    mia.desk.send(accepting(mia.best_move("Bo")))
+    mia.correct("Bo", was => Details { ..was, minutes: 45 })
+    end_outage()
+    expect whole_letters_to("bo", since) == [
+      """
+        Your appointment at 09:00 on Tuesday 2 March has changed
+        You're now booked for Legs with Mia at 09:00 on Tuesday 2 March.
+        It takes 45 minutes, and the price is £40.
+        You get £5 off, and pay £35.
+        """,
+    ]
+  })
+}
+
+test "a move's letter is complete when it replaces an edit's" {
+  play(() => {
+    ((mia, bo), since) = (with_flexible_bo(), checkpoint())
+    set_peer("smtp", :down)
+    mia.correct("Bo", was => Details { ..was, minutes: 45, price: 32.50 })
+    offer_times(bo, ["09:00"], 5.00)
+    mia.desk.send(accepting(mia.best_move("Bo")))
+    end_outage()
+    expect whole_letters_to("bo", since) == [
+      """
+        We've moved you to 09:00 on Tuesday 2 March
+        Legs with Mia has moved from 12:00 to 09:00 on Tuesday 2 March, as you offered.
+        It takes 45 minutes, and the price is £32.50.
+        You get £5 off, and pay £27.50.
+        """,
+    ]
+  })
+}
+
+test "a client still hears that their offer has ended, if a second edit replaces that letter" {
+  play(() => {
+    ((mia, _), since) = (with_flexible_bo(), checkpoint())
+    set_peer("smtp", :down)
+    mia.correct("Bo", was => Details { ..was, price: 45.00 })
+    mia.correct("Bo", was => Details { ..was, minutes: 45 })
+    end_outage()
+    mia.correct("Bo", was => Details { ..was, minutes: 30 })
+    expect whole_letters_to("bo", since).map(it => it.contains("has ended")) == [true, false]
+  })
+}
+
+const cancellation = """
+  Your appointment at 12:00 on Tuesday 2 March is cancelled
+  Your appointment at 12:00 on Tuesday 2 March is cancelled.
+  """
+
+fn hand_to_cy(mia: Salon) {
+  mia.correct("Bo", _ => Details { ..details_for("Cy", 60), treatment: "Brows" })
+}
+
+test "an address that loses its appointment gets the same letter, however it was lost" {
+  play(() => {
+    ((mia, _), since, way) =
+      (with_flexible_bo(), checkpoint(), each("cancelled", "removed", "handed on"))
+    match way {
+      "cancelled" => mia.desk.send(Server.bookings.cancel(Seen.of(mia.booking_of("Bo"))))
+      "removed" => mia.change_address("Bo", none)
+      else => hand_to_cy(mia)
+    }
+
+    expect whole_letters_to("bo", since) == [cancellation]
+    expect letters_to("cy", since)
+      == if way == "handed on" {
+        ["Brows with Mia is booked for 12:00 on Tuesday 2 March."]
+      } else {
+        []
+      }
+  })
+}
+
+test "an appointment that's handed on and back while mail is down sends each address one letter" {
+  play(() => {
+    ((mia, _), since) = (with_flexible_bo(), checkpoint())
+    set_peer("smtp", :down)
+    hand_to_cy(mia)
+    mia.change_address("Cy", "bo@example.com")
+    end_outage()
+    expect letters_to("bo", since) == ["Brows with Mia is booked for 12:00 on Tuesday 2 March."]
+    expect whole_letters_to("cy", since) == [cancellation]
   })
 }
