@@ -1,66 +1,130 @@
 // Changes two appointments at random while the mail relay comes and goes.
 import calls { Seen }
-import random
-import time
+import random { Rng }
 import server/scenarios { Checkpoint, TestClient, checkpoint, set_peer, wait }
+import ../share/appointment { Appointment }
 import ../share/clock { time_text }
 import ../share/dates { date_text }
+import ../share/money { Money }
 import ./account { joined }
 import ./bookings { Booking }
 import ./main { play }
-import ./salon { Salon, accepting, offer_call, salon, tuesday }
+import ./salon { Salon, accepting, offer_call, salon, tuesday, wednesday }
 import ./visits { Visit }
 
 with scenarios
 
 const names: List<Text> = ["ann", "bo"]
 
-data Letter { to: Text, subject: Text }
+// The only letter that's true now for one address. Its text has everything in `says`.
+data News { subject: Text, says: List<Text>, is_offer_ended: Bool = false, was_told: Bool = false }
 
-// A day with at most one appointment. `news` is the only letter about it that's true now.
-data Story { diary: Salon, news: Letter? = none, was_told: Bool = false }
+// A day with at most one appointment, and the news for each address that it has had.
+data Story { diary: Salon, news: Map<Text, News> = Map() }
 
-fn Story.expect_news(edit self, booking: Booking, wording: fn(Str) -> Text) {
-  when = "{time_text(booking.appointment.start)} on {date_text(booking.place.date)}"
-  @news = booking.appointment.details.client_email.map(to => Letter { to, subject: wording(when) })
-  @was_told = false
+fn Story.booking(self) -> Booking { copy @diary.column().bookings[0] }
+
+fn when(booking: Booking) -> Text {
+  "{time_text(booking.appointment.start)} on {date_text(booking.place.date)}"
+}
+
+fn Story.expect_news(edit self, booking: Booking, news: News) {
+  if booking.appointment.details.client_email is some(address) { @news[address] = news }
+}
+
+fn booked(booking: Booking) -> News {
+  says: List<Text> = ["{booking.appointment.details.treatment} with Mia"]
+  News { subject: "You're booked for {when(booking)}", says }
+}
+
+fn cancelled(booking: Booking) -> News {
+  News { subject: "Your appointment at {when(booking)} is cancelled", says: [] }
+}
+
+fn in_full(booking: Booking) -> List<Text> {
+  Appointment { details, discount, .. } = booking.appointment
+  (price, off) = (details.price.units / 100, discount.units / 100)
+  [
+    "{details.treatment} with Mia",
+    when(booking),
+    "{details.minutes} minutes",
+    "price is £{price}.",
+    "£{off} off",
+    "pay £{price - off}.",
+  ]
 }
 
 fn Story.book(edit self) {
   @diary.book("Ann", "12:00", 30)
-  @expect_news(@diary.booking_of("Ann"), when => "You're booked for {when}")
+  @expect_news(@booking(), booked(@booking()))
 }
 
-fn Story.change_address(edit self, name: Text?) {
-  was = @diary.booking_of("Ann").appointment
-  address = name.map(it => "{it}@example.com")
-  if was.has_moved() or was.details.client_email == address { return }
-  @diary.change_address("Ann", address.map(it => it))
-  @expect_news(@diary.booking_of("Ann"), when => "You're booked for {when}")
+// Changes any of the details at once, or none.
+fn Story.correct(edit self, edit rng: Rng) {
+  was = @booking()
+  var details = copy was.appointment.details
+  if rng.below(2) == 0 { details.client_name = "Client {rng.below(9)}" }
+  if rng.below(4) == 0 { details.treatment = "Wax {rng.below(9)}" }
+  if rng.below(4) == 0 { details.minutes = 20 + rng.below(40) }
+  if rng.below(4) == 0 { details.price = Money.units(100 * (20 + rng.below(40))) }
+  if rng.below(2) == 0 and not was.appointment.has_moved() {
+    details.client_email = names.get(rng.below(3)).map(name => "{name}@example.com")
+  }
+
+  earlier = was.appointment.details
+  @diary.correct(earlier.client_name, _ => copy details)
+  now = @booking()
+  if details.client_email != earlier.client_email {
+    @expect_news(was, cancelled(was))
+    @expect_news(now, booked(now))
+  } else if (details.treatment, details.minutes, details.price)
+      != (earlier.treatment, earlier.minutes, earlier.price) {
+    last = @news.get(details.client_email else return) else panic("they were booked")
+    @expect_news(now, News {
+      subject: "Your appointment at {when(now)} has changed",
+      says: in_full(now),
+      is_offer_ended: was.appointment.offer is not none
+        or (last.is_offer_ended and not last.was_told),
+    })
+  }
 }
 
-fn Story.move(edit self, clients: [TestClient]) {
-  Booking { id, place, appointment } = @diary.booking_of("Ann")
+fn Story.offer(self, clients: [TestClient]) {
+  Booking { id, place, appointment } = @booking()
   owner = names.find_where(name => appointment.is_for("{name}@example.com")) else return
-  if appointment.has_moved() { return }
-  clients[owner].send(offer_call(Visit { id, place, appointment }, ["09:00"], 5.00))
-  @diary.desk.send(accepting(@diary.best_move("Ann")))
-  @expect_news(@diary.booking_of("Ann"), when => "We've moved you to {when}")
+  start = if appointment.has_moved() { "16:00" } else { "09:00" }
+  clients[owner].send(offer_call(Visit { id, place, appointment }, [start], 5.00))
+}
+
+fn Story.move(edit self) {
+  suggested = @diary.column().offers.flat_map(tried => copy tried.suggestions)
+  @diary.desk.send(accepting((suggested.first() else return).move))
+  now = @booking()
+  @expect_news(now, News { subject: "We've moved you to {when(now)}", says: in_full(now) })
 }
 
 fn Story.cancel(edit self) {
-  booking = @diary.booking_of("Ann")
+  booking = @booking()
   @diary.desk.send(Server.bookings.cancel(Seen.of(booking)))
-  @expect_news(booking, when => "Your appointment at {when} is cancelled")
+  @expect_news(booking, cancelled(booking))
 }
 
 fn Story.check_letters(edit self, since: Checkpoint) {
-  for name in names {
-    for sent in since.outgoing_calls("MAIL {name}@example.com") {
-      letter = Letter { to: "{name}@example.com", subject: sent.header("subject") }
-      if not letter.subject.contains(date_text(@diary.place.date)) { continue }
-      expect letter == @news
-      @was_told = true
+  for address in names.map(name => "{name}@example.com") {
+    for sent in since.outgoing_calls("MAIL {address}") {
+      if not sent.header("subject").contains(date_text(@diary.place.date)) { continue }
+      news = copy @news.get(address) else panic("it was never booked under {address}")
+      expect sent.header("subject") == news.subject
+      expect news.says.all(part => sent.body.contains(part))
+      expect sent.body.contains("has ended") == news.is_offer_ended
+
+      // The appointment may be someone else's by now.
+      expect not ["Ann", "Client"].any(name => sent.body.contains(name))
+      if news.says.is_empty() {
+        expect not ["Half leg", "Wax", "Mia", "£"].any(part => sent.body.contains(part))
+      }
+
+      @news[address].was_told = true
     }
   }
 }
@@ -69,21 +133,22 @@ test "every letter is true when it's sent, and the latest news always arrives" (
   set_time_limit(3m)
   play(() => {
     (mia, clients) = (salon(), names.map(name => joined(name)))
-    dates = [tuesday, time.Date { year: 2027, month: 3, day: 3 }]
+    dates = [tuesday, wednesday]
     var rng = random.new(seed), stories = dates.map(date => Story { diary: mia.on(date) })
     set_peer("smtp", :down)
     for edit story in stories { story.book() }
 
-    for _ in 0..12 {
+    for _ in 0..16 {
       // A letter that's already on its way can't be called back, so none is during a change.
       set_peer("smtp", :down)
       since = checkpoint()
       edit story = stories[rng.below(2)]
       if not story.diary.lines().is_empty() {
-        match rng.below(8) {
-          0..=2 => story.change_address(copy names.get(rng.below(3)))
-          3..=4 => story.move(clients)
-          5 => story.cancel()
+        if rng.below(2) == 0 { story.offer(clients) }
+        match rng.below(12) {
+          0..=6 => story.correct(edit rng)
+          7..=9 => story.move()
+          10 => story.cancel()
           else => {}
         }
       }
@@ -98,7 +163,7 @@ test "every letter is true when it's sent, and the latest news always arrives" (
     wait(30m)
     for edit story in stories {
       story.check_letters(since)
-      expect story.was_told == (story.news is not none)
+      expect story.news.all((_, news) => news.was_told)
     }
   })
 }
