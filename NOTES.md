@@ -2,7 +2,6 @@
 
 ## Open questions
 
-- **Should a client be told when the desk edits their appointment?** They aren't. If it's put under another address it leaves their page with no mail, and a new price or length isn't mailed either, even after a move. So the desk can undo a discount by raising the price.
 - **Do clients have addresses such as zoë@example.com?** Someone can join with one, but the desk can book only plain ASCII addresses, so they'd never see an appointment.
 
 ## Rules that always hold
@@ -26,6 +25,7 @@ The rules:
 8. Only the desk books, edits, cancels or moves an appointment.
 9. Nothing passes from one client to another. An appointment that's put under another address is as if newly booked, so one that stands moved or discounted keeps its address. To change that, the desk cancels it and books again.
 10. Nobody is moved while they're disabled.
+11. Once mail gets through, an address's last letter about a coming appointment has its latest news, and nothing of another client.
 
 What a client can learn:
 
@@ -49,5 +49,8 @@ What a client can learn:
 - A day that has passed takes no bookings, hours or moves. Its appointments can still be corrected or cancelled.
 - A day follows the therapist's usual week until it's first booked or given hours of its own. So a client who is booked after the usual week has changed may be shown other hours than the board has, or none. Saving that day's hours on the board shows them to all of its clients.
 - A therapist who is removed keeps their appointments, but takes no bookings, offers or moves. The offers on those appointments end. Their clients still see them, with any discount, and are told that they can't be moved here. No letter asks for an offer on one.
-- A client is emailed when an appointment that hasn't begun is booked, moved, cancelled or put under their address. A letter that's still waiting is dropped when that appointment is next moved, cancelled or put under another address. Otherwise it's sent however late, or given up after the relay has failed for three days. Letters about different appointments may arrive in any order.
+- A client is emailed when an appointment that hasn't begun is booked, moved, cancelled or put under their address.
+- They also get one letter when it's given a new treatment, length or price, and none for a new name. That letter and a move's each give the treatment, therapist, day, time, length, price, discount and amount to pay. An edit's says so if it ended their offer, or replaces a waiting letter that said so.
+- When its address is changed or removed, the old address gets the letter for a cancellation, even if no other has reached it. That gives only the day and time, since an address may have been mistyped.
+- For each address, a later letter about an appointment replaces one that's still waiting. Cancelling or readdressing one that has begun just drops it. Otherwise a letter is sent however late, or given up after the relay has failed for three days. Letters about different appointments may arrive in any order.
 - Times are on the studio's clock, which starts as London's, and prices start in pounds. Changing either converts nothing.

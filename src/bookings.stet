@@ -45,13 +45,10 @@ export mutation correct(
   change: Edit<Details>,
 ) -> Details {
   var diary = access.diary_at(db, staff, place)
-  was = diary.find(id).details
-  details = tidied(change.over(was))
+  was = diary.find(id)
+  details = tidied(change.over(was.details))
   diary.correct(id, details, usual_hours: db.usual_hours(place))
-  if details.client_email != was.client_email {
-    client_mail.queue(db, edit tx, place, id, diary.find(id), :booked)
-  }
-
+  client_mail.queue_edit(db, edit tx, place, id, was, diary.find(id))
   db.save_diary(place, diary)
   details
 }

@@ -1,5 +1,5 @@
-// Tells a client when they're booked, moved or cancelled. A letter is queued in the change that it
-// reports, so neither is saved without the other.
+// Tells a client when their appointment is booked, moved, edited or cancelled. A letter is queued
+// in the change that it reports, so neither is saved without the other.
 import error
 import json { Json }
 import smtp
@@ -9,12 +9,13 @@ import server/mail
 import ../share/appointment { Appointment }
 import ../share/clock { Minute, time_text }
 import ../share/dates { date_text }
+import ../share/money { Currency }
 import ./mail_settings { Mailer }
 import ./state { Place, State, database }
 
-pub type News = booked | moved(from_start: Minute) | cancelled
+pub type News = booked | moved(from_start: Minute) | changed(offer_ended: Bool) | cancelled
 
-data Letter { to: Text, subject: Text, text: Text }
+data Letter { to: Text, subject: Text, text: Text, says_offer_ended: Bool = false }
 
 Letter is Json { is_saved = true }
 
@@ -25,22 +26,60 @@ Letters is jobs.Queue {
   Value = Letter
 }
 
-// This replaces any letter about the appointment that's still waiting, since that has the old time
-// or address. Nothing is sent without an address, or about an appointment that has begun.
+// An address has at most one waiting letter about each appointment.
+fn owner_for(id: Str, address: Str) -> Text { "{id} {address}" }
+
+fn has_begun(db: State, now: Moment, place: Place, appointment: Appointment) -> Bool {
+  appointment.start <= db.settings.elapsed(place.date, now)
+}
+
+// This replaces the letter about the appointment that's still waiting for its address, if any.
+// Nothing is sent without an address, or about an appointment that has begun.
 pub fn queue(db: State, edit tx: Tx, place: Place, id: Str, appointment: Appointment, news: News) {
-  Letters {}.remove_for(edit tx, id)
   to = appointment.details.client_email else return
-  if appointment.start <= db.settings.elapsed(place.date, tx.now) { return }
+  Letters {}.remove_for(edit tx, owner_for(id, to))
+  Letters {}.remove_for(edit tx, id)  // An earlier release queued its letters under the id alone.
+  if has_begun(db, tx.now, place, appointment) { return }
   (subject, text) = wording(db, place, appointment, news)
-  Letters {}.add(edit tx, id, Letter { to, subject, text: "{text}\n\n{db.settings.name}" })
+  Letters {}.add(edit tx, owner_for(id, to), Letter {
+    to,
+    subject,
+    text: "{text}\n\n{db.settings.name}",
+    says_offer_ended: news is :changed(true),
+  })
+}
+
+// Tells whoever is affected that the desk has edited `was` into `new`.
+pub fn queue_edit(
+  db: State,
+  edit tx: Tx,
+  place: Place,
+  id: Str,
+  was: Appointment,
+  new: Appointment,
+) {
+  if new.details.client_email != was.details.client_email {
+    queue(db, edit tx, place, id, was, :cancelled)
+    queue(db, edit tx, place, id, new, :booked)
+    return
+  }
+
+  to = new.details.client_email else return
+  if new.details.has_same_terms(was.details) or has_begun(db, tx.now, place, new) { return }
+
+  // If this replaces the news that their offer has ended, it has to give that too.
+  waiting = Letters {}.first_for(tx, owner_for(id, to))
+  offer_ended = was.offer is not none or waiting?.value.says_offer_ended == true
+  queue(db, edit tx, place, id, new, :changed(offer_ended))
 }
 
 const call_for_offers = "\nCould you come at another time that day? Sign in with this address, and name the discount that you'd want for moving."
+const end_of_offer = "\nThe offer to move that you made earlier has ended."
 
 fn wording(db: State, place: Place, appointment: Appointment, news: News) -> (Text, Text) {
   what = "{appointment.details.treatment} with {db.therapist_name(place)}"
   when = "{time_text(appointment.start)} on {date_text(place.date)}"
-  currency = db.settings.currency
+  terms = terms_text(appointment, db.settings.currency)
   match news {
     :booked => (
       "You're booked for {when}",
@@ -48,10 +87,26 @@ fn wording(db: State, place: Place, appointment: Appointment, news: News) -> (Te
     )
     :moved(from_start) => (
       "We've moved you to {when}",
-      "{what} has moved from {time_text(from_start)} to {when}, as you offered.\nYou get {currency.text(appointment.discount)} off, and pay {currency.text(appointment.to_pay())}.",
+      "{what} has moved from {time_text(from_start)} to {when}, as you offered.\n{terms}",
     )
-    :cancelled => ("Your appointment at {when} is cancelled", "{what} at {when} is cancelled.")
+    :changed(offer_ended) => (
+      "Your appointment at {when} has changed",
+      "You're now booked for {what} at {when}.\n{terms}{if offer_ended { end_of_offer } else { "" }}",
+    )
+
+    // The address may have been mistyped, so this gives only the day and the time.
+    :cancelled =>
+      ("Your appointment at {when} is cancelled", "Your appointment at {when} is cancelled.")
   }
+}
+
+// A move's letter and an edit's may each replace the other, so both give all of these.
+fn terms_text(appointment: Appointment, currency: Currency) -> Text {
+  Appointment { details, discount, .. } = appointment
+  """
+    It takes {details.minutes} minutes, and the price is {currency.text(details.price)}.
+    You get {currency.text(discount)} off, and pay {currency.text(appointment.to_pay())}.
+    """
 }
 
 // Sends the letters until the server stops. account_mail.stet logs what's wrong with the settings.

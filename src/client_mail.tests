@@ -31,22 +31,27 @@ test "a client who is moved is told their new time and what they'll pay, and nob
   })
 }
 
-test "a booking, a corrected address and a cancellation are each mailed once" {
+test "a booking, a corrected address, a new length and a cancellation are each mailed once" {
   play(() => {
     (mia, since) = (salon(), checkpoint())
     mia.book("Anm", "10:00", 30)
     id = mia.booking_of("Anm").id
+    wait(20s)
     for (was, now) in [(("Anm", 30), ("Ann", 30)), (("Ann", 30), ("Ann", 45))] {
       change = Edit.of(details_for(was.0, was.1), details_for(now.0, now.1))
       _ = mia.desk.send(Server.bookings.correct(mia.place, id, change))
+      wait(20s)
     }
 
-    wait(20s)
     mia.desk.send(Server.bookings.cancel(Seen.of(mia.booking_of("Ann"))))
-    expect letters_to("anm", since).size == 1
+    expect letters_to("anm", since) == [
+      "Half leg with Mia is booked for 10:00 on Tuesday 2 March.",
+      "Your appointment at 10:00 on Tuesday 2 March is cancelled.",
+    ]
     expect letters_to("ann", since) == [
       "Half leg with Mia is booked for 10:00 on Tuesday 2 March.",
-      "Half leg with Mia at 10:00 on Tuesday 2 March is cancelled.",
+      "You're now booked for Half leg with Mia at 10:00 on Tuesday 2 March.",
+      "Your appointment at 10:00 on Tuesday 2 March is cancelled.",
     ]
   })
 }
@@ -74,7 +79,7 @@ test "a booking's letter that was held up doesn't follow the move's, with the ol
   })
 }
 
-test "a letter that's still waiting doesn't go to an address that has been corrected" {
+test "a booking's letter that's still waiting doesn't go to an address that has been corrected" {
   play(() => {
     (mia, since) = (salon(), checkpoint())
     set_peer("smtp", :down)
@@ -83,7 +88,7 @@ test "a letter that's still waiting doesn't go to an address that has been corre
     wait(30m)
     set_peer("smtp", :ok)
     wait(30m)
-    expect letters_to("anm", since).is_empty()
+    expect whole_letters_to("anm", since) == [cancellation]
   })
 }
 
