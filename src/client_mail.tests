@@ -1,12 +1,15 @@
 import calls { Edit, Seen }
+import server/rules
+import server/saved_state
 import server/scenarios { Checkpoint, TestClient, checkpoint, set_peer, wait }
 import ../share/appointment { Details }
 import ./account { joined }
 import ./bookings
 import ./diary { details_for }
-import ./main { play }
+import ./main { play, play_beside }
 import ./moves { with_offer }
 import ./salon { Salon, accepting, monday, offer_times, salon }
+import ./upgrade_scenes { upgrade }
 
 with scenarios
 
@@ -272,5 +275,45 @@ test "an appointment that's handed on and back while mail is down sends each add
     end_outage()
     expect letters_to("bo", since) == ["Brows with Mia is booked for 12:00 on Tuesday 2 March."]
     expect whole_letters_to("cy", since) == [cancellation]
+  })
+}
+
+fn queue_under_the_id_alone(_name: Str) -> u8 {
+  id = Env.get("ID") else panic("the scene gives one")
+  with saved_state.Store = database.open(state.store_options) {
+    database.change(rules.no_caller(), (_, tx) => {
+      Letters {}.add(edit tx, id, Letter {
+        to: "bo@example.com",
+        subject: "Booked",
+        text: "Old news",
+      })
+    })
+  } catch e {
+    panic("{e}")
+  }
+
+  0
+}
+
+test "a letter that an earlier release left waiting is replaced too" {
+  play_beside(queue_under_the_id_alone, () => {
+    ((mia, _), since) = (with_flexible_bo(), checkpoint())
+    set_peer("smtp", :down)
+    upgrade("ID={mia.booking_of("Bo").id}")
+    is_edited = each(true, false)
+    mia.correct("Bo", was => if is_edited {
+      Details { ..was, price: 45.00 }
+    } else {
+      Details { ..was, client_name: "Beau" }
+    })
+
+    end_outage()
+    expect letters_to("bo", since) == [
+      if is_edited {
+        "You're now booked for Legs with Mia at 12:00 on Tuesday 2 March."
+      } else {
+        "Old news"
+      },
+    ]
   })
 }

@@ -11,9 +11,9 @@ import ./state { database }
 with scenarios
 
 // Stops the server, runs the other program on its data, and starts it again.
-fn upgrade() {
+pub fn upgrade(settings: Str = "") {
   kill()
-  expect run_command("", program: "earlier").exit_code == 0
+  expect run_command(settings, program: "earlier").exit_code == 0
   start([])
 }
 
