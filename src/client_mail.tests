@@ -317,3 +317,17 @@ test "a letter that an earlier release left waiting is replaced too" {
     ]
   })
 }
+
+// Until the relay has confirmed a letter, a second could get ahead of it.
+test "later news waits for a letter that's slow on its way" {
+  play(() => {
+    ((mia, _), since) = (with_flexible_bo(), checkpoint())
+    set_peer("smtp", :slow(30s))
+    mia.correct("Bo", was => Details { ..was, price: 45.00 })
+    wait(1s)
+    set_peer("smtp", :ok)
+    mia.correct("Bo", was => Details { ..was, price: 50.00 })
+    expect letters_to("bo", since).size == 1
+    expect whole_letters_to("bo", since).map(it => it.contains("£50")) == [false, true]
+  })
+}
