@@ -112,7 +112,10 @@ fn terms_text(appointment: Appointment, currency: Currency) -> Text {
 // Sends the letters until the server stops. account_mail.stet logs what's wrong with the settings.
 pub fn send_letters() {
   (mailer, site_url) = (mail_settings.mailer(), mail_settings.site_url()) catch _ { return }
-  Letters {}.run_calls(database, :one_peer, job => send(mailer, site_url, job))
+
+  // A letter that has left can't be replaced, so the next one waits for it, and arrives last.
+  options = jobs.Options { max_concurrent_per_owner: 1 }
+  Letters {}.run_calls(database, :one_peer, job => send(mailer, site_url, job), options: options)
 }
 
 fn send(mailer: Mailer, site_url: Href, job: jobs.Job<Letter>) {
