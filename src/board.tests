@@ -4,10 +4,11 @@ import server/scenarios { wait }
 import ../share/hours { Hours }
 import ./account { joined, signed_in }
 import ./bookings
-import ./diary { span }
+import ./diary { at, span }
 import ./main { play }
 import ./moves { with_offer }
 import ./salon { monday, offer_times, salon }
+import ./visits
 
 with scenarios
 
@@ -106,5 +107,28 @@ test "today's moves are counted too" {
     offer_times(joined("ann"), ["16:30"], 3.00)
     expect mia.desk.send(Server.board.days_with_moves())
       == [DayWithMoves { date: monday, clients: 1 }]
+  })
+}
+
+test "the board says when a client is shown other hours, until the day's are saved" with test_tabs {
+  play(() => {
+    (mia, _, cy) = (salon(), salon("Zoe"), joined("cy"))
+    mia.book_legs("Bo")
+    mia.usually_works("09:00", "13:00")
+    tab = mia.desk.open_tab("/board?day=2027-03-02")
+    expect tab.count(css(".other-hours")) == 0
+
+    mia.book_legs("Cy", "10:00")
+    wait(5s)
+    expect cy.send(Server.visits.mine()).visits[0].choices.last() == at("12:00")
+    expect tab.texts(css(".other-hours p")) == ["A client is shown other hours than this day's."]
+    expect tab.count(css(`[aria-label="Mia's diary"] .other-hours`)) == 1
+    expect not cy.open_tab("/").screen().contains("hours")
+
+    tab.click("Save the day's hours for Mia")
+    tab.click("Save")
+    expect tab.count(css(".other-hours")) == 0 and tab.count(css("dialog")) == 0
+    expect mia.column().hours == Hours { shift: span("09:00", "17:00") }
+    expect cy.send(Server.visits.mine()).visits[0].choices.last() == at("16:00")
   })
 }
