@@ -1,13 +1,14 @@
 import calls { Edit }
 import test_tabs { css }
 import server/scenarios { wait }
-import ../share/hours { Hours }
+import ../share/hours { Hours, Weekday, nine_to_five }
 import ./account { joined, signed_in }
 import ./bookings
 import ./diary { at, span }
 import ./main { play }
 import ./moves { with_offer }
-import ./salon { monday, offer_times, salon }
+import ./salon { Salon, monday, offer_times, salon }
+import ./state { Profile }
 import ./visits
 
 with scenarios
@@ -130,5 +131,49 @@ test "the board says when a client is shown other hours, until the day's are sav
     expect tab.count(css(".other-hours")) == 0 and tab.count(css("dialog")) == 0
     expect mia.column().hours == Hours { shift: span("09:00", "17:00") }
     expect cy.send(Server.visits.mine()).visits[0].choices.last() == at("16:00")
+  })
+}
+
+fn has_notice_of_hours(diary: Salon) -> Bool {
+  diary.desk.open_tab("/board?day={diary.place.date}").count(css(".other-hours")) == 1
+}
+
+test "the notice is there just when a client's times differ from those that the day would give"
+    with test_tabs {
+  play(() => {
+    (mia, cy) = (salon(), joined("cy"))
+    mia.book_legs("Bo", "10:00")
+    hours = each(
+      nine_to_five,
+      Hours { shift: span("11:00", "17:00") },
+      Hours { shift: span("09:00", "19:00") },
+      Hours { ..nine_to_five, break_time: span("14:00", "14:30") },
+    )
+    day = each(Weekday.tuesday, Weekday.friday)
+    mia.change_week(was => Profile { ..was, hours, weekdays: [day] })
+    mia.book_legs("Cy")
+
+    before = cy.send(Server.visits.mine()).visits
+    had_notice = has_notice_of_hours(mia)
+    mia.set_hours(mia.column().hours)
+    expect had_notice == (cy.send(Server.visits.mine()).visits[0].choices != before[0].choices)
+    expect not has_notice_of_hours(mia)
+  })
+}
+
+test "there's no notice for an appointment that can't be offered" with test_tabs {
+  play(() => {
+    mia = salon(date: monday)
+    mia.book_legs("Bo")
+    mia.usually_works("09:00", "13:00")
+    mia.book_legs("Cy", "10:15")
+    expect has_notice_of_hours(mia)
+    match each("too soon", "no address", "therapist removed") {
+      "too soon" => wait(15m)
+      "no address" => mia.change_address("Cy", none)
+      else => mia.remove_therapist()
+    }
+
+    expect not has_notice_of_hours(mia)
   })
 }

@@ -75,11 +75,14 @@ fn Salon.therapist(self) -> therapists.ListedTherapist {
 
 pub fn Salon.remove_therapist(self) { @desk.send(Server.therapists.remove(Seen.of(@therapist()))) }
 
+pub fn Salon.change_week(self, changed: fn(Profile) -> Profile) {
+  was = @therapist().profile
+  _ = @desk.send(Server.therapists.update(@place.therapist_id, Edit.of(was, changed(was))))
+}
+
 // Changes the hours in the therapist's usual week.
 pub fn Salon.usually_works(self, start: Str, end: Str) {
-  was = @therapist().profile
-  profile = Profile { ..was, hours: Hours { shift: span(start, end) } }
-  _ = @desk.send(Server.therapists.update(@place.therapist_id, Edit.of(was, profile)))
+  @change_week(was => Profile { ..was, hours: Hours { shift: span(start, end) } })
 }
 
 // Gives this one day hours of its own.
