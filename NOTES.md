@@ -47,7 +47,7 @@ What a client can learn:
 - An appointment lasts from 5 to 480 minutes, and may start at any minute. It needs no email address, but without one nobody can offer to move it.
 - The desk may book one address with two therapists at once, as for a parent and a child.
 - A day that has passed takes no bookings, hours or moves. Its appointments can still be corrected or cancelled.
-- A day follows the therapist's usual week until it's first booked or given hours of its own. So a client who is booked after the usual week has changed may be shown other hours than the board has, or none. Saving that day's hours on the board shows them to all of its clients.
+- A day follows the therapist's usual week until it's first booked or given hours of its own. So a client who is booked after the usual week has changed may be shown other hours than the board has, or none. While any appointment that could still be offered is, the board says so in that therapist's column, and the desk can save the day's hours from there, which shows them to all of its clients. That counts each appointment with an address and an hour's notice, even if its client hasn't joined or is disabled. Clients see no such notice.
 - A therapist who is removed keeps their appointments, but takes no bookings, offers or moves. The offers on those appointments end. Their clients still see them, with any discount, and are told that they can't be moved here. No letter asks for an offer on one.
 - A client is emailed when an appointment that hasn't begun is booked, moved, cancelled or put under their address.
 - They also get one letter when it's given a new treatment, length or price, and none for a new name. That letter and a move's each give the treatment, therapist, day, time, length, price, discount and amount to pay. An edit's says so if it ended their offer, or replaces a waiting letter that said so.

@@ -19,7 +19,8 @@ pub data Column {
   free: List<Span>,
   largest: Span?,
   offers: List<TriedOffer>,
-  may_plan: Bool,  // whether it takes new bookings, hours and moves
+  may_plan: Bool,           // whether it takes new bookings, hours and moves
+  shows_other_hours: Bool,  // to a client who could still offer to move
 }
 
 // `elapsed` is how many minutes ago `date` began.
@@ -131,6 +132,7 @@ fn column(
       []
     },
     may_plan,
+    shows_other_hours: may_plan and diary.shows_other_hours(board.elapsed),
   }
 }
 

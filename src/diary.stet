@@ -1,6 +1,6 @@
 // One therapist's day. A refusal here may name a client, so only the desk may be shown one.
 import calls
-import ../share/appointment { Appointment, Details, Offer }
+import ../share/appointment { Appointment, Details, Offer, has_notice }
 import ../share/clock { Minute, Span, minutes_in_day, quarter_hour }
 import ../share/hours { Hours }
 import ./diary_rules { Appointments, is_routine }
@@ -28,6 +28,13 @@ pub fn is_open_for(hours: Hours?, span: Span) -> Bool {
 // showing those would give away that someone was booked before the usual week changed.
 pub fn Diary.hours_shown_with(self, booked: Appointment) -> Hours? {
   if @hours_are_usual { booked.usual_hours } else { @hours }
+}
+
+// Whether any appointment that could still be offered is shown other hours than the day has.
+pub fn Diary.shows_other_hours(self, elapsed: Int) -> Bool {
+  @appointments.any((_, booked) => {
+    booked.details.client_email is not none and has_notice(booked.start, elapsed) and @hours_shown_with(booked) != @hours
+  })
 }
 
 // Returns an appointment that's in the way of the one with this id, if that were to take `span`.

@@ -126,6 +126,9 @@ pub view DayHoursEditor(column: Column, on.close) {
       if @draft.is_on() {
         <HoursFields shift={edit @draft.shift} break_time={edit @draft.break_time}/>
       }
+      if column.shows_other_hours {
+        <p class="muted">"Once you save, all of this day's clients choose from these hours."</p>
+      }
       <SaveOrCancel on.cancel={on.close()}/>
     </form>
   </dialog.Dialog>

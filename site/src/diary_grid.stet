@@ -31,6 +31,14 @@ view DiaryColumn(column: Column, axis: Span, board: Board) {
 
   <div class="diary" role="group" aria-label="{column.therapist}'s diary">
     <ColumnHeader column={column} on.open={@open = value}/>
+    if column.shows_other_hours {
+      <div class="note flexible other-hours">
+        <p>"A client is shown other hours than this day's."</p>
+        <button class="link" aria-label="Save the day's hours for {column.therapist}" on.click={@open = :hours}>
+          "Save the day's hours"
+        </button>
+      </div>
+    }
     <Track
       column={column}
       axis={axis}
