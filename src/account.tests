@@ -1,10 +1,11 @@
 // Scenes get their users from `joined`, `signed_in` and `join_by_form`, and from people.tests.
-import test_tabs { BrowserTab, open_tab }
+import test_tabs { BrowserTab, css, open_tab }
 import server/scenarios {
-  Checkpoint, Reply, TestClient, anonymous, as_user, becomes_true, checkpoint,
+  Checkpoint, Reply, TestClient, anonymous, as_user, becomes_true, checkpoint, wait,
 }
 import ./main { play }
 import ./people { invited }
+import ./salon { salon, visit_of }
 
 // `Server.FILE.NAME(…)` makes the call that the page would. A client's `send` sends it and returns
 // the result, or fails as it would on the page. `post_call` returns the whole reply.
@@ -83,5 +84,55 @@ test "nobody joins without the code that was mailed to their address" with scena
     refusal = if anyone_may_join { "That code is wrong" } else { "You need an invitation" }
     expect post_join("bo", code).contains(refusal)
     expect anonymous().send(Server.account.sign_in("bo@example.com", "a-password")) fails _
+  })
+}
+
+const unbookable = "The studio can't book under that address. Use one with no accents or unusual symbols, such as ann@example.com."
+
+test "an address that the desk couldn't book can't join or be invited" with scenarios {
+  play(() => {
+    (admin, since) = (signed_in("admin"), checkpoint())
+    expect anonymous()
+        .send(Server.account.join("Zoë", "zoë@example.com", "a-password", none)) fails e
+      and e.message == unbookable
+      and e.field == "email"
+    expect admin.send(Server.people.invite("Zoë", "zoë@example.com", :client)) fails e
+      and e.message == unbookable
+      and e.field == "email"
+    wait(1m)
+    expect since.outgoing_calls("MAIL").is_empty() and admin.send(Server.people.list()).size == 1
+  })
+}
+
+// A browser lets the slash through, and refuses the ë with a reason of its own.
+test "both forms say beside the field why an address is refused" with scenarios, test_tabs {
+  play(() => {
+    (address, reason) = each(("zoe/work@example.com", unbookable), ("zoë@example.com", "ë"))
+    beside_field = css("div:has(> label > [name=email]) .field-error")
+    office = signed_in("admin").open_tab("/people")
+    office.click("Invite someone")
+    office.type("Their name", "Zoë")
+    office.type("Their email", address)
+    office.click("Invite")
+    expect office.has_text(beside_field, reason)
+
+    tab = open_tab("/", browser: "zoe")
+    tab.click("Create an account")
+    tab.type("Email", address)
+    tab.type("Name", "Zoë")
+    tab.type("Password", "a-password")
+    tab.click("Join")
+    expect tab.has_text(beside_field, reason)
+  })
+}
+
+test "an address with capitals joins, and sees what was booked without them" with scenarios {
+  play(() => {
+    salon().book_legs("Zoe")
+    (visitor, since) = (anonymous(), checkpoint())
+    visitor.send(Server.account.join("Zoe", "Zoe@Example.com", "a-password", none))
+    joining = Server.account.join("Zoe", "Zoe@Example.com", "a-password", mailed_code("zoe", since))
+    zoe = as_user("zoe").with_login(visitor.post_call(joining))
+    expect visit_of(zoe).appointment.is_for("zoe@example.com")
   })
 }

@@ -2,11 +2,12 @@
 import server/members
 import server/rules
 import server/saved_state
-import server/scenarios { kill, run_command, start }
-import ./account { joined, signed_in }
+import server/scenarios { anonymous, checkpoint, kill, run_command, start }
+import ./account { joined, mailed_code, signed_in }
 import ./main { play_beside }
 import ./salon { accepting, offer_times, salon, visit_of, wednesday }
 import ./state { database }
+import ./reset
 
 with scenarios
 
@@ -45,5 +46,30 @@ test "a client who was disabled by an earlier release has no offer, even once en
     mia.set_disabled("ann", false)
     expect visit_of(signed_in("ann")).appointment.offer is none
     expect visit_of(bo).appointment.offer is not none
+  })
+}
+
+fn let_zoe_join(_name: Str) -> u8 {
+  with saved_state.Store = database.open(state.store_options) {
+    password = members.hash_password("a-password", database)
+    database.change(rules.no_caller(), (_, tx) => {
+      zoe = members.add_account(edit tx, "zoë@example.com", password, database)
+      members.confirm_address(edit tx, zoe.id, zoe.name, members.allowed_by_app(), database)
+    })
+  } catch e {
+    panic("{e}")
+  }
+
+  0
+}
+
+test "an account whose address can't be booked still signs in, and resets its password" {
+  play_beside(let_zoe_join, () => {
+    upgrade()
+    (visitor, since) = (anonymous(), checkpoint())
+    visitor.send(Server.account.sign_in("zoë@example.com", "a-password"))
+    visitor.send(Server.reset.send_link("zoë@example.com"))
+    visitor.send(Server.reset.set_password(mailed_code("zoë", since), "another-password"))
+    visitor.send(Server.account.sign_in("zoë@example.com", "another-password"))
   })
 }
