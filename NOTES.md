@@ -2,7 +2,6 @@
 
 ## Open questions
 
-- **Do clients have addresses such as zoë@example.com?** Someone can join with one, but the desk can book only plain ASCII addresses, so they'd never see an appointment.
 
 ## Rules that always hold
 
@@ -53,4 +52,5 @@ What a client can learn:
 - They also get one letter when it's given a new treatment, length or price, and none for a new name. That letter and a move's each give the treatment, therapist, day, time, length, price, discount and amount to pay. An edit's says so if it ended their offer, or replaces a waiting letter that said so.
 - When its address is changed or removed, the old address gets the letter for a cancellation, even if no other has reached it. That gives only the day and time, since an address may have been mistyped.
 - For each address, a later letter about an appointment replaces one that's still waiting. Cancelling or readdressing one that has begun just drops it. Otherwise a letter is sent however late, or given up after the relay has failed for three days. Letters about different appointments may arrive in any order.
+- Nobody can join or be invited with an address that the desk couldn't book, such as zoë@example.com, and it's sent no mail. An account that already has one still signs in and resets its password.
 - Times are on the studio's clock, which starts as London's, and prices start in pounds. Changing either converts nothing.

@@ -1,7 +1,7 @@
 // Joining, signing in, and a user's own account.
 import calls
 import server/backend { Password, Session, User }
-import ../share/entries { Name }
+import ../share/entries { Address, Name }
 import ../share/joining { anyone_may_join }
 import ./account_mail
 import ./roles { Role }
@@ -16,6 +16,17 @@ export query me(user: User, db: State) -> Me {
     name: name_of(db, user.id),
     is_staff: user.role >= Role.receptionist.rank(),
     is_manager: user.role >= Role.manager.rank(),
+  }
+}
+
+// An account may have any address, but one that a booking can't have would never see an
+// appointment.
+pub fn check_can_be_booked(email: Str) {
+  if Address.of(email) is none {
+    fail calls.invalid(
+      "The studio can't book under that address. Use one with no accents or unusual symbols, such as ann@example.com.",
+      field: "email",
+    )
   }
 }
 
@@ -34,6 +45,7 @@ export mutation join(
 
   if not anyone_may_join { fail calls.forbidden("You need an invitation to join.") }
   account_mail.check_can_send()
+  check_can_be_booked(email)
   backend.sign_up_with_code(edit session, email, password, code, database, (draft, user) => {
     draft.state.people.insert(user.id, Person { name, email: user.name.lower_ascii() })
   })

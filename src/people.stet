@@ -65,6 +65,7 @@ export query list(staff: Staff) -> List<Person> {
 // and Invitation's `save` is the transaction.
 export mutation invite(_: Staff, name: Name, email: Text, role: Role) -> After<Invitation, ()> {
   account_mail.check_can_send()
+  account.check_can_be_booked(email)
   After(Invitation { name, email, role })
 }
 
