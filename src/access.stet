@@ -9,7 +9,7 @@ import ../share/appointment { Appointment, Offer }
 import ../share/hours { Hours }
 import ./diary { Diary }
 import ./diary_rules
-import ./state { Place, State }
+import ./state { DiaryKey, Place, State }
 
 // ## The desk
 
@@ -147,19 +147,57 @@ pub fn set_own_offer(edit db: State, user: User, place: Place, id: Str, offer: O
 // Ends every offer whose client is disabled, or whose therapist has been removed. It shows its
 // caller nothing.
 pub fn end_lapsed_offers(edit db: State, accounts: Members) {
-  for (date, therapist_id) in db.diaries.all().keys() {
+  claim succeeds and identical(db, State { ..old db, diaries: db.diaries })
+
+  // This goes by key, and not by Place, since that's how `State.rules` finds a diary.
+  claim succeeds and every key: DiaryKey {
+    has_ended_just_lapsed(old db, db, accounts, Place { date: key.0, therapist_id: key.1 })
+  }
+
+  keys = db.diaries.all().keys()
+  for done, (date, therapist_id) in keys {
+    invariant identical(db, State { ..old db, diaries: db.diaries })
+    invariant every place: Place {
+      if keys[..done].has(place.key()) {
+        has_ended_just_lapsed(old db, db, accounts, place)
+      } else {
+        identical(db.diary_on_file(place), (old db).diary_on_file(place))
+      }
+    }
+
     end_lapsed_in(edit db, accounts, Place { date, therapist_id })
   }
 }
 
 fn end_lapsed_in(edit db: State, accounts: Members, place: Place) {
-  was = saved_diary(db, place) else return
-  for id, booked in was.appointments {
-    if booked.offer is none or not db.has_lapsed(accounts, place, booked) { continue }
-    var diary = saved_diary(db, place) else panic("diaries are never deleted")
-    diary.end_offer(id)
-    db.save_diary(place, diary)
-  }
+  claim succeeds and identical(db, State { ..old db, diaries: db.diaries })
+  claim succeeds and db.diaries.differs_only_at((old db).diaries, place.key())
+  claim succeeds and has_ended_just_lapsed(old db, db, accounts, place)
+
+  var diary = saved_diary(db, place) else return
+  lapsed = diary.appointments.keys().filter(id => {
+    booked = diary.appointments[id]
+    booked.offer is not none and db.has_lapsed(accounts, place, booked)
+  })
+
+  if lapsed.is_empty() { return }
+  diary.end_offers(lapsed)
+  db.save_diary(place, diary)
+}
+
+// Whether this diary has lost each of its lapsed offers, and nothing else in it has changed.
+spec fn has_ended_just_lapsed(was: State, db: State, accounts: Members, place: Place) -> Bool {
+  (before, after) = (was.diary_on_file(place), db.diary_on_file(place))
+  before.hours == after.hours
+    and before.hours_are_usual == after.hours_are_usual
+    and diary_rules.is_routine(before.appointments, after.appointments)
+    and every id: Text {
+      after.appointments.get(id) == match before.appointments.get(id) {
+        some(booked) if was.has_lapsed(accounts, place, booked) =>
+          some(Appointment { ..booked, offer: none })
+        other => other
+      }
+    }
 }
 
 fn saved_diary(db: State, place: Place) -> Diary? {

@@ -33,7 +33,9 @@ pub fn Diary.hours_shown_with(self, booked: Appointment) -> Hours? {
 // Whether any appointment that could still be offered is shown other hours than the day has.
 pub fn Diary.shows_other_hours(self, elapsed: Int) -> Bool {
   @appointments.any((_, booked) => {
-    booked.details.client_email is not none and has_notice(booked.start, elapsed) and @hours_shown_with(booked) != @hours
+    booked.details.client_email is not none
+      and has_notice(booked.start, elapsed)
+      and @hours_shown_with(booked) != @hours
   })
 }
 
@@ -123,6 +125,20 @@ pub fn Diary.end_offer(edit self, id: Str) {
   claim if succeeds { is_routine(old @appointments, @appointments) }
 
   @appointments[id] = Appointment { ..@find(id), offer: none }
+}
+
+pub fn Diary.end_offers(edit self, ids: [Text]) {
+  proved require every id in ids { @appointments.has(id) }
+  claim is_routine(old @appointments, @appointments)
+  claim @hours == old @hours and @hours_are_usual == old @hours_are_usual
+  claim every id: Text {
+    @appointments.get(id) == match (old @appointments).get(id) {
+      some(booked) if ids.has(id) => some(Appointment { ..booked, offer: none })
+      other => other
+    }
+  }
+
+  for id in ids { @appointments[id].offer = none }
 }
 
 pub fn Diary.set_hours(edit self, hours: Hours?) {

@@ -55,7 +55,11 @@ pub fn nobody_moved(before: Appointments, after: Appointments) -> Bool {
   })
 }
 
-pub fn no_disabled_client_moved(before: Appointments, after: Appointments, accounts: Members) -> Bool {
+pub fn no_disabled_client_moved(
+  before: Appointments,
+  after: Appointments,
+  accounts: Members,
+) -> Bool {
   after.all((id, new) => {
     was = before.get(id) else return true
     address = was.details.client_email else return true

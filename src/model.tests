@@ -50,7 +50,11 @@ pub fn Day.has_room(self, slot: Slot) -> Bool {
 }
 
 pub fn Day.end_offers(edit self, counts: fn(Slot) -> Bool) {
-  @slots = @slots.map(slot => if counts(slot) { Slot { ..slot, offered: [], asked: 0 } } else { copy slot })
+  @slots = @slots.map(slot => if counts(slot) {
+    Slot { ..slot, offered: [], asked: 0 }
+  } else {
+    copy slot
+  })
 }
 
 // The length of the therapist's largest free stretch.

@@ -85,9 +85,9 @@ pub fn client_is_disabled(accounts: Members, booked: Appointment) -> Bool {
   accounts.by_name(address)?.disabled == true
 }
 
-// Whether an offer on this appointment couldn't be withdrawn, or wouldn't be seen.
+// Whether an offer on this appointment wouldn't be seen, or couldn't be withdrawn.
 pub fn State.has_lapsed(self, accounts: Members, place: Place, booked: Appointment) -> Bool {
-  client_is_disabled(accounts, booked) or @therapist_has_left(place)
+  @therapist_has_left(place) or client_is_disabled(accounts, booked)
 }
 
 pub spec fn State.diary_on_file(self, place: Place) -> Diary { opened(@diaries.row(place.key())) }

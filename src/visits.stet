@@ -17,7 +17,7 @@ pub data ListedVisit {
   visit: Visit,
   therapist: Text,
   is_over: Bool,
-  takes_offers: Bool,  // false once the therapist has been removed
+  takes_offers: Bool,      // false once the therapist has been removed
   choices: List<Minute>,   // the times that may be offered now
   on_offer: List<Minute>,  // those in the offer that aren't yet too soon
 }
@@ -111,7 +111,10 @@ export mutation offer(
       and every start in starts { visit.appointment.may_offer(start, hours, elapsed) })
 
   own = unchanged_own(db, user, seen)
-  if db.therapist_has_left(own.place) { fail calls.invalid("This appointment can't be moved here.") }
+  if db.therapist_has_left(own.place) {
+    fail calls.invalid("This appointment can't be moved here.")
+  }
+
   prove own.hours == hours and own.place == visit.place and own.appointment == visit.appointment
   posted = checked_offer(db.settings, own, starts, discount, now)
   access.set_own_offer(edit db, user, own.place, own.id, posted)

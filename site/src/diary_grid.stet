@@ -34,7 +34,11 @@ view DiaryColumn(column: Column, axis: Span, board: Board) {
     if column.shows_other_hours {
       <div class="note flexible other-hours">
         <p>"A client is shown other hours than this day's."</p>
-        <button class="link" aria-label="Save the day's hours for {column.therapist}" on.click={@open = :hours}>
+        <button
+          class="link"
+          aria-label="Save the day's hours for {column.therapist}"
+          on.click={@open = :hours}
+        >
           "Save the day's hours"
         </button>
       </div>
