@@ -79,6 +79,16 @@ def check(manager, dates):
     assert quickest(manager, "clients/matching", typed="nobody") == []
 
 
+def check_removal(manager, dates):
+    """This goes through every diary, and ends the offers in one therapist's."""
+    leaver = manager.call("therapists/list")[0]
+    began = time.monotonic()
+    manager.call("therapists/remove", seen=leaver)
+    print(f"therapists/remove: {(time.monotonic() - began) * 1000:.0f} ms")
+    on_offer = [it["therapist"] for it in manager.call("visits/mine")["visits"] if it["on_offer"]]
+    assert len(on_offer) == (THERAPISTS - 1) * len(dates) * 4 and leaver["profile"]["name"] not in on_offer
+
+
 def main():
     today = datetime.date.today()
     dates = [str(today + datetime.timedelta(days=3 + n)) for n in range(DAYS)]
@@ -90,6 +100,7 @@ def main():
             manager = signed_in()
             fill(manager, dates)
             check(manager, dates)
+            check_removal(manager, dates)
         finally:
             server.terminate()
             server.wait()
