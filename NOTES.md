@@ -2,6 +2,9 @@
 
 ## Open questions
 
+- **Is a renamed therapist, or a new currency, news for a client?** We say no, so neither is mailed, and a waiting letter keeps the old one.
+- **Should a client be told when their offer is ended for them?** They're emailed only if an edit ends it. When the desk ends it by hand, disables them or removes the therapist, only their page shows that.
+- **Should the first manager's address have to be one that can be booked?** ADMIN_EMAIL is neither joined nor invited, so it may be any address.
 
 ## Rules that always hold
 
@@ -47,10 +50,10 @@ What a client can learn:
 - The desk may book one address with two therapists at once, as for a parent and a child.
 - A day that has passed takes no bookings, hours or moves. Its appointments can still be corrected or cancelled.
 - A day follows the therapist's usual week until it's first booked or given hours of its own. So a client who is booked after the usual week has changed may be shown other hours than the board has, or none. While any appointment that could still be offered is, the board says so in that therapist's column, and the desk can save the day's hours from there, which shows them to all of its clients. That counts each appointment with an address and an hour's notice, even if its client hasn't joined or is disabled. Clients see no such notice.
-- A therapist who is removed keeps their appointments, but takes no bookings, offers or moves. The offers on those appointments end. Their clients still see them, with any discount, and are told that they can't be moved here. No letter asks for an offer on one.
+- A therapist who is removed keeps their appointments, but takes no bookings, offers or moves. The offers on those appointments end. Their clients still see them, with any discount, and are told that they can't be moved here. No later letter asks for an offer on one.
 - A client is emailed when an appointment that hasn't begun is booked, moved, cancelled or put under their address.
 - They also get one letter when it's given a new treatment, length or price, and none for a new name. That letter and a move's each give the treatment, therapist, day, time, length, price, discount and amount to pay. An edit's says so if it ended their offer, or replaces a waiting letter that said so.
 - When its address is changed or removed, the old address gets the letter for a cancellation, even if no other has reached it. That gives only the day and time, since an address may have been mistyped.
-- For each address, a later letter about an appointment replaces one that's still waiting. Cancelling or readdressing one that has begun just drops it. Otherwise a letter is sent however late, or given up after the relay has failed for three days. Letters about different appointments may arrive in any order.
+- For each address, a later letter about an appointment replaces one that's still waiting. Cancelling or readdressing one that has begun just drops it. Otherwise a letter is sent however late, or given up after the relay has failed for three days. Letters about different appointments may arrive in any order. One that an earlier release queued keeps its wording.
 - Nobody can join or be invited with an address that the desk couldn't book, such as zoë@example.com, and it's sent no mail. An account that already has one still signs in and resets its password.
 - Times are on the studio's clock, which starts as London's, and prices start in pounds. Changing either converts nothing.

@@ -22,7 +22,8 @@ For every mutation, including any that's added later (src/state.stet):
 - An appointment's time changes only to one that its client offers, and their discount then grows by exactly what they asked. The desk can still cancel it and book a new one, and putting it on another day or with another therapist would count as that.
 - A move leaves that therapist's largest free stretch longer, and both its times are at least an hour away on the studio's clock, which is less in real time as the clocks go forward.
 - A move never lands on an appointment under the same address with another therapist.
-- Only the client can post an offer. In a diary, a client can change nothing but their own offer.
+- Nobody is moved while the account that has their appointment's address is disabled.
+- Only the client can post an offer, and nobody can once the therapist has been removed. In a diary, a client can change nothing but their own offer.
 - An appointment that's new, or newly under an address, carries nothing over: no earlier time, discount or offer.
 - A booking, move or cancellation doesn't alter the hours that other clients choose from. An appointment that's new, or newly under an address, takes its hours from the usual week, and not from the diary.
 - Only staff change therapists, treatments or other people's names, only a manager changes the settings, and no account's saved address is replaced.
@@ -30,29 +31,34 @@ For every mutation, including any that's added later (src/state.stet):
 For the board (src/board.stet and src/moves.stet, against the rule in src/worth.stet):
 
 - The server lists a move for a day just when it's offered, has an hour's notice, overlaps nothing and lengthens the largest free stretch. None is left out, unless the day has passed or the therapist has been removed. Each comes with the right gain, the stretch that it would leave, and the saved offer.
-- Accept succeeds just when that move would be listed now, with the appointment and gain that the desk saw. The client gets that time and discount, and no other appointment changes.
+- Accept succeeds just when that move would be listed now, with the appointment and gain that the desk saw, and the client isn't disabled. The client gets that time and discount, and no other appointment changes.
+
+For offers that have lapsed (src/access.stet and src/therapists.stet):
+
+- The step that ends them ends every offer of a disabled client or with a removed therapist, and changes nothing else. Removing a therapist leaves no offer on their appointments. Telling whether a client is disabled is only tested there, and so is that the step runs when someone is disabled and when the server starts.
 
 For clients (src/visits.stet and src/privacy.stet):
 
 - A client is sent all of the appointments under their address, as they're saved, and no others.
-- An offer is saved with exactly the times and the discount that were sent. Every fair offer or withdrawal is accepted, and no other.
+- An offer is saved with exactly the times and the discount that were sent. Every fair offer or withdrawal is accepted, and no other. An offer with a removed therapist isn't fair.
 - What a client is sent about their appointments and their account, and every answer to an offer or a withdrawal, is the same whatever anyone else has booked, offered or been moved to. That holds after any number of their own requests. It doesn't cover signing in, mail, how long a reply takes, an export that's added later, or what the desk chooses to do. NOTES.md says what a client can learn from the desk, and names the one exception, for days that an earlier release saved.
 
 ## What's checked, and not proved
 
 - On every change, and whenever data is loaded, the saved types check that there's no double booking, no booking out of hours, and no discount above the price.
-- The compiler checks that nothing looks inside a diary except the desk's function, three for a client's own appointments, and the rules. Which days have a diary, and which addresses are in one, aren't hidden in that way.
+- The compiler checks that nothing looks inside a diary except the desk's function, three for a client's own appointments, the one that ends lapsed offers, and the rules. Which days have a diary, and which addresses are in one, aren't hidden in that way.
 
 ## What's only tested
 
-- The order of the suggestions, that none is repeated, each day's count of them, and the largest stretch that's shown for now. Random days are played on the server and on a slow model (src/model_scenes.tests), with breaks, time that has passed, times off the quarter hour and two therapists. That also tests that a booking is accepted whenever there's room.
+- The order of the suggestions, that none is repeated, each day's count of them, and the largest stretch that's shown for now. Random days are played on the server and on a slow model (src/model_scenes.tests), with breaks, time that has passed, times off the quarter hour, disabled clients and two therapists, one of whom is removed. That also tests that a booking is accepted whenever there's room.
 - That booking, correcting and cancelling save what the desk entered, and leave the other appointments alone. The proofs would let the desk's code cancel the wrong one.
 - That a new treatment, length or price ends an offer. The rule and the code compare those with the same function.
 - The therapist's name and the lists of times that a client is sent with each appointment. It's proved only that they don't depend on anyone else's.
+- The board's notice that a client is shown other hours than the day's.
 - The reasons given for times that don't help, and the treatment that a move makes room for.
 - That no route at all, including a new one, tells a client about another appointment. Three scenes are played with and without one, and every reply is compared.
-- Which account has which address, and everything that the page shows or sends.
-- The mail, on a simulated relay and a small real one without TLS or a login. Random changes during outages test that each letter is the latest news, and goes to the current address. One that's already on its way can't be called back.
+- Which account has which address, that a new one's can be booked, and everything that the page shows or sends.
+- The mail, on a simulated relay and a small real one without TLS or a login. Random changes during outages test that each letter is its address's latest news, has nothing of another client, and arrives in the end. One that's already on its way can't be called back, so the next waits for it.
 - Stale screens, races, lost replies, crashes and restarts, and the board's speed with four busy weeks.
 
 ## Finding your way
@@ -73,4 +79,4 @@ For a hosting service, run `stet release --verify --target x86_64-linux-gnu` and
 - STET_BEHIND_PROXY=https says that a proxy in front of it handles TLS. With no proxy, as on a local network, set it to `none`. Passwords and cookies then travel unencrypted.
 - DATA is the folder that it saves in, which has to be on a disk that lasts. After the first start, set DATA_THERE=1, so that it won't start empty if that disk is missing. Back it up with `out/backup --from FOLDER --to NEW_FOLDER`, and never with cp.
 - ADMIN_EMAIL and ADMIN_PASSWORD add a manager. Use an address that's yours, since its mail can reset the password. If no manager can sign in, a new address adds another.
-- SMTP is the mail relay's HOST:PORT, and SMTP_LOGIN is user:password@HOST if it needs a login. MAIL_FROM is the sender's address, and SITE_URL is where a mail's links lead. Until SMTP, MAIL_FROM and SITE_URL are all set, the built server sends and prints no mail, and nobody can join, be invited or reset a password. The latest letter about each appointment waits, and goes out once it can be sent. To try the built server on your own machine, set just SMTP=log, which prints each mail in the log, codes and all.
+- SMTP is the mail relay's HOST:PORT, and SMTP_LOGIN is user:password@HOST if it needs a login. MAIL_FROM is the sender's address, and SITE_URL is where a mail's links lead. Until SMTP, MAIL_FROM and SITE_URL are all set, the built server sends and prints no mail, and nobody can join, be invited or reset a password. Each address's latest letter about an appointment waits, and goes out once it can be sent. To try the built server on your own machine, set just SMTP=log, which prints each mail in the log, codes and all.
