@@ -2,9 +2,7 @@
 
 ## Open questions
 
-- **Is a renamed therapist, or a new currency, news for a client?** We say no, so neither is mailed, and a waiting letter keeps the old one.
-- **Should a client be told when their offer is ended for them?** They're emailed only if an edit ends it. When the desk ends it by hand, disables them or removes the therapist, only their page shows that.
-- **Should the first manager's address have to be one that can be booked?** ADMIN_EMAIL is neither joined nor invited, so it may be any address.
+- **Should a way be refused once it moves someone needlessly, for nothing off?** The ticket refuses one only for a *cheaper* way. So if its start has since become free, or needs one move fewer at the same cost, we still make the moves that the desk confirmed, so long as the board would suggest them.
 
 ## Rules that always hold
 
@@ -12,12 +10,12 @@ Who may do what:
 
 - A **visitor** sees only the sign-in screen. Anyone may join, and is then a client.
 - A **client** sees the appointments that were booked under their own email address, with the current time and discount of each. They post, change and withdraw their own offers. Staff can do the same for their own appointments.
-- A **receptionist** sees every diary, books, edits and cancels appointments, accepts moves, ends offers, invites and disables clients, and keeps the therapists, their hours and the treatments.
+- A **receptionist** sees every diary, books, edits and cancels appointments, accepts moves, fits callers in, ends offers, invites and disables clients, and keeps the therapists, their hours and the treatments.
 - A **manager** does all that, gives out roles, and sets the studio's name, currency and time zone.
 
 The rules:
 
-1. A move is suggested, or accepted, only if it overlaps nothing and lengthens that therapist's largest free stretch. That includes the client's own appointments with other therapists.
+1. A move is suggested, or accepted, only if it overlaps nothing and lengthens that therapist's largest free stretch. That includes the client's own appointments with other therapists. Each of a way's moves is judged at the point when it's made, so the caller's booking may then leave that stretch shorter than before.
 2. A client is moved only to a time that they currently offer, and gets exactly the discount that they asked for. The desk changes no time without an offer: it cancels the appointment and books another.
 3. A client never sees anyone else's appointment, and can't work out which times are taken by offering them. Nothing that they're sent depends on one, apart from what's listed under "What a client can learn".
 4. Only the client can post an offer for their appointment. The desk can't do it for them.
@@ -28,6 +26,8 @@ The rules:
 9. Nothing passes from one client to another. An appointment that's put under another address is as if newly booked, so one that stands moved or discounted keeps its address. To change that, the desk cancels it and books again.
 10. Nobody is moved while they're disabled.
 11. Once mail gets through, an address's last letter about a coming appointment has its latest news, and nothing of another client.
+12. A way's moves, booking and letters are saved together or not at all.
+13. No start that has a way is left out of a search, or shown dearer than it need be.
 
 What a client can learn:
 
@@ -44,6 +44,11 @@ What a client can learn:
 - An accepted move can't be undone, unless the client offers their old time.
 - If the offer or the gain changes while the desk is deciding, Accept is refused, and they look again.
 - Suggestions are listed by greatest gain, and then by smallest discount. A client's times are listed by greatest gain, and then by least change.
+- A **way** to fit a caller in is a therapist, a day and a start on a quarter hour, with no move, one or two in that diary. The first move is one that the board suggests now, and the second one that it would suggest next. The caller's whole appointment is then in free time. A way costs what its moves ask, leaving out discounts that were earned earlier.
+- A search covers up to 14 days from today on, and one therapist or any, but never one who has been removed. Its earliest and latest start are both included, and either may be left blank. It changes nothing, and leaves out a way that costs more than the caller's price.
+- Each start is listed once, with its cheapest way, then the one with fewest moves, then the one that shifts clients by the fewest minutes. Starts are grouped by therapist and day, cheapest first and then earliest. Groups go by their cheapest cost, then by day, then in the board's order.
+- A list stays as it was found until the desk searches again or is refused, and is hidden while the fields ask for something else.
+- Booking a way gives each moved client what Accept would, and books the caller at the full price. It's refused if a move's client, times or discount, or the caller's time, can't be had as shown, or if that start now has a cheaper way. The desk is told why and gets a fresh list, keeping what it typed. Nothing else stops it, not even a changed gain or a corrected name. Cancelling the caller undoes no move.
 - Time that has passed isn't free. On the day itself, a free stretch is measured from the next quarter hour on.
 - A break isn't free time, and splits a free stretch. A therapist has at most one a day.
 - An appointment lasts from 5 to 480 minutes, and may start at any minute. It needs no email address, but without one nobody can offer to move it.
@@ -53,7 +58,9 @@ What a client can learn:
 - A therapist who is removed keeps their appointments, but takes no bookings, offers or moves. The offers on those appointments end. Their clients still see them, with any discount, and are told that they can't be moved here. No later letter asks for an offer on one.
 - A client is emailed when an appointment that hasn't begun is booked, moved, cancelled or put under their address.
 - They also get one letter when it's given a new treatment, length or price, and none for a new name. That letter and a move's each give the treatment, therapist, day, time, length, price, discount and amount to pay. An edit's says so if it ended their offer, or replaces a waiting letter that said so.
+- A renamed therapist or a new currency isn't mailed, and a waiting letter keeps the old one.
+- A client is emailed about an offer's end only if an edit ends it. When the desk ends it by hand, disables them or removes the therapist, only their page shows that.
 - When its address is changed or removed, the old address gets the letter for a cancellation, even if no other has reached it. That gives only the day and time, since an address may have been mistyped.
 - For each address, a later letter about an appointment replaces one that's still waiting. Cancelling or readdressing one that has begun just drops it. Otherwise a letter is sent however late, or given up after the relay has failed for three days. Letters about different appointments may arrive in any order. One that an earlier release queued keeps its wording.
-- Nobody can join or be invited with an address that the desk couldn't book, such as zoë@example.com, and it's sent no mail. An account that already has one still signs in and resets its password.
+- Nobody can join or be invited with an address that the desk couldn't book, such as zoë@example.com, and it's sent no mail. An account that already has one still signs in and resets its password. ADMIN_EMAIL is neither joined nor invited, so it may be any address.
 - Times are on the studio's clock, which starts as London's, and prices start in pounds. Changing either converts nothing.
