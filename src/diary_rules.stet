@@ -3,7 +3,7 @@
 import server/members { Members }
 import ../share/appointment { Appointment, has_notice }
 import ../share/hours { Hours }
-import ./diary { Diary }
+import ./diary { Diary, is_open_for }
 
 pub type Appointments = Map<Text, Appointment>
 
@@ -53,6 +53,32 @@ pub fn nobody_moved(before: Appointments, after: Appointments) -> Bool {
     was = before.get(id) else return true
     new.start == was.start
   })
+}
+
+// There's one move or two, and they can be made one at a time so that each overlaps nothing and
+// lengthens the largest free stretch. Whatever else has changed counts as coming after them.
+pub fn moves_help_in_turn(before: Diary, after: Appointments, elapsed: Int) -> Bool {
+  after.any((id, landed) => {
+    between = helped_by(before, id, landed, elapsed) else return false
+    nobody_moved(between.appointments, after) or last_move_helps(between, after, elapsed)
+  })
+}
+
+fn last_move_helps(between: Diary, after: Appointments, elapsed: Int) -> Bool {
+  after.any((id, landed) => {
+    helped_by(between, id, landed, elapsed) is some(last) and nobody_moved(last.appointments, after)
+  })
+}
+
+// The diary with just this one move made, if that overlaps nothing and lengthens the stretch.
+fn helped_by(diary: Diary, id: Str, landed: Appointment, elapsed: Int) -> Diary? {
+  was = try diary.appointments.get(id)
+  has_room = is_open_for(diary.hours, landed.span()) and diary.clash(id, landed.span()) is none
+  if landed.start == was.start or not has_room { return none }
+
+  var moved = copy diary
+  moved.appointments[id] = landed
+  if moved.largest_minutes(elapsed) > diary.largest_minutes(elapsed) { moved } else { none }
 }
 
 pub fn no_disabled_client_moved(

@@ -277,9 +277,8 @@ pub State is saved_state.Stored {
     proved require kept_apart
 
     moves_help = diaries.all_changes(before.diaries, ((date, _), was, new) => {
-      elapsed = settings.elapsed(date, tx.now)
       diary_rules.nobody_moved(booked(was), booked(new))
-        or opened(new).largest_minutes(elapsed) > opened(was).largest_minutes(elapsed)
+        or diary_rules.moves_help_in_turn(opened(was), booked(new), settings.elapsed(date, tx.now))
     })
 
     kept_helpful = tx.keeps_rule("a move lengthens the largest free stretch", moves_help)

@@ -248,3 +248,45 @@ test "a move lengthens the largest free stretch" {
   expect broken_by("desk", diary => force_move(edit diary, "ann", "10:30", 5.00))
     .contains("lengthens")
 }
+
+// The sample's clients offer these times for 5.00, and the desk moves them all in one change. It
+// then books Di for `minutes` at `start`.
+fn broken_by_fitting_in(moves: [(Str, Str)], start: Str, minutes: Int) -> Text {
+  var before = sample_state(), diary = sample_diary()
+  for (id, to) in moves {
+    diary.set_offer(id, Offer { starts: [at(to)], discount: 5.00 })
+  }
+
+  before.save_diary(place, diary)
+
+  var appointments = copy diary.appointments
+  for (id, to) in moves {
+    appointments[id] = Appointment { ..diary.find(id), start: at(to), discount: 5.00, offer: none }
+  }
+
+  var after = copy before, moved = Diary { ..diary, appointments }
+  moved.book("di", at(start), details_for("Di", minutes))
+  after.save_diary(place, moved)
+  broken_between(before, after, "desk", :receptionist)
+}
+
+test "a move is judged before the booking that takes the time it frees" {
+  expect broken_by_fitting_in([("ann", "09:00")], "09:30", 150) == ""
+  expect broken_by_fitting_in([("ann", "10:30")], "09:00", 90).contains("lengthens")
+}
+
+test "each of two moves has to lengthen the stretch when it's made, and there's never a third" {
+  expect broken_by_fitting_in([("ann", "09:00"), ("bo", "16:00")], "09:30", 210) == ""
+
+  // Ann lands on Bo's old time, which she can do once he has left it.
+  expect broken_by_fitting_in([("ann", "12:30"), ("bo", "16:00")], "09:00", 210) == ""
+
+  // Each of these leaves a longer stretch in the end. Cy's move adds nothing to Ann's, and neither
+  // of a swap's two moves can come first.
+  expect broken_by_fitting_in([("ann", "09:00"), ("cy", "14:45")], "09:30", 150)
+    .contains("lengthens")
+  expect broken_by_fitting_in([("ann", "12:30"), ("bo", "09:15")], "10:15", 135)
+    .contains("lengthens")
+  expect broken_by_fitting_in([("cy", "16:00"), ("ann", "13:30"), ("bo", "14:00")], "09:00", 240)
+    .contains("lengthens")
+}
