@@ -166,6 +166,20 @@ pub fn Diary.set_offer(edit self, id: Str, offer: Offer?) {
   @appointments[id] = Appointment { ..booked, offer }
 }
 
+// The diary once this appointment's offer has been taken up. `try_move` says whether it may be.
+pub fn Diary.with_move(self, id: Str, start: Minute) -> Diary {
+  booked = @appointments[id]
+  var moved = copy self
+  moved.appointments[id] = Appointment {
+    ..booked,
+    start,
+    discount: booked.discount + booked.asked(),
+    offer: none,
+  }
+
+  moved
+}
+
 pub fn Diary.find(self, id: Str) -> Appointment {
   @appointments.get(id) else fail calls.not_found("That appointment has been cancelled.")
 }
@@ -195,6 +209,16 @@ pub spec fn Diary.is_free(self, span: Span, elapsed: Int) -> Bool {
   span.start / quarter_hour * quarter_hour >= elapsed
     and is_open_for(@hours, span)
     and every _, booked in @appointments { booked.is_clear_of(span) }
+}
+
+pub fn Diary.has_free(self, span: Span, elapsed: Int) -> Bool {
+  @window(elapsed) is some(left) and left.covers(span) and not @busy().any(it => it.overlaps(span))
+}
+
+// The stretch that would be free if the appointment at `taken`, which is still to come, left it.
+pub fn Diary.room_around(self, taken: Span, elapsed: Int) -> Span {
+  window = @window(elapsed) else panic("an appointment that's still to come is in the window")
+  free_time.around(taken, window, @busy())
 }
 
 pub fn Diary.free_stretches(self, elapsed: Int) -> List<Span> {
@@ -237,7 +261,7 @@ fn Diary.busy(self) -> List<Span> {
     @hours?.break_time == span or any _, booked in @appointments { booked.span() == span }
   }
 
-  var spans = @appointments.values().map(booked => booked.span())
+  var spans = @appointments.map((_, booked) => booked.span())
   if @hours?.break_time is some(taken) { spans.push(taken) }
   spans
 }

@@ -55,3 +55,14 @@ pub fn largest(window: Span, busy: [Span]) -> Span? {
 
   stretches(window, busy).max_by(stretch => stretch.minutes())
 }
+
+// Widens `middle` each way, until it meets the window's edge or something else that's busy.
+pub fn around(middle: Span, window: Span, busy: [Span]) -> Span {
+  var start = window.start, end = window.end
+  for taken in busy {
+    if taken.end <= middle.start { start = max(start, taken.end) }
+    if middle.end <= taken.start { end = min(end, taken.start) }
+  }
+
+  Span { start, end }
+}

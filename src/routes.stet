@@ -7,6 +7,7 @@ import ./board
 import ./bookings
 import ./client_mail
 import ./clients
+import ./fitting
 import ./moves
 import ./people
 import ./preferences
@@ -29,6 +30,7 @@ pub fn add(edit router: backend.Router) {
   board.add_routes(edit router)
   bookings.add_routes(edit router)
   clients.add_routes(edit router)
+  fitting.add_routes(edit router)
   moves.add_routes(edit router)
   people.add_routes(edit router)
   preferences.add_routes(edit router)

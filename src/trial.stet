@@ -78,14 +78,7 @@ pub fn try_move(diary: Diary, id: Str, start: Minute, elsewhere: [Span], elapsed
   if diary.clash(id, span) is some(other) { return :ruled_out(:taken(other.details.client_name)) }
   if elsewhere.any(other => other.overlaps(span)) { return :ruled_out(:client_is_busy) }
 
-  var after = copy diary
-  after.appointments[id] = Appointment {
-    ..booked,
-    start,
-    discount: booked.discount + offer.discount,
-    offer: none,
-  }
-
+  after = diary.with_move(id, start)
   prove every free: Span {
     after.is_free(free, elapsed) == worth.would_be_free(diary, id, start, free, elapsed)
   }
