@@ -91,3 +91,45 @@ pub fn Day.verdict(self, index: Int, start: Int) -> Verdict {
   gain = after.largest(moved.therapist) - @largest(moved.therapist)
   if gain > 0 { :gains(gain) } else { :no_gain }
 }
+
+pub fn Day.make_move(edit self, index: Int, start: Int) {
+  slot = copy @slots[index]
+  @slots[index] = Slot { ..slot, start, discount: slot.discount + slot.asked, offered: [], asked: 0 }
+}
+
+// ## Fitting a caller in
+
+// A day after some moves, with what they asked and how far they shifted clients in all.
+data Plan { day: Day, cost: Int = 0, moves: Int = 0, shifted: Int = 0 }
+
+// Every plan that has one more move, which the board would suggest.
+fn Plan.next(self, therapist: Int) -> List<Plan> {
+  var plans = List<Plan>()
+  for index, slot in @day.slots {
+    for start in slot.offered {
+      if slot.therapist != therapist or @day.verdict(index, start) is not :gains(_) { continue }
+      var day = copy @day
+      day.make_move(index, start)
+      shifted = @shifted + (start - slot.start).abs()
+      plans.push(Plan { day, cost: @cost + slot.asked, moves: @moves + 1, shifted })
+    }
+  }
+
+  plans
+}
+
+pub data Fit { start: Int, cost: Int, moves: Int, shifted: Int }
+
+// Each start that has a way, earliest first, with its best way's figures. This tries every plan.
+pub fn Day.fits(self, therapist: Int, minutes: Int) -> List<Fit> {
+  untouched: List<Plan> = [Plan { day: self }]
+  singles = untouched[0].next(therapist)
+  plans = (untouched + singles + singles.flat_map(it => it.next(therapist)))
+    .sorted_by(it => (it.cost, it.moves, it.shifted))
+  List.filled_by(96, quarter => quarter * 15).filter_map(start => {
+    if start < @now or not is_working(@hours[therapist], start, minutes) { return none }
+    caller = Slot { name: "the caller", client: -1, therapist, start, minutes }
+    Plan { cost, moves, shifted, .. } = try plans.first_where(it => it.day.has_room(caller))
+    Fit { start, cost, moves, shifted }
+  })
+}

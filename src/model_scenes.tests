@@ -31,10 +31,10 @@ data Scene {
   moves: Int = 0,
 }
 
-fn pounds(amount: Int) -> Money { Money.units(amount * 100) }
+pub fn pounds(amount: Int) -> Money { Money.units(amount * 100) }
 
 // A short day that begins at about the time the scene does, with a break more often than not.
-fn random_hours(edit rng: Rng) -> Hours {
+pub fn random_hours(edit rng: Rng) -> Hours {
   shift = Span { start: 500 + rng.below(100), end: 800 + rng.below(60) }
   rest = 620 + rng.below(120)
   Hours {
@@ -182,14 +182,7 @@ fn Scene.accept_one_of(edit self, index: Int) -> Bool {
     reply = @diaries[0].desk.post_call(accepting(Move { booking, start, gain }))
     expect reply.status() == if gain > 0 { 200 } else { 400 }
     if gain > 0 {
-      @model.slots[index] = Slot {
-        ..slot,
-        start,
-        discount: slot.discount + slot.asked,
-        offered: [],
-        asked: 0,
-      }
-
+      @model.make_move(index, start)
       @moves += 1
       return true
     }

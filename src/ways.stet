@@ -22,9 +22,18 @@ pub fn best_ways(
     if booked.offer is not none { elsewhere[id] = client_elsewhere(db, staff, place, booked) }
   }
 
+  ways_in(diary, elsewhere, spans, elapsed)
+}
+
+fn ways_in(diary: Diary, elsewhere: Elsewhere, spans: [Span], elapsed: Int) -> List<Way> {
   openings = all_openings(diary, elsewhere, elapsed)
   spans.filter_map(span => {
-    moves = if diary.has_free(span, elapsed) { Moves.no_move } else { try best_moves(openings, span) }
+    moves = if diary.has_free(span, elapsed) {
+      Moves.no_move
+    } else {
+      try best_moves(openings, span)
+    }
+
     Way { span, moves }
   })
 }
@@ -57,7 +66,8 @@ fn openings_in(diary: Diary, earlier: Step?, elsewhere: Elsewhere, elapsed: Int)
     room = diary.room_around(booked.span(), elapsed)
     if room.minutes() <= largest { continue }
     starts = offer.starts.filter(to => {
-      longest_left = max(min(to, room.end) - room.start, room.end - max(to + booked.details.minutes, room.start))
+      longest_left =
+        max(min(to, room.end) - room.start, room.end - max(to + booked.details.minutes, room.start))
       longest_left > largest and can_land(diary, id, booked, to, elsewhere[id], elapsed)
     })
 
@@ -107,7 +117,8 @@ fn best_moves(openings: [Opening], span: Span) -> Moves? {
   for opening in openings {
     if not opening.room.covers(span) { continue }
     minutes = opening.mover.span.minutes()
-    to = opening.starts.first_where(it => it + minutes <= span.start or span.end <= it) else continue
+    to = opening.starts.first_where(it => it + minutes <= span.start or span.end <= it)
+      else continue
     rank = opening.rank(to)
     if best is some((lowest, _)) and lowest <= rank { continue }
     best = (rank, opening.moves(to))
