@@ -8,30 +8,40 @@ import ../share/clock { Minute, minute_of }
 import ../share/hours { Hours }
 import ./access
 import ./client_mail
+import ./diary { Diary }
 import ./state { Place, State }
 import ./therapists
 
 // An appointment as the desk sees it.
 pub data Booking { key id: Text, place: Place, appointment: Appointment }
 
-// The client is sent this id, so it's random. One from `tx.new_id` would count other bookings.
 export mutation add(
   _: Staff,
   place: Place,
   start: time.TimeOfDay,
   details: Details,
 ) -> After<NewBooking, ()> {
-  After(NewBooking { id: codec.hex(Random.bytes(16)), place, start: minute_of(start), details })
+  After(NewBooking(place, minute_of(start), details))
 }
 
-data NewBooking { id: Text, place: Place, start: Minute, details: Details }
+pub data NewBooking { id: Text, place: Place, start: Minute, details: Details }
+
+// The client is sent this id, so it's random. One from `tx.new_id` would count other bookings.
+pub fn NewBooking.new(place: Place, start: Minute, details: Details) -> NewBooking {
+  NewBooking { id: codec.hex(Random.bytes(16)), place, start, details }
+}
+
+// Books this in the diary, which is then still to be saved, and queues the client's letter.
+pub fn NewBooking.enter(self, db: State, edit tx: Tx, edit diary: Diary) {
+  diary.book(@id, @start, tidied(@details), usual_hours: db.usual_hours(@place))
+  client_mail.queue(db, edit tx, @place, @id, diary.find(@id), :booked)
+}
 
 NewBooking is backend.Change {
   fn save(self, staff: Staff, edit db: State, edit tx: Tx) {
     check_can_plan(db, @place, tx.now)
     var diary = access.diary_at(db, staff, @place)
-    diary.book(@id, @start, tidied(@details), usual_hours: db.usual_hours(@place))
-    client_mail.queue(db, edit tx, @place, @id, diary.find(@id), :booked)
+    @enter(db, edit tx, edit diary)
     db.save_diary(@place, diary)
   }
 }

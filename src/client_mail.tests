@@ -111,7 +111,7 @@ test "a booking's letter asks for an offer, unless the therapist has been remove
 // ## The desk's edits
 
 // The subject of each mail that they've been sent, and its text down to the studio's name.
-fn whole_letters_to(name: Str, since: Checkpoint) -> List<Text> {
+pub fn whole_letters_to(name: Str, since: Checkpoint) -> List<Text> {
   wait(20s)
   since.outgoing_calls("MAIL {name}@example.com").map(sent => {
     "{sent.header("subject")}\n{sent.body.lines().join("\n").cut_text("\n\nYour studio").0}"

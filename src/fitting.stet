@@ -1,4 +1,4 @@
-// Fitting a caller in, with up to two moves that are only made once the time is sold.
+// The desk's search for ways to fit a caller in. way_booking.stet books one.
 import calls { CallError }
 import time
 import server/backend { Now, Staff }

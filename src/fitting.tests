@@ -1,5 +1,4 @@
 // The ticket's cases. Mia works 09:00–13:00 on Tuesdays only.
-import calls { ExportCall }
 import server/scenarios { TestClient, anonymous, wait }
 import ../share/clock { time_text }
 import ../share/hours { Weekday }
@@ -181,7 +180,7 @@ test "a search covers up to 14 days from today on, and no range may be backward"
 }
 
 // Waits until this long after Tuesday began.
-fn wait_until(of_day: Duration) { wait(tuesday.start_of_day() + of_day - Clock.now()) }
+pub fn wait_until(of_day: Duration) { wait(tuesday.start_of_day() + of_day - Clock.now()) }
 
 test "on the day itself, no way uses time that has passed, or moves anyone without notice" {
   play(() => {

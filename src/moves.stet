@@ -1,11 +1,13 @@
 // Accepting a suggested move.
 import calls { Seen }
 import server/backend { Staff, Tx }
-import ../share/clock { Span }
+import server/members { Members }
+import ../share/clock { Minute, Span }
 import ./access
 import ./bookings { Booking }
 import ./client_mail
-import ./state { State }
+import ./diary { Diary }
+import ./state { Place, State }
 import ./suggestions { Move, client_elsewhere }
 import ./trial { try_move }
 
@@ -44,22 +46,7 @@ export mutation accept(staff: Staff, edit db: State, edit tx: Tx, seen: Seen<Mov
   diary = access.diary_at(db, staff, place)
   appointment = diary.find(id)
   elapsed = db.settings.elapsed(place.date, tx.now)
-  if state.client_is_disabled(tx.members, appointment) {
-    fail calls.invalid("{appointment.details.client_name} wasn't moved. Their account is disabled.")
-  }
-
-  after = match try_move(
-    diary,
-    id,
-    start,
-    client_elsewhere(db, staff, place, appointment),
-    elapsed,
-  ) {
-    :helps(moved) => moved
-    :ruled_out(obstacle) =>
-      fail calls.invalid("{appointment.details.client_name} wasn't moved. {obstacle.text()}")
-  }
-
+  after = moved_or_refused(db, staff, tx.members, place, diary, id, start, elapsed)
   gain = after.largest_minutes(elapsed) - diary.largest_minutes(elapsed)
   seen.check_unchanged(
     Move { booking: Booking { id, place, appointment }, start, gain },
@@ -76,4 +63,27 @@ export mutation accept(staff: Staff, edit db: State, edit tx: Tx, seen: Seen<Mov
   prove db.client_is_free(place, landed, landed.span())
   db.save_diary(place, after)
   prove db.client_is_free(place, landed, landed.span())
+}
+
+// Returns the diary with this move made, or tells the desk why it can't be.
+pub fn moved_or_refused(
+  db: State,
+  staff: Staff,
+  accounts: Members,
+  place: Place,
+  diary: Diary,
+  id: Str,
+  start: Minute,
+  elapsed: Int,
+) -> Diary {
+  appointment = diary.find(id)
+  if state.client_is_disabled(accounts, appointment) {
+    fail calls.invalid("{appointment.details.client_name} wasn't moved. Their account is disabled.")
+  }
+
+  match try_move(diary, id, start, client_elsewhere(db, staff, place, appointment), elapsed) {
+    :helps(moved) => moved
+    :ruled_out(obstacle) =>
+      fail calls.invalid("{appointment.details.client_name} wasn't moved. {obstacle.text()}")
+  }
 }

@@ -16,6 +16,7 @@ import ./state { database }
 import ./therapists
 import ./treatments
 import ./visits
+import ./way_booking
 
 // To keep one user from filling the server, add `calls_per_tenant` (`stet doc OVERLOAD`).
 pub fn config() -> http.Config {
@@ -38,6 +39,7 @@ pub fn add(edit router: backend.Router) {
   therapists.add_routes(edit router)
   treatments.add_routes(edit router)
   visits.add_routes(edit router)
+  way_booking.add_routes(edit router)
   backend.add_sign_out(edit router, database)
   router.background(() => account_mail.send_codes(database))
   router.background(() => account_mail.send_links(database))

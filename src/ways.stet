@@ -98,7 +98,7 @@ fn can_land(
     and diary.clash(id, landing) is none
 }
 
-pub fn mover_of(id: Str, booked: Appointment) -> Mover {
+fn mover_of(id: Str, booked: Appointment) -> Mover {
   Mover {
     id,
     name: booked.details.client_name,
