@@ -3,9 +3,11 @@ import server/access_test { Customer }
 import server/scenarios { TestClient, anonymous, checkpoint }
 import server/two_worlds
 import ../share/hours { Hours, nine_to_five }
+import ../share/way { Way }
 import ./account { joined, mailed_code, signed_in }
 import ./bookings { Booking }
 import ./diary { at, details_for, span }
+import ./fitting { starting, wish_for }
 import ./main { play }
 import ./people { invited }
 import ./reset
@@ -14,6 +16,7 @@ import ./state { Profile }
 import ./suggestions { Move }
 import ./visits { Visit }
 import ./therapists
+import ./way_booking
 
 // This fails if a user can see or change what's another's, or use what's only for staff. It finds
 // each export by itself.
@@ -110,6 +113,10 @@ fn try_as_desk(bo: TestClient, mia: Salon) {
   expect bo.send(mia.booking_call("Bo", "10:00", 30)) fails e and e.kind is :forbidden
   expect bo.send(Server.bookings.correct(place, id, longer)) fails e and e.kind is :forbidden
   expect bo.send(accepting(move)) fails e and e.kind is :forbidden
+  expect bo.send(Server.fitting.search(wish_for(60))) fails e and e.kind is :forbidden
+  way = Way { span: span("10:00", "10:30"), moves: :no_move }
+  expect bo.send(Server.way_booking.book(place, way, details_for("Bo", 30))) fails e
+    and e.kind is :forbidden
   day_off = Edit.of(some(nine_to_five), none)
   expect bo.send(Server.bookings.set_hours(place, day_off)) fails e and e.kind is :forbidden
 }
@@ -150,6 +157,9 @@ fn set_up_users(name: Str) -> Customer {
   offer_times(user, ["09:00"], 5.00)
   user.send(Server.visits.withdraw(Seen.of(visit_of(user))))
   offer_times(user, ["16:30"], 5.00)
+
+  // Nor a range of starts that isn't backward.
+  _ = admin.send(Server.fitting.search(starting(wish_for(60), "09:00", "12:00")))
   Customer {
     people: [user],
     staff: [copy admin, copy clerk],  // They may see every user's data.

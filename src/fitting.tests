@@ -51,8 +51,8 @@ pub fn wish_for(minutes: Int) -> Wish {
   Wish { treatment: "Full body", minutes, price: 95.00, first_day: tuesday, last_day: tuesday }
 }
 
-fn Wish.starting(self, earliest: Str, latest: Str) -> Wish {
-  Wish { ..self, earliest: time.TimeOfDay.parse(earliest), latest: time.TimeOfDay.parse(latest) }
+pub fn starting(wish: Wish, earliest: Str, latest: Str) -> Wish {
+  Wish { ..wish, earliest: time.TimeOfDay.parse(earliest), latest: time.TimeOfDay.parse(latest) }
 }
 
 // As in "10:30 £3, Bo to 12:30".
@@ -94,8 +94,9 @@ test "each start has its cheapest way, within the times and the price that were 
       "10:00 {both}",
       "10:15 {both}",
     ]
-    expect listed(mia, wish_for(120).starting("09:45", "10:00")) == ["09:45 {both}", "10:00 {both}"]
-    expect listed(mia, wish_for(120).starting("09:46", "10:14")) == ["10:00 {both}"]
+    expect listed(mia, starting(wish_for(120), "09:45", "10:00"))
+      == ["09:45 {both}", "10:00 {both}"]
+    expect listed(mia, starting(wish_for(120), "09:46", "10:14")) == ["10:00 {both}"]
     expect listed(mia, Wish { ..wish_for(120), price: 3.00 }) == ["10:30 £3, Bo to 12:30"]
     expect groups(mia, Wish { ..wish_for(120), price: 2.99 }).is_empty()
     expect listed(mia, wish_for(180)) == ["09:30 {both}"]
@@ -119,7 +120,7 @@ test "a move that wouldn't lengthen the largest free stretch makes no way" {
   play(() => {
     mia = mia_alone()
     _ = flexible(mia, "Ann", "11:00", 60, "10:00", 1.00)
-    expect listed(mia, wish_for(120).starting("11:00", "")).is_empty()
+    expect listed(mia, starting(wish_for(120), "11:00", "")).is_empty()
     expect listed(mia, wish_for(120)) == ["09:00 £0"]
   })
 }
@@ -172,8 +173,8 @@ test "a search covers up to 14 days from today on, and no range may be backward"
     yesterday = time.Date { year: 2027, month: 2, day: 28 }
     expect refused_field(mia, Wish { ..wish, first_day: yesterday }) == "first_day"
     expect refused_field(mia, Wish { ..wish, last_day: monday }) == "last_day"
-    expect refused_field(mia, wish.starting("11:00", "10:00")) == "latest"
-    expect listed(mia, wish.starting("10:00", "10:00")) == ["10:00 £0"]
+    expect refused_field(mia, starting(wish, "11:00", "10:00")) == "latest"
+    expect listed(mia, starting(wish, "10:00", "10:00")) == ["10:00 £0"]
     last = time.Date { year: 9999, month: 12, day: 31 }
     expect groups(mia, Wish { ..wish, first_day: last, last_day: last }).is_empty()
   })

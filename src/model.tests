@@ -94,7 +94,13 @@ pub fn Day.verdict(self, index: Int, start: Int) -> Verdict {
 
 pub fn Day.make_move(edit self, index: Int, start: Int) {
   slot = copy @slots[index]
-  @slots[index] = Slot { ..slot, start, discount: slot.discount + slot.asked, offered: [], asked: 0 }
+  @slots[index] = Slot {
+    ..slot,
+    start,
+    discount: slot.discount + slot.asked,
+    offered: [],
+    asked: 0,
+  }
 }
 
 // ## Fitting a caller in
@@ -124,8 +130,9 @@ pub data Fit { start: Int, cost: Int, moves: Int, shifted: Int }
 pub fn Day.fits(self, therapist: Int, minutes: Int) -> List<Fit> {
   untouched: List<Plan> = [Plan { day: self }]
   singles = untouched[0].next(therapist)
-  plans = (untouched + singles + singles.flat_map(it => it.next(therapist)))
-    .sorted_by(it => (it.cost, it.moves, it.shifted))
+  plans = (untouched + singles + singles.flat_map(it => it.next(therapist))).sorted_by(
+    it => (it.cost, it.moves, it.shifted)
+  )
   List.filled_by(96, quarter => quarter * 15).filter_map(start => {
     if start < @now or not is_working(@hours[therapist], start, minutes) { return none }
     caller = Slot { name: "the caller", client: -1, therapist, start, minutes }

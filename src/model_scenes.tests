@@ -7,21 +7,25 @@ import ../share/appointment { Details }
 import ../share/clock { Span, time_text }
 import ../share/hours { Hours }
 import ../share/money { Money }
+import ../share/way { Way }
 import ./account { joined, signed_in }
 import ./board { Column }
 import ./bookings { Booking }
 import ./diary { details_for }
+import ./fitting { Group, Wish, wish_for }
 import ./main { play }
-import ./model { Day, Slot, Verdict, is_working }
+import ./model { Day, Fit, Slot, Verdict, is_working }
 import ./salon { Salon, accepting, monday, salon, tuesday }
 import ./suggestions { Move }
 import ./visits
+import ./ways { carry_out }
+import ./way_booking
 
 with scenarios
 
 const names: List<Text> = ["ann", "bo", "cy"]
 
-// `verdicts` and `moves` record what the day has tried.
+// `verdicts`, `moves` and `moves_for_callers` record what the day has tried.
 data Scene {
   diaries: List<Salon>,
   clients: List<TestClient>,
@@ -29,6 +33,7 @@ data Scene {
   rng: Rng,
   verdicts: List<Verdict> = [],
   moves: Int = 0,
+  moves_for_callers: Int = 0,
 }
 
 pub fn pounds(amount: Int) -> Money { Money.units(amount * 100) }
@@ -47,7 +52,7 @@ pub fn random_hours(edit rng: Rng) -> Hours {
   }
 }
 
-fn play_day(seed: Int, date: time.Date, steps: Int) -> Scene {
+fn play_day(seed: Int, date: time.Date, steps: Int, has_callers: Bool = false) -> Scene {
   var rng = random.new(seed)
   hours: List<Hours> = [random_hours(edit rng), random_hours(edit rng)]
   diaries: List<Salon> = [salon("Mia", date), salon("Zoe", date)]
@@ -64,16 +69,22 @@ fn play_day(seed: Int, date: time.Date, steps: Int) -> Scene {
   for step in 0..steps + 5 {
     scene.let_time_pass(date)
     if step == steps { scene.remove_therapist() }
-    match if step < 4 { 0 } else { scene.rng.below(13) } {
+    match if step < 4 {
+      0
+    } else {
+      scene.rng.below(if has_callers { 16 } else { 13 })
+    } {
       0..=2 => for attempt in 0..3 { scene.book("no. {step}.{attempt}") }
       3 => scene.cancel()
       4..=9 => for _ in 0..2 { scene.offer() }
       10 => scene.disable_for_a_while()
+      13..=15 => scene.fit_in("no. {step}")
       else => scene.accept()
     }
 
     scene.compare_board()
     scene.compare_clients()
+    _ = scene.compare_search(30 + step % 5 * 20)
   }
 
   scene
@@ -191,6 +202,61 @@ fn Scene.accept_one_of(edit self, index: Int) -> Bool {
   false
 }
 
+// The price is low enough to leave some ways out.
+const callers_price = 12
+
+// Returns what the server found, once the model has agreed with it.
+fn Scene.compare_search(self, minutes: Int) -> List<Group> {
+  date = @diaries[0].place.date
+  wish = Wish { ..wish_for(minutes), price: pounds(callers_price), first_day: date, last_day: date }
+  groups = @diaries[0].desk.send(Server.fitting.search(wish))
+  var expected = List<(Int, List<Fit>)>()
+  for therapist in 0..2 {
+    fits = @model.fits(therapist, minutes).filter(it => it.cost <= callers_price)
+    if fits.is_empty() or @model.removed == therapist { continue }
+    expected.push((therapist, fits.sorted_by(it => (it.cost, it.start))))
+  }
+
+  expected.sort_by(((therapist, fits)) => (fits[0].cost, therapist))
+  found =
+    groups.map(group => (@therapist_of(group), group.ways.map(way => @after_way(group, way).1)))
+  expect found == expected
+  groups
+}
+
+fn Scene.therapist_of(self, group: Group) -> Int {
+  @diaries.find_where(it => it.place == group.place) else panic("not a therapist")
+}
+
+fn Scene.after_way(self, group: Group, way: Way) -> (Day, Fit) {
+  var day = copy @model
+  fit = carry_out(edit day, @therapist_of(group), way)
+  (day, fit)
+}
+
+// Books a caller who is a little too long for one therapist's day, by a way with the most moves.
+fn Scene.fit_in(edit self, name: Str) {
+  (client, minutes) = (@rng.below(3), @model.largest(@rng.below(2)) + 5 + @rng.below(10))
+  groups = @compare_search(minutes)
+  (group, way) = groups
+      .flat_map(listed => listed.ways.map(it => (copy listed, copy it)))
+      .max_by(((_, it)) => it.moves.steps().size)
+    else return
+  details = Details { ..details_for(names[client], minutes), treatment: name }
+  @diaries[0].desk.send(Server.way_booking.book(group.place, way, details))
+  (after, fit) = @after_way(group, way)
+  @model = after
+  @model.slots.push(Slot {
+    name,
+    client,
+    therapist: @therapist_of(group),
+    start: fit.start,
+    minutes,
+  })
+
+  @moves_for_callers += fit.moves
+}
+
 fn Scene.compare_board(edit self) {
   var flexible = 0
   for therapist in 0..2 {
@@ -256,10 +322,14 @@ fn Scene.compare_clients(self) {
   }
 }
 
-test "the server agrees with the model, today and tomorrow" (seed: u32, is_today: Bool) {
+test "the server agrees with the model, today and tomorrow" (
+  seed: u32,
+  is_today: Bool,
+  has_callers: Bool,
+) {
   set_time_limit(3m)
   play(() => {
-    _ = play_day(seed, if is_today { monday } else { tuesday }, 30)
+    _ = play_day(seed, if is_today { monday } else { tuesday }, 30, has_callers: has_callers)
   })
 }
 
@@ -272,5 +342,12 @@ test "a long day on the model has moves, and every reason to refuse one" {
     for refusal in [Verdict.too_late, :no_room, :client_is_busy, :no_gain] {
       expect scene.verdicts.has(refusal)
     }
+  })
+}
+
+test "a long day on the model moves clients to fit callers in" {
+  set_time_limit(3m)
+  play(() => {
+    expect play_day(1, tuesday, 60, has_callers: true).moves_for_callers >= 2
   })
 }

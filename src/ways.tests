@@ -55,10 +55,11 @@ fn searched(day: Day, minutes: Int) -> List<Way> {
 }
 
 // Makes the way's moves on the model, which has to suggest each, and then have room for the caller.
-pub fn carry_out(edit day: Day, therapist: Int, way: Way, name_of: fn(Mover) -> Text) -> Fit {
+pub fn carry_out(edit day: Day, therapist: Int, way: Way) -> Fit {
   var fit = Fit { start: way.span.start, cost: 0, moves: 0, shifted: 0 }
   for Step { mover, to } in way.moves.steps() {
-    index = day.slots.find_where(it => it.name == name_of(mover)) else panic("not booked")
+    index = day.slots.find_where(it => it.therapist == therapist and it.start == mover.span.start)
+      else panic("not booked")
     slot = copy day.slots[index]
     expect slot.offered.has(to) and day.verdict(index, to) is :gains(_)
     expect (mover.span.start, mover.span.minutes(), mover.discount)
@@ -88,7 +89,7 @@ fn compared(day: Day, minutes: Int) -> List<Way> {
   found = searched(day, minutes)
   fits = found.map(way => {
     var tried = copy day
-    carry_out(edit tried, 0, way, mover => mover.id)
+    carry_out(edit tried, 0, way)
   })
 
   expect fits == day.fits(0, minutes)
