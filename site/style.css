@@ -55,6 +55,7 @@ fieldset[name=code] { display: contents }
 /* The board is wider than the other screens, so the bar on top always fills the window. */
 .shell > header { padding-inline: clamp(1rem, 2.8vw, 2.5rem) }
 main.flow:has(.board) { max-width: 100rem }
+.board-header .fit-in { margin-inline-start: auto }
 .board { display: grid; grid-template-columns: minmax(0, 1fr); align-items: start; gap: 1.5rem }
 .moves h3 { margin-bottom: 0 }
 .moves > hgroup p { font-size: 0.85rem }

@@ -7,6 +7,7 @@ import ../../src/account
 import ./layout { Layout, Shell }
 import ./account_screen
 import ./board_screen
+import ./fit_screen
 import ./people_screen
 import ./reset_screens
 import ./studio_screen

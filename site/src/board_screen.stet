@@ -1,4 +1,5 @@
 // The desk's screen for one day.
+import icons { Icon }
 import time
 import ../../share/dates { date_text, relative_text }
 import ../../share/money { Money }
@@ -18,6 +19,11 @@ view BoardScreen(day: time.Date? = none) at "/board" in Shell {
       <h1>{date_text(@shown.date)}</h1>
       <p>{summary(@shown)}</p>
     </hgroup>
+    if not @shown.columns.is_empty() {
+      <a class="button fit-in" href="/board/fit-in/{@shown.date}">
+        <Icon name={icons.phone}/>"Fit someone in"
+      </a>
+    }
     <WeekStrip date={@shown.date} today={@shown.today} days={@days}/>
   </header>
   if @shown.columns.is_empty() {

@@ -4,3 +4,4 @@
 .booked { background: color-mix(in srgb, var(--booked-edge) 55%, var(--booked)) }
 .moving { background: var(--flexible-edge) }
 .free { background: var(--free-edge) }
+.caller { background: var(--primary) }

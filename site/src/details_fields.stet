@@ -4,42 +4,39 @@ import text_search
 import widgets/combobox { Combobox }
 import ../../share/appointment { Details }
 import ../../share/clock { length_text }
-import ../../share/money { Currency }
+import ../../share/entries { Address, Length, Name }
+import ../../share/money { Amount, Currency }
 import ../../src/clients { KnownClient }
 import ../../src/treatments { Treatment }
 import ./layout { Field }
 
 pub view DetailsFields(edit details: Draft<Details>, currency: Currency) {
-  <ClientFields details={edit @details}/>
-  <TreatmentField details={edit @details} currency={currency}/>
-  <div class="field-row">
-    <Field label="Minutes" inputmode="numeric" value={edit @details.minutes} required/>
-    <Field
-      label="Price ({currency.symbol})"
-      inputmode="decimal"
-      value={edit @details.price}
-      required
-    />
-  </div>
+  <ClientFields name={edit @details.client_name} email={edit @details.client_email}/>
+  <TreatmentFields
+    name={edit @details.treatment}
+    minutes={edit @details.minutes}
+    price={edit @details.price}
+    currency={currency}
+  />
 }
 
-view ClientFields(edit details: Draft<Details>) {
-  live known = Server.clients.matching(@details.client_name.text())
+pub view ClientFields(edit name: Draft<Name>, edit email: Draft<Address?>) {
+  live known = Server.clients.matching(@name.text())
 
   fn fill_in(client: KnownClient) {
-    editing.enter(edit @details.client_name, client.name)
-    editing.enter(edit @details.client_email, client.email)
+    editing.enter(edit @name, client.name)
+    editing.enter(edit @email, client.email)
   }
 
   <div>
     <label>
       "Client"
       <Combobox
-        text={@details.client_name.text()}
+        text={@name.text()}
         options={@known else []}
         no_options=""
-        form-part={edit @details.client_name}
-        on.input={editing.enter(edit @details.client_name, value)}
+        form-part={edit @name}
+        on.input={editing.enter(edit @name, value)}
         on.pick={fill_in(value)}
         autofocus
       >
@@ -52,21 +49,26 @@ view ClientFields(edit details: Draft<Details>) {
   <div>
     <label>
       "Client's email"
-      <input type="email" value={edit @details.client_email} autocomplete="off"/>
+      <input type="email" value={edit @email} autocomplete="off"/>
     </label>
     <small class="muted">"Optional. They sign in with it to see this and offer to move."</small>
   </div>
 }
 
-view TreatmentField(edit details: Draft<Details>, currency: Currency) {
+pub view TreatmentFields(
+  edit name: Draft<Name>,
+  edit minutes: Draft<Length>,
+  edit price: Draft<Amount>,
+  currency: Currency,
+) {
   live on_sale = Server.treatments.list()
-  live typed = @details.treatment.text()
+  live typed = @name.text()
   live options = (@on_sale else []).filter(it => text_search.contains(it.terms.name, @typed))
 
   fn fill_in(treatment: Treatment) {
-    @details.treatment.set(treatment.terms.name)
-    @details.minutes.set(treatment.terms.minutes)
-    @details.price.set(treatment.terms.price)
+    @name.set(treatment.terms.name)
+    @minutes.set(treatment.terms.minutes)
+    @price.set(treatment.terms.price)
   }
 
   <div>
@@ -76,8 +78,8 @@ view TreatmentField(edit details: Draft<Details>, currency: Currency) {
         text={@typed}
         options={@options}
         no_options=""
-        form-part={edit @details.treatment}
-        on.input={editing.enter(edit @details.treatment, value)}
+        form-part={edit @name}
+        on.input={editing.enter(edit @name, value)}
         on.pick={fill_in(value)}
       >
         view row(treatment) {
@@ -88,5 +90,9 @@ view TreatmentField(edit details: Draft<Details>, currency: Currency) {
         }
       </Combobox>
     </label>
+  </div>
+  <div class="field-row">
+    <Field label="Minutes" inputmode="numeric" value={edit @minutes} required/>
+    <Field label="Price ({currency.symbol})" inputmode="decimal" value={edit @price} required/>
   </div>
 }

@@ -1,0 +1,120 @@
+// "Fit someone in", as the desk uses it.
+import test_tabs { BrowserTab, css }
+import server/scenarios
+import ./fitting { usual_day, works_only }
+import ./main { play }
+import ./salon { Salon }
+import ./treatments { Terms }
+
+with scenarios
+
+// Searches from Tuesday's board, for £95.
+fn searching(mia: Salon, minutes: Int) -> BrowserTab {
+  tab = mia.desk.open_tab("/board?day=2027-03-02")
+  tab.click("Fit someone in")
+  tab.type("Treatment", "Full body")
+  tab.type("Minutes", "{minutes}")
+  tab.type("Price (£)", "95")
+  tab.click("Find times")
+  tab
+}
+
+// Who moves, and what that costs, for each way that's showing.
+fn ways_on(tab: BrowserTab) -> List<Text> { tab.texts(css(".way .steps li, .way .cost")) }
+
+// Whether the "Now" or "After" bar has a part of this kind here, in percent of the shift.
+fn is_drawn(tab: BrowserTab, bar: Int, kind: Str, left: Str, width: Str) -> Bool {
+  placed = "[style*='left: {left}%'][style*='width: {width}%']"
+  tab.count(css(".way dd:nth-of-type({bar}) .{kind}{placed}")) == 1
+}
+
+const bos_move = "Bo moves from 11:30 to 12:30, for £3 off."
+const anns_move = "Ann moves from 10:00 to 09:00, for £5 off."
+const mias_starts = "Start with Mia on Tuesday 2 March"
+
+test "a search starts on the board's day, at any time, with any therapist" with test_tabs {
+  play(() => {
+    (mia, _, _) = usual_day()
+    mia.desk.send(Server.treatments.add(Terms { name: "Full body", minutes: 120, price: 95.00 }))
+    tab = searching(mia, 120)
+    tab.type("Last day", "2027-03-09")
+    tab.click("Back to the board")
+    tab.click("Fit someone in")
+    fields = ["Minutes", "First day", "Last day", "Earliest start", "Latest start", "Therapist"]
+    expect fields.map(it => tab.value(it)) == ["", "2027-03-02", "2027-03-02", "", "", ""]
+
+    tab.type("Treatment", "Full")
+    tab.click(css("[role=option]"))
+    expect (tab.value("Minutes"), tab.value("Price (£)")) == ("120", "95.00")
+  })
+}
+
+test "a group shows its first start, and the desk can pick another" with test_tabs {
+  play(() => {
+    tab = searching(usual_day().0, 120)
+    expect tab.is_focused(css("h2", text: "5 starts"))
+    expect tab.texts(css(".way option"))
+      == ["10:30 (£3)", "09:30 (£5)", "09:45 (£8)", "10:00 (£8)", "10:15 (£8)"]
+    expect ways_on(tab) == [bos_move, "Costs £3, which leaves £92 of £95."]
+    expect is_drawn(tab, 1, "booked", "25", "12.5") and is_drawn(tab, 1, "moving", "62.5", "12.5")
+    expect is_drawn(tab, 2, "booked", "25", "12.5") and is_drawn(tab, 2, "moving", "87.5", "12.5")
+    expect is_drawn(tab, 2, "caller", "37.5", "50") and tab.count(css(".day-bar > div")) == 5
+
+    tab.type(mias_starts, "10:00 (£8)")
+    expect ways_on(tab) == [anns_move, bos_move, "Costs £8, which leaves £87 of £95."]
+    expect is_drawn(tab, 2, "moving", "0", "12.5") and is_drawn(tab, 2, "caller", "25", "50")
+    expect tab.attribute(css(".way dd:last-of-type .day-bar"), "aria-label")
+      == "The caller has 10:00–12:00. Also booked 09:00–09:30, 12:30–13:00"
+  })
+}
+
+test "the list follows the days, times and therapist that are asked for" with test_tabs {
+  play(() => {
+    ((mia, _, _), _) = (usual_day(), works_only("Zoe", :wednesday, "11:00"))
+    tab = searching(mia, 120)
+    tab.type("Last day", "2027-03-03")
+    expect ways_on(tab).is_empty()
+    tab.click("Find times")
+    expect tab.texts(css(".way header div > *, .way b.start"))
+      == ["Wednesday 3 March", "with Zoe", "09:00", "Tuesday 2 March", "with Mia"]
+    expect ways_on(tab)[..2] == ["Nobody moves.", "Costs £0, which leaves £95 of £95."]
+
+    tab.type("Therapist", "Mia")
+    tab.type("Earliest start", "09:45")
+    tab.type("Latest start", "10:00")
+    tab.click("Find times")
+    expect tab.texts(css(".way option")) == ["09:45 (£8)", "10:00 (£8)"]
+
+    tab.type("Price (£)", "2.99")
+    tab.click("Find times")
+    expect tab.is_visible("There's no way to fit them in") and ways_on(tab).is_empty()
+  })
+}
+
+test "a search that's refused has the reason beside its field" with test_tabs {
+  play(() => {
+    tab = searching(usual_day().0, 120)
+    tab.type("First day", "2027-02-28")
+    tab.type("Last day", "2027-03-14")
+    tab.type("Earliest start", "11:00")
+    tab.type("Latest start", "10:00")
+    tab.click("Find times")
+    expect tab.texts(css("label:has(+ .field-error), label + .field-error")) == [
+      "First day",
+      "That day has already passed.",
+      "Last day",
+      "Search 14 days at most.",
+      "Latest start",
+      "This can't be before the earliest start.",
+    ]
+
+    expect ways_on(tab).is_empty()
+  })
+}
+
+test "a client can't open the search" with test_tabs {
+  play(() => {
+    tab = usual_day().1.open_tab("/board/fit-in/2027-03-02")
+    expect tab.is_visible("Back to the start") and not tab.is_visible("Find times")
+  })
+}
