@@ -1,16 +1,18 @@
 // "Fit someone in", as the desk uses it.
 import test_tabs { BrowserTab, css }
-import server/scenarios
-import ./fitting { usual_day, works_only }
+import server/scenarios { wait }
+import ../share/appointment { Details }
+import ./diary { details_for }
+import ./fitting { usual_day, wait_until, works_only }
 import ./main { play }
-import ./salon { Salon }
+import ./salon { Salon, offer_times }
 import ./treatments { Terms }
 
 with scenarios
 
-// Searches from Tuesday's board, for £95.
-fn searching(mia: Salon, minutes: Int) -> BrowserTab {
-  tab = mia.desk.open_tab("/board?day=2027-03-02")
+// Searches from the board, for £95.
+fn searching(mia: Salon, minutes: Int, board_day: Str = "2027-03-02") -> BrowserTab {
+  tab = mia.desk.open_tab("/board?day={board_day}")
   tab.click("Fit someone in")
   tab.type("Treatment", "Full body")
   tab.type("Minutes", "{minutes}")
@@ -116,5 +118,105 @@ test "a client can't open the search" with test_tabs {
   play(() => {
     tab = usual_day().1.open_tab("/board/fit-in/2027-03-02")
     expect tab.is_visible("Back to the start") and not tab.is_visible("Find times")
+  })
+}
+
+// ## Booking
+
+const unmoved: List<Text> = ["Ann 10:00–10:30", "Bo 11:30–12:00"]
+const sold: List<Text> = ["Ann 09:00–09:30", "Cy 09:30–12:30", "Bo 12:30–13:00"]
+
+fn choose_for_cy(tab: BrowserTab, start: Str) {
+  tab.click("Choose {start} with Mia on Tuesday 2 March")
+  tab.type("Client", "Cy")
+  tab.type("Client's email", "Cy@example.com")
+}
+
+test "the desk picks a way and confirms once, and the board then shows that day" with test_tabs {
+  play(() => {
+    (mia, _, _) = usual_day()
+    tab = searching(mia, 120, board_day: "2027-03-01")
+    tab.type("Last day", "2027-03-02")
+    tab.click("Find times")
+    tab.type(mias_starts, "10:15 (£8)")
+    choose_for_cy(tab, "10:15")
+    expect tab.texts(css("dialog :is(hgroup > *, .steps li, .cost)")) == [
+      "10:15–12:15 with Mia",
+      "Full body on Tuesday 2 March",
+      anns_move,
+      bos_move,
+      "Costs £8, which leaves £87 of £95.",
+    ]
+
+    tab.double_click("Move and book")
+    expect tab.texts(css(".board-header hgroup > *"))
+      == ["Tuesday 2 March", "Tomorrow · 3 appointments · 2 moved, for £8 off"]
+    expect tab.texts(css(".block b")) == ["09:00 Ann", "10:15 Cy", "12:30 Bo"]
+    expect mia.booking_of("Cy").appointment.details
+      == Details { ..details_for("Cy", 120), treatment: "Full body", price: 95.00 }
+  })
+}
+
+test "a way needs a name, but no address" with test_tabs {
+  play(() => {
+    (mia, _, _) = usual_day()
+    tab = searching(mia, 180)
+    tab.click("Choose 09:30 with Mia on Tuesday 2 March")
+    tab.type("Client", each("", " "))
+    tab.click("Move and book")
+    expect tab.count(css("dialog .field-error")) == 1 and mia.lines() == unmoved
+    tab.type("Client", "Cy")
+    tab.click("Move and book")
+    expect mia.lines() == sold and mia.booking_of("Cy").appointment.details.client_email is none
+  })
+}
+
+test "a refusal says why and brings a fresh list, and what was typed is kept" with test_tabs {
+  play(() => {
+    (mia, _, bo) = usual_day()
+    tab = searching(mia, 180)
+    choose_for_cy(tab, "09:30")
+    offer_times(bo, ["12:30"], 4.00)
+    wait(10s)
+    tab.click("Move and book")
+    expect tab.is_focused(
+      css(".alert", text: "Nobody was moved or booked. Bo now asks for £4 off.")
+    )
+    expect ways_on(tab)[2] == "Costs £9, which leaves £86 of £95." and mia.lines() == unmoved
+    expect (tab.value("Treatment"), tab.value("Minutes")) == ("Full body", "180")
+
+    for button in ["Cancel", "Move and book"] {
+      tab.click("Choose 09:30 with Mia on Tuesday 2 March")
+      expect (tab.value("Client"), tab.value("Client's email")) == ("Cy", "Cy@example.com")
+      tab.click(button)
+    }
+
+    expect mia.lines() == sold and mia.booking_of("Bo").appointment.discount == 4.00
+  })
+}
+
+test "a way that has become too late is refused, and no longer listed" with test_tabs {
+  play(() => {
+    (mia, _, _) = usual_day()
+    wait_until(10h + 25m)
+    tab = searching(mia, 120)
+    choose_for_cy(tab, "10:30")
+    wait_until(10h + 30m)
+    tab.click("Move and book")
+    expect tab.texts(css(".alert"))
+      == ["Nobody was moved or booked. Bo wasn't moved. That's less than an hour's notice."]
+    expect tab.is_visible("There's no way to fit them in") and mia.lines() == unmoved
+  })
+}
+
+test "a way whose reply is lost is booked once, and isn't reported as refused" with test_tabs {
+  play(() => {
+    (mia, _, _) = usual_day()
+    tab = searching(mia, 180)
+    choose_for_cy(tab, "09:30")
+    tab.set_network(:lost_reply(1))
+    tab.click("Move and book")
+    wait(30s)
+    expect tab.texts(css("h1")) == ["Tuesday 2 March"] and mia.lines() == sold
   })
 }

@@ -8,6 +8,7 @@ import ../../src/therapists { ListedTherapist }
 import ./details_fields { TreatmentFields }
 import ./layout { Field, Shell }
 import ./way_card { WayCard }
+import ./way_dialog { Choice, Typed, WayDialog }
 
 // The list doesn't follow changes, so that it holds still while it's read out to the caller.
 data Found { wish: Wish, groups: List<Group> }
@@ -21,9 +22,23 @@ view FitScreen(day: time.Date) at "/board/fit-in/{day}" in Shell {
   })
 
   var found: Found? = none
+  var chosen: Choice? = none
+  var caller = Typed {}
+  var refusal: Text? = none
 
   fn search(wish: Wish) {
     @found = none
+    @refusal = none
+    @found = Found { wish, groups: await Server.fitting.search(wish) }
+  }
+
+  // The reason stays even if the search now fails, as it does once its first day has passed.
+  action look_again(wish: Wish, reason: Text) {
+    restart if running
+
+    @chosen = none
+    @found = none
+    @refusal = reason
     @found = Found { wish, groups: await Server.fitting.search(wish) }
   }
 
@@ -47,10 +62,31 @@ view FitScreen(day: time.Date) at "/board/fit-in/{day}" in Shell {
       <WishFields wish={edit @draft} team={@team} currency={@studio.currency}/>
       <footer><button class="primary">"Find times"</button></footer>
     </form>
-    if @found is some(found) and @draft.value() == found.wish {
-      <Ways found={found} currency={@studio.currency}/>
-    }
+    <div class="stack">
+      if @refusal is some(reason) {
+        <p class="alert warning" role="alert" tabindex="-1" autofocus>
+          "Nobody was moved or booked. {reason}"
+        </p>
+      }
+      if @found is some(found) and @draft.value() == found.wish {
+        <Ways
+          found={found}
+          currency={@studio.currency}
+          takes_focus={@refusal is none}
+          on.choose={@chosen = value}
+        />
+      }
+    </div>
   </div>
+  if @chosen is some(choice) {
+    <WayDialog
+      choice={choice}
+      currency={@studio.currency}
+      typed={edit @caller}
+      on.close={@chosen = none}
+      on.refuse={look_again(choice.wish, value)}
+    />
+  }
 }
 
 view WishFields(edit wish: Draft<Wish>, team: [ListedTherapist], currency: Currency) {
@@ -84,12 +120,12 @@ view WishFields(edit wish: Draft<Wish>, team: [ListedTherapist], currency: Curre
   </div>
 }
 
-// This takes the focus, which on a phone brings it up from below the form.
-view Ways(found: Found, currency: Currency) {
+// On a phone, taking the focus brings this up from below the form.
+view Ways(found: Found, currency: Currency, takes_focus: Bool, on.choose: Choice) {
   live starts = found.groups.sum(group => group.ways.size)
 
   <div class="stack" role="region" aria-label="Ways">
-    <h2 tabindex="-1" autofocus>
+    <h2 tabindex="-1" autofocus={takes_focus}>
       if @starts == 0 {
         "There's no way to fit them in"
       } else {
@@ -103,7 +139,12 @@ view Ways(found: Found, currency: Currency) {
     }
     <div class="way-cards">
       for group in found.groups key group.place {
-        <WayCard group={group} price={found.wish.price} currency={currency}/>
+        <WayCard
+          group={group}
+          price={found.wish.price}
+          currency={currency}
+          on.choose={on.choose(Choice { wish: found.wish, group, way: value })}
+        />
       }
     </div>
   </div>

@@ -6,7 +6,7 @@ import ../../share/way { Step, Way }
 import ../../src/fitting { Group }
 import ./day_bar { WayBar }
 
-pub view WayCard(group: Group, price: Amount, currency: Currency) {
+pub view WayCard(group: Group, price: Amount, currency: Currency, on.choose: Way) {
   var picked: Minute? = none
   live name = "{group.therapist} on {date_text(group.place.date)}"
 
@@ -36,6 +36,14 @@ pub view WayCard(group: Group, price: Amount, currency: Currency) {
       }
     </header>
     <WayDetails group={group} way={way} price={price} currency={currency}/>
+    <footer>
+      <button
+        aria-label="Choose {time_text(way.span.start)} with {@name}"
+        on.click={on.choose(way)}
+      >
+        "Choose {time_text(way.span.start)}"
+      </button>
+    </footer>
   </div>
 }
 

@@ -1,0 +1,92 @@
+// Takes the caller's name, and books the way that the desk has picked.
+import editing { Draft }
+import router
+import widgets/dialog
+import widgets/toasts
+import ../../share/appointment { Details }
+import ../../share/clock { time_text }
+import ../../share/dates { date_text }
+import ../../share/entries { Address, Name }
+import ../../share/money { Currency }
+import ../../share/way { Way }
+import ../../src/fitting { Group, Wish }
+import ../../src/way_booking
+import ./details_fields { ClientFields }
+import ./layout { SaveOrCancel }
+import ./way_card { WayDetails }
+
+// A way, just as it was shown when the desk picked it.
+pub data Choice { wish: Wish, group: Group, way: Way }
+
+// What the desk has typed of the caller, which is kept from one way to the next.
+pub data Typed { name: Text = "", email: Text = "" }
+
+data Caller { client_name: Name, client_email: Address? = none }
+
+pub view WayDialog(
+  choice: Choice,
+  currency: Currency,
+  edit typed: Typed,
+  on.close,
+  on.refuse: Text,
+) {
+  var draft = Draft<Caller>.blank().preset((edit new) => {
+    editing.enter(edit new.client_name, @typed.name)
+    editing.enter(edit new.client_email, @typed.email)
+  })
+
+  fn keep_typing() {
+    @typed = Typed { name: @draft.client_name.text(), email: @draft.client_email.text() }
+  }
+
+  fn close() {
+    keep_typing()
+    on.close()
+  }
+
+  fn book(caller: Caller) {
+    Choice { wish, group, way } = choice
+    Caller { client_name, client_email } = caller
+    Wish { treatment, minutes, price, .. } = wish
+    details = Details { client_name, client_email, treatment, minutes, price }
+    await Server.way_booking.book(group.place, way, details) catch e {
+      // After any other failure, the way may still be good, or may even have been booked.
+      if e.kind is not (:invalid | :not_found) { fail e }
+      keep_typing()
+      await on.refuse(e.message)
+      return
+    }
+
+    toasts.show("{client_name} is booked for {time_text(way.span.start)}.", kind: :success)
+    router.push("/board?day={group.place.date}")
+  }
+
+  <dialog.Dialog aria-label="Book the caller" on.close={close()}>
+    <form
+      edits={edit @draft}
+      key={choice.group.place}
+      data-never-store=""
+      on.submit={await book(form)}
+    >
+      <hgroup>
+        <h2>"{choice.way.span.text()} with {choice.group.therapist}"</h2>
+        <p>"{choice.wish.treatment} on {date_text(choice.group.place.date)}"</p>
+      </hgroup>
+      <WayDetails
+        group={choice.group}
+        way={choice.way}
+        price={choice.wish.price}
+        currency={currency}
+      />
+      <ClientFields name={edit @draft.client_name} email={edit @draft.client_email}/>
+      if choice.way.moves is :no_move {
+        <SaveOrCancel save="Book" on.cancel={close()}/>
+      } else {
+        <p class="muted">
+          "We'll email whoever moves. Cancelling the caller later undoes no move."
+        </p>
+        <SaveOrCancel save="Move and book" on.cancel={close()}/>
+      }
+    </form>
+  </dialog.Dialog>
+}
