@@ -44,6 +44,7 @@ test "a search starts on the board's day, at any time, with any therapist" with 
     tab.click("Fit someone in")
     fields = ["Minutes", "First day", "Last day", "Earliest start", "Latest start", "Therapist"]
     expect fields.map(it => tab.value(it)) == ["", "2027-03-02", "2027-03-02", "", "", ""]
+    expect not tab.screen().contains("You had typed")
 
     tab.type("Treatment", "Full")
     tab.click(css("[role=option]"))
@@ -136,7 +137,7 @@ test "the desk picks a way and confirms once, and the board then shows that day"
   play(() => {
     (mia, _, _) = usual_day()
     tab = searching(mia, 120, board_day: "2027-03-01")
-    tab.type("Last day", "2027-03-02")
+    tab.type("Last day", "2027-03-03")
     tab.click("Find times")
     tab.type(mias_starts, "10:15 (£8)")
     choose_for_cy(tab, "10:15")
@@ -149,8 +150,10 @@ test "the desk picks a way and confirms once, and the board then shows that day"
     ]
 
     tab.double_click("Move and book")
+    wait(2s)
     expect tab.texts(css(".board-header hgroup > *"))
       == ["Tuesday 2 March", "Tomorrow · 3 appointments · 2 moved, for £8 off"]
+    expect not tab.screen().contains("You had typed")
     expect tab.texts(css(".block b")) == ["09:00 Ann", "10:15 Cy", "12:30 Bo"]
     expect mia.booking_of("Cy").appointment.details
       == Details { ..details_for("Cy", 120), treatment: "Full body", price: 95.00 }
@@ -179,9 +182,11 @@ test "a refusal says why and brings a fresh list, and what was typed is kept" wi
     offer_times(bo, ["12:30"], 4.00)
     wait(10s)
     tab.click("Move and book")
-    expect tab.is_focused(
-      css(".alert", text: "Nobody was moved or booked. Bo now asks for £4 off.")
-    )
+    expect tab.texts(css("dialog .alert"))
+      == ["Nobody was moved or booked. Bo now asks for £4 off."]
+    expect not tab.is_visible("Move and book")
+    tab.click("See the fresh list")
+    expect not tab.screen().contains("You had typed")
     expect ways_on(tab)[2] == "Costs £9, which leaves £86 of £95." and mia.lines() == unmoved
     expect (tab.value("Treatment"), tab.value("Minutes")) == ("Full body", "180")
 
@@ -205,6 +210,7 @@ test "a way that has become too late is refused, and no longer listed" with test
     tab.click("Move and book")
     expect tab.texts(css(".alert"))
       == ["Nobody was moved or booked. Bo wasn't moved. That's less than an hour's notice."]
+    tab.click("See the fresh list")
     expect tab.is_visible("There's no way to fit them in") and mia.lines() == unmoved
   })
 }

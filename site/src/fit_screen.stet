@@ -1,5 +1,6 @@
 // The desk's screen for fitting a caller in.
 import editing { Draft }
+import router
 import time
 import ../../share/money { Currency }
 import ../../src/fitting { Group, Wish }
@@ -24,22 +25,22 @@ view FitScreen(day: time.Date) at "/board/fit-in/{day}" in Shell {
   var found: Found? = none
   var chosen: Choice? = none
   var caller = Typed {}
-  var refusal: Text? = none
 
   fn search(wish: Wish) {
     @found = none
-    @refusal = none
     @found = Found { wish, groups: await Server.fitting.search(wish) }
   }
 
-  // The reason stays even if the search now fails, as it does once its first day has passed.
-  action look_again(wish: Wish, reason: Text) {
+  action search_again(wish: Wish) {
     restart if running
 
-    @chosen = none
-    @found = none
-    @refusal = reason
-    @found = Found { wish, groups: await Server.fitting.search(wish) }
+    await search(wish)
+  }
+
+  // The search is cleared first, or the page would warn that it hadn't been saved.
+  fn show_board(date: time.Date) {
+    @draft = Draft<Wish>.blank()
+    router.push("/board?day={date}")
   }
 
   <title>"Fit someone in"</title>
@@ -48,7 +49,7 @@ view FitScreen(day: time.Date) at "/board/fit-in/{day}" in Shell {
       <h1>"Fit someone in"</h1>
       <p>"Nobody is moved until you book the caller."</p>
     </hgroup>
-    <a class="button" href="/board?day={day}">"Back to the board"</a>
+    <button on.click={router.push("/board?day={day}")}>"Back to the board"</button>
   </header>
   <div class="fitting">
     // Each call starts afresh, so nothing is kept from the last.
@@ -62,29 +63,20 @@ view FitScreen(day: time.Date) at "/board/fit-in/{day}" in Shell {
       <WishFields wish={edit @draft} team={@team} currency={@studio.currency}/>
       <footer><button class="primary">"Find times"</button></footer>
     </form>
-    <div class="stack">
-      if @refusal is some(reason) {
-        <p class="alert warning" role="alert" tabindex="-1" autofocus>
-          "Nobody was moved or booked. {reason}"
-        </p>
-      }
-      if @found is some(found) and @draft.value() == found.wish {
-        <Ways
-          found={found}
-          currency={@studio.currency}
-          takes_focus={@refusal is none}
-          on.choose={@chosen = value}
-        />
-      }
-    </div>
+    if @found is some(found) and @draft.value() == found.wish {
+      <Ways found={found} currency={@studio.currency} on.choose={@chosen = value}/>
+    }
   </div>
   if @chosen is some(choice) {
     <WayDialog
       choice={choice}
       currency={@studio.currency}
       typed={edit @caller}
-      on.close={@chosen = none}
-      on.refuse={look_again(choice.wish, value)}
+      on.book={show_board(choice.group.place.date)}
+      on.close={
+        @chosen = none
+        if value { search_again(choice.wish) }
+      }
     />
   }
 }
@@ -121,11 +113,11 @@ view WishFields(edit wish: Draft<Wish>, team: [ListedTherapist], currency: Curre
 }
 
 // On a phone, taking the focus brings this up from below the form.
-view Ways(found: Found, currency: Currency, takes_focus: Bool, on.choose: Choice) {
+view Ways(found: Found, currency: Currency, on.choose: Choice) {
   live starts = found.groups.sum(group => group.ways.size)
 
   <div class="stack" role="region" aria-label="Ways">
-    <h2 tabindex="-1" autofocus={takes_focus}>
+    <h2 tabindex="-1" autofocus>
       if @starts == 0 {
         "There's no way to fit them in"
       } else {

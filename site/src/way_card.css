@@ -1,5 +1,5 @@
 .way { display: grid; gap: 0.7rem; padding: 1rem; font-variant-numeric: tabular-nums }
-header { display: flex; align-items: start; justify-content: space-between; gap: 0.75rem; margin: 0 }
+header { display: flex; flex-wrap: nowrap; align-items: start; justify-content: space-between; gap: 0.75rem; margin: 0 }
 header > div { min-width: 0; overflow-wrap: anywhere }
 h3 { margin: 0; font-size: 1.1rem }
 header p { margin: 0; font-size: 0.85rem }

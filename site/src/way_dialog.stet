@@ -1,6 +1,5 @@
 // Takes the caller's name, and books the way that the desk has picked.
 import editing { Draft }
-import router
 import widgets/dialog
 import widgets/toasts
 import ../../share/appointment { Details }
@@ -23,25 +22,18 @@ pub data Typed { name: Text = "", email: Text = "" }
 
 data Caller { client_name: Name, client_email: Address? = none }
 
-pub view WayDialog(
-  choice: Choice,
-  currency: Currency,
-  edit typed: Typed,
-  on.close,
-  on.refuse: Text,
-) {
+// `on.close` is told whether the way was refused.
+pub view WayDialog(choice: Choice, currency: Currency, edit typed: Typed, on.close: Bool, on.book) {
   var draft = Draft<Caller>.blank().preset((edit new) => {
     editing.enter(edit new.client_name, @typed.name)
     editing.enter(edit new.client_email, @typed.email)
   })
 
-  fn keep_typing() {
-    @typed = Typed { name: @draft.client_name.text(), email: @draft.client_email.text() }
-  }
+  var refusal: Text? = none
 
   fn close() {
-    keep_typing()
-    on.close()
+    @typed = Typed { name: @draft.client_name.text(), email: @draft.client_email.text() }
+    on.close(@refusal is not none)
   }
 
   fn book(caller: Caller) {
@@ -52,13 +44,12 @@ pub view WayDialog(
     await Server.way_booking.book(group.place, way, details) catch e {
       // After any other failure, the way may still be good, or may even have been booked.
       if e.kind is not (:invalid | :not_found) { fail e }
-      keep_typing()
-      await on.refuse(e.message)
+      @refusal = e.message
       return
     }
 
     toasts.show("{client_name} is booked for {time_text(way.span.start)}.", kind: :success)
-    router.push("/board?day={group.place.date}")
+    await on.book()
   }
 
   <dialog.Dialog aria-label="Book the caller" on.close={close()}>
@@ -79,7 +70,14 @@ pub view WayDialog(
         currency={currency}
       />
       <ClientFields name={edit @draft.client_name} email={edit @draft.client_email}/>
-      if choice.way.moves is :no_move {
+      if @refusal is some(reason) {
+        <p class="alert warning" role="alert">"Nobody was moved or booked. {reason}"</p>
+        <footer>
+          <button type="button" class="primary" on.click={close()} autofocus>
+            "See the fresh list"
+          </button>
+        </footer>
+      } else if choice.way.moves is :no_move {
         <SaveOrCancel save="Book" on.cancel={close()}/>
       } else {
         <p class="muted">
