@@ -85,6 +85,23 @@ pub fn Diary.book(edit self, id: Str, start: Minute, details: Details, usual_hou
   @appointments[id] = Appointment { details, start, booked_start: start, usual_hours }
 }
 
+// Whether `after` is this diary with one plain booking more.
+pub spec fn Diary.has_added(self, after: Diary, id: Str, usual_hours: Hours?) -> Bool {
+  after.hours == @hours
+    and after.hours_are_usual == @hours_are_usual
+    and not @appointments.has(id)
+    and after.appointments.get(id) is some(new)
+    and new == Appointment {
+      details: new.details,
+      start: new.start,
+      booked_start: new.start,
+      usual_hours,
+    }
+    and every other: Text {
+      other == id or after.appointments.get(other) == @appointments.get(other)
+    }
+}
+
 // Another address is another client, who gets `usual_hours` as a new booking would.
 pub fn Diary.correct(edit self, id: Str, details: Details, usual_hours: Hours? = none) {
   claim if succeeds { is_routine(old @appointments, @appointments) }
@@ -166,18 +183,36 @@ pub fn Diary.set_offer(edit self, id: Str, offer: Offer?) {
   @appointments[id] = Appointment { ..booked, offer }
 }
 
+// Whether this appointment would be within the hours, and overlap no other, if it began at `start`.
+pub spec fn Diary.has_room_to_move(self, id: Str, start: Minute) -> Bool {
+  booked = @appointments.get(id) else return false
+  end = start + booked.details.minutes
+  @hours is some(hours) and hours.have_room(start, end) and every other_id, other in @appointments {
+    other_id == id or end <= other.start or other.start + other.details.minutes <= start
+  }
+}
+
 // The diary once this appointment's offer has been taken up. `try_move` says whether it may be.
 pub fn Diary.with_move(self, id: Str, start: Minute) -> Diary {
-  booked = @appointments[id]
-  var moved = copy self
-  moved.appointments[id] = Appointment {
-    ..booked,
-    start,
-    discount: booked.discount + booked.asked(),
-    offer: none,
+  proved require @has_room_to_move(id, start)
+  claim never panics
+  claim identical(result.hours, @hours) and result.hours_are_usual == @hours_are_usual
+  claim every other: Text {
+    other == id or result.appointments.get(other) == @appointments.get(other)
   }
 
-  moved
+  claim @appointments.get(id) is some(was)
+    and result.appointments.get(id) is some(landed)
+    and landed.start == start
+    and landed.discount.units == was.discount.units + (was.offer?.discount.units else 0)
+    and landed.offer is none
+    and (landed.details, landed.booked_start, landed.usual_hours)
+      == (was.details, was.booked_start, was.usual_hours)
+
+  var appointments = copy @appointments
+  edit booked = appointments[id]
+  booked = Appointment { ..booked, start, discount: booked.discount + booked.asked(), offer: none }
+  Diary { hours: @hours, appointments, hours_are_usual: @hours_are_usual }
 }
 
 pub fn Diary.find(self, id: Str) -> Appointment {
@@ -212,13 +247,48 @@ pub spec fn Diary.is_free(self, span: Span, elapsed: Int) -> Bool {
 }
 
 pub fn Diary.has_free(self, span: Span, elapsed: Int) -> Bool {
+  claim result == @is_free(span, elapsed)
+
   @window(elapsed) is some(left) and left.covers(span) and not @busy().any(it => it.overlaps(span))
 }
 
-// The stretch that would be free if the appointment at `taken`, which is still to come, left it.
-pub fn Diary.room_around(self, taken: Span, elapsed: Int) -> Span {
+pub spec fn Diary.is_free_without(self, id: Str, span: Span, elapsed: Int) -> Bool {
+  span.start / quarter_hour * quarter_hour >= elapsed
+    and is_open_for(@hours, span)
+    and every other_id, other in @appointments { other_id == id or other.is_clear_of(span) }
+}
+
+// The whole stretch that would be free around this appointment, if it left.
+pub fn Diary.room_around(self, id: Str, elapsed: Int) -> Span {
+  proved require @appointments.get(id) is some(booked) and booked.start - elapsed > 60
+  claim @is_free_without(id, result, elapsed)
+  claim every span: Span {
+    if @is_free_without(id, span, elapsed) and not @is_free(span, elapsed) { result.covers(span) }
+  }
+
+  own = @appointments[id].span()
+  prove is_open_for(@hours, own)
+  prove every other_id, other in @appointments { other_id == id or other.is_clear_of(own) }
   window = @window(elapsed) else panic("an appointment that's still to come is in the window")
-  free_time.around(taken, window, @busy())
+  busy = @busy()
+  prove every taken in busy {
+    taken == own or taken.end <= own.start or own.end <= taken.start
+  }
+
+  room = free_time.around(own, window, busy)
+  prove every other_id, other in @appointments { other_id == id or other.is_clear_of(room) }
+  prove is_open_for(@hours, room)
+  prove every span: Span {
+    if @is_free_without(id, span, elapsed) and not @is_free(span, elapsed) { room.covers(span) }
+  } by {
+    prove span.start < own.end and own.start < span.end
+    prove window.covers(span)
+    prove every taken in busy {
+      taken == own or span.end <= taken.start or taken.end <= span.start
+    }
+  }
+
+  room
 }
 
 pub fn Diary.free_stretches(self, elapsed: Int) -> List<Span> {

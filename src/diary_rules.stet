@@ -2,6 +2,7 @@
 // after, and none calls the code that makes the change.
 import server/members { Members }
 import ../share/appointment { Appointment, has_notice }
+import ../share/clock { Span }
 import ../share/hours { Hours }
 import ./diary { Diary, is_open_for }
 
@@ -58,6 +59,9 @@ pub fn nobody_moved(before: Appointments, after: Appointments) -> Bool {
 // There's one move or two, and they can be made one at a time so that each overlaps nothing and
 // lengthens the largest free stretch. Whatever else has changed counts as coming after them.
 pub fn moves_help_in_turn(before: Diary, after: Appointments, elapsed: Int) -> Bool {
+  claim if has_one_helpful_move(before, after, elapsed) { result }
+  claim if has_two_helpful_moves(before, after, elapsed) { result }
+
   after.any((id, landed) => {
     between = helped_by(before, id, landed, elapsed) else return false
     nobody_moved(between.appointments, after) or last_move_helps(between, after, elapsed)
@@ -65,6 +69,8 @@ pub fn moves_help_in_turn(before: Diary, after: Appointments, elapsed: Int) -> B
 }
 
 fn last_move_helps(between: Diary, after: Appointments, elapsed: Int) -> Bool {
+  claim if has_one_helpful_move(between, after, elapsed) { result }
+
   after.any((id, landed) => {
     helped_by(between, id, landed, elapsed) is some(last) and nobody_moved(last.appointments, after)
   })
@@ -72,13 +78,74 @@ fn last_move_helps(between: Diary, after: Appointments, elapsed: Int) -> Bool {
 
 // The diary with just this one move made, if that overlaps nothing and lengthens the stretch.
 fn helped_by(diary: Diary, id: Str, landed: Appointment, elapsed: Int) -> Diary? {
+  claim every after: Diary {
+    if is_helpful_move(diary, after, id, elapsed) and after.appointments.get(id) == landed {
+      result is some(found) and identical(found, after)
+    }
+  }
+
+  prove every after: Diary {
+    if is_helpful_move(diary, after, id, elapsed) and after.appointments.get(id) == landed {
+      diary.has_room_to_move(id, landed.start)
+        and landed.start != diary.appointments[id].start
+        and landed.details == diary.appointments[id].details
+    }
+  }
+
   was = try diary.appointments.get(id)
+  prove if diary.has_room_to_move(id, landed.start) and landed.details == was.details {
+    is_open_for(diary.hours, landed.span()) and every other_id, other in diary.appointments {
+      other_id == id or not other.span().overlaps(landed.span())
+    }
+  }
+
   has_room = is_open_for(diary.hours, landed.span()) and diary.clash(id, landed.span()) is none
   if landed.start == was.start or not has_room { return none }
 
-  var moved = copy diary
-  moved.appointments[id] = landed
+  var appointments = copy diary.appointments
+  edit booked = appointments[id]
+  booked = landed
+  moved = Diary { hours: diary.hours, appointments, hours_are_usual: diary.hours_are_usual }
   if moved.largest_minutes(elapsed) > diary.largest_minutes(elapsed) { moved } else { none }
+}
+
+// Whether `after` is `before` with this one appointment moved, to a time that helps.
+pub spec fn is_helpful_move(before: Diary, after: Diary, id: Str, elapsed: Int) -> Bool {
+  opaque
+  after.appointments.get(id) is some(landed)
+    and before.has_room_to_move(id, landed.start)
+    and before.appointments[id].start != landed.start
+    and identical(after, before.with_move(id, landed.start))
+    and any gained: Span {
+      after.is_free(gained, elapsed) and every span: Span {
+        if before.is_free(span, elapsed) { span.end - span.start < gained.end - gained.start }
+      }
+    }
+}
+
+// The same, where `after` has all of the moved diary, and may have new appointments too.
+pub spec fn has_one_helpful_move(before: Diary, after: Appointments, elapsed: Int) -> Bool {
+  opaque
+  any moved: Diary {
+    any id: Text {
+      is_helpful_move(before, moved, id, elapsed) and only_adds(moved.appointments, after)
+    }
+  }
+}
+
+pub spec fn has_two_helpful_moves(before: Diary, after: Appointments, elapsed: Int) -> Bool {
+  opaque
+  any between: Diary {
+    any id: Text {
+      is_helpful_move(before, between, id, elapsed)
+        and after.get(id) == between.appointments.get(id)
+        and has_one_helpful_move(between, after, elapsed)
+    }
+  }
+}
+
+pub spec fn only_adds(earlier: Appointments, later: Appointments) -> Bool {
+  every id, booked in earlier { later.get(id) == booked }
 }
 
 pub fn no_disabled_client_moved(

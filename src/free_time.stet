@@ -58,8 +58,19 @@ pub fn largest(window: Span, busy: [Span]) -> Span? {
 
 // Widens `middle` each way, until it meets the window's edge or something else that's busy.
 pub fn around(middle: Span, window: Span, busy: [Span]) -> Span {
+  proved require window.covers(middle)
+  claim window.covers(result) and result.covers(middle)
+  claim every taken in busy { taken.overlaps(middle) or not taken.overlaps(result) }
+  claim result.start == window.start or any taken in busy { taken.end == result.start }
+  claim result.end == window.end or any taken in busy { taken.start == result.end }
+
   var start = window.start, end = window.end
-  for taken in busy {
+  for done, taken in busy {
+    invariant window.start <= start <= middle.start and middle.end <= end <= window.end
+    invariant every it in busy[..done] { it.overlaps(middle) or it.end <= start or end <= it.start }
+    invariant start == window.start or any it in busy { it.end == start }
+    invariant end == window.end or any it in busy { it.start == end }
+
     if taken.end <= middle.start { start = max(start, taken.end) }
     if middle.end <= taken.start { end = min(end, taken.start) }
   }

@@ -7,6 +7,7 @@ import ./access
 import ./bookings { Booking }
 import ./client_mail
 import ./diary { Diary }
+import ./diary_rules
 import ./state { Place, State }
 import ./suggestions { Move, client_elsewhere }
 import ./trial { try_move }
@@ -61,6 +62,8 @@ export mutation accept(staff: Staff, edit db: State, edit tx: Tx, seen: Seen<Mov
   spec landed = after.appointments[id]
   prove db.client_is_free(place, appointment, landed.span())
   prove db.client_is_free(place, landed, landed.span())
+  prove diary_rules.only_adds(after.appointments, after.appointments)
+  prove diary_rules.has_one_helpful_move(diary, after.appointments, elapsed)
   db.save_diary(place, after)
   prove db.client_is_free(place, landed, landed.span())
 }

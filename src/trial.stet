@@ -33,6 +33,8 @@ pub fn try_move(diary: Diary, id: Str, start: Minute, elsewhere: [Span], elapsed
       and worth.would_be_largest(diary, id, start, gained, elapsed)
   }
 
+  claim if result is :helps(moved) { identical(moved, diary.with_move(id, start)) }
+
   // The client lands on nothing, and nobody else is disturbed.
   claim if result is :helps(moved) {
     moved.appointments.get(id) is some(landed)
@@ -61,6 +63,7 @@ pub fn try_move(diary: Diary, id: Str, start: Minute, elsewhere: [Span], elapsed
       and diary_rules.new_clients_start_afresh(diary.appointments, moved.appointments)
       and diary_rules.moves_have_notice(diary.appointments, moved.appointments, elapsed)
       and moved.largest_minutes(elapsed) > diary.largest_minutes(elapsed)
+      and diary_rules.is_helpful_move(diary, moved, id, elapsed)
       and every caller: Text {
         diary_rules.offers_are_clients_own(diary.appointments, moved.appointments, caller)
       }

@@ -2,13 +2,15 @@
 // change, so a discount is only given once the time is sold.
 import calls
 import server/backend { After, Staff, Tx }
-import ../share/appointment { Details }
+import server/members { Members }
+import ../share/appointment { Appointment, Details }
 import ../share/clock { quarter_hour, time_text }
 import ../share/way { Moves, Step, Way }
 import ./access
 import ./bookings { NewBooking }
 import ./client_mail
 import ./diary { Diary }
+import ./diary_rules { Appointments, has_one_helpful_move, has_two_helpful_moves, only_adds }
 import ./moves { moved_or_refused }
 import ./state { Place, State }
 import ./ways { best_ways }
@@ -31,34 +33,187 @@ Sale is backend.Change {
     if start < elapsed { fail calls.invalid("{time_text(start)} has already passed.") }
 
     before = access.diary_at(db, staff, place)
-    var diary = copy before
-    for step in @moves.steps() { take_step(db, staff, edit tx, place, edit diary, step) }
-    @booking.enter(db, edit tx, edit diary)
+    moved = with_moves(db, staff, tx.members, place, before, @moves, elapsed)
+    for Step { mover, .. } in @moves.steps() {
+      client_mail.queue(
+        db,
+        edit tx,
+        place,
+        mover.id,
+        moved.find(mover.id),
+        :moved(mover.span.start),
+      )
+    }
 
+    var diary = copy moved
+    @booking.enter(db, edit tx, edit diary)
     for best in best_ways(db, staff, place, before, [diary.find(id).span()], elapsed) {
       if best.moves.cost() < @moves.cost() {
         fail calls.invalid("There's now a cheaper way to start at {time_text(start)}.")
       }
     }
 
+    proof keeps_rules(db, tx.members, place, before, moved, diary, id, elapsed)
     db.save_diary(place, diary)
+    prove every key, new in db.diary_on_file(place).appointments {
+      if before.appointments.get(key) is some(was) and new.start != was.start {
+        db.client_is_free(place, new, new.span())
+      }
+    }
+  }
+}
+
+fn with_moves(
+  db: State,
+  staff: Staff,
+  accounts: Members,
+  place: Place,
+  diary: Diary,
+  moves: Moves,
+  elapsed: Int,
+) -> Diary {
+  claim if succeeds { has_only_moves(db, accounts, place, diary, result, elapsed) }
+  claim if succeeds { helps_whatever_is_added(diary, result, elapsed) }
+
+  match moves {
+    :no_move => copy diary
+    :one(only) => {
+      moved = with_step(db, staff, accounts, place, diary, only, elapsed)
+      prove every after: Appointments {
+        if only_adds(moved.appointments, after) { has_one_helpful_move(diary, after, elapsed) }
+      }
+
+      moved
+    }
+    :two(first, second) => {
+      between = with_step(db, staff, accounts, place, diary, first, elapsed)
+      moved = with_step(db, staff, accounts, place, between, second, elapsed)
+      prove moved.appointments.get(first.mover.id) == between.appointments.get(first.mover.id)
+      prove every after: Appointments {
+        if only_adds(moved.appointments, after) { has_two_helpful_moves(diary, after, elapsed) }
+      } by {
+        prove has_one_helpful_move(between, after, elapsed)
+        prove after.get(first.mover.id) == between.appointments.get(first.mover.id)
+      }
+
+      moved
+    }
   }
 }
 
 // Makes one move as Accept would, if it's still for the client, times and discount that were shown.
-fn take_step(db: State, staff: Staff, edit tx: Tx, place: Place, edit diary: Diary, step: Step) {
+fn with_step(
+  db: State,
+  staff: Staff,
+  accounts: Members,
+  place: Place,
+  diary: Diary,
+  step: Step,
+  elapsed: Int,
+) -> Diary {
+  claim if succeeds { has_only_moves(db, accounts, place, diary, result, elapsed) }
+  claim if succeeds {
+    diary_rules.is_helpful_move(diary, result, step.mover.id, elapsed)
+      and diary.appointments[step.mover.id].offer is not none
+      and result.appointments[step.mover.id].offer is none
+  }
+
   Step { mover, to } = step
-  was = copy diary.appointments.get(mover.id)
+  was = diary.appointments.get(mover.id)
     else fail calls.invalid("{mover.name}'s appointment has been cancelled.")
   if was.start != mover.span.start or was.details.client_email != mover.email {
     fail calls.invalid("{mover.name}'s appointment has changed.")
   }
 
-  elapsed = db.settings.elapsed(place.date, tx.now)
-  diary = moved_or_refused(db, staff, tx.members, place, diary, mover.id, to, elapsed)
+  moved = moved_or_refused(db, staff, accounts, place, diary, mover.id, to, elapsed)
   if was.asked() != mover.discount {
     fail calls.invalid("{mover.name} now asks for {db.settings.currency.text(was.asked())} off.")
   }
 
-  client_mail.queue(db, edit tx, place, mover.id, diary.find(mover.id), :moved(was.start))
+  spec landed = moved.appointments[mover.id]
+  prove db.client_is_free(place, was, landed.span())
+  prove db.client_is_free(place, landed, landed.span())
+  moved
+}
+
+// ## Why a sale keeps `State.rules`
+
+// Each appointment is as it was, or has been moved once as every rule allows.
+spec fn has_only_moves(
+  db: State,
+  accounts: Members,
+  place: Place,
+  before: Diary,
+  after: Diary,
+  elapsed: Int,
+) -> Bool {
+  before.hours == after.hours
+    and before.hours_are_usual == after.hours_are_usual
+    and (every id, _ in before.appointments { after.appointments.has(id) })
+    and every id, new in after.appointments {
+      before.appointments.get(id) is some(was)
+        and (new == was
+          or (has_taken_offer(was, new, elapsed)
+            and not state.client_is_disabled(accounts, was)
+            and db.client_is_free(place, new, new.span())))
+    }
+}
+
+spec fn has_taken_offer(was: Appointment, new: Appointment, elapsed: Int) -> Bool {
+  was.offer is some(offer)
+    and offer.starts.has(new.start)
+    and new.start != was.start
+    and min(was.start, new.start) - elapsed > 60
+    and new.discount.units == was.discount.units + offer.discount.units
+    and new.offer is none
+    and (new.details, new.booked_start, new.usual_hours)
+      == (was.details, was.booked_start, was.usual_hours)
+}
+
+spec fn helps_whatever_is_added(before: Diary, moved: Diary, elapsed: Int) -> Bool {
+  every after: Appointments {
+    if only_adds(moved.appointments, after) {
+      diary_rules.nobody_moved(before.appointments, after)
+        or has_one_helpful_move(before, after, elapsed)
+        or has_two_helpful_moves(before, after, elapsed)
+    }
+  }
+}
+
+proof fn keeps_rules(
+  db: State,
+  accounts: Members,
+  place: Place,
+  before: Diary,
+  moved: Diary,
+  after: Diary,
+  id: Str,
+  elapsed: Int,
+) {
+  spec was = before.appointments
+  spec now = after.appointments
+
+  require has_only_moves(db, accounts, place, before, moved, elapsed)
+  require helps_whatever_is_added(before, moved, elapsed)
+  require moved.has_added(after, id, db.usual_hours(place))
+
+  claim every caller: Text { diary_rules.offers_are_clients_own(was, now, caller) }
+  claim diary_rules.no_offer_posted(was, now)
+  claim diary_rules.usual_hours_are_kept(was, now, db.usual_hours(place))
+  claim diary_rules.moves_are_as_offered(was, now)
+  claim diary_rules.no_disabled_client_moved(was, now, accounts)
+  claim diary_rules.new_clients_start_afresh(was, now)
+  claim diary_rules.moves_have_notice(was, now, elapsed)
+  claim diary_rules.nobody_moved(was, now)
+    or has_one_helpful_move(before, now, elapsed)
+    or has_two_helpful_moves(before, now, elapsed)
+  claim every key, new in now {
+    if was.get(key) is some(earlier) and new.start != earlier.start {
+      db.client_is_free(place, new, new.span())
+    }
+  }
+
+  prove only_adds(moved.appointments, now)
+  prove was.get(id) is none
+  prove every key, new in now { key == id or moved.appointments.get(key) == new }
 }

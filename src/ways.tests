@@ -4,6 +4,7 @@ import ../share/appointment { Offer }
 import ./diary { details_for }
 import ./model { Day, Fit, Slot }
 import ./model_scenes { pounds, random_hours }
+import ./salon { tuesday }
 
 // Most of the appointments are with therapist 0, and most of those have an offer. Half of the days
 // keep to quarter hours, so that times often touch and ways often tie.
@@ -36,7 +37,7 @@ fn random_day(seed: Int) -> Day {
 
 // What the program finds for therapist 0.
 fn searched(day: Day, minutes: Int) -> List<Way> {
-  var diary = Diary { hours: day.hours[0] }, elsewhere = Elsewhere()
+  var diary = Diary { hours: day.hours[0] }, times = Map<Text, List<Span>>()
   for slot in day.slots.filter(it => it.therapist == 0) {
     diary.book(slot.name, slot.start, details_for("Ann", slot.minutes))
     if slot.offered.is_empty() { continue }
@@ -45,12 +46,14 @@ fn searched(day: Day, minutes: Int) -> List<Way> {
       discount: pounds(slot.asked),
     })
 
-    elsewhere[slot.name] = day.slots
+    times[slot.name] = day.slots
       .filter(it => it.therapist == 1 and it.client == slot.client)
       .map(it => Span { start: it.start, end: it.start + it.minutes })
   }
 
   spans = List.filled_by(70, quarter => Span { start: quarter * 15, end: quarter * 15 + minutes })
+  place = Place { date: tuesday, therapist_id: "mia" }
+  elsewhere = Elsewhere { times, db: proof_only(State {}), place: proof_only(place) }
   ways_in(diary, elsewhere, spans, day.now)
 }
 
