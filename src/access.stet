@@ -21,6 +21,8 @@ pub fn diary_at(db: State, _staff: Staff, place: Place) -> Diary {
   }
 
   claim if succeeds { db.holds(place, result) }
+  claim if succeeds { identical(result, db.diary_for(place)) }
+  claim if db.therapists.row(place.therapist_id) is not none { succeeds }
   claim if db.diaries.row(place.key()) is not none {
     succeeds and identical(result, db.diary_on_file(place))
   }

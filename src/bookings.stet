@@ -33,6 +33,14 @@ pub fn NewBooking.new(place: Place, start: Minute, details: Details) -> NewBooki
 
 // Books this in the diary, which is then still to be saved, and queues the client's letter.
 pub fn NewBooking.enter(self, db: State, edit tx: Tx, edit diary: Diary) {
+  claim succeeds == (old diary).has_room_for(@start, @details.minutes)
+  claim if succeeds { (old diary).has_added(diary, @id, db.usual_hours(@place)) }
+  claim if succeeds {
+    diary.appointments.get(@id) is some(new)
+      and (new.start, new.details.minutes, new.details.price)
+        == (@start, @details.minutes, @details.price)
+  }
+
   diary.book(@id, @start, tidied(@details), usual_hours: db.usual_hours(@place))
   client_mail.queue(db, edit tx, @place, @id, diary.find(@id), :booked)
 }

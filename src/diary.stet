@@ -79,10 +79,23 @@ pub fn Diary.times_of(self, address: Str) -> List<Span> {
 
 pub fn Diary.book(edit self, id: Str, start: Minute, details: Details, usual_hours: Hours? = none) {
   claim if succeeds { is_routine(old @appointments, @appointments) }
+  claim succeeds == (old self).has_room_for(start, details.minutes)
+  claim if succeeds { (old self).has_added(self, id, usual_hours) }
+  claim if succeeds {
+    @appointments.get(id) is some(new) and (new.start, new.details) == (start, details)
+  }
 
   if @appointments.has(id) { panic("a new appointment needs a new id") }
   @check_room(id, start, details.minutes, "start")
   @appointments[id] = Appointment { details, start, booked_start: start, usual_hours }
+}
+
+pub spec fn Diary.has_room_for(self, start: Minute, minutes: Int) -> Bool {
+  @hours is some(hours)
+    and hours.have_room(start, start + minutes)
+    and every _, other in @appointments {
+      start + minutes <= other.start or other.start + other.details.minutes <= start
+    }
 }
 
 // Whether `after` is this diary with one plain booking more.

@@ -92,6 +92,12 @@ pub fn State.has_lapsed(self, accounts: Members, place: Place, booked: Appointme
 
 pub spec fn State.diary_on_file(self, place: Place) -> Diary { opened(@diaries.row(place.key())) }
 
+// The saved diary, or else an empty one with the therapist's usual hours.
+pub spec fn State.diary_for(self, place: Place) -> Diary {
+  if @diaries.row(place.key()) is not none { return @diary_on_file(place) }
+  Diary { hours: @usual_hours(place), hours_are_usual: true }
+}
+
 // Whether this is the saved diary, or an empty one for a day that has none.
 pub spec fn State.holds(self, place: Place, diary: Diary) -> Bool {
   identical(diary, @diary_on_file(place))

@@ -4,7 +4,7 @@ import calls
 import server/backend { After, Staff, Tx }
 import server/members { Members }
 import ../share/appointment { Appointment, Details }
-import ../share/clock { quarter_hour, time_text }
+import ../share/clock { Span, quarter_hour, time_text }
 import ../share/way { Moves, Step, Way }
 import ./access
 import ./bookings { NewBooking }
@@ -13,7 +13,9 @@ import ./diary { Diary }
 import ./diary_rules { Appointments, has_one_helpful_move, has_two_helpful_moves, only_adds }
 import ./moves { moved_or_refused }
 import ./state { Place, State }
+import ./way_worth { is_suggested, is_way, pence }
 import ./ways { best_ways }
+import ./worth
 
 // `way` only says what the desk was shown. It's all tried again on the diary as it is now.
 export mutation book(_: Staff, place: Place, way: Way, details: Details) -> After<Sale, ()> {
@@ -25,6 +27,9 @@ data Sale { moves: Moves, booking: NewBooking }
 
 Sale is backend.Change {
   fn save(self, staff: Staff, edit db: State, edit tx: Tx) {
+    claim succeeds == @can_be_had(old db, (old tx).members, old tx.now)
+    claim if succeeds { @is_made(old db, db) }
+
     NewBooking { id, place, start, details } = @booking
     bookings.check_can_plan(db, place, tx.now)
     elapsed = db.settings.elapsed(place.date, tx.now)
@@ -74,6 +79,17 @@ fn with_moves(
 ) -> Diary {
   claim if succeeds { has_only_moves(db, accounts, place, diary, result, elapsed) }
   claim if succeeds { helps_whatever_is_added(diary, result, elapsed) }
+  claim if succeeds {
+    every id: Text {
+      is_moved_as_shown(moves, id, diary.appointments.get(id), result.appointments.get(id))
+    }
+  }
+
+  claim every span: Span {
+    (succeeds and result.is_free(span, elapsed))
+      == (is_way(db, place, diary, Way { span, moves }, elapsed)
+        and are_enabled(accounts, diary, moves))
+  }
 
   match moves {
     :no_move => copy diary
@@ -112,6 +128,16 @@ fn with_step(
   elapsed: Int,
 ) -> Diary {
   claim if succeeds { has_only_moves(db, accounts, place, diary, result, elapsed) }
+  claim succeeds
+    == (is_suggested(db, place, diary, step, elapsed) and is_enabled(accounts, diary, step))
+  claim if succeeds { identical(result, diary.with_move(step.mover.id, step.to)) }
+  claim if succeeds {
+    every span: Span {
+      result.is_free(span, elapsed)
+        == worth.would_be_free(diary, step.mover.id, step.to, span, elapsed)
+    }
+  }
+
   claim if succeeds {
     diary_rules.is_helpful_move(diary, result, step.mover.id, elapsed)
       and diary.appointments[step.mover.id].offer is not none
@@ -134,6 +160,76 @@ fn with_step(
   prove db.client_is_free(place, was, landed.span())
   prove db.client_is_free(place, landed, landed.span())
   moved
+}
+
+// ## What a sale is proved to do
+
+// It's still a way that the price covers, none of its clients is disabled, and none is cheaper.
+spec fn Sale.can_be_had(self, db: State, accounts: Members, now: Moment) -> Bool {
+  NewBooking { place, start, details, .. } = @booking
+  end = start + details.minutes
+  if end > 1440 { return false }
+  span = Span { start, end }
+  diary = db.diary_for(place)
+  elapsed = db.settings.elapsed(place.date, now)
+  db.may_plan(place, db.settings.today(now))
+    and start % 15 == 0
+    and pence(@moves) <= details.price.units
+    and is_way(db, place, diary, Way { span, moves: @moves }, elapsed)
+    and are_enabled(accounts, diary, @moves)
+    and every way: Way {
+      if way.span == span and is_way(db, place, diary, way, elapsed) {
+        pence(way.moves) >= pence(@moves)
+      }
+    }
+}
+
+spec fn are_enabled(accounts: Members, diary: Diary, moves: Moves) -> Bool {
+  match moves {
+    :no_move => true
+    :one(only) => is_enabled(accounts, diary, only)
+    :two(first, second) =>
+      is_enabled(accounts, diary, first) and is_enabled(accounts, diary, second)
+  }
+}
+
+spec fn is_enabled(accounts: Members, diary: Diary, step: Step) -> Bool {
+  diary.appointments.get(step.mover.id) is some(booked)
+    and not state.client_is_disabled(accounts, booked)
+}
+
+// The caller is booked at the full price, each mover has the time and discount that were shown, and
+// nothing else in any diary has changed.
+spec fn Sale.is_made(self, was: State, db: State) -> Bool {
+  NewBooking { id, place, start, details } = @booking
+  (before, after) = (was.diary_on_file(place).appointments, db.diary_on_file(place).appointments)
+  db.diaries.differs_only_at(was.diaries, place.key())
+    and after.get(id) is some(caller)
+    and (caller.start, caller.details.minutes, caller.details.price)
+      == (start, details.minutes, details.price)
+    and caller.discount == 0.00
+    and every other: Text {
+      other == id or is_moved_as_shown(@moves, other, before.get(other), after.get(other))
+    }
+}
+
+spec fn is_moved_as_shown(
+  moves: Moves,
+  id: Str,
+  before: Appointment?,
+  after: Appointment?,
+) -> Bool {
+  step = match moves {
+    :one(only) if only.mover.id == id => only
+    :two(first, _) if first.mover.id == id => first
+    :two(_, second) if second.mover.id == id => second
+    else => return after == before
+  }
+
+  before is some(was)
+    and after is some(new)
+    and new.start == step.to
+    and new.discount.units == was.discount.units + step.mover.discount.units
 }
 
 // ## Why a sale keeps `State.rules`

@@ -37,51 +37,8 @@ pub fn best_ways(
   ways_in(diary, elsewhere, spans, elapsed)
 }
 
-// `found` has only real ways to these spans, and one that's as good as any other to its span.
-pub spec fn are_best(
-  db: State,
-  place: Place,
-  diary: Diary,
-  spans: [Span],
-  found: [Way],
-  elapsed: Int,
-) -> Bool {
-  (every way in found {
-    spans.has(way.span) and is_way(db, place, diary, way, elapsed)
-  })
-    and (every listed in found { is_best(db, place, diary, listed, elapsed) })
-    and every way: Way {
-      if spans.has(way.span) and is_way(db, place, diary, way, elapsed) {
-        any listed in found { listed.span == way.span }
-      }
-    }
-}
-
-pub spec fn is_best(db: State, place: Place, diary: Diary, listed: Way, elapsed: Int) -> Bool {
-  opaque
-  every way: Way {
-    if way.span == listed.span and is_way(db, place, diary, way, elapsed) {
-      is_as_good(listed.moves, way.moves)
-    }
-  }
-}
-
 // When the client of each appointment that has an offer is with other therapists, by its id.
 data Elsewhere { times: Map<Text, List<Span>>, db: ProofOnly<State>, place: ProofOnly<Place> }
-
-spec fn Elsewhere.covers(self, diary: Diary) -> Bool {
-  every id, booked in diary.appointments {
-    booked.offer is none
-      or (@times.get(id) is some(busy) and is_elsewhere(@db, @place, booked, busy))
-  }
-}
-
-spec fn is_elsewhere(db: State, place: Place, booked: Appointment, busy: [Span]) -> Bool {
-  opaque
-  every span: Span {
-    db.client_is_free(place, booked, span) == every other in busy { not other.overlaps(span) }
-  }
-}
 
 fn ways_in(diary: Diary, elsewhere: Elsewhere, spans: [Span], elapsed: Int) -> List<Way> {
   proved require elsewhere.covers(diary)
@@ -118,74 +75,6 @@ fn best_way(
 // Once `earlier` was accepted, the board would suggest moving `mover` to any of `starts`, which
 // are nearest first. That would free all of `room` that they don't land on.
 data Opening { earlier: Step?, mover: Mover, starts: List<Minute>, room: Span }
-
-spec fn Opening.frees(self, to: Minute, span: Span) -> Bool {
-  @room.start <= span.start
-    and span.end <= @room.end
-    and (to + @mover.span.end - @mover.span.start <= span.start or span.end <= to)
-}
-
-spec fn Opening.is_nearest_first(self) -> Bool {
-  every i in 0..@starts.size {
-    every j in i..@starts.size {
-      (@starts[i] - @mover.span.start).abs() <= (@starts[j] - @mover.span.start).abs()
-    }
-  }
-}
-
-// Each of the opening's moves would be suggested in `diary`, and would free what it says.
-spec fn Opening.is_true_of(self, elsewhere: Elsewhere, diary: Diary, elapsed: Int) -> Bool {
-  @is_nearest_first() and every to in @starts {
-    is_suggested(elsewhere.db, elsewhere.place, diary, Step { mover: @mover, to }, elapsed)
-      and every span: Span {
-        if @frees(to, span) { would_be_free(diary, @mover.id, to, span, elapsed) }
-      }
-  }
-}
-
-// The opening has this move, and all the time that it would add to what's free in `diary`.
-spec fn Opening.has(self, diary: Diary, step: Step, elapsed: Int) -> Bool {
-  (@mover.id, @mover.span.start, @mover.discount)
-      == (step.mover.id, step.mover.span.start, step.mover.discount)
-    and @starts.has(step.to)
-    and every span: Span {
-      if would_be_free(diary, @mover.id, step.to, span, elapsed)
-          and not diary.is_free(span, elapsed) {
-        @frees(step.to, span)
-      }
-    }
-}
-
-// Whatever the opening frees, it gives a way to.
-spec fn Opening.gives_ways(self, elsewhere: Elsewhere, diary: Diary, elapsed: Int) -> Bool {
-  opaque
-  @is_nearest_first() and every to in @starts {
-    every span: Span {
-      if @frees(to, span) {
-        is_way(elsewhere.db, elsewhere.place, diary, Way { span, moves: @moves(to) }, elapsed)
-      }
-    }
-  }
-}
-
-spec fn Opening.matches(self, way: Way) -> Bool {
-  opaque
-  any to in @starts { @frees(to, way.span) and is_as_good(@moves(to), way.moves) }
-}
-
-spec fn are_all_openings(
-  elsewhere: Elsewhere,
-  diary: Diary,
-  openings: [Opening],
-  elapsed: Int,
-) -> Bool {
-  (every it in openings { it.gives_ways(elsewhere, diary, elapsed) }) and every way: Way {
-    if is_way(elsewhere.db, elsewhere.place, diary, way, elapsed)
-        and not diary.is_free(way.span, elapsed) {
-      any it in openings { it.matches(way) }
-    }
-  }
-}
 
 fn all_openings(diary: Diary, elsewhere: Elsewhere, elapsed: Int) -> List<Opening> {
   spec db = elsewhere.db
@@ -290,35 +179,6 @@ fn openings_after(diary: Diary, first: Step, elsewhere: Elsewhere, elapsed: Int)
   }
 
   seconds
-}
-
-spec fn has_seconds(
-  elsewhere: Elsewhere,
-  diary: Diary,
-  first: Step,
-  openings: [Opening],
-  elapsed: Int,
-) -> Bool {
-  every way: Way {
-    if needs_second_after(elsewhere, diary, first, way, elapsed) {
-      any it in openings { it.matches(way) }
-    }
-  }
-}
-
-// Whether this is a way that begins with the same move as `first`, which isn't enough by itself.
-spec fn needs_second_after(
-  elsewhere: Elsewhere,
-  diary: Diary,
-  first: Step,
-  way: Way,
-  elapsed: Int,
-) -> Bool {
-  opaque
-  way.moves is :two(earlier, _)
-    and (earlier.mover.id, earlier.to) == (first.mover.id, first.to)
-    and is_way(elsewhere.db, elsewhere.place, diary, way, elapsed)
-    and not would_be_free(diary, first.mover.id, first.to, way.span, elapsed)
 }
 
 fn openings_in(diary: Diary, earlier: Step?, elsewhere: Elsewhere, elapsed: Int) -> List<Opening> {
@@ -450,55 +310,6 @@ fn longest_left(room: Span, to: Minute, minutes: Length) -> Int {
   max(min(to, room.end) - room.start, room.end - max(to + minutes, room.start))
 }
 
-spec fn is_largest(diary: Diary, largest: Int, elapsed: Int) -> Bool {
-  (every span: Span {
-    if diary.is_free(span, elapsed) { span.end - span.start <= largest }
-  })
-    and (largest == 0 or any span: Span {
-      diary.is_free(span, elapsed) and span.end - span.start == largest
-    })
-}
-
-proof fn lengthens_only_in_room(
-  diary: Diary,
-  id: Str,
-  to: Minute,
-  room: Span,
-  largest: Int,
-  elapsed: Int,
-) {
-  require diary.appointments.has(id), is_largest(diary, largest, elapsed)
-  require diary.is_free_without(id, room, elapsed)
-  require every span: Span {
-    if diary.is_free_without(id, span, elapsed) and not diary.is_free(span, elapsed) {
-      room.covers(span)
-    }
-  }
-
-  claim worth.would_lengthen(diary, id, to, elapsed)
-    == (longest_left(room, to, diary.appointments[id].details.minutes) > largest)
-
-  minutes = diary.appointments[id].details.minutes
-  if min(to, room.end) - room.start > largest {
-    prove would_be_free(diary, id, to, Span { start: room.start, end: min(to, room.end) }, elapsed)
-  } else if room.end - max(to + minutes, room.start) > largest {
-    prove would_be_free(
-      diary,
-      id,
-      to,
-      Span { start: max(to + minutes, room.start), end: room.end },
-      elapsed,
-    )
-  } else {
-    prove every span: Span {
-      if would_be_free(diary, id, to, span, elapsed) { span.end - span.start <= largest }
-    } by {
-      prove diary.is_free_without(id, span, elapsed)
-      prove span.end <= to or to + minutes <= span.start
-    }
-  }
-}
-
 fn can_land(
   diary: Diary,
   id: Str,
@@ -536,12 +347,6 @@ fn mover_of(id: Str, booked: Appointment) -> Mover {
 
 // The pence, the moves and the minutes shifted. The lowest is the best.
 type Rank = (Int, Int, Int)
-
-spec fn is_rank_of(rank: Rank, moves: Moves) -> Bool {
-  rank.0 == way_worth.pence(moves)
-    and rank.1 == way_worth.count(moves)
-    and rank.2 == way_worth.minutes_shifted(moves)
-}
 
 // A way's last move is only worth making if it frees some of `span`, which is then in its room.
 fn best_moves(openings: [Opening], span: Span) -> Moves? {
@@ -599,4 +404,201 @@ fn Opening.rank(self, to: Minute) -> Rank {
   (pence, shift) = (@mover.discount.units, (to - @mover.span.start).abs())
   first = @earlier else return (pence, 1, shift)
   (pence + first.mover.discount.units, 2, shift + (first.to - first.mover.span.start).abs())
+}
+
+// ## For the proofs
+
+// `found` has only real ways to these spans, and one that's as good as any other to its span.
+pub spec fn are_best(
+  db: State,
+  place: Place,
+  diary: Diary,
+  spans: [Span],
+  found: [Way],
+  elapsed: Int,
+) -> Bool {
+  (every way in found {
+    spans.has(way.span) and is_way(db, place, diary, way, elapsed)
+  })
+    and (every listed in found { is_best(db, place, diary, listed, elapsed) })
+    and every way: Way {
+      if spans.has(way.span) and is_way(db, place, diary, way, elapsed) {
+        any listed in found { listed.span == way.span }
+      }
+    }
+}
+
+pub spec fn is_best(db: State, place: Place, diary: Diary, listed: Way, elapsed: Int) -> Bool {
+  opaque
+  every way: Way {
+    if way.span == listed.span and is_way(db, place, diary, way, elapsed) {
+      is_as_good(listed.moves, way.moves)
+    }
+  }
+}
+
+spec fn Elsewhere.covers(self, diary: Diary) -> Bool {
+  every id, booked in diary.appointments {
+    booked.offer is none
+      or (@times.get(id) is some(busy) and is_elsewhere(@db, @place, booked, busy))
+  }
+}
+
+spec fn is_elsewhere(db: State, place: Place, booked: Appointment, busy: [Span]) -> Bool {
+  opaque
+  every span: Span {
+    db.client_is_free(place, booked, span) == every other in busy { not other.overlaps(span) }
+  }
+}
+
+spec fn Opening.frees(self, to: Minute, span: Span) -> Bool {
+  @room.start <= span.start
+    and span.end <= @room.end
+    and (to + @mover.span.end - @mover.span.start <= span.start or span.end <= to)
+}
+
+spec fn Opening.is_nearest_first(self) -> Bool {
+  every i in 0..@starts.size {
+    every j in i..@starts.size {
+      (@starts[i] - @mover.span.start).abs() <= (@starts[j] - @mover.span.start).abs()
+    }
+  }
+}
+
+// Each of the opening's moves would be suggested in `diary`, and would free what it says.
+spec fn Opening.is_true_of(self, elsewhere: Elsewhere, diary: Diary, elapsed: Int) -> Bool {
+  @is_nearest_first() and every to in @starts {
+    is_suggested(elsewhere.db, elsewhere.place, diary, Step { mover: @mover, to }, elapsed)
+      and every span: Span {
+        if @frees(to, span) { would_be_free(diary, @mover.id, to, span, elapsed) }
+      }
+  }
+}
+
+// The opening has this move, and all the time that it would add to what's free in `diary`.
+spec fn Opening.has(self, diary: Diary, step: Step, elapsed: Int) -> Bool {
+  (@mover.id, @mover.span.start, @mover.discount)
+      == (step.mover.id, step.mover.span.start, step.mover.discount)
+    and @starts.has(step.to)
+    and every span: Span {
+      if would_be_free(diary, @mover.id, step.to, span, elapsed)
+          and not diary.is_free(span, elapsed) {
+        @frees(step.to, span)
+      }
+    }
+}
+
+// Whatever the opening frees, it gives a way to.
+spec fn Opening.gives_ways(self, elsewhere: Elsewhere, diary: Diary, elapsed: Int) -> Bool {
+  opaque
+  @is_nearest_first() and every to in @starts {
+    every span: Span {
+      if @frees(to, span) {
+        is_way(elsewhere.db, elsewhere.place, diary, Way { span, moves: @moves(to) }, elapsed)
+      }
+    }
+  }
+}
+
+spec fn Opening.matches(self, way: Way) -> Bool {
+  opaque
+  any to in @starts { @frees(to, way.span) and is_as_good(@moves(to), way.moves) }
+}
+
+spec fn are_all_openings(
+  elsewhere: Elsewhere,
+  diary: Diary,
+  openings: [Opening],
+  elapsed: Int,
+) -> Bool {
+  (every it in openings { it.gives_ways(elsewhere, diary, elapsed) }) and every way: Way {
+    if is_way(elsewhere.db, elsewhere.place, diary, way, elapsed)
+        and not diary.is_free(way.span, elapsed) {
+      any it in openings { it.matches(way) }
+    }
+  }
+}
+
+spec fn has_seconds(
+  elsewhere: Elsewhere,
+  diary: Diary,
+  first: Step,
+  openings: [Opening],
+  elapsed: Int,
+) -> Bool {
+  every way: Way {
+    if needs_second_after(elsewhere, diary, first, way, elapsed) {
+      any it in openings { it.matches(way) }
+    }
+  }
+}
+
+// Whether this is a way that begins with the same move as `first`, which isn't enough by itself.
+spec fn needs_second_after(
+  elsewhere: Elsewhere,
+  diary: Diary,
+  first: Step,
+  way: Way,
+  elapsed: Int,
+) -> Bool {
+  opaque
+  way.moves is :two(earlier, _)
+    and (earlier.mover.id, earlier.to) == (first.mover.id, first.to)
+    and is_way(elsewhere.db, elsewhere.place, diary, way, elapsed)
+    and not would_be_free(diary, first.mover.id, first.to, way.span, elapsed)
+}
+
+spec fn is_largest(diary: Diary, largest: Int, elapsed: Int) -> Bool {
+  (every span: Span {
+    if diary.is_free(span, elapsed) { span.end - span.start <= largest }
+  })
+    and (largest == 0 or any span: Span {
+      diary.is_free(span, elapsed) and span.end - span.start == largest
+    })
+}
+
+proof fn lengthens_only_in_room(
+  diary: Diary,
+  id: Str,
+  to: Minute,
+  room: Span,
+  largest: Int,
+  elapsed: Int,
+) {
+  require diary.appointments.has(id), is_largest(diary, largest, elapsed)
+  require diary.is_free_without(id, room, elapsed)
+  require every span: Span {
+    if diary.is_free_without(id, span, elapsed) and not diary.is_free(span, elapsed) {
+      room.covers(span)
+    }
+  }
+
+  claim worth.would_lengthen(diary, id, to, elapsed)
+    == (longest_left(room, to, diary.appointments[id].details.minutes) > largest)
+
+  minutes = diary.appointments[id].details.minutes
+  if min(to, room.end) - room.start > largest {
+    prove would_be_free(diary, id, to, Span { start: room.start, end: min(to, room.end) }, elapsed)
+  } else if room.end - max(to + minutes, room.start) > largest {
+    prove would_be_free(
+      diary,
+      id,
+      to,
+      Span { start: max(to + minutes, room.start), end: room.end },
+      elapsed,
+    )
+  } else {
+    prove every span: Span {
+      if would_be_free(diary, id, to, span, elapsed) { span.end - span.start <= largest }
+    } by {
+      prove diary.is_free_without(id, span, elapsed)
+      prove span.end <= to or to + minutes <= span.start
+    }
+  }
+}
+
+spec fn is_rank_of(rank: Rank, moves: Moves) -> Bool {
+  rank.0 == way_worth.pence(moves)
+    and rank.1 == way_worth.count(moves)
+    and rank.2 == way_worth.minutes_shifted(moves)
 }
