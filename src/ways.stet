@@ -37,7 +37,8 @@ pub fn best_ways(
   ways_in(diary, elsewhere, spans, elapsed)
 }
 
-// When the client of each appointment that has an offer is with other therapists, by its id.
+// When the client of each appointment that has an offer is with other therapists, by its id. `db`
+// and `place` tell the proofs where that came from.
 data Elsewhere { times: Map<Text, List<Span>>, db: ProofOnly<State>, place: ProofOnly<Place> }
 
 fn ways_in(diary: Diary, elsewhere: Elsewhere, spans: [Span], elapsed: Int) -> List<Way> {
@@ -77,8 +78,6 @@ fn best_way(
 data Opening { earlier: Step?, mover: Mover, starts: List<Minute>, room: Span }
 
 fn all_openings(diary: Diary, elsewhere: Elsewhere, elapsed: Int) -> List<Opening> {
-  spec db = elsewhere.db
-  spec place = elsewhere.place
   proved require elsewhere.covers(diary)
   claim are_all_openings(elsewhere, diary, result, elapsed)
 
@@ -109,75 +108,21 @@ fn all_openings(diary: Diary, elsewhere: Elsewhere, elapsed: Int) -> List<Openin
     }
   }
 
-  prove every it in seconds { it.gives_ways(elsewhere, diary, elapsed) }
-  prove every way: Way {
-    if is_way(db, place, diary, way, elapsed) and not diary.is_free(way.span, elapsed) {
-      (any it in firsts { it.matches(way) }) or any it in seconds { it.matches(way) }
-    }
-  } by {
-    if way.moves is :one(step) | :two(step, _) {
-      prove is_suggested(db, place, diary, step, elapsed)
-      if would_be_free(diary, step.mover.id, step.to, way.span, elapsed) {
-        prove every it in firsts {
-          if it.has(diary, step, elapsed) { it.matches(way) }
-        } by {
-          prove it.frees(step.to, way.span) and is_as_good(it.moves(step.to), way.moves)
-        }
-      } else {
-        prove every first in firsts {
-          if first.has(diary, step, elapsed) {
-            any it in seconds { it.matches(way) }
-          }
-        } by {
-          prove needs_second_after(
-            elsewhere,
-            diary,
-            Step { mover: first.mover, to: step.to },
-            way,
-            elapsed,
-          )
-        }
-      }
-    }
-  }
-
+  proof no_way_is_missed(elsewhere, diary, firsts, seconds, elapsed)
   firsts + seconds
 }
 
 // The openings for a second move.
 fn openings_after(diary: Diary, first: Step, elsewhere: Elsewhere, elapsed: Int) -> List<Opening> {
-  spec db = elsewhere.db
-  spec place = elsewhere.place
-  proved require elsewhere.covers(diary) and is_suggested(db, place, diary, first, elapsed)
+  proved require elsewhere.covers(diary)
+    and is_suggested(elsewhere.db, elsewhere.place, diary, first, elapsed)
   claim every it in result { it.gives_ways(elsewhere, diary, elapsed) }
   claim has_seconds(elsewhere, diary, first, result, elapsed)
 
   between = diary.with_move(first.mover.id, first.to)
   prove elsewhere.covers(between)
-  prove every span: Span {
-    between.is_free(span, elapsed) == would_be_free(diary, first.mover.id, first.to, span, elapsed)
-  }
-
   seconds = openings_in(between, first, elsewhere, elapsed)
-  prove every way: Way {
-    if needs_second_after(elsewhere, diary, first, way, elapsed) {
-      any it in seconds { it.matches(way) }
-    }
-  } by {
-    if way.moves is :two(earlier, second) {
-      prove is_suggested(db, place, diary, earlier, elapsed)
-      prove earlier.mover.span.start == first.mover.span.start
-        and earlier.mover.discount == first.mover.discount
-      prove is_suggested(db, place, between, second, elapsed)
-      prove would_be_free(between, second.mover.id, second.to, way.span, elapsed)
-      prove every it in seconds {
-        if it.has(between, second, elapsed) { it.matches(way) }
-      } by {
-        prove it.frees(second.to, way.span) and is_as_good(it.moves(second.to), way.moves)
-      }
-    }
-  }
-
+  proof no_second_is_missed(elsewhere, diary, first, between, seconds, elapsed)
   seconds
 }
 
@@ -187,11 +132,7 @@ fn openings_in(diary: Diary, earlier: Step?, elsewhere: Elsewhere, elapsed: Int)
     it.earlier == earlier and it.is_true_of(elsewhere, diary, elapsed)
   }
 
-  claim every step: Step {
-    if is_suggested(elsewhere.db, elsewhere.place, diary, step, elapsed) {
-      any it in result { it.has(diary, step, elapsed) }
-    }
-  }
+  claim have_every_move(elsewhere, diary, result, elapsed)
 
   largest = diary.largest_minutes(elapsed)
   var openings = List<Opening>()
@@ -270,7 +211,6 @@ fn opening_for(
     if helps { starts.push(to) }
   }
 
-  prove every to in starts { is_suggested(db, place, diary, Step { mover, to }, elapsed) }
   prove every step: Step {
     if step.mover.id == id and is_suggested(db, place, diary, step, elapsed) { starts.has(step.to) }
   } by {
@@ -500,6 +440,7 @@ spec fn Opening.gives_ways(self, elsewhere: Elsewhere, diary: Diary, elapsed: In
   }
 }
 
+// The opening has a move to the same time as `way`, which is as good.
 spec fn Opening.matches(self, way: Way) -> Bool {
   opaque
   any to in @starts { @frees(to, way.span) and is_as_good(@moves(to), way.moves) }
@@ -519,6 +460,7 @@ spec fn are_all_openings(
   }
 }
 
+// The openings match every way that needs a second move after `first`.
 spec fn has_seconds(
   elsewhere: Elsewhere,
   diary: Diary,
@@ -601,4 +543,110 @@ spec fn is_rank_of(rank: Rank, moves: Moves) -> Bool {
   rank.0 == way_worth.pence(moves)
     and rank.1 == way_worth.count(moves)
     and rank.2 == way_worth.minutes_shifted(moves)
+}
+
+spec fn have_every_move(
+  elsewhere: Elsewhere,
+  diary: Diary,
+  openings: [Opening],
+  elapsed: Int,
+) -> Bool {
+  every step: Step {
+    if is_suggested(elsewhere.db, elsewhere.place, diary, step, elapsed) {
+      any it in openings { it.has(diary, step, elapsed) }
+    }
+  }
+}
+
+// If a way's first move frees the caller's time, that move alone is as good. Otherwise it's matched
+// by an opening that follows that move.
+proof fn no_way_is_missed(
+  elsewhere: Elsewhere,
+  diary: Diary,
+  firsts: [Opening],
+  seconds: [Opening],
+  elapsed: Int,
+) {
+  spec db = elsewhere.db
+  spec place = elsewhere.place
+
+  require have_every_move(elsewhere, diary, firsts, elapsed)
+  require every first in firsts {
+    first.earlier is none and every to in first.starts {
+      has_seconds(elsewhere, diary, Step { mover: first.mover, to }, seconds, elapsed)
+    }
+  }
+
+  claim every way: Way {
+    if is_way(db, place, diary, way, elapsed) and not diary.is_free(way.span, elapsed) {
+      (any it in firsts { it.matches(way) }) or any it in seconds { it.matches(way) }
+    }
+  } by {
+    if way.moves is :one(step) | :two(step, _) {
+      prove is_suggested(db, place, diary, step, elapsed)
+      if would_be_free(diary, step.mover.id, step.to, way.span, elapsed) {
+        prove every it in firsts {
+          if it.has(diary, step, elapsed) { it.matches(way) }
+        } by {
+          prove it.frees(step.to, way.span) and is_as_good(it.moves(step.to), way.moves)
+        }
+      } else {
+        prove every first in firsts {
+          if first.has(diary, step, elapsed) {
+            any it in seconds { it.matches(way) }
+          }
+        } by {
+          prove needs_second_after(
+            elsewhere,
+            diary,
+            Step { mover: first.mover, to: step.to },
+            way,
+            elapsed,
+          )
+        }
+      }
+    }
+  }
+}
+
+proof fn no_second_is_missed(
+  elsewhere: Elsewhere,
+  diary: Diary,
+  first: Step,
+  between: Diary,
+  seconds: [Opening],
+  elapsed: Int,
+) {
+  spec db = elsewhere.db
+  spec place = elsewhere.place
+
+  require is_suggested(db, place, diary, first, elapsed)
+  require identical(between, diary.with_move(first.mover.id, first.to))
+  require have_every_move(elsewhere, between, seconds, elapsed)
+  require every it in seconds { it.earlier == first }
+
+  claim has_seconds(elsewhere, diary, first, seconds, elapsed)
+
+  prove every span: Span {
+    between.is_free(span, elapsed) == would_be_free(diary, first.mover.id, first.to, span, elapsed)
+  }
+
+  prove every way: Way {
+    if needs_second_after(elsewhere, diary, first, way, elapsed) {
+      any it in seconds { it.matches(way) }
+    }
+  } by {
+    if way.moves is :two(earlier, second) {
+      prove is_suggested(db, place, diary, earlier, elapsed)
+      prove earlier.mover.span.start == first.mover.span.start
+        and earlier.mover.discount == first.mover.discount
+      prove is_suggested(db, place, between, second, elapsed)
+      prove would_be_free(between, second.mover.id, second.to, way.span, elapsed)
+      prove every it in seconds {
+        if it.has(between, second, elapsed) { it.matches(way) }
+      } by {
+        prove it.frees(second.to, way.span) and is_as_good(it.moves(second.to), way.moves)
+      }
+    }
+  }
 }
