@@ -2,6 +2,8 @@
 
 An offer board for a waxing studio. The desk enters each therapist's appointments. Flexible clients pick other start times and name a discount. The board tries each offered move on its own, and shows how much longer the largest free stretch would be, what that costs, and which treatment it makes room for. The desk accepts the moves that are worth it, and the client sees their new time and discount, and is emailed.
 
+When a caller wants a time that isn't free, "Fit someone in" on the board searches up to a fortnight for every start that no move, one or two would make room for, cheapest first. Confirming one makes its moves and books the caller together, so a discount is only given once the time is sold.
+
 ## Starting it
 
     ADMIN_EMAIL=you@example.com ADMIN_PASSWORD=a-long-password stet run --watch
@@ -20,7 +22,8 @@ Each proof is about calls that finish, and takes the store's library at its word
 For every mutation, including any that's added later (src/state.stet):
 
 - An appointment's time changes only to one that its client offers, and their discount then grows by exactly what they asked. The desk can still cancel it and book a new one, and putting it on another day or with another therapist would count as that.
-- A move leaves that therapist's largest free stretch longer, and both its times are at least an hour away on the studio's clock, which is less in real time as the clocks go forward.
+- A change moves at most two of a diary's appointments, and they can be moved one at a time so that each overlaps nothing and leaves that therapist's largest free stretch longer. A caller who is booked in the same change may then shorten it.
+- Both of a move's times are at least an hour away on the studio's clock, which is less in real time as the clocks go forward.
 - A move never lands on an appointment under the same address with another therapist.
 - Nobody is moved while the account that has their appointment's address is disabled.
 - Only the client can post an offer, and nobody can once the therapist has been removed. In a diary, a client can change nothing but their own offer.
@@ -32,6 +35,13 @@ For the board (src/board.stet and src/moves.stet, against the rule in src/worth.
 
 - The server lists a move for a day just when it's offered, has an hour's notice, overlaps nothing and lengthens the largest free stretch. None is left out, unless the day has passed or the therapist has been removed. Each comes with the right gain, the stretch that it would leave, and the saved offer.
 - Accept succeeds just when that move would be listed now, with the appointment and gain that the desk saw, and the client isn't disabled. The client gets that time and discount, and no other appointment changes.
+
+For fitting a caller in (src/fitting.stet, src/ways.stet and src/way_booking.stet, against the rule in src/way_worth.stet):
+
+- A search is refused just when its first day has passed, it has over 14 days, or a range is backward.
+- Every way that the server lists is within what was asked for, with a therapist who still works here, and costs no more than the price. The board would suggest each of its moves in turn, with that client's address, times and discount, and the caller's time would then be free.
+- No start that has such a way is left out. None has a better way than the one that's listed, going by cost, then by moves, and then by minutes shifted.
+- Booking a way succeeds just when it's still a way as it was sent, the price covers it, none of its clients is disabled, and its start has no cheaper one. The clients then have those times and discounts, the caller has that time at the full price, and no other appointment changes. Passing the request to that step, which refuses a way of another length, is only tested, and so are the letters.
 
 For offers that have lapsed (src/access.stet and src/therapists.stet):
 
@@ -51,6 +61,8 @@ For clients (src/visits.stet and src/privacy.stet):
 ## What's only tested
 
 - The order of the suggestions, that none is repeated, each day's count of them, and the largest stretch that's shown for now. Random days are played on the server and on a slow model (src/model_scenes.tests), with breaks, time that has passed, times off the quarter hour, disabled clients and two therapists, one of whom is removed. That also tests that a booking is accepted whenever there's room.
+- That a search lists each start once, the order of its starts and groups, and the names and the day that it draws. The slow model tries every pair of moves, on random diaries (src/ways.tests) and on the server's random days.
+- That a way's moves, booking and letters are saved together, through races, crashes and a failing disk, that the caller's name, address and treatment are saved as entered, and that a moved client is sent just what Accept would send.
 - That booking, correcting and cancelling save what the desk entered, and leave the other appointments alone. The proofs would let the desk's code cancel the wrong one.
 - That a new treatment, length or price ends an offer. The rule and the code compare those with the same function.
 - The therapist's name and the lists of times that a client is sent with each appointment. It's proved only that they don't depend on anyone else's.
@@ -60,15 +72,17 @@ For clients (src/visits.stet and src/privacy.stet):
 - Which account has which address, that a new one's can be booked, and everything that the page shows or sends.
 - The mail, on a simulated relay and a small real one without TLS or a login. Random changes during outages test that each letter is its address's latest news, has nothing of another client, and arrives in the end. One that's already on its way can't be called back, so the next waits for it.
 - Stale screens, races, lost replies, crashes and restarts, and the board's speed with four busy weeks.
+- The search's speed. A fortnight for five therapists, with twelve appointments a day and half of them offering every time, takes about 0.04 s, or 0.25 s if the days are laid out to allow the most moves (test/busy_fortnight.py).
 
 ## Finding your way
 
-Start with share/appointment.stet, src/diary.stet and src/trial.stet. src/state.stet has the saved data and its rules, and src/access.stet says who sees what. src/worth.stet and src/privacy.stet are only for proofs. src/routes.stet lists the files that the page calls, and the page starts in site/src/app.stet.
+Start with share/appointment.stet, src/diary.stet and src/trial.stet. src/state.stet has the saved data and its rules, and src/access.stet says who sees what. src/ways.stet finds the ways to fit a caller into one diary. src/worth.stet, src/way_worth.stet and src/privacy.stet are only for proofs. src/routes.stet lists the files that the page calls, and the page starts in site/src/app.stet.
 
 The page uses Stet's look, data tables, dialogs, menus, comboboxes, toasts and tooltips. It leaves out these parts:
 
 - extra/sortable, since dragging an appointment would suggest that the desk can move it without an offer.
 - MultiSelect and the range slider, since a client has to see all the times at once, and may pick scattered ones.
+- For fitting a caller in, extra/data_table, since the ways have one fixed order and each is a drawing with a choice of starts. Nor the range slider, since a caller names exact times, and either end may be left open.
 - Tabs and extra/panes, since a move is previewed in the diary beside it, and the days are links with addresses of their own.
 
 ## Putting it online
