@@ -2,7 +2,7 @@
 
 ## Open questions
 
-- **Should a way be refused once it moves someone needlessly, for nothing off?** The ticket refuses one only for a *cheaper* way. So if its start has since become free, or needs one move fewer at the same cost, we still make the moves that the desk confirmed, so long as the board would suggest them.
+- **Should a client's history survive a change of address?** The ticket keeps a line when its appointment is corrected, but rule 9 lets nothing pass to another client. They only clash for an appointment that's back at its first time with nothing off, since any other that has moved keeps its address. We let that one change address, as before, and drop its history.
 
 ## Rules that always hold
 
@@ -17,17 +17,19 @@ The rules:
 
 1. A move is suggested, or accepted, only if it overlaps nothing and lengthens that therapist's largest free stretch. That includes the client's own appointments with other therapists. Each of a way's moves is judged at the point when it's made, so the caller's booking may then leave that stretch shorter than before.
 2. A client is moved only to a time that they currently offer, and gets exactly the discount that they asked for. The desk changes no time without an offer: it cancels the appointment and books another.
-3. A client never sees anyone else's appointment, and can't work out which times are taken by offering them. Nothing that they're sent depends on one, apart from what's listed under "What a client can learn".
+3. A client never sees anyone else's appointment, and can't work out which times are taken by offering them. Nothing that they're sent depends on one, apart from what's listed under "What a client can learn". So their own moves never name a caller, or say whether there was one.
 4. Only the client can post an offer for their appointment. The desk can't do it for them.
 5. A therapist never has two appointments at once, or one outside their hours or in their break.
 6. A move needs an hour's notice of both the old time and the new one. That's on the studio's clock, even on the night that it changes.
 7. A second discount adds to the first, and they never add up to more than the price.
 8. Only the desk books, edits, cancels or moves an appointment.
-9. Nothing passes from one client to another. An appointment that's put under another address is as if newly booked, so one that stands moved or discounted keeps its address. To change that, the desk cancels it and books again.
+9. Nothing passes from one client to another. An appointment that's put under another address is as if newly booked, with no history, so one that stands moved or discounted keeps its address. To change that, the desk cancels it and books again.
 10. Nobody is moved while they're disabled.
 11. Once mail gets through, an address's last letter about a coming appointment has its latest news, and nothing of another client.
 12. A way's moves, booking and letters are saved together or not at all.
 13. No start that has a way is left out of a search, or shown dearer than it need be.
+14. An appointment's lines lead from its first time to its current one, and their discounts add up to its discount.
+15. A move and its line are saved together or not at all.
 
 What a client can learn:
 
@@ -42,13 +44,17 @@ What a client can learn:
 - An offer ends when it's accepted, withdrawn or ended by the desk, or when the desk changes the appointment's email, treatment, length or price. Its times drop out as they become too soon.
 - Disabling anyone ends all of their offers, and enabling them brings none back. Their appointments, times and earned discounts stay.
 - An accepted move can't be undone, unless the client offers their old time.
+- Each move adds one **line** to its appointment's history, with the old time, the new time and that move's own discount, even if that's nothing. Nothing else adds one. Each of a way's moves also records the caller's name, treatment and start, which only the desk is shown.
+- A line stays as it was written, whatever becomes of the caller, and when the appointment is corrected under the same address. Cancelling an appointment drops its history.
+- The lines are listed oldest first, when the desk opens the appointment and on its client's page, even once it's over. One that has never moved has no list.
+- An appointment that stood moved or discounted before lines were kept starts with one marked "Earlier", from its first time to the time that it had then, for all that it had earned. One that was back at its first time with nothing off starts with none.
 - If the offer or the gain changes while the desk is deciding, Accept is refused, and they look again.
 - Suggestions are listed by greatest gain, and then by smallest discount. A client's times are listed by greatest gain, and then by least change.
 - A **way** to fit a caller in is a therapist, a day and a start on a quarter hour, with no move, one or two in that diary. The first move is one that the board suggests now, and the second one that it would suggest next. The caller's whole appointment is then in free time. A way costs what its moves ask, leaving out discounts that were earned earlier.
 - A search covers up to 14 days from today on, and one therapist or any, but never one who has been removed. Its earliest and latest start are both included, and either may be left blank. It changes nothing, and leaves out a way that costs more than the caller's price.
 - Each start is listed once, with its cheapest way, then the one with fewest moves, then the one that shifts clients by the fewest minutes. Starts are grouped by therapist and day, cheapest first and then earliest. Groups go by their cheapest cost, then by day, then in the board's order.
 - A list stays as it was found until the desk searches again or is refused, and is hidden while the fields ask for something else.
-- Booking a way gives each moved client what Accept would, and books the caller at the full price. It's refused if a move's client, times or discount, or the caller's time, can't be had as shown, or if that start now has a cheaper way. The desk is told why and gets a fresh list, keeping what it typed. Nothing else stops it, not even a changed gain or a corrected name. Cancelling the caller undoes no move.
+- Booking a way gives each moved client what Accept would, and books the caller at the full price. It's refused if a move's client, times or discount, or the caller's time, can't be had as shown, or if that start now has a cheaper way. The desk is told why and gets a fresh list, keeping what it typed. Nothing else stops it, not even a changed gain or a corrected name. A move that has become needless is still made, so long as the board would suggest it and no way is cheaper. Cancelling the caller undoes no move.
 - Time that has passed isn't free. On the day itself, a free stretch is measured from the next quarter hour on.
 - A break isn't free time, and splits a free stretch. A therapist has at most one a day.
 - An appointment lasts from 5 to 480 minutes, and may start at any minute. It needs no email address, but without one nobody can offer to move it.
