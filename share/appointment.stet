@@ -1,6 +1,8 @@
 // One client's appointment, and their offer to move it.
+import bytes { Bytes }
 import ./clock { Minute, Span, minutes_in_day, quarter_hour }
 import ./entries { Address, Length, Name }
+import ./history { Line, leads }
 import ./hours { Hours }
 import ./money { Amount, Money }
 
@@ -18,8 +20,36 @@ pub data Details {
 pub data Offer { starts: List<Minute>, discount: Amount }
 
 // `discount` is what the client has earned by moving from `booked_start`, in one move or several.
+// `history` has those moves, oldest first. The client is sent all of this.
 // `usual_hours` is what the therapist's usual week gave this day when the appointment was booked.
 pub data Appointment {
+  details: Details,
+  start: Minute,
+  booked_start: Minute,
+  discount: Amount = 0.00,
+  offer: Offer? = none,
+  usual_hours: Hours? = none,
+  history: List<Line> = [],
+}
+  where start + details.minutes <= minutes_in_day
+    and discount + (offer?.discount else 0.00) <= details.price
+    and leads(history, booked_start, start)
+    and history.sum(it => it.discount.units) == discount.units
+
+pub Appointment is Bytes {
+  version = 2
+
+  // One that stands moved or discounted gets one line, for all that it has earned so far.
+  fn upgrade(take saved: AppointmentV1) -> Appointment {
+    AppointmentV1 { details, start, booked_start, discount, offer, usual_hours } = take saved
+    earlier = Line { from: booked_start, to: start, discount, is_earlier: true }
+    history: List<Line> = if start != booked_start or discount > 0.00 { [earlier] } else { [] }
+    Appointment { details, start, booked_start, discount, offer, usual_hours, history }
+  }
+}
+
+// An appointment as it was saved before it had a history.
+pub data AppointmentV1 {
   details: Details,
   start: Minute,
   booked_start: Minute,
@@ -29,6 +59,8 @@ pub data Appointment {
 }
   where start + details.minutes <= minutes_in_day
     and discount + (offer?.discount else 0.00) <= details.price
+
+pub AppointmentV1 is Bytes
 
 pub fn Appointment.span(self) -> Span { @span_from(@start) }
 

@@ -2,6 +2,7 @@
 import calls
 import ../share/appointment { Appointment, Details, Offer, has_notice }
 import ../share/clock { Minute, Span, minutes_in_day, quarter_hour }
+import ../share/history { Line }
 import ../share/hours { Hours }
 import ./diary_rules { Appointments, is_routine }
 import ./free_time
@@ -219,12 +220,21 @@ pub fn Diary.with_move(self, id: Str, start: Minute) -> Diary {
     and landed.start == start
     and landed.discount.units == was.discount.units + (was.offer?.discount.units else 0)
     and landed.offer is none
+    and diary_rules.has_line_for_move(was, landed)
     and (landed.details, landed.booked_start, landed.usual_hours)
       == (was.details, was.booked_start, was.usual_hours)
 
   var appointments = copy @appointments
   edit booked = appointments[id]
-  booked = Appointment { ..booked, start, discount: booked.discount + booked.asked(), offer: none }
+  line = Line { from: booked.start, to: start, discount: booked.asked() }
+  booked = Appointment {
+    ..booked,
+    start,
+    discount: booked.discount + line.discount,
+    offer: none,
+    history: booked.history + [line],
+  }
+
   Diary { hours: @hours, appointments, hours_are_usual: @hours_are_usual }
 }
 

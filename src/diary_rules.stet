@@ -3,6 +3,7 @@
 import server/members { Members }
 import ../share/appointment { Appointment, has_notice }
 import ../share/clock { Span }
+import ../share/history { Line }
 import ../share/hours { Hours }
 import ./diary { Diary, is_open_for }
 
@@ -11,7 +12,7 @@ pub type Appointments = Map<Text, Appointment>
 pub fn only_own_offers_differ(before: Appointments, after: Appointments, caller: Str) -> Bool {
   before.all((id, _) => after.has(id)) and after.all((id, new) => {
     was = before.get(id) else return false
-    rest_is_same = Appointment { ..was, offer: none } == Appointment { ..new, offer: none }
+    rest_is_same = Appointment { ..copy was, offer: none } == Appointment { ..copy new, offer: none }
     rest_is_same and (was.offer == new.offer or was.is_for(caller))
   })
 }
@@ -40,6 +41,22 @@ pub fn moves_are_as_offered(before: Appointments, after: Appointments) -> Bool {
       and new.details == was.details
       and new.offer is none
   })
+}
+
+// A move adds its line, and nothing else changes a history for as long as its client is the same.
+pub fn histories_follow_moves(before: Appointments, after: Appointments) -> Bool {
+  after.all((id, new) => {
+    was = before.get(id) else return new.history.is_empty()
+    if new.start != was.start { return has_line_for_move(was, new) }
+    if has_same_client(was, new) { new.history == was.history } else { new.history.is_empty() }
+  })
+}
+
+pub fn has_line_for_move(was: Appointment, new: Appointment) -> Bool {
+  count = was.history.size
+  new.history.size == count + 1
+    and new.history[..count] == was.history
+    and new.history[count] == Line { from: was.start, to: new.start, discount: was.asked() }
 }
 
 pub fn moves_have_notice(before: Appointments, after: Appointments, elapsed: Int) -> Bool {
@@ -198,6 +215,7 @@ pub spec fn is_routine(before: Appointments, after: Appointments) -> Bool {
   nobody_moved(before, after)
     and new_clients_start_afresh(before, after)
     and moves_are_as_offered(before, after)
+    and histories_follow_moves(before, after)
     and every caller: Text { offers_are_clients_own(before, after, caller) }
 }
 
@@ -209,6 +227,7 @@ pub spec fn is_own_offer(before: Diary, after: Diary, caller: Str) -> Bool {
     and nobody_moved(before.appointments, after.appointments)
     and new_clients_start_afresh(before.appointments, after.appointments)
     and moves_are_as_offered(before.appointments, after.appointments)
+    and histories_follow_moves(before.appointments, after.appointments)
     and only_own_offers_differ(before.appointments, after.appointments, caller)
     and offers_are_clients_own(before.appointments, after.appointments, caller)
 }

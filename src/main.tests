@@ -6,7 +6,7 @@ import ./account { joined }  // so that stet eval has it
 pub fn play(scene: fn()) { play_beside(scenarios.no_other_programs, scene) }
 
 // The same, for a scene that calls `run_command`.
-pub fn play_beside(other_programs: concurrent fn(Str) -> u8, scene: fn()) {
+pub fn play_beside(other_programs: concurrent fn(Str) -> u8, autostart: Bool = true, scene: fn()) {
   settings: [Str] = [
     "ADMIN_EMAIL=admin@example.com",
     "ADMIN_PASSWORD=a-password",
@@ -15,5 +15,11 @@ pub fn play_beside(other_programs: concurrent fn(Str) -> u8, scene: fn()) {
     "SITE_URL=https://app.example",
   ]
 
-  scenarios.run(main, settings: settings, other_programs: other_programs, scene)
+  scenarios.run(
+    main,
+    autostart: autostart,
+    settings: settings,
+    other_programs: other_programs,
+    scene,
+  )
 }

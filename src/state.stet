@@ -266,6 +266,13 @@ pub State is saved_state.Stored {
     kept_afresh = tx.keeps_rule("nothing passes from one client to another", nothing_passes_on)
     proved require kept_afresh
 
+    lines_match_moves = diaries.all_changes(before.diaries, (_, was, new) => {
+      diary_rules.histories_follow_moves(booked(was), booked(new))
+    })
+
+    kept_lines = tx.keeps_rule("a move adds its line, and no other line changes", lines_match_moves)
+    proved require kept_lines
+
     with_notice = diaries.all_changes(before.diaries, ((date, _), was, new) => {
       diary_rules.nobody_moved(booked(was), booked(new))
         or diary_rules.moves_have_notice(booked(was), booked(new), settings.elapsed(date, tx.now))
@@ -302,7 +309,7 @@ fn only_lapsed_offers_end(
   was.all((id, _) => new.has(id)) and new.all((id, later) => {
     earlier = was.get(id) else return false
     later == earlier
-      or (later == Appointment { ..earlier, offer: none }
+      or (later == Appointment { ..copy earlier, offer: none }
         and db.has_lapsed(accounts, place, earlier))
   })
 }

@@ -1,6 +1,7 @@
 // These tests break each rule in `State.rules` on purpose. The mutations never do, so nothing else
 // would notice if a rule were weakened or removed.
 import ../share/appointment { Appointment, Offer }
+import ../share/history { Line }
 import ../share/hours { nine_to_five }
 import ../share/money { Amount }
 import ./diary { at, details_for, sample_diary }
@@ -139,8 +140,13 @@ test "no booking affects the hours that clients see" {
   }).contains("hours that clients see")
 }
 
+fn forced(was: Appointment, start: Str, discount: Amount) -> Appointment {
+  line = Line { from: was.start, to: at(start), discount }
+  Appointment { ..was, start: line.to, discount, offer: none, history: [line] }
+}
+
 fn force_move(edit diary: Diary, id: Str, start: Str, discount: Amount) {
-  diary.appointments[id] = Appointment { ..diary.find(id), start: at(start), discount, offer: none }
+  diary.appointments[id] = forced(diary.find(id), start, discount)
 }
 
 test "a client is moved only to a time that they offer, at their discount" {
@@ -201,15 +207,37 @@ fn broken_by_handing_on(prepare: fn(edit Appointment)) -> Text {
   broken_between(before, after, "desk", :receptionist)
 }
 
+// Leaves the appointment at its time, as if it had been moved there.
+fn give_past(edit booked: Appointment, first: Str, discount: Amount) {
+  line = Line { from: at(first), to: booked.start, discount }
+  booked = Appointment { ..booked, booked_start: line.from, discount, history: [line] }
+}
+
 test "nothing passes from one client to another" {
   expect broken_by_handing_on(_ => {}) == ""
-  expect broken_by_handing_on(bo => { bo.booked_start = at("11:00") }).contains("passes")
-  expect broken_by_handing_on(bo => { bo.discount = 5.00 }).contains("passes")
+  expect broken_by_handing_on(bo => give_past(edit bo, "11:00", 0.00)).contains("passes")
+  expect broken_by_handing_on(bo => give_past(edit bo, "12:00", 5.00)).contains("passes")
+  expect broken_by_handing_on(bo => give_past(edit bo, "12:00", 0.00)).contains("passes")
   expect broken_by_handing_on(bo => { bo.usual_hours = nine_to_five }).contains("hours")
 
   // If its first time could be rewritten, a moved appointment could pass for a plain one.
-  expect broken_by("desk", diary => { diary.appointments["bo"].booked_start = at("11:00") })
+  expect broken_by("desk", diary => give_past(edit diary.appointments["bo"], "11:00", 0.00))
     .contains("passes")
+}
+
+test "a move adds its line, and no other line changes" {
+  (nine, ten, four) = (at("09:00"), at("10:00"), at("16:00"))
+  wrong: List<Line> = each(
+    [Line { from: ten, to: nine, discount: 5.00, is_earlier: true }],
+    [Line { from: ten, to: four, discount: 5.00 }, Line { from: four, to: nine, discount: 0.00 }],
+  )
+  expect broken_by("desk", diary => {
+    force_move(edit diary, "ann", "09:00", 5.00)
+    diary.appointments["ann"].history = wrong
+  }).contains("its line")
+
+  expect broken_by("desk", diary => give_past(edit diary.appointments["ann"], "10:00", 0.00))
+    .contains("its line")
 }
 
 test "nobody is moved without an hour's notice" {
@@ -260,9 +288,7 @@ fn broken_by_fitting_in(moves: [(Str, Str)], start: Str, minutes: Int) -> Text {
   before.save_diary(place, diary)
 
   var appointments = copy diary.appointments
-  for (id, to) in moves {
-    appointments[id] = Appointment { ..diary.find(id), start: at(to), discount: 5.00, offer: none }
-  }
+  for (id, to) in moves { appointments[id] = forced(diary.find(id), to, 5.00) }
 
   var after = copy before, moved = Diary { ..diary, appointments }
   moved.book("di", at(start), details_for("Di", minutes))
