@@ -1,5 +1,6 @@
 // The moves behind an appointment's discount.
 import ./clock { Minute }
+import ./entries { Name }
 import ./money { Amount }
 
 // One move, with its own discount. A line that `is_earlier` stands for all of the moves that were
@@ -15,3 +16,9 @@ pub fn leads(lines: [Line], first: Minute, last: Minute) -> Bool {
 
   lines[0].from == first and lines[lines.size - 1].to == last
 }
+
+// Whom a move made room for, as they were booked then. Only the desk may see this.
+pub data Caller { name: Name, treatment: Name, start: Minute }
+
+// The callers of one appointment's lines, by the line's position.
+pub type Callers = Map<Int, Caller>

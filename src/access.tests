@@ -2,6 +2,7 @@ import calls { Edit, Seen }
 import server/access_test { Customer }
 import server/scenarios { TestClient, anonymous, checkpoint }
 import server/two_worlds
+import ../share/appointment { Details }
 import ../share/hours { Hours, nine_to_five }
 import ../share/way { Way }
 import ./account { joined, mailed_code, signed_in }
@@ -80,6 +81,28 @@ test "a client can't tell that anyone else has offered to move, or has been move
     })
 
     offer_times(bo, ["09:00", "12:00"], 4.00)
+    try_as_desk(bo, mia)
+    reset_a_password()
+  })
+}
+
+test "a client who makes room for a caller can't tell who that is, or what for" with scenarios {
+  set_time_limit(5m)
+  two_worlds.run(play, worlds => {
+    (mia, bo) = (salon(), joined("bo"))
+    mia.book("Bo", "12:00", 30)
+    offer_times(bo, ["16:30"], 5.00)
+    way = mia.desk.send(Server.fitting.search(wish_for(300)))[0].ways[0]
+    other = Details { ..details_for("Cy", 300), treatment: "Full body" }
+    _ = worlds.secretly_either(
+      owner: mia.desk,
+      outsiders: [bo, anonymous()],
+      () => mia.desk.post_call(Server.way_booking.book(mia.place, way, details_for("Ann", 300))),
+      () => mia.desk.post_call(Server.way_booking.book(mia.place, way, other)),
+    )
+
+    expect visit_of(bo).appointment.history.size == 1
+    offer_times(bo, ["09:00"], 1.00)
     try_as_desk(bo, mia)
     reset_a_password()
   })

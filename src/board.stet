@@ -2,6 +2,7 @@
 import time
 import server/backend { Now, Staff }
 import ../share/clock { Span }
+import ../share/history { Callers }
 import ../share/hours { Hours }
 import ../share/money { Currency }
 import ./access
@@ -16,6 +17,7 @@ pub data Column {
   therapist: Text,
   hours: Hours?,
   bookings: List<Booking>,
+  callers: Map<Text, Callers>,  // by the id of the booking that moved for them
   free: List<Span>,
   largest: Span?,
   offers: List<TriedOffer>,
@@ -124,6 +126,7 @@ fn column(
     therapist: therapist.profile.name,
     hours: diary.hours,
     bookings: bookings.sorted_by(booking => booking.appointment.start),
+    callers: diary.callers,
     free: diary.free_stretches(board.elapsed),
     largest: diary.largest_stretch(board.elapsed),
     offers: if may_plan {

@@ -2,15 +2,20 @@
 import calls
 import ../share/appointment { Appointment, Details, Offer, has_notice }
 import ../share/clock { Minute, Span, minutes_in_day, quarter_hour }
-import ../share/history { Line }
+import ../share/history { Caller, Callers, Line }
 import ../share/hours { Hours }
 import ./diary_rules { Appointments, is_routine }
 import ./free_time
 
 // `hours` is none on a day off. A Diary that's double-booked can't be made, saved or loaded.
 // `hours_are_usual` says that they were copied from the usual week, and not set for this day.
-pub data Diary { hours: Hours?, appointments: Appointments = Map(), hours_are_usual: Bool = false }
-  where is_sound(hours, appointments)
+// `callers` goes by the moved appointment's id. It's kept apart, since that is sent to its client.
+pub data Diary {
+  hours: Hours?,
+  appointments: Appointments = Map(),
+  hours_are_usual: Bool = false,
+  callers: Map<Text, Callers> = Map(),
+} where is_sound(hours, appointments) and callers_have_lines(callers, appointments)
 
 fn is_sound(hours: Hours?, appointments: Appointments) -> Bool {
   appointments.all((id, booked) => {
@@ -19,6 +24,18 @@ fn is_sound(hours: Hours?, appointments: Appointments) -> Bool {
         (other_id, other) => id == other_id or not booked.span().overlaps(other.span())
       )
   })
+}
+
+fn callers_have_lines(callers: Map<Text, Callers>, appointments: Appointments) -> Bool {
+  callers.all((id, of_lines) => {
+    booked = appointments.get(id) else return false
+    of_lines.all((position, _) => 0 <= position < booked.history.size)
+  })
+}
+
+// Whom this line of an appointment's history made room for.
+pub fn Diary.caller_of(self, id: Str, position: Int) -> read Caller? {
+  (try @callers.get(id)).get(position)
 }
 
 pub fn is_open_for(hours: Hours?, span: Span) -> Bool {
@@ -131,6 +148,7 @@ pub fn Diary.correct(edit self, id: Str, details: Details, usual_hours: Hours? =
     }
 
     start = booked.start
+    @callers.swap_remove(id)
     @appointments[id] = Appointment { details, start, booked_start: start, usual_hours }
     return
   }
@@ -149,6 +167,7 @@ pub fn Diary.correct(edit self, id: Str, details: Details, usual_hours: Hours? =
 pub fn Diary.cancel(edit self, id: Str) {
   claim is_routine(old @appointments, @appointments)
 
+  @callers.swap_remove(id)
   @appointments.swap_remove(id)
 }
 
@@ -235,7 +254,14 @@ pub fn Diary.with_move(self, id: Str, start: Minute) -> Diary {
     history: booked.history + [line],
   }
 
-  Diary { hours: @hours, appointments, hours_are_usual: @hours_are_usual }
+  Diary { hours: @hours, appointments, hours_are_usual: @hours_are_usual, callers: @callers }
+}
+
+// Records whom this appointment's latest move made room for.
+pub fn Diary.record_caller(edit self, id: Str, caller: Caller) {
+  require @appointments.get(id) is some(moved) and not moved.history.is_empty()
+
+  @callers.get_or_insert(id, Callers())[@appointments[id].history.size - 1] = caller
 }
 
 pub fn Diary.find(self, id: Str) -> Appointment {

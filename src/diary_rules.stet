@@ -12,7 +12,8 @@ pub type Appointments = Map<Text, Appointment>
 pub fn only_own_offers_differ(before: Appointments, after: Appointments, caller: Str) -> Bool {
   before.all((id, _) => after.has(id)) and after.all((id, new) => {
     was = before.get(id) else return false
-    rest_is_same = Appointment { ..copy was, offer: none } == Appointment { ..copy new, offer: none }
+    rest_is_same = Appointment { ..copy was, offer: none }
+      == Appointment { ..copy new, offer: none }
     rest_is_same and (was.offer == new.offer or was.is_for(caller))
   })
 }
@@ -57,6 +58,18 @@ pub fn has_line_for_move(was: Appointment, new: Appointment) -> Bool {
   new.history.size == count + 1
     and new.history[..count] == was.history
     and new.history[count] == Line { from: was.start, to: new.start, discount: was.asked() }
+}
+
+// A line keeps the caller that it was written with, or its lack of one.
+pub fn callers_stay_as_written(before: Diary, after: Diary) -> Bool {
+  after.appointments.all((id, new) => {
+    was = before.appointments.get(id) else return true
+    for position in 0..min(was.history.size, new.history.size) {
+      if after.caller_of(id, position) != before.caller_of(id, position) { return false }
+    }
+
+    true
+  })
 }
 
 pub fn moves_have_notice(before: Appointments, after: Appointments, elapsed: Int) -> Bool {
@@ -122,7 +135,13 @@ fn helped_by(diary: Diary, id: Str, landed: Appointment, elapsed: Int) -> Diary?
   var appointments = copy diary.appointments
   edit booked = appointments[id]
   booked = landed
-  moved = Diary { hours: diary.hours, appointments, hours_are_usual: diary.hours_are_usual }
+  moved = Diary {
+    hours: diary.hours,
+    appointments,
+    hours_are_usual: diary.hours_are_usual,
+    callers: diary.callers,
+  }
+
   if moved.largest_minutes(elapsed) > diary.largest_minutes(elapsed) { moved } else { none }
 }
 

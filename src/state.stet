@@ -273,6 +273,13 @@ pub State is saved_state.Stored {
     kept_lines = tx.keeps_rule("a move adds its line, and no other line changes", lines_match_moves)
     proved require kept_lines
 
+    callers_stay = diaries.all_changes(before.diaries, (_, was, new) => {
+      diary_rules.callers_stay_as_written(opened(was), opened(new))
+    })
+
+    kept_callers = tx.keeps_rule("a line's caller stays as it was written", callers_stay)
+    proved require kept_callers
+
     with_notice = diaries.all_changes(before.diaries, ((date, _), was, new) => {
       diary_rules.nobody_moved(booked(was), booked(new))
         or diary_rules.moves_have_notice(booked(was), booked(new), settings.elapsed(date, tx.now))

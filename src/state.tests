@@ -1,7 +1,7 @@
 // These tests break each rule in `State.rules` on purpose. The mutations never do, so nothing else
 // would notice if a rule were weakened or removed.
 import ../share/appointment { Appointment, Offer }
-import ../share/history { Line }
+import ../share/history { Caller, Line }
 import ../share/hours { nine_to_five }
 import ../share/money { Amount }
 import ./diary { at, details_for, sample_diary }
@@ -238,6 +238,28 @@ test "a move adds its line, and no other line changes" {
 
   expect broken_by("desk", diary => give_past(edit diary.appointments["ann"], "10:00", 0.00))
     .contains("its line")
+}
+
+// Bo has one line, whose caller is changed from `was` to `new`.
+fn broken_by_recalling(was: Str?, new: Str?) -> Text {
+  states = [was, new].map(name => {
+    var db = sample_state(), diary = sample_diary()
+    give_past(edit diary.appointments["bo"], "11:00", 5.00)
+    if name is some(caller) {
+      diary.record_caller("bo", Caller { name: caller, treatment: "Legs", start: at("11:00") })
+    }
+
+    db.save_diary(place, diary)
+    db
+  })
+
+  broken_between(states[0], states[1], "desk", :receptionist)
+}
+
+test "a line's caller stays as it was written" {
+  expect broken_by_recalling("Di", "Di") == ""
+  expect broken_by_recalling("Di", each(some("Ed"), none)).contains("caller")
+  expect broken_by_recalling(none, "Di").contains("caller")
 }
 
 test "nobody is moved without an hour's notice" {

@@ -5,6 +5,7 @@ import server/backend { After, Staff, Tx }
 import server/members { Members }
 import ../share/appointment { Appointment, Details }
 import ../share/clock { Span, quarter_hour, time_text }
+import ../share/history { Caller }
 import ../share/way { Moves, Step, Way }
 import ./access
 import ./bookings { NewBooking }
@@ -57,6 +58,9 @@ Sale is backend.Change {
         fail calls.invalid("There's now a cheaper way to start at {time_text(start)}.")
       }
     }
+
+    caller = Caller { name: details.client_name, treatment: details.treatment, start }
+    for Step { mover, .. } in @moves.steps() { diary.record_caller(mover.id, caller) }
 
     proof keeps_rules(db, tx.members, place, before, moved, diary, id, elapsed)
     db.save_diary(place, diary)

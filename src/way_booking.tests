@@ -7,6 +7,7 @@ import ./account { joined }
 import ./client_mail { whole_letters_to }
 import ./diary { at, details_for, span }
 import ./fitting { flexible, mia_alone, usual_day, wait_until, wish_for }
+import ./history_scenes { histories, made_room_for_cy }
 import ./main { play }
 import ./people { invited }
 import ./salon { Salon, accepting, offer_times, salon, visit_of }
@@ -25,7 +26,7 @@ fn way_at(diary: Salon, start: Str, minutes: Int) -> Way {
 }
 
 // The call that books Cy by the way that's listed now.
-fn fitting_cy(diary: Salon, start: Str, minutes: Int) -> ExportCall<()> {
+pub fn fitting_cy(diary: Salon, start: Str, minutes: Int) -> ExportCall<()> {
   Server.way_booking.book(diary.place, way_at(diary, start, minutes), cy_for(minutes))
 }
 
@@ -151,6 +152,7 @@ test "a way that can't be had as it was shown is refused, and nothing is saved o
     upset.happen(mia, bo)
     (before, since) = (mia.column().bookings, once_mailed())
     expect mia.desk.send(stale) fails e and e.message == upset.reason
+    expect mia.column().callers.is_empty()
     expect mia.column().bookings == before and letter_counts(since) == [0, 0, 0]
     ann = before[0].appointment
     expect ann.start == at("10:00") and (ann.offer is none) == (upset is :therapist_gone)
@@ -257,6 +259,7 @@ test "a way that's confirmed from two screens at once, and then again, is booked
       expect replies.count(reply => reply.status() == 200) == 1
       expect mia.desk.send(call) fails _
       expect mia.lines() == sold and letter_counts(since) == [1, 1, 1]
+      expect histories(mia) == made_room_for_cy
     })
   })
 }
@@ -290,5 +293,6 @@ test "the moves, booking and letters are saved together, even if the server or i
     wait(30m)
     expect (mia.lines(), letter_counts(since)) == (sold, [1, 1, 1])
       or (mia.lines(), letter_counts(since)) == (["Ann 10:00–10:30", "Bo 11:30–12:00"], [0, 0, 0])
+    expect histories(mia) == if mia.lines() == sold { made_room_for_cy } else { [] }
   })
 }
