@@ -50,6 +50,7 @@ fieldset[name=code] { display: contents }
 
 .note { margin: 0; padding: 0.6rem 0.8rem; border-radius: var(--radius) }
 .note.free { background: var(--free); color: var(--free-text) }
+.note.free > p { margin: 0 0 0.5rem }
 .note.flexible { background: var(--flexible); color: var(--flexible-text) }
 
 /* The board is wider than the other screens, so the bar on top always fills the window. */
@@ -74,6 +75,10 @@ main.flow:has(.board) { max-width: 100rem }
   .move-cards { grid-auto-flow: column; grid-auto-columns: min(21rem, 88%); align-items: start; overflow-x: auto; scroll-snap-type: x proximity }
   .move-cards > * { scroll-snap-align: start }
 }
+
+/* An appointment that's over has its moves beneath it. */
+.earlier > li { flex-wrap: wrap }
+.earlier .history { padding-inline-start: 1rem; color: var(--muted-foreground); font-size: 0.85rem }
 
 /* A client's offer */
 .offer-dialog { width: 34rem }

@@ -53,11 +53,11 @@ pub const made_room_for_cy: List<Text> = [
   "11:30 to 12:30, 3.00, Cy, Full body, 09:30",
 ]
 
-fn cancel(mia: Salon, name: Str) {
+pub fn cancel(mia: Salon, name: Str) {
   mia.desk.send(Server.bookings.cancel(Seen.of(mia.booking_of(name))))
 }
 
-fn accept(mia: Salon, name: Str) { mia.desk.send(accepting(mia.best_move(name))) }
+pub fn accept(mia: Salon, name: Str) { mia.desk.send(accepting(mia.best_move(name))) }
 
 test "each accepted move adds a line with its own discount, and they outlast a restart" {
   play(() => {

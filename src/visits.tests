@@ -236,7 +236,7 @@ test "a client's open page shows their new time and discount" with test_tabs {
     later.close()
     wait(1h)
     expect ann.open_tab("/").texts(css(".earlier :is(small, span)"))
-      == ["Tuesday 2 March 2027, 09:00", "£5 off", "£25"]
+      == ["Tuesday 2 March 2027, 09:00", "£5 off", "£25", "12:00 to 09:00"]
   })
 }
 

@@ -5,6 +5,7 @@ import widgets/dialog
 import ../../share/appointment { Appointment, Details }
 import ../../share/clock { Minute, time_text }
 import ../../share/dates { date_text }
+import ../../share/history { Callers }
 import ../../share/hours { nine_to_five }
 import ../../share/money { Currency }
 import ../../src/board { Column }
@@ -12,6 +13,7 @@ import ../../src/bookings { Booking }
 import ./details_fields { DetailsFields }
 import ./hours_fields { HoursFields }
 import ./layout { Field, SaveOrCancel }
+import ./move_history { MoveHistory }
 
 pub view NewBooking(column: Column, start: Minute, currency: Currency, on.close) {
   var draft = Draft<Details>.blank()
@@ -36,7 +38,7 @@ pub view NewBooking(column: Column, start: Minute, currency: Currency, on.close)
   </dialog.Dialog>
 }
 
-pub view BookingEditor(booking: Booking, therapist: Str, currency: Currency, on.close) {
+pub view BookingEditor(booking: Booking, callers: Callers?, therapist: Str, currency: Currency, on.close) {
   live appointment = booking.appointment
   live decision = calls.deciding_on(booking)
   var draft = Draft.of(booking.appointment.details)
@@ -70,6 +72,7 @@ pub view BookingEditor(booking: Booking, therapist: Str, currency: Currency, on.
       </hgroup>
       <MoveNotes
         appointment={@appointment}
+        callers={callers}
         currency={currency}
         on.end_offer={await Server.bookings.end_offer(@decision.seen)}
       />
@@ -85,11 +88,14 @@ pub view BookingEditor(booking: Booking, therapist: Str, currency: Currency, on.
   </dialog.Dialog>
 }
 
-view MoveNotes(appointment: Appointment, currency: Currency, on.end_offer) {
-  if appointment.has_moved() {
-    <p class="note free">
-      "First booked for {time_text(appointment.booked_start)}, and moved for {currency.text(appointment.discount)} off. They pay {currency.text(appointment.to_pay())}."
-    </p>
+view MoveNotes(appointment: Appointment, callers: Callers?, currency: Currency, on.end_offer) {
+  if not appointment.history.is_empty() {
+    <div class="note free">
+      <p>
+        "First booked for {time_text(appointment.booked_start)}, and moved for {currency.text(appointment.discount)} off. They pay {currency.text(appointment.to_pay())}."
+      </p>
+      <MoveHistory history={appointment.history} currency={currency} callers={callers}/>
+    </div>
   }
   if appointment.offer is some(offer) {
     <p class="note flexible">

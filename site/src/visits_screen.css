@@ -5,8 +5,9 @@
 .price { display: grid; flex: none; align-content: center; justify-items: end }
 .price b { font-size: 1.4rem }
 
-.visit > p, .offer > p { margin: 0 }
-.moved { display: flex; max-width: none; align-items: center; gap: 0.5rem; padding: 0.7rem 1.25rem; background: var(--free); color: var(--free-text) }
+.offer > p { margin: 0 }
+.earned { padding: 0.7rem 1.25rem; background: var(--free); color: var(--free-text) }
+.moved { display: flex; max-width: none; align-items: center; gap: 0.5rem; margin: 0 0 0.5rem }
 
 .offer { display: flex; flex-wrap: wrap; align-items: center; justify-content: space-between; gap: 0.75rem; padding: 1rem 1.25rem; border-top: 1px solid var(--border) }
 .offer > :first-child { flex: 1 1 16rem }

@@ -7,6 +7,7 @@ import ../../share/dates { date_text, relative_text }
 import ../../share/money { Currency, Money }
 import ../../src/visits { ListedVisit }
 import ./layout { Shell }
+import ./move_history { MoveHistory }
 import ./offer_dialog { OfferDialog }
 
 view VisitsScreen() at "/appointments" in Shell {
@@ -67,11 +68,14 @@ view VisitCard(listed: ListedVisit, today: time.Date, currency: Currency) {
         <b>{currency.text(@appointment.to_pay())}</b>
       </p>
     </div>
-    if @appointment.has_moved() {
-      <p class="moved">
-        <Icon name={icons.circle_check}/>
-        "First booked for {time_text(@appointment.booked_start)}. You get {currency.text(@appointment.discount)} off for moving."
-      </p>
+    if not @appointment.history.is_empty() {
+      <div class="earned">
+        <p class="moved">
+          <Icon name={icons.circle_check}/>
+          "First booked for {time_text(@appointment.booked_start)}. You get {currency.text(@appointment.discount)} off for moving."
+        </p>
+        <MoveHistory history={@appointment.history} currency={currency}/>
+      </div>
     }
     <OfferSection listed={listed} currency={currency}/>
   </div>
@@ -131,5 +135,6 @@ view EarlierRow(listed: ListedVisit, currency: Currency) {
       <span class="badge success">"{currency.text(@appointment.discount)} off"</span>
     }
     <span class="number">{currency.text(@appointment.to_pay())}</span>
+    <MoveHistory history={@appointment.history} currency={currency}/>
   </li>
 }
