@@ -3,6 +3,9 @@
 import ../share/clock { Span }
 import ../share/hours { Hours }
 
+// `caller` is the name, treatment and start of whomever the move made room for.
+pub data PastMove { from: Int, to: Int, discount: Int, caller: (Text, Text, Int)? = none }
+
 // `name` is different for each one. Amounts are in whole pounds.
 pub data Slot {
   name: Text,
@@ -13,6 +16,7 @@ pub data Slot {
   discount: Int = 0,
   offered: List<Int> = [],
   asked: Int = 0,
+  history: List<PastMove> = [],
 }
 
 // `hours` has each therapist's, and `now` is how many minutes ago the day began. `removed` is a
@@ -100,6 +104,7 @@ pub fn Day.make_move(edit self, index: Int, start: Int) {
     discount: slot.discount + slot.asked,
     offered: [],
     asked: 0,
+    history: slot.history + [PastMove { from: slot.start, to: start, discount: slot.asked }],
   }
 }
 

@@ -5,6 +5,7 @@ import time
 import server/scenarios { TestClient, wait }
 import ../share/appointment { Details }
 import ../share/clock { Span, time_text }
+import ../share/history { Line }
 import ../share/hours { Hours }
 import ../share/money { Money }
 import ../share/way { Way }
@@ -245,7 +246,12 @@ fn Scene.fit_in(edit self, name: Str) {
   details = Details { ..details_for(names[client], minutes), treatment: name }
   @diaries[0].desk.send(Server.way_booking.book(group.place, way, details))
   (after, fit) = @after_way(group, way)
-  @model = after
+  before = replace(edit @model, after)
+  for i, slot in before.slots {
+    if @model.slots[i].start == slot.start { continue }
+    @model.slots[i].history[slot.history.size].caller = (names[client], name, fit.start)
+  }
+
   @model.slots.push(Slot {
     name,
     client,
@@ -275,10 +281,27 @@ fn Scene.compare_board(edit self) {
     }
 
     expect listed_moves(column) == expected
+    for slot in @model.slots.filter(it => it.therapist == therapist) {
+      compare_history(column, slot)
+    }
   }
 
   counted = @diaries[0].desk.send(Server.board.days_with_moves())
   expect counted.map(day => day.clients) == if flexible > 0 { [flexible] } else { [] }
+}
+
+fn lines_of(slot: Slot) -> List<Line> {
+  slot.history.map(it => Line { from: it.from, to: it.to, discount: pounds(it.discount) })
+}
+
+fn compare_history(column: Column, slot: Slot) {
+  booking = column.bookings.first_where(it => it.appointment.details.treatment == slot.name)
+    else panic("not booked")
+  expect booking.appointment.history == lines_of(slot)
+  for position, past in slot.history {
+    caller = column.callers.get(booking.id)?.get(position)
+    expect caller.map(it => (Text(it.name), Text(it.treatment), Int(it.start))) == past.caller
+  }
 }
 
 fn Scene.earliest_first(self, counts: fn(Slot) -> Bool) -> List<Int> {
@@ -315,6 +338,7 @@ fn Scene.compare_clients(self) {
     for i, slot in own {
       appointment = listed[i].visit.appointment
       expect appointment.start == slot.start and appointment.discount == pounds(slot.discount)
+      expect appointment.history == lines_of(slot)
       expect listed[i].choices.map(it => Int(it)) == @choices(slot)
       expect listed[i].on_offer.map(it => Int(it))
         == slot.offered.filter(it => @model.has_notice(slot, it))
