@@ -41,6 +41,14 @@ pub Appointment is Bytes {
 
   // One that stands moved or discounted gets one line, for all that it has earned so far.
   fn upgrade(take saved: AppointmentV1) -> Appointment {
+    spec was = old saved
+    claim never panics
+    claim (result.details, result.start, result.booked_start, result.discount)
+      == (was.details, was.start, was.booked_start, was.discount)
+    claim (result.offer, result.usual_hours) == (was.offer, was.usual_hours)
+    claim result.history.size == (if result.has_moved() { 1 } else { 0 })
+    claim every line in result.history { line.is_earlier }
+
     AppointmentV1 { details, start, booked_start, discount, offer, usual_hours } = take saved
     earlier = Line { from: booked_start, to: start, discount, is_earlier: true }
     history: List<Line> = if start != booked_start or discount > 0.00 { [earlier] } else { [] }

@@ -9,6 +9,15 @@ pub data Line { from: Minute, to: Minute, discount: Amount, is_earlier: Bool = f
 
 // Whether each line begins where the last one ended, and together they go from `first` to `last`.
 pub fn leads(lines: [Line], first: Minute, last: Minute) -> Bool {
+  claim result
+    == if lines.is_empty() {
+      first == last
+    } else {
+      lines[0].from == first
+        and lines[lines.size - 1].to == last
+        and every i in 1..lines.size { lines[i].from == lines[i - 1].to }
+    }
+
   if lines.is_empty() { return first == last }
   for i in 1..lines.size {
     if lines[i].from != lines[i - 1].to { return false }

@@ -192,6 +192,7 @@ spec fn has_ended_just_lapsed(was: State, db: State, accounts: Members, place: P
   (before, after) = (was.diary_on_file(place), db.diary_on_file(place))
   before.hours == after.hours
     and before.hours_are_usual == after.hours_are_usual
+    and identical(before.callers, after.callers)
     and diary_rules.is_routine(before.appointments, after.appointments)
     and every id: Text {
       after.appointments.get(id) == match before.appointments.get(id) {

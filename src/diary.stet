@@ -120,6 +120,7 @@ pub spec fn Diary.has_room_for(self, start: Minute, minutes: Int) -> Bool {
 pub spec fn Diary.has_added(self, after: Diary, id: Str, usual_hours: Hours?) -> Bool {
   after.hours == @hours
     and after.hours_are_usual == @hours_are_usual
+    and identical(after.callers, @callers)
     and not @appointments.has(id)
     and after.appointments.get(id) is some(new)
     and new == Appointment {
@@ -136,6 +137,7 @@ pub spec fn Diary.has_added(self, after: Diary, id: Str, usual_hours: Hours?) ->
 // Another address is another client, who gets `usual_hours` as a new booking would.
 pub fn Diary.correct(edit self, id: Str, details: Details, usual_hours: Hours? = none) {
   claim if succeeds { is_routine(old @appointments, @appointments) }
+  claim if succeeds { diary_rules.callers_stay_as_written(old self, self) }
 
   booked = @find(id)
   @check_room(id, booked.start, details.minutes, "minutes")
@@ -166,6 +168,7 @@ pub fn Diary.correct(edit self, id: Str, details: Details, usual_hours: Hours? =
 
 pub fn Diary.cancel(edit self, id: Str) {
   claim is_routine(old @appointments, @appointments)
+  claim diary_rules.callers_stay_as_written(old self, self)
 
   @callers.swap_remove(id)
   @appointments.swap_remove(id)
@@ -181,6 +184,7 @@ pub fn Diary.end_offers(edit self, ids: [Text]) {
   proved require every id in ids { @appointments.has(id) }
   claim is_routine(old @appointments, @appointments)
   claim @hours == old @hours and @hours_are_usual == old @hours_are_usual
+  claim identical(@callers, old @callers)
   claim every id: Text {
     @appointments.get(id) == match (old @appointments).get(id) {
       some(booked) if ids.has(id) => some(Appointment { ..booked, offer: none })
@@ -230,6 +234,7 @@ pub fn Diary.with_move(self, id: Str, start: Minute) -> Diary {
   proved require @has_room_to_move(id, start)
   claim never panics
   claim identical(result.hours, @hours) and result.hours_are_usual == @hours_are_usual
+  claim identical(result.callers, @callers)
   claim every other: Text {
     other == id or result.appointments.get(other) == @appointments.get(other)
   }
@@ -259,7 +264,18 @@ pub fn Diary.with_move(self, id: Str, start: Minute) -> Diary {
 
 // Records whom this appointment's latest move made room for.
 pub fn Diary.record_caller(edit self, id: Str, caller: Caller) {
-  require @appointments.get(id) is some(moved) and not moved.history.is_empty()
+  proved require @appointments.get(id) is some(moved) and not moved.history.is_empty()
+  claim identical(@appointments, old @appointments)
+  claim @hours == old @hours and @hours_are_usual == old @hours_are_usual
+  claim every other: Text {
+    every position: Int {
+      if other == id and position == @appointments[id].history.size - 1 {
+        @caller_of(other, position) == caller
+      } else {
+        @caller_of(other, position) == (old self).caller_of(other, position)
+      }
+    }
+  }
 
   @callers.get_or_insert(id, Callers())[@appointments[id].history.size - 1] = caller
 }

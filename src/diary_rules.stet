@@ -62,6 +62,13 @@ pub fn has_line_for_move(was: Appointment, new: Appointment) -> Bool {
 
 // A line keeps the caller that it was written with, or its lack of one.
 pub fn callers_stay_as_written(before: Diary, after: Diary) -> Bool {
+  claim if identical(before.callers, after.callers) { result }
+  claim result == every id, new in after.appointments {
+    every position in 0..min(before.appointments.get(id)?.history.size else 0, new.history.size) {
+      after.caller_of(id, position) == before.caller_of(id, position)
+    }
+  }
+
   after.appointments.all((id, new) => {
     was = before.appointments.get(id) else return true
     for position in 0..min(was.history.size, new.history.size) {
@@ -132,17 +139,23 @@ fn helped_by(diary: Diary, id: Str, landed: Appointment, elapsed: Int) -> Diary?
   has_room = is_open_for(diary.hours, landed.span()) and diary.clash(id, landed.span()) is none
   if landed.start == was.start or not has_room { return none }
 
-  var appointments = copy diary.appointments
-  edit booked = appointments[id]
-  booked = landed
   moved = Diary {
     hours: diary.hours,
-    appointments,
+    appointments: replaced(diary.appointments, id, landed),
     hours_are_usual: diary.hours_are_usual,
     callers: diary.callers,
   }
 
   if moved.largest_minutes(elapsed) > diary.largest_minutes(elapsed) { moved } else { none }
+}
+
+fn replaced(before: Appointments, id: Str, landed: Appointment) -> Appointments {
+  require before.has(id)
+
+  var appointments = copy before
+  edit booked = appointments[id]
+  booked = landed
+  appointments
 }
 
 // Whether `after` is `before` with this one appointment moved, to a time that helps.
@@ -151,7 +164,11 @@ pub spec fn is_helpful_move(before: Diary, after: Diary, id: Str, elapsed: Int) 
   after.appointments.get(id) is some(landed)
     and before.has_room_to_move(id, landed.start)
     and before.appointments[id].start != landed.start
-    and identical(after, before.with_move(id, landed.start))
+    and before.appointments[id].details == landed.details
+    and identical(after.appointments, replaced(before.appointments, id, landed))
+    and identical(after.hours, before.hours)
+    and after.hours_are_usual == before.hours_are_usual
+    and identical(after.callers, before.callers)
     and any gained: Span {
       after.is_free(gained, elapsed) and every span: Span {
         if before.is_free(span, elapsed) { span.end - span.start < gained.end - gained.start }
@@ -242,6 +259,7 @@ pub spec fn is_routine(before: Appointments, after: Appointments) -> Bool {
 pub spec fn is_own_offer(before: Diary, after: Diary, caller: Str) -> Bool {
   before.hours == after.hours
     and before.hours_are_usual == after.hours_are_usual
+    and identical(before.callers, after.callers)
     and every usual: Hours? { shown_hours_ignore_bookings(before, after, usual) }
     and nobody_moved(before.appointments, after.appointments)
     and new_clients_start_afresh(before.appointments, after.appointments)

@@ -41,6 +41,13 @@ export mutation accept(staff: Staff, edit db: State, edit tx: Tx, seen: Seen<Mov
       and db.differs_only_in(was, shown.place, shown.id)
   }
 
+  // The move has its line, which names no caller.
+  claim if succeeds {
+    db.appointment_on_file(shown.place, shown.id) is some(moved)
+      and diary_rules.has_line_for_move(shown.appointment, moved)
+      and db.diary_on_file(shown.place).caller_of(shown.id, shown.appointment.history.size) is none
+  }
+
   Booking { id, place, .. } = seen.value.booking
   start = seen.value.start
   bookings.check_can_plan(db, place, tx.now)

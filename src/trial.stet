@@ -61,6 +61,7 @@ pub fn try_move(diary: Diary, id: Str, start: Minute, elsewhere: [Span], elapsed
   claim if result is :helps(moved) {
     diary_rules.moves_are_as_offered(diary.appointments, moved.appointments)
       and diary_rules.new_clients_start_afresh(diary.appointments, moved.appointments)
+      and diary_rules.histories_follow_moves(diary.appointments, moved.appointments)
       and diary_rules.moves_have_notice(diary.appointments, moved.appointments, elapsed)
       and moved.largest_minutes(elapsed) > diary.largest_minutes(elapsed)
       and diary_rules.is_helpful_move(diary, moved, id, elapsed)

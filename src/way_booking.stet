@@ -30,6 +30,7 @@ Sale is backend.Change {
   fn save(self, staff: Staff, edit db: State, edit tx: Tx) {
     claim succeeds == @can_be_had(old db, (old tx).members, old tx.now)
     claim if succeeds { @is_made(old db, db) }
+    claim if succeeds { @is_recorded(db.diary_on_file(@booking.place)) }
 
     NewBooking { id, place, start, details } = @booking
     bookings.check_can_plan(db, place, tx.now)
@@ -59,10 +60,9 @@ Sale is backend.Change {
       }
     }
 
-    caller = Caller { name: details.client_name, treatment: details.treatment, start }
-    for Step { mover, .. } in @moves.steps() { diary.record_caller(mover.id, caller) }
-
     proof keeps_rules(db, tx.members, place, before, moved, diary, id, elapsed)
+    caller = Caller { name: details.client_name, treatment: details.treatment, start }
+    record_for_movers(edit diary, @moves, caller)
     db.save_diary(place, diary)
     prove every key, new in db.diary_on_file(place).appointments {
       if before.appointments.get(key) is some(was) and new.start != was.start {
@@ -166,6 +166,29 @@ fn with_step(
   moved
 }
 
+fn record_for_movers(edit diary: Diary, moves: Moves, caller: Caller) {
+  proved require every id: Text {
+    if has_mover(moves, id) {
+      diary.appointments.get(id) is some(moved) and not moved.history.is_empty()
+    }
+  }
+
+  claim identical(diary.appointments, old diary.appointments)
+  claim diary.hours == old diary.hours and diary.hours_are_usual == old diary.hours_are_usual
+  claim every id, booked in diary.appointments {
+    every position: Int {
+      if has_mover(moves, id) and position == booked.history.size - 1 {
+        diary.caller_of(id, position) == caller
+      } else {
+        diary.caller_of(id, position) == (old diary).caller_of(id, position)
+      }
+    }
+  }
+
+  if moves is :one(first) | :two(first, _) { diary.record_caller(first.mover.id, caller) }
+  if moves is :two(_, second) { diary.record_caller(second.mover.id, caller) }
+}
+
 // ## What a sale is proved to do
 
 // It's still a way that the price covers, none of its clients is disabled, and none is cheaper.
@@ -217,6 +240,25 @@ spec fn Sale.is_made(self, was: State, db: State) -> Bool {
     }
 }
 
+// Each mover's last line names the caller, as they were entered.
+spec fn Sale.is_recorded(self, diary: Diary) -> Bool {
+  NewBooking { start, details, .. } = @booking
+  every id, moved in diary.appointments {
+    if has_mover(@moves, id) {
+      diary.caller_of(id, moved.history.size - 1)
+        == Caller { name: details.client_name, treatment: details.treatment, start }
+    }
+  }
+}
+
+spec fn has_mover(moves: Moves, id: Str) -> Bool {
+  match moves {
+    :no_move => false
+    :one(only) => only.mover.id == id
+    :two(first, second) => first.mover.id == id or second.mover.id == id
+  }
+}
+
 spec fn is_moved_as_shown(
   moves: Moves,
   id: Str,
@@ -234,6 +276,7 @@ spec fn is_moved_as_shown(
     and after is some(new)
     and new.start == step.to
     and new.discount.units == was.discount.units + step.mover.discount.units
+    and diary_rules.has_line_for_move(was, new)
 }
 
 // ## Why a sale keeps `State.rules`
@@ -249,6 +292,7 @@ spec fn has_only_moves(
 ) -> Bool {
   before.hours == after.hours
     and before.hours_are_usual == after.hours_are_usual
+    and identical(before.callers, after.callers)
     and (every id, _ in before.appointments { after.appointments.has(id) })
     and every id, new in after.appointments {
       before.appointments.get(id) is some(was)
@@ -266,6 +310,7 @@ spec fn has_taken_offer(was: Appointment, new: Appointment, elapsed: Int) -> Boo
     and min(was.start, new.start) - elapsed > 60
     and new.discount.units == was.discount.units + offer.discount.units
     and new.offer is none
+    and diary_rules.has_line_for_move(was, new)
     and (new.details, new.booked_start, new.usual_hours)
       == (was.details, was.booked_start, was.usual_hours)
 }
@@ -303,6 +348,7 @@ proof fn keeps_rules(
   claim diary_rules.moves_are_as_offered(was, now)
   claim diary_rules.no_disabled_client_moved(was, now, accounts)
   claim diary_rules.new_clients_start_afresh(was, now)
+  claim diary_rules.histories_follow_moves(was, now)
   claim diary_rules.moves_have_notice(was, now, elapsed)
   claim diary_rules.nobody_moved(was, now)
     or has_one_helpful_move(before, now, elapsed)

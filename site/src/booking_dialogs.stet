@@ -38,7 +38,13 @@ pub view NewBooking(column: Column, start: Minute, currency: Currency, on.close)
   </dialog.Dialog>
 }
 
-pub view BookingEditor(booking: Booking, callers: Callers?, therapist: Str, currency: Currency, on.close) {
+pub view BookingEditor(
+  booking: Booking,
+  callers: Callers?,
+  therapist: Str,
+  currency: Currency,
+  on.close,
+) {
   live appointment = booking.appointment
   live decision = calls.deciding_on(booking)
   var draft = Draft.of(booking.appointment.details)

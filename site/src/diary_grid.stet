@@ -62,7 +62,7 @@ view DiaryColumn(column: Column, axis: Span, board: Board) {
       for booking in column.bookings if booking.id == id {
         <BookingEditor
           booking={booking}
-          callers={column.callers.get(id)}
+          callers={copy column.callers.get(id)}
           therapist={column.therapist}
           currency={board.currency}
           on.close={@open = none}
