@@ -19,20 +19,25 @@ Managers give roles under People, and can demote or disable each other. NOTES.md
 
 ## What's proved
 
-Each proof is about calls that finish, and takes the store's library at its word. Those that mention the time take the studio's clock as given. Working that out from the time zone is only tested.
+The proofs are about what the server saves and answers. They don't cover the page or the mail, or a call that crashes, and they take the store's library at its word. They also rely on four things that are only tested:
 
-For every mutation, including any that's added later (src/state.stet):
+- The time on the studio's clock, which is worked out from its time zone.
+- The hours that a therapist's usual week gives a date.
+- Which hours a client is shown: the day's own, or else the usual ones from when they were booked.
+- Which account has which address and role. An appointment's "client" is whoever has its address.
 
-- An appointment's time changes only to one that its client offers, and their discount then grows by exactly what they asked. The desk can still cancel it and book a new one, and putting it on another day or with another therapist would count as that.
+For every change that's saved, even by code that's added later (src/state.stet):
+
+- An appointment's time changes only to one that its client offers, and their discount then grows by exactly what they asked. The desk can still cancel it and book a new one, for any time, day or therapist.
 - A move adds one line to its appointment in the same change, with the old time, the new time and the discount that was asked. Nothing else adds, alters or removes a line, or changes its caller, unless the appointment is cancelled or put under another address.
-- A change moves at most two of a diary's appointments, and they can be moved one at a time so that each overlaps nothing and leaves that therapist's largest free stretch longer. A caller who is booked in the same change may then shorten it.
-- Both of a move's times are at least an hour away on the studio's clock, which is less in real time as the clocks go forward.
-- A move never lands on an appointment under the same address with another therapist.
-- Nobody is moved while the account that has their appointment's address is disabled.
+- A change makes at most two moves in a diary, which is one therapist's day. Taken in turn, each overlaps nothing and lengthens the largest free stretch. A caller who is booked in the same change may then shorten it.
+- Both of a move's times are at least an hour away on the studio's clock. On the night that the clocks go forward, that can be only minutes.
+- A client is never moved onto their own appointment with another therapist. The desk can still book them, or fit them in, with two therapists at once.
+- Nobody is moved while their account is disabled.
 - Only the client can post an offer, and nobody can once the therapist has been removed. In a diary, a client can change nothing but their own offer.
 - An appointment that's new, or newly under an address, carries nothing over: no earlier time, discount, offer or line.
-- A booking, move or cancellation doesn't alter the hours that other clients choose from. An appointment that's new, or newly under an address, takes its hours from the usual week, and not from the diary.
-- Only staff change therapists, treatments or other people's names, only a manager changes the settings, and no account's saved address is replaced.
+- No booking, move or cancellation alters the hours that another client is shown, even one who is booked later.
+- Only staff change therapists, treatments or other people's names, and only a manager changes the settings. No change replaces an account's address.
 
 For the board (src/board.stet and src/moves.stet, against the rule in src/worth.stet):
 
@@ -42,13 +47,15 @@ For the board (src/board.stet and src/moves.stet, against the rule in src/worth.
 For fitting a caller in (src/fitting.stet, src/ways.stet and src/way_booking.stet, against the rule in src/way_worth.stet):
 
 - A search is refused just when its first day has passed, it has over 14 days, or a range is backward.
-- Every way that the server lists is within what was asked for, with a therapist who still works here, and costs no more than the price. The board would suggest each of its moves in turn, with that client's address, times and discount, and the caller's time would then be free.
+- Each start that's listed is on a quarter hour, within what was asked for, and with a therapist who still works here. It comes with a *way*: up to two moves that the board would suggest in turn, and that leave the caller's time free. The way has the right clients, times and discounts, and costs no more than the caller's price.
 - No start that has such a way is left out. None has a better way than the one that's listed, going by cost, then by moves, and then by minutes shifted.
-- Booking a way succeeds just when it's still a way as it was sent, the price covers it, none of its clients is disabled, and its start has no cheaper one. The clients then have those times and discounts, each one's new line has the caller's name, treatment and start, the caller has that time at the full price, and no other appointment changes. Passing the request to that step, which refuses a way of another length, is only tested, and so are the letters.
+- A way is booked just when it can still be had as it was shown, the price covers it, none of its clients is disabled, and its start has no cheaper way. Passing on the way that the desk chose, and refusing one of the wrong length, are only tested.
+- Its clients then have those times and discounts, and each one's new line has the caller's name, treatment and start. The caller has their time at the full price, and no other appointment changes.
 
-For offers that have lapsed (src/access.stet and src/therapists.stet):
+For removed therapists and disabled clients (src/access.stet and src/therapists.stet):
 
-- The step that ends them ends every offer of a disabled client or with a removed therapist, and changes nothing else. Removing a therapist leaves no offer on their appointments. Telling whether a client is disabled is only tested there, and so is that the step runs when someone is disabled and when the server starts.
+- Removing a therapist ends every offer on their appointments.
+- Disabling a client ends their offers too, but less of that is proved. The step that ends offers is proved to end just those of removed therapists and disabled clients, and to change nothing else. That it knows who is disabled, and that it runs on disabling someone and on starting the server, are only tested.
 
 For appointments that were saved without a history (share/appointment.stet):
 
@@ -57,8 +64,9 @@ For appointments that were saved without a history (share/appointment.stet):
 For clients (src/visits.stet and src/privacy.stet):
 
 - A client is sent all of the appointments under their address, as they're saved, and no others.
-- An offer is saved with exactly the times and the discount that were sent. Every fair offer or withdrawal is accepted, and no other. An offer with a removed therapist isn't fair.
-- What a client is sent about their appointments and their account, and every answer to an offer or a withdrawal, is the same whatever anyone else has booked, offered or been moved to, and whomever a move made room for. That holds after any number of their own requests. It doesn't cover signing in, mail, how long a reply takes, an export that's added later, or what the desk chooses to do. NOTES.md says what a client can learn from the desk, and names the one exception, for days that an earlier release saved.
+- A client can withdraw an offer just when the appointment is theirs, and hasn't changed since they saw it.
+- They can post one on the same terms, if the therapist still works here and the discount is no more than what's left to pay. It needs at least one new time, each on a quarter hour, fitting the hours that they're shown, and with an hour's notice of both times. It's saved with exactly those times and that discount.
+- Nothing that a client is sent about their appointments, offers or account depends on anyone else's booking, offer or move, or on whom a move made room for. That holds however many offers they try. It doesn't cover signing in, how long a reply takes, a request that's added later, or what the desk chooses to do. NOTES.md says what a client can learn from the desk, and names the one exception, for days that an earlier release saved.
 
 ## What's checked, and not proved
 
@@ -77,7 +85,7 @@ For clients (src/visits.stet and src/privacy.stet):
 - The board's notice that a client is shown other hours than the day's.
 - The reasons given for times that don't help, and the treatment that a move makes room for.
 - That no route at all, including a new one, tells a client about another appointment. Three scenes are played with and without one, and another with two different callers, and every reply is compared.
-- Which account has which address, that a new one's can be booked, and everything that the page shows or sends.
+- That a new account's address can be booked, and everything that the page shows or sends.
 - The mail, on a simulated relay and a small real one without TLS or a login. Random changes during outages test that each letter is its address's latest news, has nothing of another client, and arrives in the end. One that's already on its way can't be called back, so the next waits for it.
 - Stale screens, races, lost replies, crashes and restarts, and the board's speed with four busy weeks.
 - The search's speed. A fortnight for five therapists, with twelve appointments a day and half of them offering every time, takes about 0.04 s, or 0.25 s if the days are laid out to allow the most moves (test/busy_fortnight.py).
