@@ -42,3 +42,42 @@ NOTES.md or README.md allows each of these. I tried them, and they could hurt so
 - In scenes: an offer or an appointment that changes under an open dialog, a withdrawal that loses to Accept, a therapist removed during a search, reloading and Back with unsaved typing, amounts such as 25,50 and 1,200, odd dates, and random steps as the desk and as a client.
 - Pictures of the board, an appointment's history and the client's page on a phone, with 100-character names.
 - I didn't repeat the project's tests of crashes, simultaneous callers or old data.
+
+## 9 January 2027, a second review, of 10fcaf6
+
+The code is as it was for the review above, so I looked where that didn't: upgrades from earlier releases, crashes, simultaneous callers, and the built page in a real browser. I found two bugs, and both need an upgrade to show. I found no lost data, wrong discount or wrong move.
+
+### Bugs
+
+**1. After an upgrade, a moved client's last letter can give her old time.** This needs a letter that's still waiting from one of the first two releases (db01962 or ffc8412). Those from a5f08e7 and 3443496 were replaced properly.
+
+- Input: Build ffc8412, and book Ann for 10:00 on Tuesday while the relay answers 451. Stop it, let the relay work, and start today's build on the same data. Ann offers 09:00 for £5, and the desk accepts.
+- Right answer: Her last letter says 09:00. That's rule 11, and NOTES.md also says that a later letter replaces one that's still waiting. Its only exception for an earlier release's letter is that it keeps its wording.
+- What it did: "We've moved you to 09:00" came at once, and "You're booked for 10:00" five minutes later. She would come an hour late, and nobody is warned.
+
+**2. On a page that was open during the upgrade, a moved client can't withdraw, and isn't told what to do.** This is minor, since reloading cures it. It happens on upgrading from the last release.
+
+- Input: Build 3443496. On the usual day, accept Ann's move, and have her offer 12:30 for £2. With her page open, restart on today's build, wait 90 seconds, and press Withdraw.
+- Right answer: The offer is withdrawn, or she's told to reload. Bo, who hasn't moved, is told "This page is out of date. Please reload it."
+- What it did: Each press said `seen.appointment: breaks a rule on "details", "start", "booked_start", "discount", "offer" and "history"`. Her page still followed changes, so it didn't look out of date. The offer stood, and the desk then moved her to 12:30.
+- Her "Post offer" says the same, and so does the desk's "Cancel it" on a moved appointment.
+
+### For the owner to decide
+
+No rule forbids these. I tried them, and they could hurt someone, the first most of all.
+
+1. **One caller's appointment can go to the caller before them.** In "Fit someone in", type Ann's name and address, and press Cancel. Search for another treatment for the next caller, Di, and choose a time. The dialog still has Ann's name and address. I typed Di's name and pressed Enter, and Ann was mailed Di's treatment and time. The address is on show, but it's optional and easy to pass over.
+2. **Changing therapist tells the client that she's cancelled.** The desk books Ann with Eve for 10:00, and then cancels her 10:00 with Mia. Her last letter is "Your appointment at 10:00 on Tuesday 12 January is cancelled", which names no therapist. Unlike the first item in the review above, this happens with a relay that works.
+3. **The desk isn't told when a move's letter is refused.** Accept said "we'll email them", and the relay answered 550. The board showed Bo as moved, and only the server's log had the failure. He would come at his old time, which the desk is about to sell.
+4. **A removed therapist's appointments look as if they're going ahead.** Ann gets no letter, and her page still says "Legs with Eve". Eve's column has her hours and a paler free stretch, but doesn't say that she has gone.
+5. **Removing a therapist by mistake can't be undone.** Adding Eve again gives her a second, empty diary. The search then sold her 09:00–13:00, over Ann's 10:00 in the first.
+
+### What else I tried
+
+- Upgrades from five earlier releases, each built from its commit and then killed. The data had one move and two, a move for nothing, open offers, a disabled client, a removed therapist and a waiting letter. Every "Earlier" line was right, and the lapsed offers ended. The last release refused today's data, and left it whole.
+- Five desks and four clients at once on the built server, which was killed 40 times. They saved about 650 accepted moves, 450 ways and 9,000 offers and withdrawals. After each kill, every confirmed Accept had its line, unless it had been cancelled since.
+- A second server on the same data was refused, and so was a journal that was cut short. Two managers demoted each other at once 60 times, and one was always left.
+- In Chromium, with real clicks and keys: double clicks, typing dates, the hours and settings forms, two desks editing one appointment, an offer that's replaced while Accept asks, eight tabs at once, joining, resetting a password, Back after signing out, and being demoted or disabled with the board open.
+- Also in Chromium: amounts in four locales, odd pence, and markup in names and treatments. A client's server-drawn page, live updates and mail headers had nothing about anyone else.
+- Six therapists with 24 appointments a day, all offering every time. A fortnight's search took 0.75 s.
+- I couldn't try the Dockerfile, out/backup or a release's `--verify`, which need tools that weren't installed.
