@@ -2,7 +2,7 @@
 
 ## Open questions
 
-- **Should a client's history survive a change of address?** The ticket keeps a line when its appointment is corrected, but rule 9 lets nothing pass to another client. They only clash for an appointment that's back at its first time with nothing off, since any other that has moved keeps its address. We let that one change address, as before, and drop its history.
+None.
 
 ## Rules that always hold
 
@@ -45,7 +45,7 @@ What a client can learn:
 - Disabling anyone ends all of their offers, and enabling them brings none back. Their appointments, times and earned discounts stay.
 - An accepted move can't be undone, unless the client offers their old time.
 - Each move adds one **line** to its appointment's history, with the old time, the new time and that move's own discount, even if that's nothing. Nothing else adds one. Each of a way's moves also records the caller's name, treatment and start, which only the desk is shown.
-- A line stays as it was written, whatever becomes of the caller, and when the appointment is corrected under the same address. Cancelling an appointment drops its history.
+- A line stays as it was written, whatever becomes of the caller, and when the appointment is corrected under the same address. Cancelling an appointment drops its history. One that's back at its first time with nothing off may still be put under another address, which drops its history too.
 - The lines are listed oldest first, when the desk opens the appointment and on its client's page, even once it's over. One that has never moved has no list.
 - An appointment that stood moved or discounted before lines were kept starts with one marked "Earlier", from its first time to the time that it had then, for all that it had earned. One that was back at its first time with nothing off starts with none.
 - If the offer or the gain changes while the desk is deciding, Accept is refused, and they look again.
