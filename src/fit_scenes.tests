@@ -1,6 +1,6 @@
 // "Fit someone in", as the desk uses it.
 import test_tabs { BrowserTab, css }
-import server/scenarios { wait }
+import server/scenarios { checkpoint, wait }
 import ../share/appointment { Details }
 import ./diary { details_for }
 import ./fitting { usual_day, wait_until, works_only }
@@ -224,5 +224,52 @@ test "a way whose reply is lost is booked once, and isn't reported as refused" w
     tab.click("Move and book")
     wait(30s)
     expect tab.texts(css("h1")) == ["Tuesday 2 March"] and mia.lines() == sold
+  })
+}
+
+// ## What's kept of a caller
+
+fn caller_fields(tab: BrowserTab) -> (Text, Text) {
+  (tab.value("Client"), tab.value("Client's email"))
+}
+
+test "a caller who isn't booked leaves nothing for the next one" with test_tabs {
+  play(() => {
+    (mia, _, _) = usual_day()
+    tab = searching(mia, 120)
+    choose_for_cy(tab, "10:30")
+    tab.click("Cancel")
+    tab.click("Choose 10:30 with Mia on Tuesday 2 March")
+    expect caller_fields(tab) == ("", "")
+    tab.type("Client", "Cy")
+    tab.type("Client's email", "cy@example.com")
+    tab.press("escape")
+
+    tab.type("Treatment", "Brows")
+    tab.type("Minutes", "30")
+    tab.type("Price (£)", "20")
+    tab.click("Find times")
+    tab.click("Choose 09:00 with Mia on Tuesday 2 March")
+    expect caller_fields(tab) == ("", "")
+    wait(20s)
+    since = checkpoint()
+    tab.type("Client", "Di")
+    tab.click("Book")
+    wait(20s)
+    expect mia.lines() == ["Di 09:00–09:30"] + unmoved and since.outgoing_calls("MAIL").is_empty()
+  })
+}
+
+test "a new search forgets the caller that a refusal kept" with test_tabs {
+  play(() => {
+    (mia, _, bo) = usual_day()
+    tab = searching(mia, 180)
+    choose_for_cy(tab, "09:30")
+    offer_times(bo, ["12:30"], 4.00)
+    tab.click("Move and book")
+    tab.click("See the fresh list")
+    tab.click("Find times")
+    tab.click("Choose 09:30 with Mia on Tuesday 2 March")
+    expect caller_fields(tab) == ("", "")
   })
 }
