@@ -1,11 +1,11 @@
 // "Fit someone in", as the desk uses it.
 import test_tabs { BrowserTab, css }
-import server/scenarios { checkpoint, wait }
+import server/scenarios { TestClient, checkpoint, wait }
 import ../share/appointment { Details }
 import ./diary { details_for }
 import ./fitting { usual_day, wait_until, works_only }
 import ./main { play }
-import ./salon { Salon, offer_times }
+import ./salon { Salon, offer_times, salon, visit_of }
 import ./treatments { Terms }
 
 with scenarios
@@ -13,12 +13,16 @@ with scenarios
 // Searches from the board, for £95.
 fn searching(mia: Salon, minutes: Int, board_day: Str = "2027-03-02") -> BrowserTab {
   tab = mia.desk.open_tab("/board?day={board_day}")
+  search_from_board(tab, minutes)
+  tab
+}
+
+fn search_from_board(tab: BrowserTab, minutes: Int) {
   tab.click("Fit someone in")
   tab.type("Treatment", "Full body")
   tab.type("Minutes", "{minutes}")
   tab.type("Price (£)", "95")
   tab.click("Find times")
-  tab
 }
 
 // Who moves, and what that costs, for each way that's showing.
@@ -270,6 +274,73 @@ test "a new search forgets the caller that a refusal kept" with test_tabs {
     tab.click("See the fresh list")
     tab.click("Find times")
     tab.click("Choose 09:30 with Mia on Tuesday 2 March")
+    expect caller_fields(tab) == ("", "")
+  })
+}
+
+type Leaving = cancel | escape | refusal | refusal_and_escape
+type Meanwhile = nothing | search | unfinished_search | another_dialog | board
+
+const full_morning = "Choose 09:30 with Mia on Tuesday 2 March"
+
+fn leave_dialog(tab: BrowserTab, bo: TestClient, leaving: Leaving) {
+  if leaving is :refusal | :refusal_and_escape {
+    offer_times(bo, ["12:30"], visit_of(bo).appointment.asked() + 1.00)
+    tab.click("Move and book")
+  }
+
+  match leaving {
+    :cancel => tab.click("Cancel")
+    :refusal => tab.click("See the fresh list")
+    :escape | :refusal_and_escape => tab.press("escape")
+  }
+}
+
+fn do_meanwhile(tab: BrowserTab, meanwhile: Meanwhile) {
+  match meanwhile {
+    :nothing => {}
+    :search => tab.press_in("Minutes", "enter")
+    :unfinished_search => {
+      tab.type("Minutes", "")
+      tab.click("Find times")
+      tab.type("Minutes", "180")
+    }
+    :another_dialog => {
+      tab.click(full_morning)
+      tab.click("Cancel")
+    }
+    :board => {
+      tab.click("Back to the board")
+      search_from_board(tab, 180)
+    }
+  }
+}
+
+test "a dialog starts blank, unless it's the first from a refusal's fresh list" with test_tabs {
+  set_time_limit(3m)
+  play(() => {
+    ((mia, _, bo), leaving) = (usual_day(), each(Leaving.all))
+    tab = searching(mia, 180)
+    for meanwhile in Meanwhile.all {
+      choose_for_cy(tab, "09:30")
+      leave_dialog(tab, bo, leaving)
+      do_meanwhile(tab, meanwhile)
+      tab.click(full_morning)
+      is_kept = leaving is :refusal | :refusal_and_escape and meanwhile is :nothing
+      expect caller_fields(tab) == if is_kept { ("Cy", "Cy@example.com") } else { ("", "") }
+      tab.click("Cancel")
+    }
+  })
+}
+
+test "the board's own dialog starts blank too" with test_tabs {
+  play(() => {
+    tab = salon().desk.open_tab("/board?day=2027-03-02")
+    tab.click("Book with Mia")
+    tab.type("Client", "Cy")
+    tab.type("Client's email", "cy@example.com")
+    if each(true, false) { tab.click("Cancel") } else { tab.press("escape") }
+    tab.click("Book with Mia")
     expect caller_fields(tab) == ("", "")
   })
 }
