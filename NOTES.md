@@ -54,7 +54,8 @@ What a client can learn:
 - A search covers up to 14 days from today on, and one therapist or any, but never one who has been removed. Its earliest and latest start are both included, and either may be left blank. It changes nothing, and leaves out a way that costs more than the caller's price.
 - Each start is listed once, with its cheapest way, then the one with fewest moves, then the one that shifts clients by the fewest minutes. Starts are grouped by therapist and day, cheapest first and then earliest. Groups go by their cheapest cost, then by day, then in the board's order.
 - A list stays as it was found until the desk searches again or is refused, and is hidden while the fields ask for something else.
-- Booking a way gives each moved client what Accept would, and books the caller at the full price. It's refused if a move's client, times or discount, or the caller's time, can't be had as shown, or if that start now has a cheaper way. The desk is told why and gets a fresh list, keeping what it typed. Nothing else stops it, not even a changed gain or a corrected name. A move that has become needless is still made, so long as the board would suggest it and no way is cheaper. Cancelling the caller undoes no move.
+- Booking a way gives each moved client what Accept would, and books the caller at the full price. It's refused if a move's client, times or discount, or the caller's time, can't be had as shown, or if that start now has a cheaper way. The desk is told why and gets a fresh list. Nothing else stops it, not even a changed gain or a corrected name. A move that has become needless is still made, so long as the board would suggest it and no way is cheaper. Cancelling the caller undoes no move.
+- A caller's name and address are kept only after a refusal, whether the desk then presses "See the fresh list" or Escape, and only for the next way that's chosen from that list. Closing the dialog in any other way, or pressing "Find times", forgets them.
 - Time that has passed isn't free. On the day itself, a free stretch is measured from the next quarter hour on.
 - A break isn't free time, and splits a free stretch. A therapist has at most one a day.
 - An appointment lasts from 5 to 480 minutes, and may start at any minute. It needs no email address, but without one nobody can offer to move it.

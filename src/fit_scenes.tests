@@ -194,12 +194,9 @@ test "a refusal says why and brings a fresh list, and what was typed is kept" wi
     expect ways_on(tab)[2] == "Costs £9, which leaves £86 of £95." and mia.lines() == unmoved
     expect (tab.value("Treatment"), tab.value("Minutes")) == ("Full body", "180")
 
-    for button in ["Cancel", "Move and book"] {
-      tab.click("Choose 09:30 with Mia on Tuesday 2 March")
-      expect (tab.value("Client"), tab.value("Client's email")) == ("Cy", "Cy@example.com")
-      tab.click(button)
-    }
-
+    tab.click("Choose 09:30 with Mia on Tuesday 2 March")
+    expect (tab.value("Client"), tab.value("Client's email")) == ("Cy", "Cy@example.com")
+    tab.click("Move and book")
     expect mia.lines() == sold and mia.booking_of("Bo").appointment.discount == 4.00
   })
 }

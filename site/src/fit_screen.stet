@@ -24,7 +24,7 @@ view FitScreen(day: time.Date) at "/board/fit-in/{day}" in Shell {
 
   var found: Found? = none
   var chosen: Choice? = none
-  var caller = Typed {}
+  var refused_caller: Typed? = none  // for the next way that's chosen from the fresh list
 
   fn search(wish: Wish) {
     @found = none
@@ -61,7 +61,7 @@ view FitScreen(day: time.Date) at "/board/fit-in/{day}" in Shell {
       on.submit={await search(form)}
     >
       <WishFields wish={edit @draft} team={@team} currency={@studio.currency}/>
-      <footer><button class="primary">"Find times"</button></footer>
+      <footer><button class="primary" on.click={@refused_caller = none}>"Find times"</button></footer>
     </form>
     if @found is some(found) and @draft.value() == found.wish {
       <Ways found={found} currency={@studio.currency} on.choose={@chosen = value}/>
@@ -71,11 +71,12 @@ view FitScreen(day: time.Date) at "/board/fit-in/{day}" in Shell {
     <WayDialog
       choice={choice}
       currency={@studio.currency}
-      typed={edit @caller}
+      kept={@refused_caller else Typed {}}
       on.book={show_board(choice.group.place.date)}
       on.close={
         @chosen = none
-        if value { search_again(choice.wish) }
+        @refused_caller = value
+        if value is not none { search_again(choice.wish) }
       }
     />
   }

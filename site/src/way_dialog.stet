@@ -17,23 +17,23 @@ import ./way_card { WayDetails }
 // A way, just as it was shown when the desk picked it.
 pub data Choice { wish: Wish, group: Group, way: Way }
 
-// What the desk has typed of the caller, which is kept from one way to the next.
+// What the desk has typed of the caller.
 pub data Typed { name: Text = "", email: Text = "" }
 
 data Caller { client_name: Name, client_email: Address? = none }
 
-// `on.close` is told whether the way was refused.
-pub view WayDialog(choice: Choice, currency: Currency, edit typed: Typed, on.close: Bool, on.book) {
+// The fields start with `kept`. `on.close` is given what they hold, but only if the way was refused.
+pub view WayDialog(choice: Choice, currency: Currency, kept: Typed, on.close: Typed?, on.book) {
   var draft = Draft<Caller>.blank().preset((edit new) => {
-    editing.enter(edit new.client_name, @typed.name)
-    editing.enter(edit new.client_email, @typed.email)
+    editing.enter(edit new.client_name, kept.name)
+    editing.enter(edit new.client_email, kept.email)
   })
 
   var refusal: Text? = none
 
   fn close() {
-    @typed = Typed { name: @draft.client_name.text(), email: @draft.client_email.text() }
-    on.close(@refusal is not none)
+    typed = Typed { name: @draft.client_name.text(), email: @draft.client_email.text() }
+    on.close(if @refusal is not none { typed } else { none })
   }
 
   fn book(caller: Caller) {
