@@ -341,3 +341,43 @@ test "the board's own dialog starts blank too" with test_tabs {
     expect caller_fields(tab) == ("", "")
   })
 }
+
+// ## A try that may have been saved
+
+const may_be_booked = "may already be booked"
+const tuesdays_board = "Check the board for Tuesday 2 March"
+
+// The request arrives, and every reply is lost for a minute.
+fn press_unanswered(tab: BrowserTab, button: Str) {
+  tab.set_network(:lost_reply(20))
+  tab.click(button)
+  wait(60s)
+  tab.set_network(:ok)
+  wait(10s)
+}
+
+fn expect_doubt(tab: BrowserTab) {
+  shown = tab.screen()
+  expect not ["Nobody was", "wasn't moved", "fresh list"].any(it => shown.contains(it))
+  expect tab.has_text(css("dialog .alert"), may_be_booked) and tab.is_visible(tuesdays_board)
+}
+
+test "a changed press after a lost reply offers the board, and denies nothing" with test_tabs {
+  play(() => {
+    (mia, _, _) = usual_day()
+    tab = searching(mia, 180)
+    tab.click(full_morning)
+    tab.type("Client", "Cy")
+    press_unanswered(tab, "Move and book")
+    tab.type("Client's email", "cy@example.com")
+    for _ in 0..2 {
+      tab.click("Move and book")
+      expect_doubt(tab)
+    }
+
+    tab.click(tuesdays_board)
+    expect tab.texts(css(".board-header hgroup > *"))
+      == ["Tuesday 2 March", "Tomorrow · 3 appointments · 2 moved, for £8 off"]
+    expect tab.texts(css(".block b")) == ["09:00 Ann", "09:30 Cy", "12:30 Bo"]
+  })
+}
