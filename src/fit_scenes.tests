@@ -5,7 +5,7 @@ import ../share/appointment { Details }
 import ./diary { details_for }
 import ./fitting { usual_day, wait_until, works_only }
 import ./main { play }
-import ./salon { Salon, offer_times, salon, visit_of }
+import ./salon { Salon, offer_call, offer_times, salon, visit_of }
 import ./treatments { Terms }
 
 with scenarios
@@ -344,7 +344,6 @@ test "the board's own dialog starts blank too" with test_tabs {
 
 // ## A try that may have been saved
 
-const may_be_booked = "may already be booked"
 const tuesdays_board = "Check the board for Tuesday 2 March"
 
 // The request arrives, and every reply is lost for a minute.
@@ -358,8 +357,10 @@ fn press_unanswered(tab: BrowserTab, button: Str) {
 
 fn expect_doubt(tab: BrowserTab) {
   shown = tab.screen()
-  expect not ["Nobody was", "wasn't moved", "fresh list"].any(it => shown.contains(it))
-  expect tab.has_text(css("dialog .alert"), may_be_booked) and tab.is_visible(tuesdays_board)
+  expect not ["Nobody was", "wasn't moved", "fresh list", "Nothing was"].any(
+    it => shown.contains(it)
+  )
+  expect shown.contains("may already be booked") and tab.is_visible(tuesdays_board)
 }
 
 test "a changed press after a lost reply offers the board, and denies nothing" with test_tabs {
@@ -379,5 +380,83 @@ test "a changed press after a lost reply offers the board, and denies nothing" w
     expect tab.texts(css(".board-header hgroup > *"))
       == ["Tuesday 2 March", "Tomorrow · 3 appointments · 2 moved, for £8 off"]
     expect tab.texts(css(".block b")) == ["09:00 Ann", "09:30 Cy", "12:30 Bo"]
+  })
+}
+
+type Connection = working | losing_replies | losing_requests | offline
+type Step = press(Connection) | press_and_reopen | change_name | reopen | raise_offer | wait_a_day
+type Steps = List<Step> where it.size <= 6
+
+fn take_step(tab: BrowserTab, bo: TestClient, step: Step) {
+  match step {
+    :press(connection) => {
+      match connection {
+        :working => {}
+        :losing_replies => tab.set_network(:lost_reply(20), optional: true)
+        :losing_requests => tab.set_network(:lost_request(20), optional: true)
+        :offline => tab.set_network(:offline)
+      }
+
+      tab.click("Move and book")
+      wait(60s)
+      tab.set_network(:ok)
+      wait(10s)
+    }
+    :press_and_reopen => {
+      tab.set_network(:lost_reply(20), optional: true)
+      tab.click("Move and book")
+      tab.press("escape")
+      wait(60s)
+      tab.set_network(:ok)
+      wait(10s)
+      if tab.is_visible(full_morning) { choose_for_cy(tab, "09:30") }
+    }
+    :change_name => tab.type("Client", if tab.value("Client") == "Cy" { "Cyd" } else { "Cy" })
+    :reopen => {
+      tab.click("Cancel")
+      choose_for_cy(tab, "09:30")
+    }
+    :raise_offer => _ = bo.post_call(offer_call(visit_of(bo), ["12:30"], 4.00))
+    :wait_a_day => wait(24h)
+  }
+}
+
+// Compares what the desk is told with the diary, until the dialog has no more to press.
+fn check_steps(steps: [Step]) {
+  (mia, _, bo) = usual_day()
+  tab = searching(mia, 180)
+  choose_for_cy(tab, "09:30")
+  for step in steps {
+    take_step(tab, bo, step)
+    is_booked = mia.lines() != unmoved
+    if tab.texts(css("h1")) == ["Tuesday 2 March"] {
+      expect is_booked
+      return
+    }
+
+    if is_booked { expect_doubt(tab) }
+    if tab.is_visible("See the fresh list") { return }
+  }
+}
+
+test "the desk is never told that nobody was booked when someone was" (steps: Steps)
+    with test_tabs {
+  set_time_limit(5m)
+  play(() => check_steps(steps))
+}
+
+// Drawn steps seldom have a lost reply and then two more presses.
+test "nor is it told so after a lost reply, whatever it then does" with test_tabs {
+  set_time_limit(5m)
+  play(() => {
+    lost = Step.press(:losing_replies)
+    first: List<Step> = each(
+      [lost, :change_name],
+      [lost, :reopen, :change_name],
+      [lost, :wait_a_day],
+      [:press_and_reopen, :change_name],
+    )
+    last = Step.press(each(Connection.all))
+    check_steps(first + [:press(:working), last, last])
   })
 }
