@@ -30,6 +30,7 @@ The rules:
 13. No start that has a way is left out of a search, or shown dearer than it need be.
 14. An appointment's lines lead from its first time to its current one, and their discounts add up to its discount.
 15. A move and its line are saved together or not at all.
+16. The desk is told that nobody was moved or booked only when that's true.
 
 What a client can learn:
 
@@ -56,6 +57,7 @@ What a client can learn:
 - A list stays as it was found until the desk searches again or is refused, and is hidden while the fields ask for something else.
 - Booking a way gives each moved client what Accept would, and books the caller at the full price. It's refused if a move's client, times or discount, or the caller's time, can't be had as shown, or if that start now has a cheaper way. The desk is told why and gets a fresh list. Nothing else stops it, not even a changed gain or a corrected name. A move that has become needless is still made, so long as the board would suggest it and no way is cheaper. Cancelling the caller undoes no move.
 - A caller's name and address are kept only after a refusal, whether the desk then presses "See the fresh list" or Escape, and only for the next way that's chosen from that list. Closing the dialog in any other way, or pressing "Find times", forgets them.
+- Once a try to book a way may have been saved, the dialog says that the caller may already be booked, and offers that day's board. No later press is called refused, or brings a fresh list, and pressing again with nothing changed repeats the same try. That goes for any other way that's chosen from the same list, until the desk searches again.
 - Time that has passed isn't free. On the day itself, a free stretch is measured from the next quarter hour on.
 - A break isn't free time, and splits a free stretch. A therapist has at most one a day.
 - An appointment lasts from 5 to 480 minutes, and may start at any minute. It needs no email address, but without one nobody can offer to move it.

@@ -1,6 +1,6 @@
 // "Fit someone in", as the desk uses it.
 import test_tabs { BrowserTab, css }
-import server/scenarios { TestClient, checkpoint, wait }
+import server/scenarios { TestClient, checkpoint, move_clock, wait }
 import ../share/appointment { Details }
 import ./diary { details_for }
 import ./fitting { usual_day, wait_until, works_only }
@@ -346,10 +346,19 @@ test "the board's own dialog starts blank too" with test_tabs {
 
 const tuesdays_board = "Check the board for Tuesday 2 March"
 
-// The request arrives, and every reply is lost for a minute.
-fn press_unanswered(tab: BrowserTab, button: Str) {
-  tab.set_network(:lost_reply(20))
-  tab.click(button)
+type Connection = working | losing_replies | losing_requests | offline
+
+// Presses "Move and book" on a connection that stays like this for a minute.
+fn press_on(tab: BrowserTab, connection: Connection, then_escape: Bool = false) {
+  match connection {
+    :working => {}
+    :losing_replies => tab.set_network(:lost_reply(20), optional: true)
+    :losing_requests => tab.set_network(:lost_request(20), optional: true)
+    :offline => tab.set_network(:offline)
+  }
+
+  tab.click("Move and book")
+  if then_escape { tab.press("escape") }
   wait(60s)
   tab.set_network(:ok)
   wait(10s)
@@ -369,7 +378,7 @@ test "a changed press after a lost reply offers the board, and denies nothing" w
     tab = searching(mia, 180)
     tab.click(full_morning)
     tab.type("Client", "Cy")
-    press_unanswered(tab, "Move and book")
+    press_on(tab, :losing_replies)
     tab.type("Client's email", "cy@example.com")
     for _ in 0..2 {
       tab.click("Move and book")
@@ -380,36 +389,22 @@ test "a changed press after a lost reply offers the board, and denies nothing" w
     expect tab.texts(css(".board-header hgroup > *"))
       == ["Tuesday 2 March", "Tomorrow · 3 appointments · 2 moved, for £8 off"]
     expect tab.texts(css(".block b")) == ["09:00 Ann", "09:30 Cy", "12:30 Bo"]
+    expect not tab.screen().contains("You had typed")
   })
 }
 
-type Connection = working | losing_replies | losing_requests | offline
-type Step = press(Connection) | press_and_reopen | change_name | reopen | raise_offer | wait_a_day
+type Step = press(Connection) | press_and_escape | change_name | reopen | raise_offer | next_day
 type Steps = List<Step> where it.size <= 6
 
 fn take_step(tab: BrowserTab, bo: TestClient, step: Step) {
   match step {
-    :press(connection) => {
-      match connection {
-        :working => {}
-        :losing_replies => tab.set_network(:lost_reply(20), optional: true)
-        :losing_requests => tab.set_network(:lost_request(20), optional: true)
-        :offline => tab.set_network(:offline)
+    :press(connection) => press_on(tab, connection)
+    :press_and_escape => {
+      // Escape does nothing while a try is on its way.
+      press_on(tab, :losing_replies, then_escape: true)
+      if tab.count(css("dialog")) == 0 and tab.is_visible(full_morning) {
+        choose_for_cy(tab, "09:30")
       }
-
-      tab.click("Move and book")
-      wait(60s)
-      tab.set_network(:ok)
-      wait(10s)
-    }
-    :press_and_reopen => {
-      tab.set_network(:lost_reply(20), optional: true)
-      tab.click("Move and book")
-      tab.press("escape")
-      wait(60s)
-      tab.set_network(:ok)
-      wait(10s)
-      if tab.is_visible(full_morning) { choose_for_cy(tab, "09:30") }
     }
     :change_name => tab.type("Client", if tab.value("Client") == "Cy" { "Cyd" } else { "Cy" })
     :reopen => {
@@ -417,7 +412,7 @@ fn take_step(tab: BrowserTab, bo: TestClient, step: Step) {
       choose_for_cy(tab, "09:30")
     }
     :raise_offer => _ = bo.post_call(offer_call(visit_of(bo), ["12:30"], 4.00))
-    :wait_a_day => wait(24h)
+    :next_day => move_clock(24h)
   }
 }
 
@@ -441,22 +436,55 @@ fn check_steps(steps: [Step]) {
 
 test "the desk is never told that nobody was booked when someone was" (steps: Steps)
     with test_tabs {
-  set_time_limit(5m)
+  set_time_limit(2m)
   play(() => check_steps(steps))
 }
 
 // Drawn steps seldom have a lost reply and then two more presses.
 test "nor is it told so after a lost reply, whatever it then does" with test_tabs {
-  set_time_limit(5m)
+  set_time_limit(2m)
   play(() => {
     lost = Step.press(:losing_replies)
     first: List<Step> = each(
       [lost, :change_name],
       [lost, :reopen, :change_name],
-      [lost, :wait_a_day],
-      [:press_and_reopen, :change_name],
+      [lost, :next_day],
+      [:press_and_escape],
     )
     last = Step.press(each(Connection.all))
     check_steps(first + [:press(:working), last, last])
+  })
+}
+
+test "pressing again with nothing changed books once, whether or not the first try arrived"
+    with test_tabs {
+  play(() => {
+    (mia, _, _) = usual_day()
+    tab = searching(mia, 180)
+    choose_for_cy(tab, "09:30")
+    press_on(tab, each(Connection.losing_replies, :losing_requests))
+    expect_doubt(tab)
+    tab.click("Move and book")
+    expect tab.texts(css("h1")) == ["Tuesday 2 March"] and mia.lines() == sold
+  })
+}
+
+test "a try that can't have been saved leaves no doubt, and nor does a new search" with test_tabs {
+  play(() => {
+    ((mia, _, bo), connection) = (usual_day(), each(Connection.offline, :losing_requests))
+    tab = searching(mia, 180)
+    choose_for_cy(tab, "09:30")
+    press_on(tab, connection)
+    if connection is :losing_requests {
+      tab.click("Cancel")
+      tab.click("Find times")
+      choose_for_cy(tab, "09:30")
+      tab.type("Client", "Di")
+    }
+
+    offer_times(bo, ["12:30"], 4.00)
+    tab.click("Move and book")
+    expect tab.texts(css("dialog .alert"))
+      == ["Nobody was moved or booked. Bo now asks for £4 off."]
   })
 }

@@ -24,10 +24,12 @@ view FitScreen(day: time.Date) at "/board/fit-in/{day}" in Shell {
 
   var found: Found? = none
   var chosen: Choice? = none
-  var refused_caller: Typed? = none  // for the next way that's chosen from the fresh list
+  var refused_caller: Typed? = none    // for the next way that's chosen from the fresh list
+  var day_in_doubt: time.Date? = none  // This outlasts a dialog, since the list may be wrong too.
 
   fn search(wish: Wish) {
     @found = none
+    @day_in_doubt = none
     @found = Found { wish, groups: await Server.fitting.search(wish) }
   }
 
@@ -61,7 +63,9 @@ view FitScreen(day: time.Date) at "/board/fit-in/{day}" in Shell {
       on.submit={await search(form)}
     >
       <WishFields wish={edit @draft} team={@team} currency={@studio.currency}/>
-      <footer><button class="primary" on.click={@refused_caller = none}>"Find times"</button></footer>
+      <footer>
+        <button class="primary" on.click={@refused_caller = none}>"Find times"</button>
+      </footer>
     </form>
     if @found is some(found) and @draft.value() == found.wish {
       <Ways found={found} currency={@studio.currency} on.choose={@chosen = value}/>
@@ -72,7 +76,8 @@ view FitScreen(day: time.Date) at "/board/fit-in/{day}" in Shell {
       choice={choice}
       currency={@studio.currency}
       kept={@refused_caller else Typed {}}
-      on.book={show_board(choice.group.place.date)}
+      day_in_doubt={edit @day_in_doubt}
+      on.show_board={show_board(value)}
       on.close={
         @chosen = none
         @refused_caller = value

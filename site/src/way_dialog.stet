@@ -1,5 +1,7 @@
 // Takes the caller's name, and books the way that the desk has picked.
+import calls
 import editing { Draft }
+import time
 import widgets/dialog
 import widgets/toasts
 import ../../share/appointment { Details }
@@ -22,8 +24,17 @@ pub data Typed { name: Text = "", email: Text = "" }
 
 data Caller { client_name: Name, client_email: Address? = none }
 
-// The fields start with `kept`. `on.close` is given what they hold, but only if the way was refused.
-pub view WayDialog(choice: Choice, currency: Currency, kept: Typed, on.close: Typed?, on.book) {
+// The fields start with `kept`. `on.close` is given what they hold, but only if the way was
+// refused. `day_in_doubt` is that of a try which may have been saved. No later refusal shows that
+// it wasn't, since that try may be what's in the way.
+pub view WayDialog(
+  choice: Choice,
+  currency: Currency,
+  kept: Typed,
+  edit day_in_doubt: time.Date?,
+  on.close: Typed?,
+  on.show_board: time.Date,
+) {
   var draft = Draft<Caller>.blank().preset((edit new) => {
     editing.enter(edit new.client_name, kept.name)
     editing.enter(edit new.client_email, kept.email)
@@ -42,14 +53,23 @@ pub view WayDialog(choice: Choice, currency: Currency, kept: Typed, on.close: Ty
     Wish { treatment, minutes, price, .. } = wish
     details = Details { client_name, client_email, treatment, minutes, price }
     await Server.way_booking.book(group.place, way, details) catch e {
-      // After any other failure, the way may still be good, or may even have been booked.
-      if e.kind is not (:invalid | :not_found) { fail e }
+      // A refusal with no status is the page's own, and means that an earlier try is in doubt.
+      is_refused = e.kind is :invalid | :not_found
+      if e.kind is :uncertain | :failed or (is_refused and e.status is none) {
+        @day_in_doubt = group.place.date
+      }
+
+      if @day_in_doubt is not none and (is_refused or e.kind is :unreachable) {
+        fail calls.refusal(:uncertain)
+      }
+
+      if not is_refused { fail e }
       @refusal = e.message
       return
     }
 
     toasts.show("{client_name} is booked for {time_text(way.span.start)}.", kind: :success)
-    await on.book()
+    await on.show_board(group.place.date)
   }
 
   <dialog.Dialog aria-label="Book the caller" on.close={close()}>
@@ -70,6 +90,16 @@ pub view WayDialog(choice: Choice, currency: Currency, kept: Typed, on.close: Ty
         currency={currency}
       />
       <ClientFields name={edit @draft.client_name} email={edit @draft.client_email}/>
+      if @day_in_doubt is some(day) {
+        <p class="alert warning" role="alert">
+          "The caller may already be booked. Check before you turn them away or book them again."
+        </p>
+        <div>
+          <button type="button" on.click={on.show_board(day)}>
+            "Check the board for {date_text(day)}"
+          </button>
+        </div>
+      }
       if @refusal is some(reason) {
         <p class="alert warning" role="alert">"Nobody was moved or booked. {reason}"</p>
         <footer>
