@@ -64,6 +64,10 @@ pub fn Salon.change_address(self, name: Str, address: Address?) {
   @correct(name, was => Details { ..was, client_email: address })
 }
 
+pub fn Salon.cancel(self, name: Str) {
+  @desk.send(Server.bookings.cancel(Seen.of(@booking_of(name))))
+}
+
 pub fn Salon.set_disabled(self, name: Str, is_disabled: Bool) {
   @desk.send(Server.people.set_disabled(id_of(@desk, name), is_disabled))
 }
