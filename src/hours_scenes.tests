@@ -1,7 +1,7 @@
 // Which hours a day has, as its appointments come and go and the usual week changes.
 import test_tabs { css }
 import server/scenarios { kill, start, wait }
-import ../share/clock { time_text }
+import ../share/clock { Span, time_text }
 import ../share/hours { Hours }
 import ./diary { span }
 import ./fitting { mia_alone, wish_for }
@@ -63,5 +63,69 @@ test "an emptied day that has passed keeps the hours that it was booked with" {
     mia.cancel("Ann")
     stop_tuesdays(mia)
     expect mia.column().hours == Hours { shift: span("09:00", "13:00") }
+  })
+}
+
+// ## A slow model
+
+type Shift = off | morning | afternoon
+type Step = book(Time) | cancel | set_week(Shift) | set_day(Shift) | restart
+type Steps = List<Step> where it.size <= 12
+
+table hours_of(shift: Shift) -> Hours? {
+  :off       => none
+  :morning   => Hours { shift: Span { start: 540, end: 780 } }
+  :afternoon => Hours { shift: Span { start: 780, end: 1020 } }
+}
+
+table Time | start: Str | shift: Shift {
+  ten      | "10:00"    | :morning
+  two      | "14:00"    | :afternoon
+}
+
+// `kept` is the shift that the day had when it was last booked.
+data Model { week: Shift = :morning, own: Shift? = none, kept: Shift = :off, booked: Time? = none }
+
+fn Model.shift(self) -> Shift {
+  @own else if @booked is none { @week } else { @kept }
+}
+
+fn Model.take_step(edit self, mia: Salon, step: Step) {
+  match step {
+    :book(time) => {
+      was_booked = mia.desk.post_call(mia.booking_call("Ann", time.start, 30)).status() == 200
+      expect was_booked == (@booked is none and time.shift == @shift())
+      if was_booked { (@kept, @booked) = (@shift(), time) }
+    }
+    :cancel => if @booked.take() is not none { mia.cancel("Ann") }
+    :set_week(shift) => {
+      mia.change_week(was => match hours_of(shift) {
+        some(hours) => Profile { ..was, weekdays: [:tuesday], hours }
+        none => Profile { ..was, weekdays: [] }
+      })
+
+      @week = shift
+    }
+    :set_day(shift) => if @booked is none or shift == @shift() {
+      mia.set_hours(hours_of(shift))
+      @own = shift
+    }
+    :restart => {
+      kill()
+      start([])
+    }
+  }
+}
+
+test "the board, booking and the search all go by the hours that the model gives" (steps: Steps) {
+  play(() => {
+    mia = mia_alone()
+    var model = Model {}
+    for step in [Step.book(:ten)] + steps {
+      model.take_step(mia, step)
+      hours = hours_of(model.shift())
+      expect mia.column().hours == hours
+      expect starts_for(mia, 30).first() == hours.map(it => time_text(it.shift.start))
+    }
   })
 }

@@ -92,16 +92,18 @@ pub fn State.has_lapsed(self, accounts: Members, place: Place, booked: Appointme
 
 pub spec fn State.diary_on_file(self, place: Place) -> Diary { opened(@diaries.row(place.key())) }
 
-// The saved diary, or else an empty one with the therapist's usual hours.
+// The diary for a day from today on. With no appointments, and no hours that the desk has saved, it
+// has the therapist's usual hours.
 pub spec fn State.diary_for(self, place: Place) -> Diary {
-  if @diaries.row(place.key()) is not none { return @diary_on_file(place) }
+  saved = @diary_on_file(place)
+  if not saved.appointments.is_empty() or not saved.hours_are_usual { return saved }
   Diary { hours: @usual_hours(place), hours_are_usual: true }
 }
 
-// Whether this is the saved diary, or an empty one for a day that has none.
+// Whether this is the saved diary, or an empty one for a day that has no appointments.
 pub spec fn State.holds(self, place: Place, diary: Diary) -> Bool {
   identical(diary, @diary_on_file(place))
-    or (@diaries.row(place.key()) is none and diary.appointments.is_empty())
+    or (@diary_on_file(place).appointments.is_empty() and diary.appointments.is_empty())
 }
 
 pub spec fn State.appointment_on_file(self, place: Place, id: Str) -> Appointment? {
