@@ -36,7 +36,7 @@ What a client can learn:
 
 - Whatever the desk does with their own appointment. Being booked or moved shows that the time was free, and being moved shows that it lengthened the largest free stretch. Being booked outside the hours that they're shown suggests that the day was booked before the usual week changed.
 - The therapist's usual hours for that day, and any that the desk has saved for it, which the desk may have chosen to fit other bookings.
-- On a day that was saved before appointments kept their usual hours (saved/0002), its hours count as the desk's own. So such a day can still show that it was booked or changed before the usual week was.
+- On a day that was saved before appointments kept their usual hours (saved/0002), its hours count as the desk's own. So such a day keeps them even when it's empty, and can still show that it was booked or changed before the usual week was.
 
 ## Other rules
 
@@ -62,8 +62,8 @@ What a client can learn:
 - A break isn't free time, and splits a free stretch. A therapist has at most one a day.
 - An appointment lasts from 5 to 480 minutes, and may start at any minute. It needs no email address, but without one nobody can offer to move it.
 - The desk may book one address with two therapists at once, as for a parent and a child.
-- A day that has passed takes no bookings, hours or moves. Its appointments can still be corrected or cancelled.
-- A day follows the therapist's usual week until it's first booked or given hours of its own. So a client who is booked after the usual week has changed may be shown other hours than the board has, or none. While any appointment that could still be offered is, the board says so in that therapist's column, and the desk can save the day's hours from there, which shows them to all of its clients. That counts each appointment with an address and an hour's notice, even if its client hasn't joined or is disabled. Clients see no such notice.
+- A day that has passed takes no bookings, hours or moves. Its appointments can still be corrected or cancelled. If it was ever booked, it shows the hours that it was last booked with or given.
+- A day from today on follows the therapist's usual week whenever it has no appointments, and no hours that the desk has saved. While it has an appointment, it keeps the hours that it had when that was booked. So a client who is booked after the usual week has changed may be shown other hours than the board has, or none. While any appointment that could still be offered is, the board says so in that therapist's column, and the desk can save the day's hours from there, which shows them to all of its clients. That counts each appointment with an address and an hour's notice, even if its client hasn't joined or is disabled. Clients see no such notice.
 - A therapist who is removed keeps their appointments, but takes no bookings, offers or moves. The offers on those appointments end. Their clients still see them, with any discount, and are told that they can't be moved here. No later letter asks for an offer on one.
 - A client is emailed when an appointment that hasn't begun is booked, moved, cancelled or put under their address.
 - They also get one letter when it's given a new treatment, length or price, and none for a new name. That letter and a move's each give the treatment, therapist, day, time, length, price, discount and amount to pay. An edit's says so if it ended their offer, or replaces a waiting letter that said so.

@@ -13,23 +13,28 @@ import ./state { DiaryKey, Place, State }
 
 // ## The desk
 
-// The desk may see any diary, and only the server can make a `Staff`. A day that has never been
-// changed has the therapist's usual hours.
-pub fn diary_at(db: State, _staff: Staff, place: Place) -> Diary {
+// The desk may see any diary, and only the server can make a `Staff`. A day with no appointments,
+// and no hours of its own, has the therapist's usual ones. One that `has_passed` stays as it's
+// saved.
+pub fn diary_at(db: State, _staff: Staff, place: Place, has_passed: Bool = false) -> Diary {
   claim if succeeds {
     identical(result.appointments, db.diary_on_file(place).appointments)
   }
 
   claim if succeeds { db.holds(place, result) }
-  claim if succeeds { identical(result, db.diary_for(place)) }
+  claim if succeeds and not has_passed { identical(result, db.diary_for(place)) }
   claim if db.therapists.row(place.therapist_id) is not none { succeeds }
   claim if db.diaries.row(place.key()) is not none {
-    succeeds and identical(result, db.diary_on_file(place))
+    succeeds and if has_passed { identical(result, db.diary_on_file(place)) }
   }
 
-  if saved_diary(db, place) is some(diary) { return diary }
+  proof maps_go_by_entries()
+  if saved_diary(db, place) is some(diary) {
+    if has_passed or not diary.appointments.is_empty() or not diary.hours_are_usual { return diary }
+  } else if not db.therapists.has(place.therapist_id) {
+    fail calls.not_found()
+  }
 
-  if not db.therapists.has(place.therapist_id) { fail calls.not_found() }
   Diary { hours: db.usual_hours(place), hours_are_usual: true }
 }
 

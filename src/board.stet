@@ -79,7 +79,7 @@ fn columns_of(db: State, staff: Staff, board: Board) -> List<Column> {
     }
 
     place = Place { date: board.date, therapist_id }
-    diary = access.diary_at(db, staff, place)
+    diary = access.diary_at(db, staff, place, has_passed: board.date < board.today)
     if therapist.has_left and diary.appointments.is_empty() { continue }
     columns.push(column(db, staff, board, place, therapist, diary))
   }
