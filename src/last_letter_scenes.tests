@@ -1,10 +1,17 @@
 // What a client is left believing by her last letter about a day.
-import server/scenarios { Checkpoint, TestClient, checkpoint, set_peer, wait }
+import random { Rng }
+import time
+import server/scenarios { Checkpoint, PeerResponse, TestClient, checkpoint, set_peer, wait }
+import ../share/appointment { Details }
+import ../share/clock { time_text }
 import ./account { joined }
+import ./bookings { Booking }
 import ./client_mail { whole_letters_to }
+import ./diary { details_for }
 import ./fitting { mia_alone, works_only }
 import ./main { play }
-import ./salon { Salon, accepting, offer_times }
+import ./salon { Salon, accepting, offer_call, offer_times }
+import ./visits { Visit }
 
 with scenarios
 
@@ -85,5 +92,91 @@ test "a new booking's letter waits for a cancellation that's slow on its way" {
     expect whole_letters_to("ann", since).size == 1
     expect since.outgoing_calls("MAIL cy@example.com").size == 1
     expect last_to("ann", since).contains("Half leg with Eve is booked for 10:00")
+  })
+}
+
+// ## Random days
+
+data Arrival { at: Int, id: Text, subject: Text, text: Text }
+
+// A slow letter arrives when the relay confirms it, and a mailbox hides an id that it has seen.
+fn deliver(edit inbox: List<Arrival>, name: Str, since: Checkpoint, relay: PeerResponse) {
+  for sent in since.outgoing_calls("MAIL {name}@example.com") {
+    id = sent.header("message-id")
+    if inbox.any(it => it.id == id) { continue }
+    at = sent.at + if relay is :slow(delay) { delay.ms() } else { 0 }
+    inbox.push(Arrival { at, id, subject: sent.header("subject"), text: sent.body })
+  }
+}
+
+// As in "10:00 with Eve".
+fn standing_for(name: Str, diaries: [Salon]) -> List<Text> {
+  diaries.map(it => it.column()).flat_map(column => {
+    own = column.bookings.filter(it => it.appointment.is_for("{name}@example.com"))
+    own.map(it => "{time_text(it.appointment.start)} with {column.therapist}")
+  })
+}
+
+pub fn check_last_letter(name: Str, diaries: [Salon], subject: Str, text: Str) {
+  standing = standing_for(name, diaries)
+  if not subject.contains("cancelled") {
+    expect standing.any(it => subject.contains(it[..5]) and text.contains(it[5..]))
+    return
+  }
+
+  expect subject.contains("still booked") == not standing.is_empty()
+  expect standing.all(it => text.contains(it))
+  expect text.split_text(" with ").list().size == standing.size + 1
+}
+
+const names: List<Text> = ["ann", "bo"]
+
+// Books, cancels, hands on, edits or moves an appointment. The client's name tells them apart.
+fn change_at_random(diary: Salon, clients: [TestClient], label: Str, edit rng: Rng) {
+  (bookings, address) = (diary.column().bookings, "{names[rng.below(2)]}@example.com")
+  start = time_text(540 + 60 * rng.below(4))
+  Booking { id, place, appointment } = bookings.get(rng.below(bookings.size + 1)) else {
+    details = Details { ..details_for("Ann", 30), client_name: label, client_email: address }
+    of_day = time.TimeOfDay.parse(start) else never
+    _ = diary.desk.post_call(Server.bookings.add(diary.place, of_day, details))
+    return
+  }
+
+  name = appointment.details.client_name
+  match rng.below(6) {
+    0..=2 => diary.cancel(name)
+    3 => if not appointment.has_moved() { diary.change_address(name, address) }
+    4 => diary.correct(name, was => Details { ..was, price: was.price + 1.00 })
+    else => {
+      offer = offer_call(Visit { id, place, appointment }, ["09:15", "12:30"], 1.00)
+      for client in clients { _ = client.post_call(offer) }
+      suggested = diary.column().offers.flat_map(tried => copy tried.suggestions)
+      diary.desk.send(accepting((suggested.first() else return).move))
+    }
+  }
+}
+
+test "once mail is through, each client's last letter agrees with the diaries" (seed: u32) {
+  set_time_limit(1m)
+  play(() => {
+    ((mia, eve), clients) = (mia_and_eve(), names.map(name => joined(name)))
+    (diaries, relays) = ([mia, eve], [PeerResponse.ok, :status(450), :slow(40s), :drop, :down])
+    var rng = random.new(seed), inboxes = names.map(_ => List<Arrival>())
+    for step in 1..=24 {
+      (since, is_settling) = (checkpoint(), step % 6 == 0)
+      relay = if is_settling { :ok } else { relays[rng.below(relays.size)] }
+      set_peer("smtp", relay, optional: true)
+      if not is_settling {
+        change_at_random(diaries[rng.below(2)], clients, "No. {step}", edit rng)
+      }
+
+      wait(if is_settling { 30m } else { 2s })
+      for i, name in names {
+        deliver(edit inboxes[i], name, since, relay)
+        if is_settling and inboxes[i].sorted_by(it => it.at).last() is some(last) {
+          check_last_letter(name, diaries, last.subject, last.text)
+        }
+      }
+    }
   })
 }
