@@ -17,7 +17,7 @@ The rules:
 
 1. A move is suggested, or accepted, only if it overlaps nothing and lengthens that therapist's largest free stretch. That includes the client's own appointments with other therapists. Each of a way's moves is judged at the point when it's made, so the caller's booking may then leave that stretch shorter than before.
 2. A client is moved only to a time that they currently offer, and gets exactly the discount that they asked for. The desk changes no time without an offer: it cancels the appointment and books another.
-3. A client never sees anyone else's appointment, and can't work out which times are taken by offering them. Nothing that they're sent depends on one, apart from what's listed under "What a client can learn". So their own moves never name a caller, or say whether there was one.
+3. A client never sees anyone else's appointment, on a page or in a letter, and can't work out which times are taken by offering them. Nothing that they're sent depends on one, apart from what's listed under "What a client can learn". So their own moves never name a caller, or say whether there was one.
 4. Only the client can post an offer for their appointment. The desk can't do it for them.
 5. A therapist never has two appointments at once, or one outside their hours or in their break.
 6. A move needs an hour's notice of both the old time and the new one. That's on the studio's clock, even on the night that it changes.
@@ -30,7 +30,8 @@ The rules:
 13. No start that has a way is left out of a search, or shown dearer than it need be.
 14. An appointment's lines lead from its first time to its current one, and their discounts add up to its discount.
 15. A move and its line are saved together or not at all.
-16. The desk is told that nobody was moved or booked only when that's true.
+16. Once mail gets through, a client's last letter about a day never leaves them thinking that a standing appointment is cancelled, or at another time.
+17. The desk is told that nobody was moved or booked only when that's true.
 
 What a client can learn:
 
@@ -70,6 +71,7 @@ What a client can learn:
 - A renamed therapist or a new currency isn't mailed, and a waiting letter keeps the old one.
 - A client is emailed about an offer's end only if an edit ends it. When the desk ends it by hand, disables them or removes the therapist, only their page shows that.
 - When its address is changed or removed, the old address gets the letter for a cancellation, even if no other has reached it. That gives only the day and time, since an address may have been mistyped.
-- For each address, a later letter about an appointment replaces one that's still waiting. Cancelling or readdressing one that has begun just drops it. Otherwise a letter is sent however late, or given up after the relay has failed for three days. Letters about different appointments may arrive in any order. One that an earlier release queued keeps its wording.
+- If the address still has coming appointments that day when a cancellation is sent, its subject says that they're still booked, and it gives the time and therapist that each has then. It still gives only the day and time of the cancelled one.
+- For each address, a later letter about an appointment replaces one that's still waiting. Cancelling or readdressing one that has begun just drops it. Otherwise a letter is sent however late, or given up after the relay has failed for three days. Letters about different appointments may arrive in any order, but an address's letters leave one at a time. One that an earlier release queued keeps its wording.
 - Nobody can join or be invited with an address that the desk couldn't book, such as zoë@example.com, and it's sent no mail. An account that already has one still signs in and resets its password. ADMIN_EMAIL is neither joined nor invited, so it may be any address.
 - Times are on the studio's clock, which starts as London's, and prices start in pounds. Changing either converts nothing.

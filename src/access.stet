@@ -48,11 +48,15 @@ pub fn Own.order(self) -> (time.Date, Int, Text, Text) {
   (@place.date, @appointment.start, @place.therapist_id, @id)
 }
 
-// Whether this is one of the user's appointments, as it's saved.
 pub spec fn is_own(db: State, user: User, own: Own) -> Bool {
+  is_under(db, db.email_of(user.id), own)
+}
+
+// Whether this is one of that address's appointments, as it's saved.
+pub spec fn is_under(db: State, address: Str, own: Own) -> Bool {
   db.appointment_on_file(own.place, own.id) is some(booked)
     and identical(booked, own.appointment)
-    and booked.is_for(db.email_of(user.id))
+    and booked.is_for(address)
     and own.hours == db.diary_on_file(own.place).hours_shown_with(booked)
 }
 
@@ -65,44 +69,60 @@ pub fn own_appointments(db: State, user: User) -> List<Own> {
 
   claim result.strictly_sorted((a, b) => a.order() < b.order())
 
-  keys = db.diaries.all_with_key(it => it.client, db.email_of(user.id)).keys()
+  appointments_under(db, db.email_of(user.id))
+}
+
+// This doesn't ask who wants them, so main.stet lets only `own_appointments` and the mail call it.
+pub fn appointments_under(db: State, address: Str) -> List<Own> {
+  claim every own in result { is_under(db, address, own) }
+  claim every own: Own {
+    if is_under(db, address, own) { result.has(own) }
+  }
+
+  claim result.strictly_sorted((a, b) => a.order() < b.order())
+
+  keys = db.diaries.all_with_key(it => it.client, address).keys()
   prove every own: Own {
-    if is_own(db, user, own) { keys.has(own.place.key()) }
+    if is_under(db, address, own) { keys.has(own.place.key()) }
   }
 
   var found = List<Own>()
   for done, (date, therapist_id) in keys {
-    invariant every own in found { is_own(db, user, own) and keys[..done].has(own.place.key()) }
+    invariant every own in found {
+      is_under(db, address, own) and keys[..done].has(own.place.key())
+    }
+
     invariant every own: Own {
-      if is_own(db, user, own) and keys[..done].has(own.place.key()) { found.has(own) }
+      if is_under(db, address, own) and keys[..done].has(own.place.key()) { found.has(own) }
     }
 
     invariant found.all_distinct(own => (own.place, own.id))
 
-    found.append(own_in_diary(db, user, Place { date, therapist_id }))
+    found.append(own_in_diary(db, address, Place { date, therapist_id }))
   }
 
   found.sorted_by(own => own.order())
 }
 
-fn own_in_diary(db: State, user: User, place: Place) -> List<Own> {
-  claim every own in result { own.place == place and is_own(db, user, own) }
+fn own_in_diary(db: State, address: Str, place: Place) -> List<Own> {
+  claim every own in result { own.place == place and is_under(db, address, own) }
   claim every own: Own {
-    if own.place == place and is_own(db, user, own) { result.has(own) }
+    if own.place == place and is_under(db, address, own) { result.has(own) }
   }
 
   claim result.all_distinct(own => own.id)
 
-  address = db.email_of(user.id)
   var found = List<Own>()
   diary = saved_diary(db, place) else return found
   for id, appointment in diary.appointments {
     invariant every own in found {
-      own.place == place and is_own(db, user, own) and not _rest.has(own.id)
+      own.place == place and is_under(db, address, own) and not _rest.has(own.id)
     }
 
     invariant every own: Own {
-      if own.place == place and is_own(db, user, own) and not _rest.has(own.id) { found.has(own) }
+      if own.place == place and is_under(db, address, own) and not _rest.has(own.id) {
+        found.has(own)
+      }
     }
 
     invariant found.all_distinct(own => own.id)

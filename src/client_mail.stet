@@ -3,19 +3,29 @@
 import error
 import json { Json }
 import smtp
+import time
 import server/backend { Tx }
 import server/jobs
 import server/mail
+import server/slots
 import ../share/appointment { Appointment }
 import ../share/clock { Minute, time_text }
 import ../share/dates { date_text }
 import ../share/money { Currency }
+import ./access { Own }
 import ./mail_settings { Mailer }
 import ./state { Place, State, database }
 
 pub type News = booked | moved(from_start: Minute) | changed(offer_ended: Bool) | cancelled
 
-data Letter { to: Text, subject: Text, text: Text, says_offer_ended: Bool = false }
+// Only a cancellation has a `cancelled_day`.
+data Letter {
+  to: Text,
+  subject: Text,
+  text: Text,
+  says_offer_ended: Bool = false,
+  cancelled_day: time.Date? = none,
+}
 
 Letter is Json { is_saved = true }
 
@@ -46,6 +56,7 @@ pub fn queue(db: State, edit tx: Tx, place: Place, id: Str, appointment: Appoint
     subject,
     text: "{text}\n\n{db.settings.name}",
     says_offer_ended: news is :changed(true),
+    cancelled_day: if news is :cancelled { place.date } else { none },
   })
 }
 
@@ -109,27 +120,73 @@ fn terms_text(appointment: Appointment, currency: Currency) -> Text {
     """
 }
 
+// What a cancellation has to say is still booked, earliest first.
+fn still_booked(db: State, now: Moment, letter: Letter) -> List<Own> {
+  // It names nothing that's under another address, and leaves out nothing that's coming that day.
+  claim every own: Own {
+    result.has(own)
+      == (access.is_under(db, letter.to, own)
+        and letter.cancelled_day == own.place.date
+        and own.appointment.start > db.settings.elapsed(own.place.date, now))
+  }
+
+  day = letter.cancelled_day else return []
+  access.appointments_under(db, letter.to)
+    .filter(own => own.place.date == day and not has_begun(db, now, own.place, own.appointment))
+}
+
+// The letter to send in place of a cancellation, if its address still has appointments that day.
+fn with_still_booked(db: State, now: Moment, letter: Letter) -> Letter? {
+  standing = still_booked(db, now, letter)
+  day = date_text((try standing.first()).place.date)
+  times =
+    standing.map(it => "for {time_text(it.appointment.start)} with {db.therapist_name(it.place)}")
+  Letter {
+    ..letter,
+    subject: "You're still booked on {day}, but one appointment is cancelled",
+    text: "{letter.subject}.\nThat was a separate booking. You're still booked {times.join(", and ")}.\n\n{db.settings.name}",
+  }
+}
+
 // Sends the letters until the server stops. account_mail.stet logs what's wrong with the settings.
 pub fn send_letters() {
   (mailer, site_url) = (mail_settings.mailer(), mail_settings.site_url()) catch _ { return }
 
   // A letter that has left can't be replaced, so the next one waits for it, and arrives last.
   options = jobs.Options { max_concurrent_per_owner: 1 }
-  Letters {}.run_calls(database, :one_peer, job => send(mailer, site_url, job), options: options)
+  Letters {}.run_calls(
+    database,
+    :one_peer,
+    job => send_in_turn(mailer, site_url, job),
+    options: options,
+  )
+}
+
+// A cancellation is only true of the other appointments as it leaves, so their later news mustn't
+// overtake it. A letter that can't have its turn soon makes way for other addresses' letters.
+fn send_in_turn(mailer: Mailer, site_url: Href, job: jobs.Job<Letter>) {
+  slots.run_when_free("mail to {job.value.to}", () => 1, 5s, () => send(mailer, site_url, job))
+    else fail jobs.again_in(10s)
 }
 
 fn send(mailer: Mailer, site_url: Href, job: jobs.Job<Letter>) {
-  address = smtp.Address.parse_international(job.value.to)
-    else fail jobs.give_up(error.other("bad address"))
+  // A mailbox may hide a second letter with the same key, so one that's written anew has none.
+  (letter, key) = match with_still_booked(database.state().value, Clock.now(), job.value) {
+    some(rewritten) => (rewritten, "")
+    none => (copy job.value, copy job.idempotency_key)
+  }
+
+  address =
+    smtp.Address.parse_international(letter.to) else fail jobs.give_up(error.other("bad address"))
 
   // A letter can be overtaken once it has left, so each points to the page, which is always right.
   link: Href = "{site_url}/appointments"
   message = smtp.Mail {
     sender: smtp.Mailbox { name: "", address: mailer.sender },
     to: [smtp.Mailbox { name: "", address }],
-    subject: job.value.subject,
-    text: "{job.value.text}\nYour current time and discount are always at {link}\n",
+    subject: letter.subject,
+    text: "{letter.text}\nYour current time and discount are always at {link}\n",
   }
 
-  jobs.require_sent(mail.try_send_smtp(mailer.relay, job.idempotency_key, message))
+  jobs.require_sent(mail.try_send_smtp(mailer.relay, key, message))
 }

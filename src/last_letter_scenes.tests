@@ -10,7 +10,7 @@ import ./client_mail { whole_letters_to }
 import ./diary { details_for }
 import ./fitting { mia_alone, works_only }
 import ./main { play }
-import ./salon { Salon, accepting, offer_call, offer_times }
+import ./salon { Salon, accepting, offer_call, offer_times, tuesday }
 import ./visits { Visit }
 
 with scenarios
@@ -95,12 +95,32 @@ test "a new booking's letter waits for a cancellation that's slow on its way" {
   })
 }
 
+test "a cancellation lists each coming appointment that day, and no other" {
+  play(() => {
+    ((mia, eve), since) = (mia_and_eve(), checkpoint())
+    eve.book("Ann", "12:00", 30)
+    eve.book("Ann", "09:00", 30)
+    eve.book("Ann", "09:45", 30)
+    mia.book("Ann", "11:00", 30)
+    eve.on(tuesday.plus_days(7) else never).book("Ann", "10:30", 30)
+    wait(24h + 15m)
+    if each(true, false) { mia.cancel("Ann") } else { mia.change_address("Ann", "cy@example.com") }
+    expect last_to("ann", since)
+      == still_booked("09:45 with Eve, and for 11:00 with Mia, and for 12:00 with Eve")
+  })
+}
+
 // ## Random days
 
 data Arrival { at: Int, id: Text, subject: Text, text: Text }
 
-// A slow letter arrives when the relay confirms it, and a mailbox hides an id that it has seen.
+// A slow letter arrives when the relay confirms it or hangs up, and a mailbox hides an id that it
+// has seen.
 fn deliver(edit inbox: List<Arrival>, name: Str, since: Checkpoint, relay: PeerResponse) {
+  if relay is :down {
+    for edit earlier in inbox { earlier.at = min(earlier.at, scenarios.now()) }
+  }
+
   for sent in since.outgoing_calls("MAIL {name}@example.com") {
     id = sent.header("message-id")
     if inbox.any(it => it.id == id) { continue }

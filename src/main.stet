@@ -14,6 +14,7 @@ import server/private_rows
 import server/rules
 import server/saved_state
 import ./access
+import ./client_mail
 import ./people
 import ./privacy
 import ./routes
@@ -26,6 +27,7 @@ claim never uses private_rows.read_as except [
   access.own_appointment,
   access.set_own_offer,
   access.end_lapsed_offers,
+  client_mail.send_letters,
   state.State.rules,
 ]
 
