@@ -1,4 +1,5 @@
 import calls { Edit, Seen }
+import codec
 import server/rules
 import server/saved_state
 import server/scenarios { Checkpoint, TestClient, checkpoint, set_peer, wait }
@@ -6,9 +7,10 @@ import ../share/appointment { Details }
 import ./account { joined }
 import ./bookings
 import ./diary { details_for }
+import ./last_letter_scenes { last_to, mia_and_eve, cancelled_but_booked }
 import ./main { play, play_beside }
 import ./moves { with_offer }
-import ./salon { Salon, accepting, monday, offer_times, salon }
+import ./salon { Salon, accepting, monday, offer_times, salon, wednesday }
 import ./upgrade_scenes { upgrade }
 
 with scenarios
@@ -329,5 +331,76 @@ test "later news waits for a letter that's slow on its way" {
     mia.correct("Bo", was => Details { ..was, price: 50.00 })
     expect letters_to("bo", since).size == 1
     expect whole_letters_to("bo", since).map(it => it.contains("£50")) == [false, true]
+  })
+}
+
+// ## Letters from the first two releases
+
+pub data OldLetter { to: Text, subject: Text, text: Text }
+
+pub OldLetter is Json
+
+fn queue_under_the_studio(_name: Str) -> u8 {
+  bytes = codec.from_hex(Env.get("LETTERS") else "") else panic("the scene gives them")
+  with saved_state.Store = database.open(state.store_options) {
+    for OldLetter { to, subject, text } in json.decode<List<OldLetter>>(bytes) {
+      letter = Letter { to, subject, text: "{text}\n\nYour studio" }
+      database.change(rules.no_caller(), (_, tx) => Letters {}.add(edit tx, "studio", letter))
+    }
+  } catch e {
+    panic("{e}")
+  }
+
+  0
+}
+
+pub fn play_with_old_letters(scene: fn()) { play_beside(queue_under_the_studio, scene) }
+
+// Starts this release with these letters waiting, and the relay defers each once more.
+pub fn upgrade_with(letters: List<OldLetter>) -> Checkpoint {
+  wait(20s)
+  since = checkpoint()
+  set_peer("smtp", :status(451), optional: true)
+  upgrade("LETTERS={codec.hex(json.encode(letters))}")
+  wait(5s)
+  set_peer("smtp", :ok)
+  since
+}
+
+fn old_booking(name: Str, start: Str, therapist: Str = "Mia") -> OldLetter {
+  OldLetter {
+    to: "{name}@example.com",
+    subject: "You're booked for {start} on Tuesday 2 March",
+    text: "Half leg with {therapist} is booked for {start} on Tuesday 2 March.",
+  }
+}
+
+fn OldLetter.whole(self) -> Text { "{@subject}\n{@text}" }
+
+test "a first release's letter doesn't follow a move, and another client's still arrives" {
+  play_with_old_letters(() => {
+    ((mia, _), ann) = (mia_and_eve(), joined("ann"))
+    since = upgrade_with([old_booking("ann", "10:00"), old_booking("bo", "11:30")])
+    offer_times(ann, ["09:00"], 5.00)
+    mia.desk.send(accepting(mia.best_move("Ann")))
+    expect last_to("ann", since).starts_with("We've moved you to 09:00")
+    expect last_to("bo", since) == old_booking("bo", "11:30").whole()
+  })
+}
+
+test "an earlier release's cancellation says what's still booked, and otherwise keeps its words" {
+  play_with_old_letters(() => {
+    (mia, is_rebooked) = (salon(), each(true, false))
+    cancelled = OldLetter {
+      to: "ann@example.com",
+      subject: "Your appointment at 10:00 on Tuesday 2 March is cancelled",
+      text: "Half leg with Eve at 10:00 on Tuesday 2 March is cancelled.",
+    }
+
+    mia.on(wednesday).book("Ann", "10:00", 30)
+    since = upgrade_with([cancelled])
+    if is_rebooked { mia.book("Ann", "10:00", 30) }
+    expect last_to("ann", since)
+      == if is_rebooked { cancelled_but_booked("10:00 with Mia") } else { cancelled.whole() }
   })
 }

@@ -16,7 +16,7 @@ import ./visits { Visit }
 with scenarios
 
 // Mia has Ann at 10:00 and Bo at 11:30, and both have been told. Eve has nobody.
-fn mia_and_eve() -> (Salon, Salon) {
+pub fn mia_and_eve() -> (Salon, Salon) {
   (mia, eve) = (mia_alone(), works_only("Eve", :tuesday, "13:00"))
   mia.book("Ann", "10:00", 30)
   mia.book("Bo", "11:30", 30)
@@ -32,7 +32,7 @@ pub fn last_to(name: Str, since: Checkpoint) -> Text {
 
 const ten_is_cancelled = "Your appointment at 10:00 on Tuesday 2 March is cancelled"
 
-pub fn still_booked(standing: Str) -> Text {
+pub fn cancelled_but_booked(standing: Str) -> Text {
   """
     You're still booked on Tuesday 2 March, but one appointment is cancelled
     {ten_is_cancelled}.
@@ -53,7 +53,7 @@ test "a cancellation says what's still booked that day, until nothing is" {
     ((mia, eve), since) = (mia_and_eve(), checkpoint())
     eve.book("Ann", "10:00", 30)
     mia.cancel("Ann")
-    expect last_to("ann", since) == still_booked("10:00 with Eve")
+    expect last_to("ann", since) == cancelled_but_booked("10:00 with Eve")
     eve.cancel("Ann")
     expect last_to("ann", since) == "{ten_is_cancelled}\n{ten_is_cancelled}."
   })
@@ -67,7 +67,7 @@ test "a cancellation that's deferred past a move gives the new time" {
     deferred_once(() => mia.cancel("Ann"))
     offer_times(ann, ["09:00"], 5.00)
     eve.desk.send(accepting(eve.best_move("Ann")))
-    expect last_to("ann", since) == still_booked("09:00 with Eve")
+    expect last_to("ann", since) == cancelled_but_booked("09:00 with Eve")
   })
 }
 
@@ -76,7 +76,7 @@ test "a cancellation that's deferred past a new booking gives that booking" {
     ((mia, _), since) = (mia_and_eve(), checkpoint())
     deferred_once(() => mia.cancel("Ann"))
     mia.book("Ann", "10:00", 30)
-    expect last_to("ann", since) == still_booked("10:00 with Mia")
+    expect last_to("ann", since) == cancelled_but_booked("10:00 with Mia")
   })
 }
 
@@ -106,7 +106,7 @@ test "a cancellation lists each coming appointment that day, and no other" {
     wait(24h + 15m)
     if each(true, false) { mia.cancel("Ann") } else { mia.change_address("Ann", "cy@example.com") }
     expect last_to("ann", since)
-      == still_booked("09:45 with Eve, and for 11:00 with Mia, and for 12:00 with Eve")
+      == cancelled_but_booked("09:45 with Eve, and for 11:00 with Mia, and for 12:00 with Eve")
   })
 }
 
