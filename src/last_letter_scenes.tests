@@ -1,12 +1,14 @@
 // What a client is left believing by her last letter about a day.
 import random { Rng }
 import time
-import server/scenarios { Checkpoint, PeerResponse, TestClient, checkpoint, set_peer, wait }
+import server/scenarios {
+  Checkpoint, OutgoingCall, PeerResponse, TestClient, checkpoint, set_peer, wait,
+}
 import ../share/appointment { Details }
 import ../share/clock { time_text }
 import ./account { joined }
 import ./bookings { Booking }
-import ./client_mail { whole_letters_to }
+import ./client_mail { OldLetter, play_with_old_letters, upgrade_with, whole_letters_to }
 import ./diary { details_for }
 import ./fitting { mia_alone, works_only }
 import ./main { play }
@@ -137,7 +139,7 @@ fn standing_for(name: Str, diaries: [Salon]) -> List<Text> {
   })
 }
 
-pub fn check_last_letter(name: Str, diaries: [Salon], subject: Str, text: Str) {
+fn check_last_letter(name: Str, diaries: [Salon], subject: Str, text: Str) {
   standing = standing_for(name, diaries)
   if not subject.contains("cancelled") {
     expect standing.any(it => subject.contains(it[..5]) and text.contains(it[5..]))
@@ -196,6 +198,59 @@ test "once mail is through, each client's last letter agrees with the diaries" (
         if is_settling and inboxes[i].sorted_by(it => it.at).last() is some(last) {
           check_last_letter(name, diaries, last.subject, last.text)
         }
+      }
+    }
+  })
+}
+
+// What the first two releases would have queued in place of this. They didn't mail edits.
+fn as_first_sent(name: Str, sent: OutgoingCall) -> OldLetter? {
+  (subject, text) = (sent.header("subject"), sent.body.lines()[0])
+  if subject.ends_with("has changed") { return none }
+  to = "{name}@example.com"
+  OldLetter {
+    to,
+    subject: text.strip_suffix(" is cancelled.").map(it => "{it} is cancelled") else subject,
+    text,
+  }
+}
+
+test "the same holds whichever letters the first two releases left waiting" (
+  seed: u32,
+  all_wait: Bool,
+) {
+  set_time_limit(1m)
+  play_with_old_letters(() => {
+    clients = names.map(name => joined(name))
+    (diaries, at_first) = ([mia_alone(), works_only("Eve", :tuesday, "13:00")], checkpoint())
+    var rng = random.new(seed), waiting = List<OldLetter>()
+    for step in 0..10 {
+      change_at_random(diaries[rng.below(2)], clients, "No. {step}", edit rng)
+      wait(2s)
+    }
+
+    for name in names {
+      for sent in at_first.outgoing_calls("MAIL {name}@example.com") {
+        if all_wait or rng.below(2) == 0 { waiting.push(as_first_sent(name, sent) else continue) }
+      }
+    }
+
+    since = upgrade_with(waiting)
+    for step in 0..rng.below(4) {
+      change_at_random(diaries[rng.below(2)], clients, "New {step}", edit rng)
+    }
+
+    wait(30m)
+    for name in names {
+      letters = since.outgoing_calls("MAIL {name}@example.com")
+      if letters.last() is some(last) {
+        check_last_letter(name, diaries, last.header("subject"), last.body)
+      }
+
+      // Nobody goes untold.
+      for standing in standing_for(name, diaries) {
+        expect not all_wait
+          or letters.any(it => it.body.contains(standing[..5]) and it.body.contains(standing[5..]))
       }
     }
   })
