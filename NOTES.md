@@ -72,6 +72,6 @@ What a client can learn:
 - A client is emailed about an offer's end only if an edit ends it. When the desk ends it by hand, disables them or removes the therapist, only their page shows that.
 - When its address is changed or removed, the old address gets the letter for a cancellation, even if no other has reached it. That gives only the day and time, since an address may have been mistyped.
 - If the address still has coming appointments that day when a cancellation is sent, its subject says that they're still booked, and it gives the time and therapist that each has then. It still gives only the day and time of the cancelled one.
-- For each address, a later letter about an appointment replaces one that's still waiting. Cancelling or readdressing one that has begun just drops it. Otherwise a letter is sent however late, or given up after the relay has failed for three days. Letters about different appointments may arrive in any order, but an address's letters leave one at a time. One that an earlier release queued keeps its wording.
+- For each address, a later letter about an appointment replaces one that's still waiting. Cancelling or readdressing one that has begun just drops it. Otherwise a letter is sent however late, or given up after the relay has failed for three days. Letters about different appointments may arrive in any order, but an address's letters leave one at a time. One that an earlier release queued keeps its wording, unless it's a cancellation that has to say what's still booked, or README.md's rule for the first two releases drops or replaces it.
 - Nobody can join or be invited with an address that the desk couldn't book, such as zoë@example.com, and it's sent no mail. An account that already has one still signs in and resets its password. ADMIN_EMAIL is neither joined nor invited, so it may be any address.
 - Times are on the studio's clock, which starts as London's, and prices start in pounds. Changing either converts nothing.

@@ -111,3 +111,10 @@ For a hosting service, run `stet release --verify --target x86_64-linux-gnu` and
 - DATA is the folder that it saves in, which has to be on a disk that lasts. After the first start, set DATA_THERE=1, so that it won't start empty if that disk is missing. Back it up with `out/backup --from FOLDER --to NEW_FOLDER`, and never with cp. Do that before moving on from a release that kept no histories, since it can't start on this one's data.
 - ADMIN_EMAIL and ADMIN_PASSWORD add a manager. Use an address that's yours, since its mail can reset the password. If no manager can sign in, a new address adds another.
 - SMTP is the mail relay's HOST:PORT, and SMTP_LOGIN is user:password@HOST if it needs a login. MAIL_FROM is the sender's address, and SITE_URL is where a mail's links lead. Until SMTP, MAIL_FROM and SITE_URL are all set, the built server sends and prints no mail, and nobody can join, be invited or reset a password. Each address's latest letter about an appointment waits, and goes out once it can be sent. To try the built server on your own machine, set just SMTP=log, which prints each mail in the log, codes and all.
+
+
+### Letters that an earlier release left waiting
+
+The first two releases (up to ffc8412) didn't record which appointment a letter was about. So as the server starts, each of their booking and move letters is taken to be about the appointment that its address now has at the day and time that it gives. It's dropped if there's none, or if a later letter about that one is waiting. If its treatment and therapist don't match just one, each such appointment gets a new letter with its current details instead.
+
+The limit is that an old letter has only its words to go by. One that matches is sent as it was written, so its price or discount may be out of date. It names no year, and nor does any earlier release's cancellation, so it can be matched with the same weekday and date in another year. Nothing corrects a letter that an earlier release has already sent.

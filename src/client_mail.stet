@@ -18,7 +18,7 @@ import ./state { Place, State, database }
 
 pub type News = booked | moved(from_start: Minute) | changed(offer_ended: Bool) | cancelled
 
-// Only a cancellation has a `cancelled_day`.
+// Only a cancellation has a `cancelled_day`, and not one that an earlier release queued.
 data Letter {
   to: Text,
   subject: Text,
@@ -28,6 +28,13 @@ data Letter {
 }
 
 Letter is Json { is_saved = true }
+
+fn Letter.is_cancellation(self) -> Bool { @subject.ends_with(" is cancelled") }
+
+fn Letter.cancels_on(self, date: time.Date) -> Bool {
+  if @cancelled_day is some(day) { return day == date }
+  @subject.ends_with(" on {date_text(date)} is cancelled")
+}
 
 data Letters {}
 
@@ -87,9 +94,16 @@ pub fn queue_edit(
 const call_for_offers = "\nCould you come at another time that day? Sign in with this address, and name the discount that you'd want for moving."
 const end_of_offer = "\nThe offer to move that you made earlier has ended."
 
+fn what_text(db: State, place: Place, appointment: Appointment) -> Text {
+  "{appointment.details.treatment} with {db.therapist_name(place)}"
+}
+
+fn when_text(place: Place, appointment: Appointment) -> Text {
+  "{time_text(appointment.start)} on {date_text(place.date)}"
+}
+
 fn wording(db: State, place: Place, appointment: Appointment, news: News) -> (Text, Text) {
-  what = "{appointment.details.treatment} with {db.therapist_name(place)}"
-  when = "{time_text(appointment.start)} on {date_text(place.date)}"
+  (what, when) = (what_text(db, place, appointment), when_text(place, appointment))
   terms = terms_text(appointment, db.settings.currency)
   match news {
     :booked => (
@@ -126,17 +140,18 @@ fn still_booked(db: State, now: Moment, letter: Letter) -> List<Own> {
   claim every own: Own {
     result.has(own)
       == (access.is_under(db, letter.to, own)
-        and letter.cancelled_day == own.place.date
+        and letter.cancels_on(own.place.date)
         and own.appointment.start > db.settings.elapsed(own.place.date, now))
   }
 
-  day = letter.cancelled_day else return []
-  access.appointments_under(db, letter.to)
-    .filter(own => own.place.date == day and not has_begun(db, now, own.place, own.appointment))
+  access.appointments_under(db, letter.to).filter(
+    own => letter.cancels_on(own.place.date) and not has_begun(db, now, own.place, own.appointment)
+  )
 }
 
 // The letter to send in place of a cancellation, if its address still has appointments that day.
 fn with_still_booked(db: State, now: Moment, letter: Letter) -> Letter? {
+  if not letter.is_cancellation() { return none }
   standing = still_booked(db, now, letter)
   day = date_text((try standing.first()).place.date)
   times =
@@ -189,4 +204,42 @@ fn send(mailer: Mailer, site_url: Href, job: jobs.Job<Letter>) {
   }
 
   jobs.require_sent(mail.try_send_smtp(mailer.relay, key, message))
+}
+
+// ## Letters from the first two releases
+
+// Those filed every letter under the studio, where later news couldn't replace it. This files each
+// under its appointment, before any is sent.
+pub fn refile_old_letters(db: State, edit tx: Tx) {
+  var by_address = Map<Text, List<jobs.Job<Letter>>>()
+  while Letters {}.first_for(tx, "studio") is some(job) {
+    Letters {}.cancel(edit tx, job)
+    by_address.get_or_insert(job.value.to, []).push(job)
+  }
+
+  for address, waiting in by_address {
+    owned = access.appointments_under(db, address)
+    for job in reverse waiting.sorted_by(it => it.added_at) {
+      refile(db, edit tx, job.value, owned)
+    }
+  }
+}
+
+// An old letter has only its words to show what it's about. It's dropped if its address has nothing
+// at the time that it gives, or if a later letter is waiting about that.
+fn refile(db: State, edit tx: Tx, letter: Letter, owned: [Own]) {
+  if letter.is_cancellation() { return Letters {}.add(edit tx, letter.to, letter) }
+
+  at_that_time = owned.filter(it => letter.subject.ends_with(when_text(it.place, it.appointment)))
+  named =
+    at_that_time.filter(it => letter.text.starts_with("{what_text(db, it.place, it.appointment)} "))
+  for Own { place, id, appointment, .. } in if named.is_empty() { at_that_time } else { named } {
+    owner = owner_for(id, letter.to)
+    if Letters {}.count_for(tx, owner) > 0 or Letters {}.count_for(tx, id) > 0 { continue }
+    if named.size == 1 {
+      Letters {}.add(edit tx, owner, letter)
+    } else {
+      queue(db, edit tx, place, id, appointment, :changed(false))
+    }
+  }
 }

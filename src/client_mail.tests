@@ -404,3 +404,35 @@ test "an earlier release's cancellation says what's still booked, and otherwise 
       == if is_rebooked { cancelled_but_booked("10:00 with Mia") } else { cancelled.whole() }
   })
 }
+
+test "an old letter goes by its therapist too, and gives way to one that's true" {
+  play_with_old_letters(() => {
+    (_, eve) = mia_and_eve()
+    eve.book("Ann", "10:00", 30)
+    since = upgrade_with([
+      old_booking("ann", "10:00"),
+      old_booking("ann", "10:00", "Eve"),
+      old_booking("ann", "11:30"),
+      old_booking("bo", "11:30", "Zoe"),
+    ])
+
+    eve.correct("Ann", was => Details { ..was, price: 45.00 })
+    wait(30m)
+    expect letters_to("ann", since).sorted() == [
+      "Half leg with Mia is booked for 10:00 on Tuesday 2 March.",
+      "You're now booked for Half leg with Eve at 10:00 on Tuesday 2 March.",
+    ]
+    expect letters_to("bo", since)
+      == ["You're now booked for Half leg with Mia at 11:30 on Tuesday 2 March."]
+  })
+}
+
+test "an old letter doesn't displace a later one that's waiting" {
+  play_with_old_letters(() => {
+    (mia, _) = mia_and_eve()
+    set_peer("smtp", :down)
+    mia.correct("Ann", was => Details { ..was, price: 45.00 })
+    since = upgrade_with([old_booking("ann", "10:00")])
+    expect last_to("ann", since).contains("£45") and letters_to("ann", since).size == 1
+  })
+}

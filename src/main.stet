@@ -27,6 +27,7 @@ claim never uses private_rows.read_as except [
   access.own_appointment,
   access.set_own_offer,
   access.end_lapsed_offers,
+  client_mail.refile_old_letters,
   client_mail.send_letters,
   state.State.rules,
 ]
@@ -44,6 +45,7 @@ fn main() {
 
     // An earlier release may have left offers standing that this one would have ended.
     database.change(rules.no_caller(), (db, tx) => access.end_lapsed_offers(edit db, tx.members))
+    database.change(rules.no_caller(), (db, tx) => client_mail.refile_old_letters(db, edit tx))
 
     // Up to four cores serve requests. They share what's provided above, and each has its own
     // copy of anything that's created inside this call (stet doc SERVICE.cores).
