@@ -28,13 +28,12 @@ pub fn diary_at(db: State, _staff: Staff, place: Place, has_passed: Bool = false
     succeeds and if has_passed { identical(result, db.diary_on_file(place)) }
   }
 
-  proof maps_go_by_entries()
   if saved_diary(db, place) is some(diary) {
     if has_passed or not diary.appointments.is_empty() or not diary.hours_are_usual { return diary }
-  } else if not db.therapists.has(place.therapist_id) {
-    fail calls.not_found()
+    return Diary { ..diary, hours: db.usual_hours(place) }
   }
 
+  if not db.therapists.has(place.therapist_id) { fail calls.not_found() }
   Diary { hours: db.usual_hours(place), hours_are_usual: true }
 }
 

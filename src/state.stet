@@ -97,7 +97,7 @@ pub spec fn State.diary_on_file(self, place: Place) -> Diary { opened(@diaries.r
 pub spec fn State.diary_for(self, place: Place) -> Diary {
   saved = @diary_on_file(place)
   if not saved.appointments.is_empty() or not saved.hours_are_usual { return saved }
-  Diary { hours: @usual_hours(place), hours_are_usual: true }
+  Diary { ..saved, hours: @usual_hours(place) }
 }
 
 // Whether this is the saved diary, or an empty one for a day that has no appointments.
