@@ -19,7 +19,7 @@ Managers give roles under People, and can demote or disable each other. NOTES.md
 
 ## What's proved
 
-The proofs are about what the server saves and answers. They don't cover the page or the mail, or a call that crashes, and they take the store's library at its word. They also rely on four things that are only tested:
+The proofs are about what the server saves and answers. They don't cover the page, a call that crashes, or the mail apart from one rule below, and they take the store's library at its word. They also rely on four things that are only tested:
 
 - The time on the studio's clock, which is worked out from its time zone.
 - The hours that a therapist's usual week gives a date.
@@ -48,6 +48,7 @@ For fitting a caller in (src/fitting.stet, src/ways.stet and src/way_booking.ste
 
 - A search is refused just when its first day has passed, it has over 14 days, or a range is backward.
 - Each start that's listed is on a quarter hour, within what was asked for, and with a therapist who still works here. It comes with a *way*: up to two moves that the board would suggest in turn, and that leave the caller's time free. The way has the right clients, times and discounts, and costs no more than the caller's price.
+- The search, and booking a way, go by the usual week on a day that has no appointments and no hours of its own. Any other day has the hours that it was saved with.
 - No start that has such a way is left out. None has a better way than the one that's listed, going by cost, then by moves, and then by minutes shifted.
 - A way is booked just when it can still be had as it was shown, the price covers it, none of its clients is disabled, and its start has no cheaper way. Passing on the way that the desk chose, and refusing one of the wrong length, are only tested.
 - Its clients then have those times and discounts, and each one's new line has the caller's name, treatment and start. The caller has their time at the full price, and no other appointment changes.
@@ -68,10 +69,14 @@ For clients (src/visits.stet and src/privacy.stet):
 - They can post one on the same terms, if the therapist still works here and the discount is no more than what's left to pay. It needs at least one new time, each on a quarter hour, fitting the hours that they're shown, and with an hour's notice of both times. It's saved with exactly those times and that discount.
 - Nothing that a client is sent about their appointments, offers or account depends on anyone else's booking, offer or move, or on whom a move made room for. That holds however many offers they try. It doesn't cover signing in, how long a reply takes, a request that's added later, or what the desk chooses to do. NOTES.md says what a client can learn from the desk, and names the one exception, for days that an earlier release saved.
 
+For a cancellation's letter (src/client_mail.stet):
+
+- The appointments that it's given to list as still booked are just those under its own address, on its day, that haven't begun. Which day that is, the wording, and sending it are only tested.
+
 ## What's checked, and not proved
 
 - On every change, and whenever data is loaded, the saved types check that there's no double booking, no booking out of hours, and no discount above the price. They also check that an appointment's lines lead from its first time to its current one and add up to its discount, and that no caller is kept without a line.
-- The compiler checks that nothing looks inside a diary except the desk's function, three for a client's own appointments, the one that ends lapsed offers, and the rules. Which days have a diary, and which addresses are in one, aren't hidden in that way.
+- The compiler checks that nothing looks inside a diary except the desk's function, three for a client's own appointments, the one that ends lapsed offers, the two that send letters and refile old ones, and the rules. Which days have a diary, and which addresses are in one, aren't hidden in that way.
 
 ## What's only tested
 
@@ -82,11 +87,14 @@ For clients (src/visits.stet and src/privacy.stet):
 - That booking, correcting and cancelling save what the desk entered, and leave the other appointments alone. The proofs would let the desk's code cancel the wrong one.
 - That a new treatment, length or price ends an offer. The rule and the code compare those with the same function.
 - The therapist's name and the lists of times that a client is sent with each appointment. It's proved only that they don't depend on anyone else's.
+- That the board and a plain booking follow the usual week once a day is empty again. A slow model plays drawn bookings, cancellations, hours and restarts (src/hours_scenes.tests).
+- That a way's dialog starts blank unless it follows a refusal, and never says that nobody was booked when someone was. Drawn presses are played with lost requests and replies, and compared with the diary (src/fit_scenes.tests).
 - The board's notice that a client is shown other hours than the day's.
 - The reasons given for times that don't help, and the treatment that a move makes room for.
 - That no route at all, including a new one, tells a client about another appointment. Three scenes are played with and without one, and another with two different callers, and every reply is compared.
 - That a new account's address can be booked, and everything that the page shows or sends.
-- The mail, on a simulated relay and a small real one without TLS or a login. Random changes during outages test that each letter is its address's latest news, has nothing of another client, and arrives in the end. One that's already on its way can't be called back, so the next waits for it.
+- The mail, on a simulated relay and a small real one without TLS or a login. Random changes during outages test that each letter is its address's latest news, has nothing of another client, and arrives in the end. One that's already on its way can't be called back, so that address's next waits for it.
+- That a client's last letter about a day agrees with the diaries, on random days with a relay that defers, drops and holds up letters, and after an upgrade (src/last_letter_scenes.tests). A relay that reorders letters once it has taken them is beyond the server's reach.
 - Stale screens, races, lost replies, crashes and restarts, and the board's speed with four busy weeks.
 - The search's speed. A fortnight for five therapists, with twelve appointments a day and half of them offering every time, takes about 0.04 s, or 0.25 s if the days are laid out to allow the most moves (test/busy_fortnight.py).
 
