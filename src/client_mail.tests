@@ -120,7 +120,7 @@ pub fn whole_letters_to(name: Str, since: Checkpoint) -> List<Text> {
   })
 }
 
-fn end_outage() {
+pub fn end_outage() {
   wait(30m)
   set_peer("smtp", :ok)
   wait(30m)

@@ -216,6 +216,20 @@ test "a way that has become too late is refused, and no longer listed" with test
   })
 }
 
+test "a way is refused once its therapist has been removed" with test_tabs {
+  play(() => {
+    (mia, _, _) = usual_day()
+    tab = searching(mia, 180)
+    choose_for_cy(tab, "09:30")
+    mia.remove_therapist()
+    tab.click("Move and book")
+    expect tab.texts(css("dialog .alert"))
+      == ["Nobody was moved or booked. That therapist no longer works here."]
+    tab.click("See the fresh list")
+    expect tab.is_visible("There's no way to fit them in") and mia.lines() == unmoved
+  })
+}
+
 test "a way whose reply is lost is booked once, and isn't reported as refused" with test_tabs {
   play(() => {
     (mia, _, _) = usual_day()
@@ -466,6 +480,19 @@ test "pressing again with nothing changed books once, whether or not the first t
     expect_doubt(tab)
     tab.click("Move and book")
     expect tab.texts(css("h1")) == ["Tuesday 2 March"] and mia.lines() == sold
+  })
+}
+
+test "a press while offline saves nothing, and works once the desk is back" with test_tabs {
+  play(() => {
+    (mia, _, _) = usual_day()
+    tab = searching(mia, 180)
+    choose_for_cy(tab, "09:30")
+    press_on(tab, :offline)
+    expect tab.is_visible("The server can't be reached. Please try again.")
+    expect not tab.screen().contains("may already be booked") and mia.lines() == unmoved
+    tab.click("Move and book")
+    expect mia.lines() == sold
   })
 }
 

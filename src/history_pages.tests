@@ -102,6 +102,29 @@ test "an appointment that's back at its first time lists both moves" with test_t
   })
 }
 
+// The line under the day's heading, and each block's tag.
+fn heading_and_tags(mia: Salon) -> List<Text> {
+  mia.desk.open_tab("/board?day=2027-03-02").texts(css(".board-header hgroup p, .block .tag.moved"))
+}
+
+test "the board tags and counts a move for nothing off" with test_tabs {
+  play(() => {
+    (mia, ann, _) = usual_day()
+    offer_times(ann, ["09:00"], 0.00)
+    accept(mia, "Ann")
+    expect heading_and_tags(mia) == ["Tomorrow · 2 appointments · 1 moved, for £0 off", "−£0"]
+  })
+}
+
+test "the board neither tags nor counts one that has come back for nothing" with test_tabs {
+  play(() => {
+    (mia, ann, _) = usual_day()
+    there_and_back(mia, ann)
+    expect heading_and_tags(mia) == ["Tomorrow · 3 appointments"]
+    expect lines_on(opened(mia, "Ann"))?.size == 2
+  })
+}
+
 test "what was earned before lines were kept is marked as earlier" with test_tabs {
   play_upgraded("09:00", 5.00, (mia, ann) => {
     offer_times(ann, ["12:30"], 2.00)

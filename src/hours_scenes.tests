@@ -3,11 +3,13 @@ import test_tabs { css }
 import server/scenarios { kill, start, wait }
 import ../share/clock { Span, time_text }
 import ../share/hours { Hours }
+import ./account { joined }
 import ./diary { span }
 import ./fitting { mia_alone, wish_for }
 import ./main { play }
 import ./salon { Salon }
 import ./state { Profile }
+import ./visits
 
 with scenarios
 
@@ -63,6 +65,32 @@ test "an emptied day that has passed keeps the hours that it was booked with" {
     mia.cancel("Ann")
     stop_tuesdays(mia)
     expect mia.column().hours == Hours { shift: span("09:00", "13:00") }
+  })
+}
+
+test "a day that's booked again keeps the hours that it then had" with test_tabs {
+  play(() => {
+    (mia, ann) = (mia_alone(), joined("ann"))
+    mia.book("Bo", "10:00", 30)
+    mia.usually_works("10:00", "12:00")
+    mia.cancel("Bo")
+    mia.book("Ann", "10:00", 30)
+    mia.usually_works("09:00", "17:00")
+    tab = mia.desk.open_tab("/board?day=2027-03-02")
+    expect tab.texts(css(".hours")) == ["10:00–12:00"] and tab.count(css(".other-hours")) == 0
+    expect ann.send(Server.visits.mine()).visits[0].choices.map(time_text)
+      == ["10:15", "10:30", "10:45", "11:00", "11:15", "11:30"]
+  })
+}
+
+test "a day that passed with nothing saved shows the usual week as it is now" with test_tabs {
+  play(() => {
+    mia = mia_alone()
+    wait(48h)
+    mia.usually_works("10:00", "14:00")
+    tab = mia.desk.open_tab("/board?day=2027-03-02")
+    expect tab.texts(css(".hours")) == ["10:00–14:00"] and not tab.is_visible("Book with Mia")
+    expect tab.count(css(".gap")) == 0
   })
 }
 

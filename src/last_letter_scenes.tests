@@ -8,11 +8,14 @@ import ../share/appointment { Details }
 import ../share/clock { time_text }
 import ./account { joined }
 import ./bookings { Booking }
-import ./client_mail { OldLetter, play_with_old_letters, upgrade_with, whole_letters_to }
+import ./client_mail {
+  OldLetter, end_outage, play_with_old_letters, upgrade_with, whole_letters_to,
+}
 import ./diary { details_for }
 import ./fitting { mia_alone, works_only }
 import ./main { play }
 import ./salon { Salon, accepting, offer_call, offer_times, tuesday }
+import ./state { Profile }
 import ./visits { Visit }
 
 with scenarios
@@ -109,6 +112,37 @@ test "a cancellation lists each coming appointment that day, and no other" {
     if each(true, false) { mia.cancel("Ann") } else { mia.change_address("Ann", "cy@example.com") }
     expect last_to("ann", since)
       == cancelled_but_booked("09:45 with Eve, and for 11:00 with Mia, and for 12:00 with Eve")
+  })
+}
+
+// Ann also has 11:00 with Eve, and has been told. The relay has gone down since.
+fn booked_twice_in_outage() -> (Salon, Salon) {
+  (mia, eve) = mia_and_eve()
+  eve.book("Ann", "11:00", 30)
+  wait(20s)
+  set_peer("smtp", :down)
+  (mia, eve)
+}
+
+test "a cancellation that waited gives the name that a therapist has as it's sent" {
+  play(() => {
+    ((mia, eve), since) = (booked_twice_in_outage(), checkpoint())
+    mia.cancel("Ann")
+    eve.change_week(was => Profile { ..was, name: "Evie" })
+    end_outage()
+    expect whole_letters_to("ann", since) == [cancelled_but_booked("11:00 with Evie")]
+  })
+}
+
+test "two cancellations that waited don't call each other's appointment still booked" {
+  play(() => {
+    ((mia, eve), since) = (booked_twice_in_outage(), checkpoint())
+    mia.cancel("Ann")
+    eve.cancel("Ann")
+    end_outage()
+    subjects =
+      ["10:00", "11:00"].map(it => "Your appointment at {it} on Tuesday 2 March is cancelled")
+    expect whole_letters_to("ann", since).sorted() == subjects.map(it => "{it}\n{it}.")
   })
 }
 
