@@ -11,6 +11,7 @@ import ./last_letter_scenes { last_to, mia_and_eve, cancelled_but_booked }
 import ./main { play, play_beside }
 import ./moves { with_offer }
 import ./salon { Salon, accepting, monday, offer_times, salon, wednesday }
+import ./state { database }
 import ./upgrade_scenes { upgrade }
 
 with scenarios

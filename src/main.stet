@@ -14,7 +14,8 @@ import server/private_rows
 import server/rules
 import server/saved_state
 import ./access
-import ./client_mail
+import ./letter_sending
+import ./old_letters
 import ./people
 import ./privacy
 import ./routes
@@ -27,8 +28,8 @@ claim never uses private_rows.read_as except [
   access.own_appointment,
   access.set_own_offer,
   access.end_lapsed_offers,
-  client_mail.refile_old_letters,
-  client_mail.send_letters,
+  letter_sending.send_letters,
+  old_letters.refile_all,
   state.State.rules,
 ]
 
@@ -45,7 +46,7 @@ fn main() {
 
     // An earlier release may have left offers standing that this one would have ended.
     database.change(rules.no_caller(), (db, tx) => access.end_lapsed_offers(edit db, tx.members))
-    database.change(rules.no_caller(), (db, tx) => client_mail.refile_old_letters(db, edit tx))
+    database.change(rules.no_caller(), (db, tx) => old_letters.refile_all(db, edit tx))
 
     // Up to four cores serve requests. They share what's provided above, and each has its own
     // copy of anything that's created inside this call (stet doc SERVICE.cores).

@@ -5,9 +5,9 @@ import ./account
 import ./account_mail
 import ./board
 import ./bookings
-import ./client_mail
 import ./clients
 import ./fitting
+import ./letter_sending
 import ./moves
 import ./people
 import ./preferences
@@ -43,7 +43,7 @@ pub fn add(edit router: backend.Router) {
   backend.add_sign_out(edit router, database)
   router.background(() => account_mail.send_codes(database))
   router.background(() => account_mail.send_links(database))
-  router.background(() => client_mail.send_letters())
+  router.background(() => letter_sending.send_letters())
 }
 
 // Says who sent each request.
