@@ -13,28 +13,26 @@ import ./state { DiaryKey, Place, State }
 
 // ## The desk
 
-// The desk may see any diary, and only the server can make a `Staff`. A day with no appointments,
-// and no hours of its own, has the therapist's usual ones. One that `has_passed` stays as it's
-// saved.
-pub fn diary_at(db: State, _staff: Staff, place: Place, has_passed: Bool = false) -> Diary {
-  claim if succeeds {
-    identical(result.appointments, db.diary_on_file(place).appointments)
-  }
+// The desk may see any diary, and only the server can make a `Staff`.
+pub fn diary_as_saved(db: State, _staff: Staff, place: Place) -> Diary? {
+  claim (result is none) == (db.diaries.row(place.key()) is none)
+  claim if result is some(diary) { identical(diary, db.diary_on_file(place)) }
 
-  claim if succeeds { db.holds(place, result) }
-  claim if succeeds and not has_passed { identical(result, db.diary_for(place)) }
-  claim if db.therapists.row(place.therapist_id) is not none { succeeds }
-  claim if db.diaries.row(place.key()) is not none {
-    succeeds and if has_passed { identical(result, db.diary_on_file(place)) }
-  }
+  saved_diary(db, place)
+}
 
-  if saved_diary(db, place) is some(diary) {
-    if has_passed or not diary.appointments.is_empty() or not diary.hours_are_usual { return diary }
-    return Diary { ..diary, hours: db.usual_hours(place) }
-  }
+// The diary to show or change. A day with no appointments, and no hours of its own, has the
+// therapist's usual ones.
+pub fn diary_at(db: State, staff: Staff, place: Place) -> Diary {
+  claim succeeds
+    == (db.diaries.row(place.key()) is not none or db.therapists.row(place.therapist_id) is not none)
+  claim if succeeds { identical(result, db.diary_for(place)) }
 
-  if not db.therapists.has(place.therapist_id) { fail calls.not_found() }
-  Diary { hours: db.usual_hours(place), hours_are_usual: true }
+  saved = diary_as_saved(db, staff, place)
+  if saved is none and not db.therapists.has(place.therapist_id) { fail calls.not_found() }
+  diary = saved else Diary { hours: none, hours_are_usual: true }
+  if not diary.follows_usual_week() { return diary }
+  Diary { ..diary, hours: db.usual_hours(place) }
 }
 
 // ## Clients

@@ -79,12 +79,26 @@ fn columns_of(db: State, staff: Staff, board: Board) -> List<Column> {
     }
 
     place = Place { date: board.date, therapist_id }
-    diary = access.diary_at(db, staff, place, has_passed: board.date < board.today)
+    diary = diary_to_show(db, staff, place, board.today)
     if therapist.has_left and diary.appointments.is_empty() { continue }
     columns.push(column(db, staff, board, place, therapist, diary))
   }
 
   columns
+}
+
+// A day that has passed stays as it was last saved, even if it has been emptied.
+fn diary_to_show(db: State, staff: Staff, place: Place, today: time.Date) -> Diary {
+  proved require db.therapists.row(place.therapist_id) is not none
+  claim succeeds
+    and if place.date < today and db.diaries.row(place.key()) is not none {
+      identical(result, db.diary_on_file(place))
+    } else {
+      identical(result, db.diary_for(place))
+    }
+
+  if place.date < today and access.diary_as_saved(db, staff, place) is some(diary) { return diary }
+  access.diary_at(db, staff, place)
 }
 
 // A column lists just the moves that are worth suggesting, unless the day or the therapist has

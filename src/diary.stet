@@ -42,6 +42,9 @@ pub fn is_open_for(hours: Hours?, span: Span) -> Bool {
   hours is some(worked) and worked.allow(span)
 }
 
+// A day's hours are fixed while it has an appointment, and once the desk has saved them.
+pub fn Diary.follows_usual_week(self) -> Bool { @hours_are_usual and @appointments.is_empty() }
+
 // The hours that a client may choose times from. A day's first booking fixes its usual hours, so
 // showing those would give away that someone was booked before the usual week changed.
 pub fn Diary.hours_shown_with(self, booked: Appointment) -> Hours? {

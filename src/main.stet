@@ -23,7 +23,7 @@ import ./state { database }
 
 // Nothing else can look inside a saved diary.
 claim never uses private_rows.read_as except [
-  access.diary_at,
+  access.diary_as_saved,
   access.own_appointments,
   access.own_appointment,
   access.set_own_offer,

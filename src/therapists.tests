@@ -17,6 +17,9 @@ test "the desk adds a therapist, changes their week, and removes them" with test
     expect tab.texts(css(".therapists small")) == ["Mon, Tue, Wed, Thu, Fri · 09:00–17:00"]
 
     tab.click("Edit Mia")
+    expect tab.is_visible(
+      "A day keeps its hours while it has an appointment, or if they were saved on the board."
+    )
     tab.click("Mon")
     tab.click("Sat")
     tab.type("Finishes", "18:30")
