@@ -212,8 +212,7 @@ fn end_lapsed_in(edit db: State, accounts: Members, place: Place) {
 // Whether this diary has lost each of its lapsed offers, and nothing else in it has changed.
 spec fn has_ended_just_lapsed(was: State, db: State, accounts: Members, place: Place) -> Bool {
   (before, after) = (was.diary_on_file(place), db.diary_on_file(place))
-  before.hours == after.hours
-    and before.hours_are_usual == after.hours_are_usual
+  diary_rules.same_hours(before, after)
     and identical(before.callers, after.callers)
     and diary_rules.is_routine(before.appointments, after.appointments)
     and every id: Text {

@@ -4,7 +4,7 @@ import ../share/appointment { Appointment, Details, Offer, has_notice }
 import ../share/clock { Minute, Span, minutes_in_day, quarter_hour }
 import ../share/history { Caller, Callers, Line }
 import ../share/hours { Hours }
-import ./diary_rules { Appointments, is_routine }
+import ./diary_rules { Appointments, is_routine, same_hours }
 import ./free_time
 
 // `hours` is none on a day off. A Diary that's double-booked can't be made, saved or loaded.
@@ -121,8 +121,7 @@ pub spec fn Diary.has_room_for(self, start: Minute, minutes: Int) -> Bool {
 
 // Whether `after` is this diary with one plain booking more.
 pub spec fn Diary.has_added(self, after: Diary, id: Str, usual_hours: Hours?) -> Bool {
-  after.hours == @hours
-    and after.hours_are_usual == @hours_are_usual
+  same_hours(self, after)
     and identical(after.callers, @callers)
     and not @appointments.has(id)
     and after.appointments.get(id) is some(new)
@@ -186,7 +185,7 @@ pub fn Diary.end_offer(edit self, id: Str) {
 pub fn Diary.end_offers(edit self, ids: [Text]) {
   proved require every id in ids { @appointments.has(id) }
   claim is_routine(old @appointments, @appointments)
-  claim @hours == old @hours and @hours_are_usual == old @hours_are_usual
+  claim same_hours(old self, self)
   claim identical(@callers, old @callers)
   claim every id: Text {
     @appointments.get(id) == match (old @appointments).get(id) {
@@ -236,7 +235,7 @@ pub spec fn Diary.has_room_to_move(self, id: Str, start: Minute) -> Bool {
 pub fn Diary.with_move(self, id: Str, start: Minute) -> Diary {
   proved require @has_room_to_move(id, start)
   claim never panics
-  claim identical(result.hours, @hours) and result.hours_are_usual == @hours_are_usual
+  claim same_hours(self, result)
   claim identical(result.callers, @callers)
   claim every other: Text {
     other == id or result.appointments.get(other) == @appointments.get(other)
@@ -269,7 +268,7 @@ pub fn Diary.with_move(self, id: Str, start: Minute) -> Diary {
 pub fn Diary.record_caller(edit self, id: Str, caller: Caller) {
   proved require @appointments.get(id) is some(moved) and not moved.history.is_empty()
   claim identical(@appointments, old @appointments)
-  claim @hours == old @hours and @hours_are_usual == old @hours_are_usual
+  claim same_hours(old self, self)
   claim every other: Text {
     every position: Int {
       if other == id and position == @appointments[id].history.size - 1 {

@@ -166,8 +166,7 @@ pub spec fn is_helpful_move(before: Diary, after: Diary, id: Str, elapsed: Int) 
     and before.appointments[id].start != landed.start
     and before.appointments[id].details == landed.details
     and identical(after.appointments, replaced(before.appointments, id, landed))
-    and identical(after.hours, before.hours)
-    and after.hours_are_usual == before.hours_are_usual
+    and same_hours(before, after)
     and identical(after.callers, before.callers)
     and any gained: Span {
       after.is_free(gained, elapsed) and every span: Span {
@@ -235,6 +234,12 @@ pub fn shown_hours_ignore_bookings(before: Diary, after: Diary, usual: Hours?) -
     and usual_hours_are_kept(before.appointments, after.appointments, usual)
 }
 
+// The same hours, from the same source.
+pub fn same_hours(a: Diary, b: Diary) -> Bool {
+  a.hours == b.hours and a.hours_are_usual == b.hours_are_usual
+}
+
+// The same, but ignoring any hours that were copied from the usual week.
 pub fn same_own_hours(a: Diary, b: Diary) -> Bool {
   a.hours_are_usual == b.hours_are_usual and (a.hours_are_usual or a.hours == b.hours)
 }
@@ -257,8 +262,7 @@ pub spec fn is_routine(before: Appointments, after: Appointments) -> Bool {
 
 // The same for a client's change.
 pub spec fn is_own_offer(before: Diary, after: Diary, caller: Str) -> Bool {
-  before.hours == after.hours
-    and before.hours_are_usual == after.hours_are_usual
+  same_hours(before, after)
     and identical(before.callers, after.callers)
     and every usual: Hours? { shown_hours_ignore_bookings(before, after, usual) }
     and nobody_moved(before.appointments, after.appointments)

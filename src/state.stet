@@ -216,8 +216,7 @@ pub State is saved_state.Stored {
           booked(new),
         )
       is_staff
-        or (opened(was).hours == opened(new).hours
-          and opened(was).hours_are_usual == opened(new).hours_are_usual
+        or (diary_rules.same_hours(opened(was), opened(new))
           and (is_tidying or diary_rules.only_own_offers_differ(booked(was), booked(new), caller)))
     })
 

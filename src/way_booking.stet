@@ -176,7 +176,7 @@ fn record_for_movers(edit diary: Diary, moves: Moves, caller: Caller) {
   }
 
   claim identical(diary.appointments, old diary.appointments)
-  claim diary.hours == old diary.hours and diary.hours_are_usual == old diary.hours_are_usual
+  claim diary_rules.same_hours(old diary, diary)
   claim every id, booked in diary.appointments {
     every position: Int {
       if has_mover(moves, id) and position == booked.history.size - 1 {
@@ -292,8 +292,7 @@ spec fn has_only_moves(
   after: Diary,
   elapsed: Int,
 ) -> Bool {
-  before.hours == after.hours
-    and before.hours_are_usual == after.hours_are_usual
+  diary_rules.same_hours(before, after)
     and identical(before.callers, after.callers)
     and (every id, _ in before.appointments { after.appointments.has(id) })
     and every id, new in after.appointments {
