@@ -25,7 +25,8 @@ pub fn diary_as_saved(db: State, _staff: Staff, place: Place) -> Diary? {
 // therapist's usual ones.
 pub fn diary_at(db: State, staff: Staff, place: Place) -> Diary {
   claim succeeds
-    == (db.diaries.row(place.key()) is not none or db.therapists.row(place.therapist_id) is not none)
+    == (db.diaries.row(place.key()) is not none
+      or db.therapists.row(place.therapist_id) is not none)
   claim if succeeds { identical(result, db.diary_for(place)) }
 
   saved = diary_as_saved(db, staff, place)

@@ -5,18 +5,18 @@ import server/two_worlds
 import ../share/appointment { Details }
 import ../share/hours { Hours, nine_to_five }
 import ../share/way { Way }
-import ./account { joined, mailed_code, signed_in }
 import ./bookings { Booking }
-import ./diary { at, details_for, span }
 import ./fitting { starting, wish_for }
+import ./helpers/salon { Salon, accepting, offer_call, offer_times, salon, visit_of }
+import ./helpers/samples { at, details_for, span }
+import ./helpers/users { invited, joined, mailed_code, signed_in }
 import ./main { play }
-import ./people { invited }
+import ./people
 import ./reset
-import ./salon { Salon, accepting, offer_call, offer_times, salon, visit_of }
 import ./state { Profile }
 import ./suggestions { Move }
-import ./visits { Visit }
 import ./therapists
+import ./visits { Visit }
 import ./way_booking
 
 // This fails if a user can see or change what's another's, or use what's only for staff. It finds

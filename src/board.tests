@@ -2,12 +2,12 @@ import calls { Edit }
 import test_tabs { css }
 import server/scenarios { wait }
 import ../share/hours { Hours, Weekday, nine_to_five }
-import ./account { joined, signed_in }
 import ./bookings
-import ./diary { at, span }
+import ./helpers/salon { Salon, offer_times, salon }
+import ./helpers/samples { at, monday, span }
+import ./helpers/users { joined, signed_in }
 import ./main { play }
 import ./moves { with_offer }
-import ./salon { Salon, monday, offer_times, salon }
 import ./state { Profile }
 import ./visits
 

@@ -1,12 +1,12 @@
 import tasks
-import test_tabs { css, role }
+import test_tabs { css }
 import server/scenarios { anonymous, kill, start, wait }
-import ./account { joined }
 import ./board
-import ./diary { details_for, span }
+import ./helpers/salon { accepting, salon }
+import ./helpers/samples { details_for, monday, span }
+import ./helpers/users { joined }
 import ./main { play }
 import ./moves { with_offer }
-import ./salon { accepting, monday, salon }
 import ./treatments { Terms }
 
 with scenarios

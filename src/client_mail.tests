@@ -4,13 +4,13 @@ import server/rules
 import server/saved_state
 import server/scenarios { Checkpoint, TestClient, checkpoint, set_peer, wait }
 import ../share/appointment { Details }
-import ./account { joined }
 import ./bookings
-import ./diary { details_for }
-import ./last_letter_scenes { last_to, mia_and_eve, cancelled_but_booked }
+import ./helpers/salon { Salon, accepting, offer_times, salon }
+import ./helpers/samples { details_for, monday, wednesday }
+import ./helpers/users { joined }
+import ./last_letter_scenes { cancelled_but_booked, last_to, mia_and_eve }
 import ./main { play, play_beside }
 import ./moves { with_offer }
-import ./salon { Salon, accepting, monday, offer_times, salon, wednesday }
 import ./state { database }
 import ./upgrade_scenes { upgrade }
 

@@ -1,6 +1,7 @@
 import server/scenarios
+import ./helpers/salon { salon }
+import ./helpers/samples { monday }
 import ./main { play }
-import ./salon { monday, salon }
 
 test "each client whose name matches is suggested once, latest first" with scenarios {
   play(() => {

@@ -1,36 +1,4 @@
-import time
-import ../share/clock { minute_of }
-
-// How far we are into a day that's still to come.
-pub const day_before = -1000
-
-pub fn at(text: Str) -> Minute {
-  minute_of(time.TimeOfDay.parse(text) else panic("not a time"))
-}
-
-pub fn span(start: Str, end: Str) -> Span { Span { start: at(start), end: at(end) } }
-
-pub fn details_for(name: Str, minutes: Int) -> Details {
-  Details {
-    client_name: name,
-    client_email: "{name.lower_ascii()}@example.com",
-    treatment: "Half leg",
-    minutes,
-    price: 30.00,
-  }
-}
-
-// The free stretches are 09:00–10:00, 10:30–12:00, 13:30–15:00 and 16:00–17:00.
-pub fn sample_diary() -> Diary {
-  var diary = Diary {
-    hours: Hours { shift: span("09:00", "17:00"), break_time: span("13:00", "13:30") },
-  }
-
-  diary.book("ann", at("10:00"), details_for("Ann", 30))
-  diary.book("bo", at("12:00"), details_for("Bo", 60))
-  diary.book("cy", at("15:00"), details_for("Cy", 60))
-  diary
-}
+import ./helpers/samples { at, day_before, details_for, sample_diary, span }
 
 test "an appointment may touch another, the break and the ends of the day" {
   var diary = sample_diary()

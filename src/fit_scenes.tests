@@ -2,10 +2,10 @@
 import test_tabs { BrowserTab, css }
 import server/scenarios { TestClient, checkpoint, move_clock, wait }
 import ../share/appointment { Details }
-import ./diary { details_for }
 import ./fitting { usual_day, wait_until, works_only }
+import ./helpers/salon { Salon, offer_call, offer_times, salon, visit_of }
+import ./helpers/samples { details_for }
 import ./main { play }
-import ./salon { Salon, offer_call, offer_times, salon, visit_of }
 import ./treatments { Terms }
 
 with scenarios

@@ -3,10 +3,10 @@ import server/scenarios { TestClient, anonymous, wait }
 import ../share/clock { time_text }
 import ../share/hours { Weekday }
 import ../share/money { Currency }
-import ./account { joined }
-import ./diary { span }
+import ./helpers/salon { Salon, accepting, offer_times, salon }
+import ./helpers/samples { monday, span, tuesday, wednesday }
+import ./helpers/users { joined }
 import ./main { play }
-import ./salon { Salon, accepting, monday, offer_times, salon, tuesday, wednesday }
 import ./state { Profile }
 
 with scenarios

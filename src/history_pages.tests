@@ -3,9 +3,9 @@ import test_tabs { BrowserTab, css }
 import server/scenarios { TestClient, wait }
 import ../share/appointment { Details }
 import ./fitting { usual_day }
+import ./helpers/salon { Salon, offer_times }
 import ./history_scenes { accept, cancel, there_and_back }
 import ./main { play }
-import ./salon { Salon, offer_times }
 import ./upgrade_scenes { play_upgraded }
 import ./way_booking { fitting_cy }
 

@@ -8,14 +8,14 @@ import ../share/clock { time_text }
 import ../share/history { Line }
 import ../share/hours { Hours }
 import ../share/money { Amount }
-import ./account { joined }
-import ./diary { at, span }
+import ./bookings
 import ./fitting { usual_day }
+import ./helpers/salon { Salon, accepting, offer_times, visit_of }
+import ./helpers/samples { at, span }
+import ./helpers/users { joined }
 import ./main { play }
-import ./salon { Salon, accepting, offer_times, visit_of }
 import ./visits
 import ./way_booking { fitting_cy }
-import ./bookings
 
 with scenarios
 

@@ -3,11 +3,11 @@ import test_tabs { css }
 import server/scenarios { kill, start, wait }
 import ../share/clock { Span, time_text }
 import ../share/hours { Hours }
-import ./account { joined }
-import ./diary { span }
 import ./fitting { mia_alone, wish_for }
+import ./helpers/salon { Salon }
+import ./helpers/samples { span }
+import ./helpers/users { joined }
 import ./main { play }
-import ./salon { Salon }
 import ./state { Profile }
 import ./visits
 

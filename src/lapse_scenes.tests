@@ -2,12 +2,12 @@
 import tasks
 import test_tabs { css }
 import server/scenarios { TestClient, wait }
-import ./account { joined, signed_in }
 import ./board
-import ./diary { at }
+import ./helpers/salon { Salon, accepting, offer_call, offer_times, salon, visit_of }
+import ./helpers/samples { at, wednesday }
+import ./helpers/users { id_of, invited, joined, signed_in }
 import ./main { play }
-import ./people { id_of, invited }
-import ./salon { Salon, accepting, offer_call, offer_times, salon, visit_of, wednesday }
+import ./people
 import ./visits
 
 with scenarios

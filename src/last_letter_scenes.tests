@@ -6,15 +6,15 @@ import server/scenarios {
 }
 import ../share/appointment { Details }
 import ../share/clock { time_text }
-import ./account { joined }
 import ./bookings { Booking }
 import ./client_mail {
   OldLetter, end_outage, play_with_old_letters, upgrade_with, whole_letters_to,
 }
-import ./diary { details_for }
 import ./fitting { mia_alone, works_only }
+import ./helpers/salon { Salon, accepting, offer_call, offer_times }
+import ./helpers/samples { details_for, tuesday }
+import ./helpers/users { joined }
 import ./main { play }
-import ./salon { Salon, accepting, offer_call, offer_times, tuesday }
 import ./state { Profile }
 import ./visits { Visit }
 

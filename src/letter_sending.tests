@@ -1,6 +1,5 @@
 import ../share/hours { nine_to_five }
-import ./diary { sample_diary }
-import ./salon { tuesday, wednesday }
+import ./helpers/samples { sample_diary, tuesday, wednesday }
 import ./state { Place, Profile, Therapist }
 
 test "a cancellation goes by its day, whatever its subject says" {

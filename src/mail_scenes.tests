@@ -6,10 +6,11 @@ import ../share/appointment { Appointment }
 import ../share/clock { time_text }
 import ../share/dates { date_text }
 import ../share/money { Money }
-import ./account { joined }
 import ./bookings { Booking }
+import ./helpers/salon { Salon, accepting, offer_call, salon }
+import ./helpers/samples { tuesday, wednesday }
+import ./helpers/users { joined }
 import ./main { play }
-import ./salon { Salon, accepting, offer_call, salon, tuesday, wednesday }
 import ./visits { Visit }
 
 with scenarios

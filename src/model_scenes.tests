@@ -9,18 +9,18 @@ import ../share/history { Line }
 import ../share/hours { Hours }
 import ../share/money { Money }
 import ../share/way { Way }
-import ./account { joined, signed_in }
 import ./board { Column }
 import ./bookings { Booking }
-import ./diary { details_for }
 import ./fitting { Group, Wish, wish_for }
+import ./helpers/salon { Salon, accepting, salon }
+import ./helpers/samples { details_for, monday, tuesday }
+import ./helpers/users { joined, signed_in }
 import ./main { play }
 import ./model { Day, Fit, Slot, Verdict, is_working }
-import ./salon { Salon, accepting, monday, salon, tuesday }
 import ./suggestions { Move }
 import ./visits
-import ./ways { carry_out }
 import ./way_booking
+import ./ways { carry_out }
 
 with scenarios
 

@@ -2,11 +2,10 @@ import calls { Edit }
 import tasks
 import server/scenarios { TestClient, wait }
 import ../share/appointment { Details }
-import ./account { joined }
-import ./diary { at, span }
+import ./helpers/salon { Salon, accepting, offer_call, offer_times, salon, visit_of }
+import ./helpers/samples { at, monday, span }
+import ./helpers/users { invited, joined }
 import ./main { play }
-import ./people { invited }
-import ./salon { Salon, accepting, monday, offer_call, offer_times, salon, visit_of }
 import ./visits
 
 with scenarios

@@ -4,8 +4,9 @@ import ../share/appointment { Appointment, Offer }
 import ../share/history { Caller, Line }
 import ../share/hours { nine_to_five }
 import ../share/money { Amount }
-import ./diary { at, details_for, sample_diary }
 import ./access
+import ./diary
+import ./helpers/samples { at, details_for, sample_diary }
 
 const place = Place { date: time.Date { year: 2027, month: 3, day: 2 }, therapist_id: "mia" }
 

@@ -1,10 +1,10 @@
 import test_tabs { css }
 import server/scenarios
 import ../share/hours { Hours }
-import ./account { joined, signed_in }
-import ./diary { span }
+import ./helpers/salon { salon }
+import ./helpers/samples { monday, span }
+import ./helpers/users { joined, signed_in }
 import ./main { play }
-import ./salon { monday, salon }
 
 with scenarios
 

@@ -1,6 +1,6 @@
 import test_tabs { css }
 import server/scenarios
-import ./account { signed_in }
+import ./helpers/users { signed_in }
 import ./main { play }
 
 test "the desk keeps a price list, shortest first" with scenarios, test_tabs {

@@ -1,5 +1,6 @@
 import ../share/hours { Hours }
-import ./diary { at, day_before, details_for, sample_diary, span }
+import ./diary
+import ./helpers/samples { at, day_before, details_for, sample_diary, span }
 
 // In the sample, Ann has 10:00–10:30, Bo 12:00–13:00 and Cy 15:00–16:00, and the break is
 // 13:00–13:30. The largest free stretch is 90 minutes.

@@ -9,13 +9,14 @@ import ../share/appointment { AppointmentV1, Offer }
 import ../share/history { Line }
 import ../share/hours { Hours }
 import ../share/money { Amount, Money }
-import ./account { joined, mailed_code, signed_in }
-import ./diary { at, details_for, span }
+import ./account
+import ./helpers/salon { Salon, accepting, offer_times, salon, visit_of }
+import ./helpers/samples { at, details_for, span, tuesday, wednesday }
+import ./helpers/users { joined, mailed_code, signed_in }
 import ./history_scenes { history_of, line }
 import ./main { play_beside }
-import ./salon { Salon, accepting, offer_times, salon, tuesday, visit_of, wednesday }
-import ./state { DiaryKey, Place, Profile, Therapist, database }
 import ./reset
+import ./state { DiaryKey, Place, Profile, Therapist, database }
 
 with scenarios
 

@@ -3,13 +3,12 @@ import test_tabs { css }
 import server/scenarios { TestClient, anonymous, becomes_true, wait }
 import ../share/appointment { Details }
 import ../share/hours { Hours }
-import ./account { joined }
 import ./bookings
-import ./diary { at, details_for, span }
+import ./helpers/salon { accepting, offer_call, offer_times, salon, visit_of }
+import ./helpers/samples { at, details_for, monday, span }
+import ./helpers/users { invited, joined }
 import ./main { play }
 import ./moves { with_offer }
-import ./people { invited }
-import ./salon { accepting, monday, offer_call, offer_times, salon, visit_of }
 
 with scenarios
 

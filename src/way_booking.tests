@@ -3,14 +3,13 @@ import tasks
 import server/scenarios { Checkpoint, TestClient, anonymous, checkpoint, set_peer, wait }
 import ../share/hours { Hours }
 import ../share/money { Amount }
-import ./account { joined }
 import ./client_mail { whole_letters_to }
-import ./diary { at, details_for, span }
 import ./fitting { flexible, mia_alone, usual_day, wait_until, wish_for }
+import ./helpers/salon { Salon, accepting, offer_times, salon, visit_of }
+import ./helpers/samples { at, details_for, span }
+import ./helpers/users { invited, joined }
 import ./history_scenes { histories, made_room_for_cy }
 import ./main { play }
-import ./people { invited }
-import ./salon { Salon, accepting, offer_times, salon, visit_of }
 import ./visits
 
 with scenarios

@@ -1,10 +1,10 @@
 // Compares the search with the slow model, which tries every pair of moves.
 import random
 import ../share/appointment { Offer }
-import ./diary { details_for }
+import ./diary
+import ./helpers/samples { details_for, tuesday }
 import ./model { Day, Fit, Slot }
 import ./model_scenes { pounds, random_hours }
-import ./salon { tuesday }
 
 // Most of the appointments are with therapist 0, and most of those have an offer. Half of the days
 // keep to quarter hours, so that times often touch and ways often tie.

@@ -102,7 +102,9 @@ view TherapistEditor(therapist: ListedTherapist, on.close) {
     >
       <h2>"{therapist.profile.name}'s usual week"</h2>
       <ProfileFields profile={edit @draft}/>
-      <p class="muted">"A day keeps its hours while it has an appointment, or if they were saved on the board."</p>
+      <p class="muted">
+        "A day keeps its hours while it has an appointment, or if they were saved on the board."
+      </p>
       <SaveOrCancel on.cancel={on.close()}/>
     </form>
   </dialog.Dialog>

@@ -2,24 +2,20 @@
 import calls { Edit, ExportCall, Seen }
 import time
 import server/scenarios { TestClient }
-import ../share/appointment { Details }
-import ../share/entries { Address }
-import ../share/hours { Hours, Weekday }
-import ../share/money { Amount }
-import ./account { signed_in }
-import ./board { Column }
-import ./bookings { Booking }
-import ./diary { at, details_for, span }
-import ./moves
-import ./people { id_of }
-import ./state { Place, Profile }
-import ./suggestions { Move }
-import ./therapists
-import ./visits { Visit }
-
-pub const monday = time.Date { year: 2027, month: 3, day: 1 }
-pub const tuesday = time.Date { year: 2027, month: 3, day: 2 }
-pub const wednesday = time.Date { year: 2027, month: 3, day: 3 }
+import ../../share/appointment { Details }
+import ../../share/entries { Address }
+import ../../share/hours { Hours, Weekday }
+import ../../share/money { Amount }
+import ../board { Column }
+import ../bookings { Booking }
+import ../moves
+import ../people
+import ../state { Place, Profile }
+import ../suggestions { Move }
+import ../therapists
+import ../visits { Visit }
+import ./samples { at, details_for, span, tuesday }
+import ./users { id_of, signed_in }
 
 // The desk, and the diary that it's working on.
 pub data Salon { desk: TestClient, place: Place }
