@@ -6,7 +6,8 @@ import ../share/appointment { Details }
 import ../share/hours { Hours, nine_to_five }
 import ../share/way { Way }
 import ./bookings { Booking }
-import ./fitting { starting, wish_for }
+import ./fitting
+import ./helpers/callers { starting, wish_for }
 import ./helpers/salon { Salon, accepting, offer_call, offer_times, salon, visit_of }
 import ./helpers/samples { at, details_for, span }
 import ./helpers/users { invited, joined, mailed_code, signed_in }
@@ -77,7 +78,7 @@ test "a client can't tell that anyone else has offered to move, or has been move
     offer_times(bo, ["09:00"], 4.00)
     _ = worlds.secretly(owner: ann, outsiders: [bo, anonymous()], () => {
       offer_times(ann, ["09:00"], 5.00)
-      mia.desk.post_call(accepting(mia.best_move("Ann")))
+      mia.desk.post_call(mia.accept_call("Ann"))
     })
 
     offer_times(bo, ["09:00", "12:00"], 4.00)

@@ -3,11 +3,11 @@ import test_tabs { css }
 import server/scenarios { wait }
 import ../share/hours { Hours, Weekday, nine_to_five }
 import ./bookings
+import ./helpers/days { with_offer }
 import ./helpers/salon { Salon, offer_times, salon }
 import ./helpers/samples { at, monday, span }
 import ./helpers/users { joined, signed_in }
 import ./main { play }
-import ./moves { with_offer }
 import ./state { Profile }
 import ./visits
 

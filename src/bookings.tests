@@ -2,11 +2,11 @@ import tasks
 import test_tabs { css }
 import server/scenarios { anonymous, kill, start, wait }
 import ./board
-import ./helpers/salon { accepting, salon }
+import ./helpers/days { with_offer }
+import ./helpers/salon { salon }
 import ./helpers/samples { details_for, monday, span }
 import ./helpers/users { joined }
 import ./main { play }
-import ./moves { with_offer }
 import ./treatments { Terms }
 
 with scenarios
@@ -19,7 +19,7 @@ test "the desk books, corrects and cancels, and a restart loses none of it" {
     mia.book("Cy", "15:00", 15)
     change = Edit.of(details_for("Ann", 30), details_for("Ann", 45))
     _ = mia.desk.send(Server.bookings.correct(mia.place, mia.booking_of("Ann").id, change))
-    mia.desk.send(Server.bookings.cancel(Seen.of(mia.booking_of("Cy"))))
+    mia.cancel("Cy")
     kill()
     start([])
     expect mia.lines() == ["Ann 10:00–10:45", "Bo 12:00–13:00"]
@@ -146,7 +146,7 @@ test "a clash is explained, and a lost reply doesn't book twice" with test_tabs 
 test "the desk is told why a moved appointment keeps its address" with test_tabs {
   play(() => {
     (mia, _) = with_offer()
-    mia.desk.send(accepting(mia.best_move("Ann")))
+    mia.accept("Ann")
     tab = mia.desk.open_tab("/board?day=2027-03-02")
     tab.click("Ann, 09:00–09:30")
     tab.type("Client's email", "cy@example.com")

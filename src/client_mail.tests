@@ -1,16 +1,16 @@
-import calls { Edit, Seen }
+import calls { Edit }
 import codec
 import server/rules
 import server/saved_state
 import server/scenarios { Checkpoint, TestClient, checkpoint, set_peer, wait }
 import ../share/appointment { Details }
 import ./bookings
-import ./helpers/salon { Salon, accepting, offer_times, salon }
+import ./helpers/days { with_offer }
+import ./helpers/salon { Salon, offer_times, salon }
 import ./helpers/samples { details_for, monday, wednesday }
 import ./helpers/users { joined }
 import ./last_letter_scenes { cancelled_but_booked, last_to, mia_and_eve }
 import ./main { play, play_beside }
-import ./moves { with_offer }
 import ./state { database }
 import ./upgrade_scenes { upgrade }
 
@@ -27,7 +27,7 @@ test "a client who is moved is told their new time and what they'll pay, and nob
     (mia, _) = with_offer()
     wait(20s)
     since = checkpoint()
-    mia.desk.send(accepting(mia.best_move("Ann")))
+    mia.accept("Ann")
     expect letters_to("ann", since)
       == ["Half leg with Mia has moved from 12:00 to 09:00 on Tuesday 2 March, as you offered."]
     body = copy since.outgoing_calls("MAIL ann@example.com")[0].body
@@ -49,7 +49,7 @@ test "a booking, a corrected address, a new length and a cancellation are each m
       wait(20s)
     }
 
-    mia.desk.send(Server.bookings.cancel(Seen.of(mia.booking_of("Ann"))))
+    mia.cancel("Ann")
     expect letters_to("anm", since) == [
       "Half leg with Mia is booked for 10:00 on Tuesday 2 March.",
       "Your appointment at 10:00 on Tuesday 2 March is cancelled.",
@@ -78,7 +78,7 @@ test "a booking's letter that was held up doesn't follow the move's, with the ol
     offer_times(ann, ["09:00"], 5.00)
     wait(30m)
     set_peer("smtp", :ok)
-    mia.desk.send(accepting(mia.best_move("Ann")))
+    mia.accept("Ann")
     wait(30m)
     expect letters_to("ann", since)
       == ["Half leg with Mia has moved from 12:00 to 09:00 on Tuesday 2 March, as you offered."]
@@ -139,7 +139,7 @@ fn with_flexible_bo() -> (Salon, TestClient) {
 test "a new price is mailed in full, with the offer that it ended, and a new name isn't" {
   play(() => {
     (mia, bo) = with_flexible_bo()
-    mia.desk.send(accepting(mia.best_move("Bo")))
+    mia.accept("Bo")
     offer_times(bo, ["16:00"], 2.00)
     wait(20s)
     since = checkpoint()
@@ -195,7 +195,7 @@ test "an edit's letter is complete when it replaces a move's" {
   play(() => {
     ((mia, _), since) = (with_flexible_bo(), checkpoint())
     set_peer("smtp", :down)
-    mia.desk.send(accepting(mia.best_move("Bo")))
+    mia.accept("Bo")
     mia.correct("Bo", was => Details { ..was, minutes: 45 })
     end_outage()
     expect whole_letters_to("bo", since) == [
@@ -215,7 +215,7 @@ test "a move's letter is complete when it replaces an edit's" {
     set_peer("smtp", :down)
     mia.correct("Bo", was => Details { ..was, minutes: 45, price: 32.50 })
     offer_times(bo, ["09:00"], 5.00)
-    mia.desk.send(accepting(mia.best_move("Bo")))
+    mia.accept("Bo")
     end_outage()
     expect whole_letters_to("bo", since) == [
       """
@@ -254,7 +254,7 @@ test "an address that loses its appointment gets the same letter, however it was
     ((mia, _), since, way) =
       (with_flexible_bo(), checkpoint(), each("cancelled", "removed", "handed on"))
     match way {
-      "cancelled" => mia.desk.send(Server.bookings.cancel(Seen.of(mia.booking_of("Bo"))))
+      "cancelled" => mia.cancel("Bo")
       "removed" => mia.change_address("Bo", none)
       else => hand_to_cy(mia)
     }
@@ -383,7 +383,7 @@ test "a first release's letter doesn't follow a move, and another client's still
     ((mia, _), ann) = (mia_and_eve(), joined("ann"))
     since = upgrade_with([old_booking("ann", "10:00"), old_booking("bo", "11:30")])
     offer_times(ann, ["09:00"], 5.00)
-    mia.desk.send(accepting(mia.best_move("Ann")))
+    mia.accept("Ann")
     expect last_to("ann", since).starts_with("We've moved you to 09:00")
     expect last_to("bo", since) == old_booking("bo", "11:30").whole()
   })

@@ -2,8 +2,8 @@
 import test_tabs { BrowserTab, css }
 import server/scenarios { TestClient, checkpoint, move_clock, wait }
 import ../share/appointment { Details }
-import ./fitting { usual_day, wait_until, works_only }
-import ./helpers/salon { Salon, offer_call, offer_times, salon, visit_of }
+import ./helpers/days { sold, unmoved, usual_day, works_only }
+import ./helpers/salon { Salon, offer_call, offer_times, salon, visit_of, wait_until }
 import ./helpers/samples { details_for }
 import ./main { play }
 import ./treatments { Terms }
@@ -127,9 +127,6 @@ test "a client can't open the search" with test_tabs {
 }
 
 // ## Booking
-
-const unmoved: List<Text> = ["Ann 10:00–10:30", "Bo 11:30–12:00"]
-const sold: List<Text> = ["Ann 09:00–09:30", "Cy 09:30–12:30", "Bo 12:30–13:00"]
 
 fn choose_for_cy(tab: BrowserTab, start: Str) {
   tab.click("Choose {start} with Mia on Tuesday 2 March")

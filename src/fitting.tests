@@ -1,59 +1,14 @@
-// The ticket's cases. Mia works 09:00–13:00 on Tuesdays only.
-import server/scenarios { TestClient, anonymous, wait }
+// What a search lists. Mia works 09:00–13:00 on Tuesdays only.
+import server/scenarios { anonymous }
 import ../share/clock { time_text }
-import ../share/hours { Weekday }
 import ../share/money { Currency }
-import ./helpers/salon { Salon, accepting, offer_times, salon }
-import ./helpers/samples { monday, span, tuesday, wednesday }
-import ./helpers/users { joined }
+import ./helpers/callers { starting, wish_for }
+import ./helpers/days { flexible, mia_alone, unmoved, usual_day, works_only }
+import ./helpers/salon { Salon, offer_times, wait_until }
+import ./helpers/samples { monday, tuesday, wednesday }
 import ./main { play }
-import ./state { Profile }
 
 with scenarios
-
-pub fn works_only(name: Str, weekday: Weekday, end: Str) -> Salon {
-  added = salon(name)
-  added.change_week(was => Profile {
-    ..was,
-    weekdays: [weekday],
-    hours: Hours { shift: span("09:00", end) },
-  })
-
-  added
-}
-
-pub fn mia_alone() -> Salon { works_only("Mia", :tuesday, "13:00") }
-
-// Books someone, who then offers one other time.
-pub fn flexible(
-  diary: Salon,
-  name: Str,
-  start: Str,
-  minutes: Int,
-  to: Str,
-  asked: Amount,
-) -> TestClient {
-  client = joined(name.lower_ascii())
-  diary.book(name, start, minutes)
-  offer_times(client, [to], asked)
-  client
-}
-
-// Returns Mia's diary, Ann and Bo.
-pub fn usual_day() -> (Salon, TestClient, TestClient) {
-  mia = mia_alone()
-  ann = flexible(mia, "Ann", "10:00", 30, "09:00", 5.00)
-  bo = flexible(mia, "Bo", "11:30", 30, "12:30", 3.00)
-  (mia, ann, bo)
-}
-
-pub fn wish_for(minutes: Int) -> Wish {
-  Wish { treatment: "Full body", minutes, price: 95.00, first_day: tuesday, last_day: tuesday }
-}
-
-pub fn starting(wish: Wish, earliest: Str, latest: Str) -> Wish {
-  Wish { ..wish, earliest: time.TimeOfDay.parse(earliest), latest: time.TimeOfDay.parse(latest) }
-}
 
 // As in "10:30 £3, Bo to 12:30".
 fn way_text(way: Way) -> Text {
@@ -100,7 +55,7 @@ test "each start has its cheapest way, within the times and the price that were 
     expect listed(mia, Wish { ..wish_for(120), price: 3.00 }) == ["10:30 £3, Bo to 12:30"]
     expect groups(mia, Wish { ..wish_for(120), price: 2.99 }).is_empty()
     expect listed(mia, wish_for(180)) == ["09:30 {both}"]
-    expect mia.lines() == ["Ann 10:00–10:30", "Bo 11:30–12:00"]
+    expect mia.lines() == unmoved
   })
 }
 
@@ -128,7 +83,7 @@ test "a move that wouldn't lengthen the largest free stretch makes no way" {
 test "a way's cost leaves out a discount that was earned earlier" {
   play(() => {
     (mia, ann, _) = usual_day()
-    mia.desk.send(accepting(mia.best_move("Ann")))
+    mia.accept("Ann")
     offer_times(ann, ["12:00"], 2.00)
     expect listed(mia, wish_for(150))[0] == "09:00 £2, Ann to 12:00"
   })
@@ -179,9 +134,6 @@ test "a search covers up to 14 days from today on, and no range may be backward"
     expect groups(mia, Wish { ..wish, first_day: last, last_day: last }).is_empty()
   })
 }
-
-// Waits until this long after Tuesday began.
-pub fn wait_until(of_day: Duration) { wait(tuesday.start_of_day() + of_day - Clock.now()) }
 
 test "on the day itself, no way uses time that has passed, or moves anyone without notice" {
   play(() => {

@@ -2,12 +2,11 @@
 import test_tabs { BrowserTab, css }
 import server/scenarios { TestClient, wait }
 import ../share/appointment { Details }
-import ./fitting { usual_day }
+import ./helpers/callers { fitting_cy }
+import ./helpers/days { there_and_back, usual_day }
 import ./helpers/salon { Salon, offer_times }
-import ./history_scenes { accept, cancel, there_and_back }
 import ./main { play }
 import ./upgrade_scenes { play_upgraded }
-import ./way_booking { fitting_cy }
 
 with scenarios
 
@@ -38,11 +37,11 @@ test "the desk and the client see each move, with the first time and the totals"
   play(() => {
     (mia, ann, bo) = usual_day()
     expect in_both(mia, "Ann", ann) is none and in_both(mia, "Bo", bo) is none
-    accept(mia, "Ann")
+    mia.accept("Ann")
     expect in_both(mia, "Ann", ann) == [anns_first] and in_both(mia, "Bo", bo) is none
 
     offer_times(ann, ["12:30"], 2.00)
-    accept(mia, "Ann")
+    mia.accept("Ann")
     expect in_both(mia, "Ann", ann) == [anns_first, anns_second]
     expect opened(mia, "Ann")
       .is_visible("First booked for 10:00, and moved for £7 off. They pay £23.")
@@ -54,7 +53,7 @@ test "the desk and the client see each move, with the first time and the totals"
 test "a client still sees the moves once their appointment is over" with test_tabs {
   play(() => {
     (mia, ann, bo) = usual_day()
-    accept(mia, "Ann")
+    mia.accept("Ann")
     wait(30h)
     expect ann.open_tab("/").texts(css(".earlier .history li")) == [anns_first]
     expect lines_on(bo.open_tab("/")) is none
@@ -65,7 +64,7 @@ test "a move for nothing off is listed" with test_tabs {
   play(() => {
     (mia, _, bo) = usual_day()
     offer_times(bo, ["12:30"], 0.00)
-    accept(mia, "Bo")
+    mia.accept("Bo")
     expect in_both(mia, "Bo", bo) == ["11:30 to 12:30 Nothing off"]
     expect bo.open_tab("/").texts(css(".price > *")) == ["£30"]
   })
@@ -81,7 +80,7 @@ test "the desk sees whom a move made room for, and the client doesn't" with test
         mia.correct("Cy", was => Details { ..was, client_name: "Cyd" })
       }
 
-      if step == 2 { cancel(mia, "Cyd") }
+      if step == 2 { mia.cancel("Cyd") }
       expect lines_on(opened(mia, "Ann")) == ["{anns_first} Made room for Cy's Full body at 09:30"]
       expect lines_on(opened(mia, "Bo"))
         == ["11:30 to 12:30 £3 off Made room for Cy's Full body at 09:30"]
@@ -111,7 +110,7 @@ test "the board tags and counts a move for nothing off" with test_tabs {
   play(() => {
     (mia, ann, _) = usual_day()
     offer_times(ann, ["09:00"], 0.00)
-    accept(mia, "Ann")
+    mia.accept("Ann")
     expect heading_and_tags(mia) == ["Tomorrow · 2 appointments · 1 moved, for £0 off", "−£0"]
   })
 }
@@ -128,7 +127,7 @@ test "the board neither tags nor counts one that has come back for nothing" with
 test "what was earned before lines were kept is marked as earlier" with test_tabs {
   play_upgraded("09:00", 5.00, (mia, ann) => {
     offer_times(ann, ["12:30"], 2.00)
-    accept(mia, "Ann")
+    mia.accept("Ann")
     expect in_both(mia, "Ann", ann) == ["10:00 to 09:00 Earlier £5 off", anns_second]
     expect lines_on(opened(mia, "Bo")) is none
   })

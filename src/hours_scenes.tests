@@ -3,7 +3,9 @@ import test_tabs { css }
 import server/scenarios { kill, start, wait }
 import ../share/clock { Span, time_text }
 import ../share/hours { Hours }
-import ./fitting { mia_alone, wish_for }
+import ./fitting
+import ./helpers/callers { wish_for }
+import ./helpers/days { mia_alone }
 import ./helpers/salon { Salon }
 import ./helpers/samples { span }
 import ./helpers/users { joined }

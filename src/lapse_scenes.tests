@@ -3,7 +3,7 @@ import tasks
 import test_tabs { css }
 import server/scenarios { TestClient, wait }
 import ./board
-import ./helpers/salon { Salon, accepting, offer_call, offer_times, salon, visit_of }
+import ./helpers/salon { Salon, offer_call, offer_times, salon, visit_of }
 import ./helpers/samples { at, wednesday }
 import ./helpers/users { id_of, invited, joined, signed_in }
 import ./main { play }
@@ -27,7 +27,7 @@ test "disabling a client ends all of their offers, and enabling them brings none
     offer_on_all(ann)
     expect days.all(day => day.best_move("Ann").gain == 180)
 
-    on_screen = accepting(mia.best_move("Ann"))
+    on_screen = mia.accept_call("Ann")
     mia.set_disabled("ann", true)
     expect mia.desk.send(on_screen) fails e and e.message.starts_with("Ann wasn't moved.")
     expect days.all(day => day.column().offers.is_empty())
@@ -49,7 +49,7 @@ test "a disabled client keeps their time and discount, and others keep their off
     (mia, bo, cy) = (salon(), joined("bo"), joined("cy"))
     mia.book_legs("Bo")
     offer_times(bo, ["09:00"], 5.00)
-    mia.desk.send(accepting(mia.best_move("Bo")))
+    mia.accept("Bo")
     offer_times(bo, ["16:00"], 2.00)
     mia.on(wednesday).book_legs("Cy")
     offer_on_all(cy)
@@ -122,7 +122,7 @@ test "a removed therapist's client keeps their discount, and is told that they c
     (mia, cy) = (salon(), joined("cy"))
     mia.book_legs("Cy")
     offer_times(cy, ["09:00"], 5.00)
-    mia.desk.send(accepting(mia.best_move("Cy")))
+    mia.accept("Cy")
     tab = cy.open_tab("/")
     tab.click("Offer to move")
     tab.click("16:00")

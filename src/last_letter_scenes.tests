@@ -10,8 +10,8 @@ import ./bookings { Booking }
 import ./client_mail {
   OldLetter, end_outage, play_with_old_letters, upgrade_with, whole_letters_to,
 }
-import ./fitting { mia_alone, works_only }
-import ./helpers/salon { Salon, accepting, offer_call, offer_times }
+import ./helpers/days { mia_alone, works_only }
+import ./helpers/salon { Salon, offer_call, offer_times }
 import ./helpers/samples { details_for, tuesday }
 import ./helpers/users { joined }
 import ./main { play }
@@ -71,7 +71,7 @@ test "a cancellation that's deferred past a move gives the new time" {
     wait(20s)
     deferred_once(() => mia.cancel("Ann"))
     offer_times(ann, ["09:00"], 5.00)
-    eve.desk.send(accepting(eve.best_move("Ann")))
+    eve.accept("Ann")
     expect last_to("ann", since) == cancelled_but_booked("09:00 with Eve")
   })
 }
@@ -206,8 +206,7 @@ fn change_at_random(diary: Salon, clients: [TestClient], label: Str, edit rng: R
     else => {
       offer = offer_call(Visit { id, place, appointment }, ["09:15", "12:30"], 1.00)
       for client in clients { _ = client.post_call(offer) }
-      suggested = diary.column().offers.flat_map(tried => copy tried.suggestions)
-      diary.desk.send(accepting((suggested.first() else return).move))
+      _ = diary.accept_any()
     }
   }
 }

@@ -1,5 +1,4 @@
 // Changes two appointments at random while the mail relay comes and goes.
-import calls { Seen }
 import random { Rng }
 import server/scenarios { Checkpoint, TestClient, checkpoint, set_peer, wait }
 import ../share/appointment { Appointment }
@@ -7,7 +6,7 @@ import ../share/clock { time_text }
 import ../share/dates { date_text }
 import ../share/money { Money }
 import ./bookings { Booking }
-import ./helpers/salon { Salon, accepting, offer_call, salon }
+import ./helpers/salon { Salon, offer_call, salon }
 import ./helpers/samples { tuesday, wednesday }
 import ./helpers/users { joined }
 import ./main { play }
@@ -98,15 +97,14 @@ fn Story.offer(self, clients: [TestClient]) {
 }
 
 fn Story.move(edit self) {
-  suggested = @diary.column().offers.flat_map(tried => copy tried.suggestions)
-  @diary.desk.send(accepting((suggested.first() else return).move))
+  if not @diary.accept_any() { return }
   now = @booking()
   @expect_news(now, News { subject: "We've moved you to {when(now)}", says: in_full(now) })
 }
 
 fn Story.cancel(edit self) {
   booking = @booking()
-  @diary.desk.send(Server.bookings.cancel(Seen.of(booking)))
+  @diary.cancel(booking.appointment.details.client_name)
   @expect_news(booking, cancelled(booking))
 }
 

@@ -4,23 +4,23 @@ import random { Rng }
 import time
 import server/scenarios { TestClient, wait }
 import ../share/appointment { Details }
-import ../share/clock { Span, time_text }
+import ../share/clock { time_text }
 import ../share/history { Line }
 import ../share/hours { Hours }
-import ../share/money { Money }
 import ../share/way { Way }
 import ./board { Column }
 import ./bookings { Booking }
-import ./fitting { Group, Wish, wish_for }
+import ./fitting { Group, Wish }
+import ./helpers/callers { wish_for }
+import ./helpers/model { Day, Fit, Slot, Verdict, is_working }
+import ./helpers/model_days { carry_out, pounds, random_hours }
 import ./helpers/salon { Salon, accepting, salon }
 import ./helpers/samples { details_for, monday, tuesday }
 import ./helpers/users { joined, signed_in }
 import ./main { play }
-import ./model { Day, Fit, Slot, Verdict, is_working }
 import ./suggestions { Move }
 import ./visits
 import ./way_booking
-import ./ways { carry_out }
 
 with scenarios
 
@@ -35,22 +35,6 @@ data Scene {
   verdicts: List<Verdict> = [],
   moves: Int = 0,
   moves_for_callers: Int = 0,
-}
-
-pub fn pounds(amount: Int) -> Money { Money.units(amount * 100) }
-
-// A short day that begins at about the time the scene does, with a break more often than not.
-pub fn random_hours(edit rng: Rng) -> Hours {
-  shift = Span { start: 500 + rng.below(100), end: 800 + rng.below(60) }
-  rest = 620 + rng.below(120)
-  Hours {
-    shift,
-    break_time: if rng.below(3) > 0 {
-      Span { start: rest, end: rest + 5 + rng.below(30) }
-    } else {
-      none
-    },
-  }
 }
 
 fn play_day(seed: Int, date: time.Date, steps: Int, has_callers: Bool = false) -> Scene {

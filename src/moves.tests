@@ -1,8 +1,9 @@
 import calls { Edit }
 import tasks
-import server/scenarios { TestClient, wait }
+import server/scenarios { wait }
 import ../share/appointment { Details }
-import ./helpers/salon { Salon, accepting, offer_call, offer_times, salon, visit_of }
+import ./helpers/days { with_offer }
+import ./helpers/salon { accepting, offer_call, offer_times, salon, visit_of }
 import ./helpers/samples { at, monday, span }
 import ./helpers/users { invited, joined }
 import ./main { play }
@@ -10,23 +11,13 @@ import ./visits
 
 with scenarios
 
-// Ann has 12:00–12:30 and Bo has 14:00–15:00, so the largest stretch is 09:00–12:00. Ann would come
-// at 09:00 for 5.00, which makes it 09:30–14:00.
-pub fn with_offer() -> (Salon, TestClient) {
-  (mia, ann) = (salon(), joined("ann"))
-  mia.book("Ann", "12:00", 30)
-  mia.book("Bo", "14:00", 60)
-  offer_times(ann, ["09:00"], 5.00)
-  (mia, ann)
-}
-
-const unmoved: List<Text> = ["Ann 12:00–12:30", "Bo 14:00–15:00"]
+const first_times: List<Text> = ["Ann 12:00–12:30", "Bo 14:00–15:00"]
 
 test "an accepted move gives the client their time and discount, and uses up the offer" {
   play(() => {
     ((mia, ann), (receptionist, _)) = (with_offer(), invited("rae", :receptionist))
     expect mia.best_move("Ann").gain == 90
-    receptionist.send(accepting(mia.best_move("Ann")))
+    receptionist.send(mia.accept_call("Ann"))
     moved = visit_of(ann).appointment
     expect (moved.start, moved.discount, moved.offer) == (at("09:00"), 5.00, none)
     expect mia.column().largest == span("09:30", "14:00") and mia.column().offers.is_empty()
@@ -36,7 +27,7 @@ test "an accepted move gives the client their time and discount, and uses up the
 test "a client isn't moved on an offer that they've withdrawn or changed" {
   play(() => {
     (mia, ann) = with_offer()
-    stale = accepting(mia.best_move("Ann"))
+    stale = mia.accept_call("Ann")
     offer_times(ann, ["09:00"], 9.00)
     expect mia.desk.send(stale) fails e
       and e.message.starts_with("The offer or the diary has changed")
@@ -45,7 +36,7 @@ test "a client isn't moved on an offer that they've withdrawn or changed" {
       and e.message == "Ann wasn't moved. The client doesn't offer that time."
     ann.send(Server.visits.withdraw(Seen.of(visit_of(ann))))
     expect mia.desk.send(stale) fails e and e.message.contains("doesn't offer that time")
-    expect mia.lines() == unmoved
+    expect mia.lines() == first_times
   })
 }
 
@@ -57,14 +48,14 @@ test "the desk can't make up a time or a discount, and a client can't accept the
     expect mia.desk.send(accepting(Move { ..forged, start: at("16:30") })) fails _
     if edit forged.booking.appointment.offer is some(offer) { offer.discount = 1.00 }
     expect mia.desk.send(accepting(forged)) fails _
-    expect mia.lines() == unmoved
+    expect mia.lines() == first_times
   })
 }
 
 test "a move is refused if a new booking has taken its time, or changed its worth" {
   play(() => {
     (mia, _) = with_offer()
-    stale = accepting(mia.best_move("Ann"))
+    stale = mia.accept_call("Ann")
     mia.book("Cy", "13:45", 15)
     expect mia.desk.send(stale) fails e and e.code == "changed_elsewhere"
     expect mia.best_move("Ann").gain == 75
@@ -76,7 +67,7 @@ test "a move is refused if a new booking has taken its time, or changed its wort
 test "a client is never moved onto their appointment with another therapist" {
   play(() => {
     ((mia, _), zoe) = (with_offer(), salon("Zoe"))
-    stale = accepting(mia.best_move("Ann"))
+    stale = mia.accept_call("Ann")
     zoe.book("Cy", "09:00", 15)
     zoe.on(monday).book("Ann", "09:15", 30)
     expect mia.column().offers[0].suggestions.size == 1
@@ -89,7 +80,7 @@ test "a client is never moved onto their appointment with another therapist" {
 test "a suggestion that was left on a screen overnight is refused" {
   play(() => {
     (mia, _) = with_offer()
-    stale = accepting(mia.best_move("Ann"))
+    stale = mia.accept_call("Ann")
     wait(23h)
     expect mia.desk.send(stale) fails e and e.message.ends_with("less than an hour's notice.")
     wait(24h)
@@ -101,12 +92,12 @@ test "a second move adds its discount, and the price covers both" {
   play(() => {
     (mia, ann) = with_offer()
     first_seen = visit_of(ann)
-    mia.desk.send(accepting(mia.best_move("Ann")))
+    mia.accept("Ann")
     expect ann.send(offer_call(first_seen, ["16:30"], 5.00)) fails e
       and e.code == "changed_elsewhere"
     expect offer_times(ann, ["16:30"], 25.01) fails e and e.message == "Ask for £25 or less."
     offer_times(ann, ["16:30"], 2.50)
-    mia.desk.send(accepting(mia.best_move("Ann")))
+    mia.accept("Ann")
     moved = visit_of(ann).appointment
     expect (moved.booked_start, moved.start, moved.to_pay()) == (at("12:00"), at("16:30"), 22.50)
 
@@ -125,7 +116,7 @@ test "of two moves into the same time that are accepted at once, one is made" {
         offer_times(joined(name), ["09:00"], 5.00)
       }
 
-      both = ["Ann", "Bo"].map(name => accepting(mia.best_move(name)))
+      both = ["Ann", "Bo"].map(name => mia.accept_call(name))
       replies = tasks.map_index(2, i => mia.desk.post_call(both[i]))
       expect replies.count(reply => reply.status() == 200) == 1
       expect mia.column().bookings.sum(it => it.appointment.discount.units) == 500
@@ -137,8 +128,7 @@ test "a move that races with its withdrawal either happens in full or not at all
   play(() => {
     simulate(only: [], () => {
       (mia, ann) = with_offer()
-      (accept, withdraw) =
-        (accepting(mia.best_move("Ann")), Server.visits.withdraw(Seen.of(visit_of(ann))))
+      (accept, withdraw) = (mia.accept_call("Ann"), Server.visits.withdraw(Seen.of(visit_of(ann))))
       replies = tasks.map_index(2, i => if i == 0 {
         mia.desk.post_call(accept)
       } else {
@@ -157,8 +147,7 @@ test "a move that races with its withdrawal either happens in full or not at all
 test "a discount is given once, even if the server crashes or its disk fails" {
   play(() => {
     (mia, ann) = with_offer()
-    (same_call, accept) =
-      (mia.desk.with_header("idempotency-key", "k1"), accepting(mia.best_move("Ann")))
+    (same_call, accept) = (mia.desk.with_header("idempotency-key", "k1"), mia.accept_call("Ann"))
     _ = simulate(() => same_call.post_call(accept))
     same_call.send(accept)
     expect visit_of(ann).appointment.discount == 5.00

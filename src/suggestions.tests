@@ -2,10 +2,10 @@ import calls { Seen }
 import test_tabs { css, role }
 import server/scenarios { becomes_true, wait }
 import ../share/money { Money }
+import ./helpers/days { with_offer }
 import ./helpers/salon { offer_times, salon, visit_of }
 import ./helpers/users { joined }
 import ./main { play }
-import ./moves { with_offer }
 import ./visits
 
 with scenarios

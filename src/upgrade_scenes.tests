@@ -10,10 +10,10 @@ import ../share/history { Line }
 import ../share/hours { Hours }
 import ../share/money { Amount, Money }
 import ./account
-import ./helpers/salon { Salon, accepting, offer_times, salon, visit_of }
+import ./helpers/histories { history_of, line }
+import ./helpers/salon { Salon, offer_times, salon, visit_of }
 import ./helpers/samples { at, details_for, span, tuesday, wednesday }
 import ./helpers/users { joined, mailed_code, signed_in }
-import ./history_scenes { history_of, line }
 import ./main { play_beside }
 import ./reset
 import ./state { DiaryKey, Place, Profile, Therapist, database }
@@ -47,7 +47,7 @@ test "a client who was disabled by an earlier release has no offer, even once en
     offer_times(ann, ["09:00"], 5.00)
     mia.on(wednesday).book_legs("Bo")
     offer_times(bo, ["09:00"], 5.00)
-    on_screen = accepting(mia.best_move("Ann"))
+    on_screen = mia.accept_call("Ann")
 
     upgrade()
     expect mia.desk.send(on_screen) fails e and e.message.starts_with("Ann wasn't moved.")
@@ -163,7 +163,7 @@ test "a later move follows the earlier line, and both outlast a restart" {
   play_upgraded("09:00", 5.00, (mia, ann) => {
     expect history_of(mia, ann) == [earlier("09:00", 5.00)]
     offer_times(ann, ["12:30"], 2.00)
-    mia.desk.send(accepting(mia.best_move("Ann")))
+    mia.accept("Ann")
     kill()
     start([])
     expect history_of(mia, ann) == [earlier("09:00", 5.00), line("09:00", "12:30", 2.00)]

@@ -4,11 +4,11 @@ import server/scenarios { TestClient, anonymous, becomes_true, wait }
 import ../share/appointment { Details }
 import ../share/hours { Hours }
 import ./bookings
-import ./helpers/salon { accepting, offer_call, offer_times, salon, visit_of }
+import ./helpers/days { with_offer }
+import ./helpers/salon { offer_call, offer_times, salon, visit_of }
 import ./helpers/samples { at, details_for, monday, span }
 import ./helpers/users { invited, joined }
 import ./main { play }
-import ./moves { with_offer }
 
 with scenarios
 
@@ -144,7 +144,7 @@ test "correcting a name keeps the offer, but new terms end it" {
 test "a client isn't shown someone else's first time, or given their discount" {
   play(() => {
     ((mia, ann), cy) = (with_offer(), joined("cy"))
-    mia.desk.send(accepting(mia.best_move("Ann")))
+    mia.accept("Ann")
     expect mia.change_address("Ann", each(some("cy@example.com"), none)) fails e
       and e.message.contains("cancel it and book again")
     expect cy.send(Server.visits.mine()).visits.is_empty()
@@ -161,7 +161,7 @@ test "the desk can't borrow an appointment, move it, and hand it back" {
     mia.book("Ann", "12:00", 30)
     mia.change_address("Ann", "admin@example.com")
     offer_times(mia.desk, ["09:00"], 0.00)
-    mia.desk.send(accepting(mia.best_move("Ann")))
+    mia.accept("Ann")
     expect mia.change_address("Ann", "ann@example.com") fails e and e.kind is :invalid
     expect ann.send(Server.visits.mine()).visits.is_empty()
   })
@@ -218,7 +218,7 @@ test "a client's open page shows their new time and discount" with test_tabs {
   play(() => {
     (mia, ann) = with_offer()
     tab = ann.open_tab("/")
-    mia.desk.send(accepting(mia.best_move("Ann")))
+    mia.accept("Ann")
     expect becomes_true(5s, () => tab.texts(css(".visit h2")) == ["09:00–09:30"])
     expect tab.texts(css(".price > *, .moved"))
       == ["£30", "£25", "First booked for 12:00. You get £5 off for moving."]
@@ -246,7 +246,7 @@ test "a client who is moved while editing their offer doesn't post another unawa
     tab = ann.open_tab("/")
     tab.click("Change offer")
     tab.click("16:00")
-    mia.desk.send(accepting(mia.best_move("Ann")))
+    mia.accept("Ann")
     wait(5s)
     tab.click("Post offer")
     expect visit_of(ann).appointment.offer is none and tab.has_text(css("body"), "changed")

@@ -1,33 +1,19 @@
-import calls { ExportCall, Seen }
+import calls { Seen }
 import tasks
 import server/scenarios { Checkpoint, TestClient, anonymous, checkpoint, set_peer, wait }
 import ../share/hours { Hours }
 import ../share/money { Amount }
 import ./client_mail { whole_letters_to }
-import ./fitting { flexible, mia_alone, usual_day, wait_until, wish_for }
-import ./helpers/salon { Salon, accepting, offer_times, salon, visit_of }
-import ./helpers/samples { at, details_for, span }
+import ./helpers/callers { cy_for, fitting_cy, way_at }
+import ./helpers/days { flexible, made_room_for_cy, mia_alone, sold, unmoved, usual_day }
+import ./helpers/histories { histories }
+import ./helpers/salon { Salon, offer_times, salon, visit_of, wait_until }
+import ./helpers/samples { at, span }
 import ./helpers/users { invited, joined }
-import ./history_scenes { histories, made_room_for_cy }
 import ./main { play }
 import ./visits
 
 with scenarios
-
-fn cy_for(minutes: Int) -> Details {
-  Details { ..details_for("Cy", minutes), treatment: "Full body", price: 95.00 }
-}
-
-fn way_at(diary: Salon, start: Str, minutes: Int) -> Way {
-  found = diary.desk.send(Server.fitting.search(wish_for(minutes)))
-  ways = found.filter(it => it.place == diary.place).flat_map(it => it.ways)
-  ways.first_where(it => it.span.start == at(start)) else panic("not listed")
-}
-
-// The call that books Cy by the way that's listed now.
-pub fn fitting_cy(diary: Salon, start: Str, minutes: Int) -> ExportCall<()> {
-  Server.way_booking.book(diary.place, way_at(diary, start, minutes), cy_for(minutes))
-}
 
 // A checkpoint with no letter still on its way.
 fn once_mailed() -> Checkpoint {
@@ -38,8 +24,6 @@ fn once_mailed() -> Checkpoint {
 fn letter_counts(since: Checkpoint) -> List<Int> {
   ["ann", "bo", "cy"].map(name => whole_letters_to(name, since).size)
 }
-
-const sold: List<Text> = ["Ann 09:00–09:30", "Cy 09:30–12:30", "Bo 12:30–13:00"]
 
 test "booking a way moves the client and books the caller, and cancelling undoes no move" {
   play(() => {
@@ -70,7 +54,7 @@ test "booking a way moves the client and books the caller, and cancelling undoes
         """,
     ]
 
-    mia.desk.send(Server.bookings.cancel(Seen.of(cy)))
+    mia.cancel("Cy")
     expect mia.lines() == ["Ann 09:00–10:00"] and visit_of(ann).appointment == moved
   })
 }
@@ -101,7 +85,7 @@ fn anns_news(make_move: fn(Salon)) -> List<Text> {
 }
 
 test "a client who is moved for a caller sees just what Accept would have shown them" {
-  by_accept = anns_news(mia => mia.desk.send(accepting(mia.best_move("Ann"))))
+  by_accept = anns_news(mia => mia.accept("Ann"))
   expect by_accept.size == 2 and by_accept[1].contains(`"start":540`)
   expect anns_news(mia => mia.desk.send(fitting_cy(mia, "09:30", 180))) == by_accept
 }
@@ -127,14 +111,14 @@ fn Upset.happen(self, mia: Salon, bo: TestClient) {
     :less_dear => offer_times(bo, ["12:30"], 2.00)
     :disabled => mia.set_disabled("bo", true)
     :busy_elsewhere => salon("Zoe").book("Bo", "12:30", 30)
-    :cancelled => mia.desk.send(Server.bookings.cancel(Seen.of(mia.booking_of("Bo"))))
+    :cancelled => mia.cancel("Bo")
     :handed_on => {
       mia.change_address("Bo", "di@example.com")
       offer_times(joined("di"), ["12:30"], 3.00)
     }
     :moved_already => {
       offer_times(bo, ["12:00"], 0.00)
-      mia.desk.send(accepting(mia.best_move("Bo")))
+      mia.accept("Bo")
       offer_times(bo, ["12:30"], 3.00)
     }
     :time_taken => mia.book("Di", "11:00", 15)
@@ -244,7 +228,7 @@ test "only the desk can book a way, and it can't make one up" {
         and e.kind is :invalid
     }
 
-    expect mia.lines() == ["Ann 10:00–10:30", "Bo 11:30–12:00"]
+    expect mia.lines() == unmoved
     mia.desk.send(Server.way_booking.book(mia.place, way, Details { ..cy, price: 8.00 }))
   })
 }
@@ -277,7 +261,7 @@ test "a way that races with a withdrawal is booked in full or not at all" {
 
       was_booked = replies[0].status() == 200
       expect was_booked != (replies[1].status() == 200)
-      expect mia.lines() == if was_booked { sold } else { ["Ann 10:00–10:30", "Bo 11:30–12:00"] }
+      expect mia.lines() == if was_booked { sold } else { unmoved }
     })
   })
 }
@@ -291,7 +275,7 @@ test "the moves, booking and letters are saved together, even if the server or i
     set_peer("smtp", :ok)
     wait(30m)
     expect (mia.lines(), letter_counts(since)) == (sold, [1, 1, 1])
-      or (mia.lines(), letter_counts(since)) == (["Ann 10:00–10:30", "Bo 11:30–12:00"], [0, 0, 0])
+      or (mia.lines(), letter_counts(since)) == (unmoved, [0, 0, 0])
     expect histories(mia) == if mia.lines() == sold { made_room_for_cy } else { [] }
   })
 }

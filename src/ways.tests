@@ -2,9 +2,9 @@
 import random
 import ../share/appointment { Offer }
 import ./diary
+import ./helpers/model { Day, Slot }
+import ./helpers/model_days { carry_out, pounds, random_hours }
 import ./helpers/samples { details_for, tuesday }
-import ./model { Day, Fit, Slot }
-import ./model_scenes { pounds, random_hours }
 
 // Most of the appointments are with therapist 0, and most of those have an offer. Half of the days
 // keep to quarter hours, so that times often touch and ways often tie.
@@ -55,37 +55,6 @@ fn searched(day: Day, minutes: Int) -> List<Way> {
   place = Place { date: tuesday, therapist_id: "mia" }
   elsewhere = Elsewhere { times, db: proof_only(State {}), place: proof_only(place) }
   ways_in(diary, elsewhere, spans, day.now)
-}
-
-// Makes the way's moves on the model, which has to suggest each, and then have room for the caller.
-pub fn carry_out(edit day: Day, therapist: Int, way: Way) -> Fit {
-  var fit = Fit { start: way.span.start, cost: 0, moves: 0, shifted: 0 }
-  for Step { mover, to } in way.moves.steps() {
-    index = day.slots.find_where(it => it.therapist == therapist and it.start == mover.span.start)
-      else panic("not booked")
-    slot = copy day.slots[index]
-    expect slot.offered.has(to) and day.verdict(index, to) is :gains(_)
-    expect (mover.span.start, mover.span.minutes(), mover.discount)
-      == (slot.start, slot.minutes, pounds(slot.asked))
-    day.make_move(index, to)
-    fit = Fit {
-      ..fit,
-      cost: fit.cost + slot.asked,
-      moves: fit.moves + 1,
-      shifted: fit.shifted + (to - slot.start).abs(),
-    }
-  }
-
-  expect way.moves.cost() == pounds(fit.cost)
-  expect day.has_room(Slot {
-    name: "",
-    client: -1,
-    therapist,
-    start: fit.start,
-    minutes: way.span.minutes(),
-  })
-
-  fit
 }
 
 fn compared(day: Day, minutes: Int) -> List<Way> {

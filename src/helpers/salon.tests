@@ -1,7 +1,7 @@
 // A small studio for scenes. They begin on Monday 2027-03-01, just after 09:00.
 import calls { Edit, ExportCall, Seen }
 import time
-import server/scenarios { TestClient }
+import server/scenarios { TestClient, wait }
 import ../../share/appointment { Details }
 import ../../share/entries { Address }
 import ../../share/hours { Hours, Weekday }
@@ -111,6 +111,18 @@ pub fn Salon.best_move(self, name: Str) -> Move {
   copy (tried else panic("no offer")).suggestions[0].move
 }
 
+// The call that accepts this client's best move, as it's suggested now.
+pub fn Salon.accept_call(self, name: Str) -> ExportCall<()> { accepting(@best_move(name)) }
+
+pub fn Salon.accept(self, name: Str) { @desk.send(@accept_call(name)) }
+
+// Accepts the first move that's suggested for anyone, and returns whether there was one.
+pub fn Salon.accept_any(self) -> Bool {
+  suggested = @column().offers.flat_map(tried => copy tried.suggestions)
+  @desk.send(accepting((suggested.first() else return false).move))
+  true
+}
+
 pub fn accepting(move: Move) -> ExportCall<()> { Server.moves.accept(Seen.of(move)) }
 
 // The client's earliest appointment.
@@ -125,3 +137,6 @@ pub fn offer_call(seen: Visit, starts: [Str], discount: Amount) -> ExportCall<()
 pub fn offer_times(client: TestClient, starts: [Str], discount: Amount) {
   client.send(offer_call(visit_of(client), starts, discount))
 }
+
+// Waits until this long after Tuesday began.
+pub fn wait_until(of_day: Duration) { wait(tuesday.start_of_day() + of_day - Clock.now()) }

@@ -1,7 +1,7 @@
 // A slow model of one day, written from SPEC.md and NOTES.md. It goes through the day a minute at a
 // time, and calls none of the program's code.
-import ../share/clock { Span }
-import ../share/hours { Hours }
+import ../../share/clock { Span }
+import ../../share/hours { Hours }
 
 // `caller` is the name, treatment and start of whomever the move made room for.
 pub data PastMove { from: Int, to: Int, discount: Int, caller: (Text, Text, Int)? = none }
