@@ -1,8 +1,9 @@
 // "Fit someone in", as the desk uses it.
 import test_tabs { BrowserTab, css }
-import server/scenarios { TestClient, checkpoint, move_clock, wait }
+import server/scenarios { TestClient, move_clock, wait }
 import ../share/appointment { Details }
 import ./helpers/days { sold, unmoved, usual_day, works_only }
+import ./helpers/mailbox { once_mailed, wait_for_mail }
 import ./helpers/salon { Salon, offer_call, offer_times, salon, visit_of, wait_until }
 import ./helpers/samples { details_for }
 import ./main { play }
@@ -263,11 +264,10 @@ test "a caller who isn't booked leaves nothing for the next one" with test_tabs 
     tab.click("Find times")
     tab.click("Choose 09:00 with Mia on Tuesday 2 March")
     expect caller_fields(tab) == ("", "")
-    wait(20s)
-    since = checkpoint()
+    since = once_mailed()
     tab.type("Client", "Di")
     tab.click("Book")
-    wait(20s)
+    wait_for_mail()
     expect mia.lines() == ["Di 09:00–09:30"] + unmoved and since.outgoing_calls("MAIL").is_empty()
   })
 }

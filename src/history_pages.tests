@@ -5,8 +5,8 @@ import ../share/appointment { Details }
 import ./helpers/callers { fitting_cy }
 import ./helpers/days { there_and_back, usual_day }
 import ./helpers/salon { Salon, offer_times }
+import ./helpers/upgrades { play_upgraded }
 import ./main { play }
-import ./upgrade_scenes { play_upgraded }
 
 with scenarios
 

@@ -1,49 +1,19 @@
 // What a client is left believing by her last letter about a day.
-import random { Rng }
-import time
-import server/scenarios {
-  Checkpoint, OutgoingCall, PeerResponse, TestClient, checkpoint, set_peer, wait,
+import random
+import server/scenarios { Checkpoint, PeerResponse, checkpoint, set_peer, wait }
+import ./helpers/days { mia_and_eve }
+import ./helpers/last_letters { change_at_random, check_last_letter, client_names }
+import ./helpers/mailbox {
+  cancelled_but_booked, end_outage, last_to, ten_is_cancelled, wait_for_mail, wait_for_retries,
+  whole_letters_to,
 }
-import ../share/appointment { Details }
-import ../share/clock { time_text }
-import ./bookings { Booking }
-import ./client_mail {
-  OldLetter, end_outage, play_with_old_letters, upgrade_with, whole_letters_to,
-}
-import ./helpers/days { mia_alone, works_only }
-import ./helpers/salon { Salon, offer_call, offer_times }
-import ./helpers/samples { details_for, tuesday }
+import ./helpers/salon { Salon, offer_times }
+import ./helpers/samples { tuesday }
 import ./helpers/users { joined }
 import ./main { play }
 import ./state { Profile }
-import ./visits { Visit }
 
 with scenarios
-
-// Mia has Ann at 10:00 and Bo at 11:30, and both have been told. Eve has nobody.
-pub fn mia_and_eve() -> (Salon, Salon) {
-  (mia, eve) = (mia_alone(), works_only("Eve", :tuesday, "13:00"))
-  mia.book("Ann", "10:00", 30)
-  mia.book("Bo", "11:30", 30)
-  wait(20s)
-  (mia, eve)
-}
-
-// Her last letter, once all mail is through.
-pub fn last_to(name: Str, since: Checkpoint) -> Text {
-  wait(30m)
-  whole_letters_to(name, since).last() else panic("they've had no letter")
-}
-
-const ten_is_cancelled = "Your appointment at 10:00 on Tuesday 2 March is cancelled"
-
-pub fn cancelled_but_booked(standing: Str) -> Text {
-  """
-    You're still booked on Tuesday 2 March, but one appointment is cancelled
-    {ten_is_cancelled}.
-    That was a separate booking. You're still booked for {standing}.
-    """
-}
 
 // The relay defers the letter that this change sends.
 fn deferred_once(change: fn()) {
@@ -68,7 +38,7 @@ test "a cancellation that's deferred past a move gives the new time" {
   play(() => {
     ((mia, eve), ann, since) = (mia_and_eve(), joined("ann"), checkpoint())
     eve.book("Ann", "10:00", 30)
-    wait(20s)
+    wait_for_mail()
     deferred_once(() => mia.cancel("Ann"))
     offer_times(ann, ["09:00"], 5.00)
     eve.accept("Ann")
@@ -119,7 +89,7 @@ test "a cancellation lists each coming appointment that day, and no other" {
 fn booked_twice_in_outage() -> (Salon, Salon) {
   (mia, eve) = mia_and_eve()
   eve.book("Ann", "11:00", 30)
-  wait(20s)
+  wait_for_mail()
   set_peer("smtp", :down)
   (mia, eve)
 }
@@ -165,58 +135,12 @@ fn deliver(edit inbox: List<Arrival>, name: Str, since: Checkpoint, relay: PeerR
   }
 }
 
-// As in "10:00 with Eve".
-fn standing_for(name: Str, diaries: [Salon]) -> List<Text> {
-  diaries.map(it => it.column()).flat_map(column => {
-    own = column.bookings.filter(it => it.appointment.is_for("{name}@example.com"))
-    own.map(it => "{time_text(it.appointment.start)} with {column.therapist}")
-  })
-}
-
-fn check_last_letter(name: Str, diaries: [Salon], subject: Str, text: Str) {
-  standing = standing_for(name, diaries)
-  if not subject.contains("cancelled") {
-    expect standing.any(it => subject.contains(it[..5]) and text.contains(it[5..]))
-    return
-  }
-
-  expect subject.contains("still booked") == not standing.is_empty()
-  expect standing.all(it => text.contains(it))
-  expect text.split_text(" with ").list().size == standing.size + 1
-}
-
-const names: List<Text> = ["ann", "bo"]
-
-// Books, cancels, hands on, edits or moves an appointment. The client's name tells them apart.
-fn change_at_random(diary: Salon, clients: [TestClient], label: Str, edit rng: Rng) {
-  (bookings, address) = (diary.column().bookings, "{names[rng.below(2)]}@example.com")
-  start = time_text(540 + 60 * rng.below(4))
-  Booking { id, place, appointment } = bookings.get(rng.below(bookings.size + 1)) else {
-    details = Details { ..details_for("Ann", 30), client_name: label, client_email: address }
-    of_day = time.TimeOfDay.parse(start) else never
-    _ = diary.desk.post_call(Server.bookings.add(diary.place, of_day, details))
-    return
-  }
-
-  name = appointment.details.client_name
-  match rng.below(6) {
-    0..=2 => diary.cancel(name)
-    3 => if not appointment.has_moved() { diary.change_address(name, address) }
-    4 => diary.correct(name, was => Details { ..was, price: was.price + 1.00 })
-    else => {
-      offer = offer_call(Visit { id, place, appointment }, ["09:15", "12:30"], 1.00)
-      for client in clients { _ = client.post_call(offer) }
-      _ = diary.accept_any()
-    }
-  }
-}
-
 test "once mail is through, each client's last letter agrees with the diaries" (seed: u32) {
   set_time_limit(1m)
   play(() => {
-    ((mia, eve), clients) = (mia_and_eve(), names.map(name => joined(name)))
+    ((mia, eve), clients) = (mia_and_eve(), client_names.map(name => joined(name)))
     (diaries, relays) = ([mia, eve], [PeerResponse.ok, :status(450), :slow(40s), :drop, :down])
-    var rng = random.new(seed), inboxes = names.map(_ => List<Arrival>())
+    var rng = random.new(seed), inboxes = client_names.map(_ => List<Arrival>())
     for step in 1..=24 {
       (since, is_settling) = (checkpoint(), step % 6 == 0)
       relay = if is_settling { :ok } else { relays[rng.below(relays.size)] }
@@ -225,65 +149,12 @@ test "once mail is through, each client's last letter agrees with the diaries" (
         change_at_random(diaries[rng.below(2)], clients, "No. {step}", edit rng)
       }
 
-      wait(if is_settling { 30m } else { 2s })
-      for i, name in names {
+      if is_settling { wait_for_retries() } else { wait(2s) }
+      for i, name in client_names {
         deliver(edit inboxes[i], name, since, relay)
         if is_settling and inboxes[i].sorted_by(it => it.at).last() is some(last) {
           check_last_letter(name, diaries, last.subject, last.text)
         }
-      }
-    }
-  })
-}
-
-// What the first two releases would have queued in place of this. They didn't mail edits.
-fn as_first_sent(name: Str, sent: OutgoingCall) -> OldLetter? {
-  (subject, text) = (sent.header("subject"), sent.body.lines()[0])
-  if subject.ends_with("has changed") { return none }
-  to = "{name}@example.com"
-  OldLetter {
-    to,
-    subject: text.strip_suffix(" is cancelled.").map(it => "{it} is cancelled") else subject,
-    text,
-  }
-}
-
-test "the same holds whichever letters the first two releases left waiting" (
-  seed: u32,
-  all_wait: Bool,
-) {
-  set_time_limit(1m)
-  play_with_old_letters(() => {
-    clients = names.map(name => joined(name))
-    (diaries, at_first) = ([mia_alone(), works_only("Eve", :tuesday, "13:00")], checkpoint())
-    var rng = random.new(seed), waiting = List<OldLetter>()
-    for step in 0..10 {
-      change_at_random(diaries[rng.below(2)], clients, "No. {step}", edit rng)
-      wait(2s)
-    }
-
-    for name in names {
-      for sent in at_first.outgoing_calls("MAIL {name}@example.com") {
-        if all_wait or rng.below(2) == 0 { waiting.push(as_first_sent(name, sent) else continue) }
-      }
-    }
-
-    since = upgrade_with(waiting)
-    for step in 0..rng.below(4) {
-      change_at_random(diaries[rng.below(2)], clients, "New {step}", edit rng)
-    }
-
-    wait(30m)
-    for name in names {
-      letters = since.outgoing_calls("MAIL {name}@example.com")
-      if letters.last() is some(last) {
-        check_last_letter(name, diaries, last.header("subject"), last.body)
-      }
-
-      // Nobody goes untold.
-      for standing in standing_for(name, diaries) {
-        expect not all_wait
-          or letters.any(it => it.body.contains(standing[..5]) and it.body.contains(standing[5..]))
       }
     }
   })

@@ -6,6 +6,7 @@ import ../share/clock { time_text }
 import ../share/dates { date_text }
 import ../share/money { Money }
 import ./bookings { Booking }
+import ./helpers/mailbox { wait_for_retries }
 import ./helpers/salon { Salon, offer_call, salon }
 import ./helpers/samples { tuesday, wednesday }
 import ./helpers/users { joined }
@@ -159,7 +160,7 @@ test "every letter is true when it's sent, and the latest news always arrives" (
 
     since = checkpoint()
     set_peer("smtp", :ok)
-    wait(30m)
+    wait_for_retries()
     for edit story in stories {
       story.check_letters(since)
       expect story.news.all((_, news) => news.was_told)

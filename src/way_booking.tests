@@ -1,12 +1,12 @@
 import calls { Seen }
 import tasks
-import server/scenarios { Checkpoint, TestClient, anonymous, checkpoint, set_peer, wait }
+import server/scenarios { Checkpoint, TestClient, anonymous, set_peer, wait }
 import ../share/hours { Hours }
 import ../share/money { Amount }
-import ./client_mail { whole_letters_to }
 import ./helpers/callers { cy_for, fitting_cy, way_at }
 import ./helpers/days { flexible, made_room_for_cy, mia_alone, sold, unmoved, usual_day }
 import ./helpers/histories { histories }
+import ./helpers/mailbox { once_mailed, wait_for_retries, whole_letters_to }
 import ./helpers/salon { Salon, offer_times, salon, visit_of, wait_until }
 import ./helpers/samples { at, span }
 import ./helpers/users { invited, joined }
@@ -14,12 +14,6 @@ import ./main { play }
 import ./visits
 
 with scenarios
-
-// A checkpoint with no letter still on its way.
-fn once_mailed() -> Checkpoint {
-  wait(20s)
-  checkpoint()
-}
 
 fn letter_counts(since: Checkpoint) -> List<Int> {
   ["ann", "bo", "cy"].map(name => whole_letters_to(name, since).size)
@@ -273,7 +267,7 @@ test "the moves, booking and letters are saved together, even if the server or i
     set_peer("smtp", :down)
     _ = simulate(() => mia.desk.post_call(call))
     set_peer("smtp", :ok)
-    wait(30m)
+    wait_for_retries()
     expect (mia.lines(), letter_counts(since)) == (sold, [1, 1, 1])
       or (mia.lines(), letter_counts(since)) == (unmoved, [0, 0, 0])
     expect histories(mia) == if mia.lines() == sold { made_room_for_cy } else { [] }

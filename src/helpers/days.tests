@@ -4,6 +4,7 @@ import ../../share/hours { Hours, Weekday }
 import ../../share/money { Amount }
 import ../state { Profile }
 import ./callers { fitting_cy }
+import ./mailbox { wait_for_mail }
 import ./salon { Salon, offer_times, salon }
 import ./samples { span }
 import ./users { joined }
@@ -16,6 +17,15 @@ pub fn with_offer() -> (Salon, TestClient) {
   mia.book("Bo", "14:00", 60)
   offer_times(ann, ["09:00"], 5.00)
   (mia, ann)
+}
+
+// Bo has Legs at 12:00, has been told so, and offers 09:00 for £5.
+pub fn with_flexible_bo() -> (Salon, TestClient) {
+  (mia, bo) = (salon(), joined("bo"))
+  mia.book_legs("Bo")
+  offer_times(bo, ["09:00"], 5.00)
+  wait_for_mail()
+  (mia, bo)
 }
 
 // Adds a therapist who works from 09:00 until `end`, on just one day of the week.
@@ -31,6 +41,15 @@ pub fn works_only(name: Str, weekday: Weekday, end: Str) -> Salon {
 }
 
 pub fn mia_alone() -> Salon { works_only("Mia", :tuesday, "13:00") }
+
+// Mia has Ann at 10:00 and Bo at 11:30, and both have been told. Eve has nobody.
+pub fn mia_and_eve() -> (Salon, Salon) {
+  (mia, eve) = (mia_alone(), works_only("Eve", :tuesday, "13:00"))
+  mia.book("Ann", "10:00", 30)
+  mia.book("Bo", "11:30", 30)
+  wait_for_mail()
+  (mia, eve)
+}
 
 // Books someone, who then offers one other time.
 pub fn flexible(
