@@ -4,55 +4,23 @@
 Six therapists each have ten appointments a day, and on four of those the client offers every
 time that they can.
 """
-import datetime, http.client, json, os, subprocess, tempfile, time, uuid
+import tempfile, time
+from studio import MANAGER, add_therapist, book, coming_dates, server, signed_in_manager
 
-PORT = int(os.environ["PORT"])
 THERAPISTS, DAYS = 6, 28
-WEEK = "monday tuesday wednesday thursday friday saturday sunday".split()
 
 # Each appointment takes 30 minutes, with 15 between. The last ends at 16:15, of a day that ends at
 # 19:00, so the largest free stretch comes after it.
 STARTS = [540 + 45 * i for i in range(10)]
 
 
-class Caller:
-    def __init__(self):
-        self.connection = http.client.HTTPConnection("127.0.0.1", PORT, timeout=30)
-        self.cookie = ""
-
-    def call(self, export, **arguments):
-        headers = {"Content-Type": "application/json", "Idempotency-Key": str(uuid.uuid4()), "Cookie": self.cookie}
-        self.connection.request("POST", f"/_calls/{export}", json.dumps(arguments), headers)
-        reply = self.connection.getresponse()
-        body = reply.read()
-        assert reply.status == 200, (export, reply.status, body)
-        self.cookie = reply.getheader("Set-Cookie", self.cookie).split(";")[0]
-        return json.loads(body)
-
-
-def signed_in():
-    for _ in range(300):
-        try:
-            manager = Caller()
-            manager.call("account/sign_in", email="boss@example.com", password="a-long-password")
-            return manager
-        except ConnectionRefusedError:
-            time.sleep(0.1)
-    raise SystemExit("the server didn't start")
-
-
 def fill(manager, dates):
     for number in range(THERAPISTS):
-        hours = {"shift": {"start": 540, "end": 1140}, "break_time": None}
-        profile = {"name": f"Therapist {number}", "weekdays": WEEK, "hours": hours}
-        therapist = manager.call("therapists/add", profile=profile)
+        therapist = add_therapist(manager, f"Therapist {number}", 540, 1140)
         for date in dates:
             for index, start in enumerate(STARTS):
                 # The manager stands in for the flexible clients.
-                email = "boss@example.com" if index >= 6 else None
-                details = {"client_name": "Ann", "client_email": email, "treatment": "Legs", "minutes": 30, "price": 30}
-                place = {"date": date, "therapist_id": therapist}
-                manager.call("bookings/add", place=place, start=f"{start // 60:02}:{start % 60:02}", details=details)
+                book(manager, therapist, date, start, MANAGER if index >= 6 else None)
 
     for listed in manager.call("visits/mine")["visits"]:
         manager.call("visits/offer", seen=listed["visit"], starts=listed["choices"], discount=5)
@@ -90,20 +58,12 @@ def check_removal(manager, dates):
 
 
 def main():
-    today = datetime.date.today()
-    dates = [str(today + datetime.timedelta(days=3 + n)) for n in range(DAYS)]
-    with tempfile.TemporaryDirectory() as folder:
-        settings = {"DATA": f"{folder}/data", "ADMIN_EMAIL": "boss@example.com", "ADMIN_PASSWORD": "a-long-password"}
-        with open(f"{folder}/log", "w") as log:
-            server = subprocess.Popen([os.environ["PROGRAM"]], env=os.environ | settings, stdout=log, stderr=log)
-        try:
-            manager = signed_in()
-            fill(manager, dates)
-            check(manager, dates)
-            check_removal(manager, dates)
-        finally:
-            server.terminate()
-            server.wait()
+    dates = coming_dates(DAYS)
+    with tempfile.TemporaryDirectory() as folder, server(folder):
+        manager = signed_in_manager()
+        fill(manager, dates)
+        check(manager, dates)
+        check_removal(manager, dates)
 
 
 main()
