@@ -6,6 +6,7 @@ import ../share/clock { Span }
 import ../share/history { Line }
 import ../share/hours { Hours }
 import ./diary { Diary, is_open_for }
+import ./state { Place, State, opened }
 
 pub type Appointments = Map<Text, Appointment>
 
@@ -198,6 +199,49 @@ pub spec fn has_two_helpful_moves(before: Diary, after: Appointments, elapsed: I
 
 pub spec fn only_adds(earlier: Appointments, later: Appointments) -> Bool {
   every id, booked in earlier { later.get(id) == booked }
+}
+
+pub fn only_lapsed_offers_end(
+  db: State,
+  accounts: Members,
+  place: Place,
+  was: Appointments,
+  new: Appointments,
+) -> Bool {
+  was.all((id, _) => new.has(id)) and new.all((id, later) => {
+    earlier = was.get(id) else return false
+    later == earlier
+      or (later == Appointment { ..copy earlier, offer: none }
+        and db.has_lapsed(accounts, place, earlier))
+  })
+}
+
+pub fn moves_avoid_other_therapists(
+  db: State,
+  place: Place,
+  was: Appointments,
+  new: Appointments,
+) -> Bool {
+  new.all((id, landed) => {
+    earlier = was.get(id) else return true
+    landed.start == earlier.start or is_only_booking_then(db, place, landed)
+  })
+}
+
+fn is_only_booking_then(db: State, place: Place, landed: Appointment) -> Bool {
+  claim result == db.client_is_free(place, landed, landed.span())
+
+  db.other_diaries(place)
+    .all(other => not has_client_then(opened(db.diaries.get(other.key())), landed))
+}
+
+fn has_client_then(diary: Diary, landed: Appointment) -> Bool {
+  claim result == not diary.leaves_client_free(landed, landed.span())
+
+  address = landed.details.client_email else return false
+  diary.appointments.any(
+    (_, other) => other.is_for(address) and other.span().overlaps(landed.span())
+  )
 }
 
 pub fn no_disabled_client_moved(

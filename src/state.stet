@@ -1,4 +1,4 @@
-// What the server saves, and the rules that every change has to follow.
+// What the server saves. state_rules.stet has the rules that every change has to follow.
 import time
 import server/members { Members }
 import server/private_rows { Private }
@@ -10,8 +10,8 @@ import ../share/entries { Length, Name }
 import ../share/hours { Hours, Weekday, weekday_of }
 import ../share/money { Amount }
 import ./diary { Diary }
-import ./diary_rules { Appointments }
 import ./roles { Role }
+import ./state_rules { Change }
 import ./studio { Settings }
 
 // `email` is the account's confirmed address, in lower case.
@@ -177,183 +177,54 @@ pub State is saved_state.Stored {
   keeps_jobs = true
   staff_role = Role.receptionist.rank()  // The lowest rank for an export that takes `Staff`.
 
-  // This runs after every change, and if a rule is broken, nothing is saved. `stet prove` shows
-  // that no mutation can break one.
+  // This runs after every change, and if a rule is broken, nothing is saved. Each `proved require`
+  // has `stet prove` show that no change can break the rule before it. That only works from here,
+  // and not from a helper.
   fn rules(before: State, after: State, edit tx: saved_state.Tx) {
-    State { settings, people, therapists, treatments, diaries } = after
-    is_staff = tx.role >= Role.receptionist.rank()
+    // A new table won't compile until it's listed here, so that its rules aren't forgotten.
+    State { settings: _, people: _, therapists: _, treatments: _, diaries: _ } = after
+    change = Change { before, after }
 
-    only_own_name = people.all_changes(before.people, (user_id, _, _) => user_id == tx.user_id)
-    kept_names = tx.keeps_rule("only staff can set someone else's name", only_own_name or is_staff)
-    proved require kept_names
-
-    // An address says whose appointments someone sees.
-    same_address = people.all_changes(before.people, (_, was, new) => {
-      was is none or new is none or was?.email == new?.email
-    })
-
-    kept_addresses = tx.keeps_rule("nobody's address changes", same_address)
-    proved require kept_addresses
-
-    managers_keep_settings = settings == before.settings or tx.role >= Role.manager.rank()
-    kept_settings = tx.keeps_rule("only a manager changes the settings", managers_keep_settings)
-    proved require kept_settings
-
-    staff_keep_lists = therapists.all_changes(before.therapists, (_, _, _) => is_staff)
-      and treatments.all_changes(before.treatments, (_, _, _) => is_staff)
-    kept_lists = tx.keeps_rule("only staff change the studio's lists", staff_keep_lists)
-    proved require kept_lists
-
-    caller = before.email_of(tx.user_id)
-    desk_keeps_diaries = diaries.all_changes(before.diaries, ((date, therapist_id), was, new) => {
-      // The server has no user when it starts, and ends the offers that have lapsed.
-      is_tidying = tx.user_id == ""
-        and only_lapsed_offers_end(
-          before,
-          tx.members,
-          Place { date, therapist_id },
-          booked(was),
-          booked(new),
-        )
-      is_staff
-        or (diary_rules.same_hours(opened(was), opened(new))
-          and (is_tidying or diary_rules.only_own_offers_differ(booked(was), booked(new), caller)))
-    })
-
-    kept_diaries = tx.keeps_rule("a client changes nothing but their own offer", desk_keeps_diaries)
-    proved require kept_diaries
-
-    clients_make_offers = diaries.all_changes(before.diaries, (_, was, new) => {
-      diary_rules.offers_are_clients_own(booked(was), booked(new), caller)
-    })
-
-    kept_offers = tx.keeps_rule("only the client can post an offer", clients_make_offers)
-    proved require kept_offers
-
-    offers_are_seen = diaries.all_changes(before.diaries, ((date, therapist_id), was, new) => {
-      not after.therapist_has_left(Place { date, therapist_id })
-        or diary_rules.no_offer_posted(booked(was), booked(new))
-    })
-
-    kept_seen = tx.keeps_rule("a removed therapist takes no offers", offers_are_seen)
-    proved require kept_seen
-
-    hours_tell_nothing = diaries.all_changes(before.diaries, ((date, therapist_id), was, new) => {
-      usual = before.usual_hours(Place { date, therapist_id })
-      diary_rules.shown_hours_ignore_bookings(opened(was), opened(new), usual)
-    })
-
-    kept_hours = tx.keeps_rule("no booking affects the hours that clients see", hours_tell_nothing)
-    proved require kept_hours
-
-    as_offered = diaries.all_changes(before.diaries, (_, was, new) => {
-      diary_rules.moves_are_as_offered(booked(was), booked(new))
-    })
-
-    kept_as_offered = tx.keeps_rule("a client is moved only as they offer", as_offered)
-    proved require kept_as_offered
-
-    able_to_withdraw = diaries.all_changes(before.diaries, (_, was, new) => {
-      diary_rules.no_disabled_client_moved(booked(was), booked(new), tx.members)
-    })
-
-    kept_able = tx.keeps_rule("nobody is moved while they're disabled", able_to_withdraw)
-    proved require kept_able
-
-    nothing_passes_on = diaries.all_changes(before.diaries, (_, was, new) => {
-      diary_rules.new_clients_start_afresh(booked(was), booked(new))
-    })
-
-    kept_afresh = tx.keeps_rule("nothing passes from one client to another", nothing_passes_on)
-    proved require kept_afresh
-
-    lines_match_moves = diaries.all_changes(before.diaries, (_, was, new) => {
-      diary_rules.histories_follow_moves(booked(was), booked(new))
-    })
-
-    kept_lines = tx.keeps_rule("a move adds its line, and no other line changes", lines_match_moves)
-    proved require kept_lines
-
-    callers_stay = diaries.all_changes(before.diaries, (_, was, new) => {
-      diary_rules.callers_stay_as_written(opened(was), opened(new))
-    })
-
-    kept_callers = tx.keeps_rule("a line's caller stays as it was written", callers_stay)
-    proved require kept_callers
-
-    with_notice = diaries.all_changes(before.diaries, ((date, _), was, new) => {
-      diary_rules.nobody_moved(booked(was), booked(new))
-        or diary_rules.moves_have_notice(booked(was), booked(new), settings.elapsed(date, tx.now))
-    })
-
-    kept_notice = tx.keeps_rule("nobody is moved without an hour's notice", with_notice)
-    proved require kept_notice
-
-    one_room_at_a_time = diaries.all_changes(before.diaries, ((date, therapist_id), was, new) => {
-      moves_avoid_other_therapists(after, Place { date, therapist_id }, booked(was), booked(new))
-    })
-
-    kept_apart =
-      tx.keeps_rule("nobody is moved onto their own other appointment", one_room_at_a_time)
-    proved require kept_apart
-
-    moves_help = diaries.all_changes(before.diaries, ((date, _), was, new) => {
-      diary_rules.nobody_moved(booked(was), booked(new))
-        or diary_rules.moves_help_in_turn(opened(was), booked(new), settings.elapsed(date, tx.now))
-    })
-
-    kept_helpful = tx.keeps_rule("a move lengthens the largest free stretch", moves_help)
-    proved require kept_helpful
+    var kept = tx.keeps_rule("only staff can set someone else's name", change.may_set_names(tx))
+    proved require kept
+    kept = tx.keeps_rule("nobody's address changes", change.addresses_stay())
+    proved require kept
+    kept = tx.keeps_rule("only a manager changes the settings", change.may_change_settings(tx))
+    proved require kept
+    kept = tx.keeps_rule("only staff change the studio's lists", change.may_change_lists(tx))
+    proved require kept
+    kept =
+      tx.keeps_rule("a client changes nothing but their own offer", change.may_edit_diaries(tx))
+    proved require kept
+    kept = tx.keeps_rule("only the client can post an offer", change.may_post_offers(tx))
+    proved require kept
+    kept = tx.keeps_rule("a removed therapist takes no offers", change.offers_are_seen())
+    proved require kept
+    kept =
+      tx.keeps_rule("no booking affects the hours that clients see", change.hours_tell_nothing())
+    proved require kept
+    kept = tx.keeps_rule("a client is moved only as they offer", change.moved_as_offered())
+    proved require kept
+    kept = tx.keeps_rule("nobody is moved while they're disabled", change.movers_are_enabled(tx))
+    proved require kept
+    kept = tx.keeps_rule("nothing passes from one client to another", change.nothing_passes_on())
+    proved require kept
+    kept = tx.keeps_rule("a move adds its line, and no other line changes", change.lines_match())
+    proved require kept
+    kept = tx.keeps_rule("a line's caller stays as it was written", change.callers_stay())
+    proved require kept
+    kept = tx.keeps_rule("nobody is moved without an hour's notice", change.moved_with_notice(tx))
+    proved require kept
+    kept =
+      tx.keeps_rule("nobody is moved onto their own other appointment", change.movers_are_free())
+    proved require kept
+    kept = tx.keeps_rule("a move lengthens the largest free stretch", change.moves_help(tx))
+    proved require kept
   }
 }
 
-fn only_lapsed_offers_end(
-  db: State,
-  accounts: Members,
-  place: Place,
-  was: Appointments,
-  new: Appointments,
-) -> Bool {
-  was.all((id, _) => new.has(id)) and new.all((id, later) => {
-    earlier = was.get(id) else return false
-    later == earlier
-      or (later == Appointment { ..copy earlier, offer: none }
-        and db.has_lapsed(accounts, place, earlier))
-  })
-}
-
-fn moves_avoid_other_therapists(
-  db: State,
-  place: Place,
-  was: Appointments,
-  new: Appointments,
-) -> Bool {
-  new.all((id, landed) => {
-    earlier = was.get(id) else return true
-    landed.start == earlier.start or is_only_booking_then(db, place, landed)
-  })
-}
-
-fn is_only_booking_then(db: State, place: Place, landed: Appointment) -> Bool {
-  claim result == db.client_is_free(place, landed, landed.span())
-
-  db.other_diaries(place)
-    .all(other => not has_client_then(opened(db.diaries.get(other.key())), landed))
-}
-
-fn has_client_then(diary: Diary, landed: Appointment) -> Bool {
-  claim result == not diary.leaves_client_free(landed, landed.span())
-
-  address = landed.details.client_email else return false
-  diary.appointments.any(
-    (_, other) => other.is_for(address) and other.span().overlaps(landed.span())
-  )
-}
-
 // A diary that isn't there counts as an empty day off. Only the rules may call this.
-fn opened(row: Private<Diary>?) -> Diary {
+pub fn opened(row: Private<Diary>?) -> Diary {
   stored = row else return Diary { hours: none, hours_are_usual: true }
   stored.read(private_rows.read_as(stored.owner)) else never
 }
-
-fn booked(row: Private<Diary>?) -> Appointments { opened(row).appointments }

@@ -1,12 +1,15 @@
 // These tests break each rule in `State.rules` on purpose. The mutations never do, so nothing else
 // would notice if a rule were weakened or removed.
+import time
+import server/members
+import server/saved_state
 import ../share/appointment { Appointment, Offer }
 import ../share/history { Caller, Line }
 import ../share/hours { nine_to_five }
 import ../share/money { Amount }
 import ./access
-import ./diary
 import ./helpers/samples { at, details_for, sample_diary }
+import ./state { Person, Profile, Therapist, Treatment, database }
 
 const place = Place { date: time.Date { year: 2027, month: 3, day: 2 }, therapist_id: "mia" }
 
@@ -121,7 +124,7 @@ test "a removed therapist takes no offers" {
 test "the offers that an earlier release left with a removed therapist are ended at a start" {
   var after = sample_without_mia()
   access.end_lapsed_offers(edit after, saved_state.fake_tx("", Moment.epoch()).members)
-  expect booked(after.diaries.get(place.key())) == sample_diary().appointments
+  expect opened(after.diaries.get(place.key())).appointments == sample_diary().appointments
   expect broken_between(sample_without_mia(), after, "", :client) == ""
 }
 
