@@ -215,7 +215,7 @@ spec fn has_ended_just_lapsed(was: State, db: State, accounts: Members, place: P
   (before, after) = (was.diary_on_file(place), db.diary_on_file(place))
   diary_rules.same_hours(before, after)
     and identical(before.callers, after.callers)
-    and diary_rules.is_routine(before.appointments, after.appointments)
+    and diary_rules.is_routine(before, after)
     and every id: Text {
       after.appointments.get(id) == match before.appointments.get(id) {
         some(booked) if was.has_lapsed(accounts, place, booked) =>

@@ -99,7 +99,7 @@ pub fn Diary.times_of(self, address: Str) -> List<Span> {
 }
 
 pub fn Diary.book(edit self, id: Str, start: Minute, details: Details, usual_hours: Hours? = none) {
-  claim if succeeds { is_routine(old @appointments, @appointments) }
+  claim if succeeds { is_routine(old self, self) }
   claim succeeds == (old self).has_room_for(start, details.minutes)
   claim if succeeds { (old self).has_added(self, id, usual_hours) }
   claim if succeeds {
@@ -138,8 +138,7 @@ pub spec fn Diary.has_added(self, after: Diary, id: Str, usual_hours: Hours?) ->
 
 // Another address is another client, who gets `usual_hours` as a new booking would.
 pub fn Diary.correct(edit self, id: Str, details: Details, usual_hours: Hours? = none) {
-  claim if succeeds { is_routine(old @appointments, @appointments) }
-  claim if succeeds { diary_rules.callers_stay_as_written(old self, self) }
+  claim if succeeds { is_routine(old self, self) }
 
   booked = @find(id)
   @check_room(id, booked.start, details.minutes, "minutes")
@@ -169,22 +168,21 @@ pub fn Diary.correct(edit self, id: Str, details: Details, usual_hours: Hours? =
 }
 
 pub fn Diary.cancel(edit self, id: Str) {
-  claim is_routine(old @appointments, @appointments)
-  claim diary_rules.callers_stay_as_written(old self, self)
+  claim is_routine(old self, self)
 
   @callers.swap_remove(id)
   @appointments.swap_remove(id)
 }
 
 pub fn Diary.end_offer(edit self, id: Str) {
-  claim if succeeds { is_routine(old @appointments, @appointments) }
+  claim if succeeds { is_routine(old self, self) }
 
   @appointments[id] = Appointment { ..@find(id), offer: none }
 }
 
 pub fn Diary.end_offers(edit self, ids: [Text]) {
   proved require every id in ids { @appointments.has(id) }
-  claim is_routine(old @appointments, @appointments)
+  claim is_routine(old self, self)
   claim same_hours(old self, self)
   claim identical(@callers, old @callers)
   claim every id: Text {
@@ -198,7 +196,7 @@ pub fn Diary.end_offers(edit self, ids: [Text]) {
 }
 
 pub fn Diary.set_hours(edit self, hours: Hours?) {
-  claim is_routine(old @appointments, @appointments)
+  claim is_routine(old self, self)
 
   if @appointments.values().first_where(it => not is_open_for(hours, it.span())) is some(left_out) {
     fail calls.invalid(
@@ -212,9 +210,9 @@ pub fn Diary.set_hours(edit self, hours: Hours?) {
 
 // This one is the client's, so it mustn't look at any other appointment.
 pub fn Diary.set_offer(edit self, id: Str, offer: Offer?) {
-  claim every caller: Text {
-    if succeeds and (old @appointments).get(id) is some(was) and was.is_for(caller) {
-      diary_rules.is_own_offer(old self, self, caller)
+  claim every author: Text {
+    if succeeds and (old @appointments).get(id) is some(was) and was.is_for(author) {
+      diary_rules.is_own_offer(old self, self, author)
     }
   }
 

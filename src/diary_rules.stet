@@ -1,5 +1,5 @@
-// How a diary's appointments may change, for `State.rules`. Each of these compares them before and
-// after, and none calls the code that makes the change.
+// How a diary may change, for state_rules.stet. Each of these compares it before and after, and
+// none calls the code that makes the change. `author` is the address of whoever made that.
 import server/members { Members }
 import ../share/appointment { Appointment, has_notice }
 import ../share/clock { Span }
@@ -10,21 +10,21 @@ import ./state { Place, State, opened }
 
 pub type Appointments = Map<Text, Appointment>
 
-pub fn only_own_offers_differ(before: Appointments, after: Appointments, caller: Str) -> Bool {
+pub fn only_own_offers_differ(before: Appointments, after: Appointments, author: Str) -> Bool {
   before.all((id, _) => after.has(id)) and after.all((id, new) => {
     was = before.get(id) else return false
     rest_is_same = Appointment { ..copy was, offer: none }
       == Appointment { ..copy new, offer: none }
-    rest_is_same and (was.offer == new.offer or was.is_for(caller))
+    rest_is_same and (was.offer == new.offer or was.is_for(author))
   })
 }
 
 // Anyone else may only take an offer away, and has to if they change what it was made for.
-pub fn offers_are_clients_own(before: Appointments, after: Appointments, caller: Str) -> Bool {
+pub fn offers_are_clients_own(before: Appointments, after: Appointments, author: Str) -> Bool {
   after.all((id, new) => {
     if new.offer is none { return true }
     was = before.get(id) else return false
-    was.details.has_same_terms(new.details) and (was.offer == new.offer or was.is_for(caller))
+    was.details.has_same_terms(new.details) and (was.offer == new.offer or was.is_for(author))
   })
 }
 
@@ -295,17 +295,21 @@ pub fn usual_hours_are_kept(before: Appointments, after: Appointments, usual: Ho
   })
 }
 
-// What the desk's bookings and corrections claim. It's enough for every rule above.
-pub spec fn is_routine(before: Appointments, after: Appointments) -> Bool {
-  nobody_moved(before, after)
-    and new_clients_start_afresh(before, after)
-    and moves_are_as_offered(before, after)
-    and histories_follow_moves(before, after)
-    and every caller: Text { offers_are_clients_own(before, after, caller) }
+// What the desk's changes claim, if they move nobody. It's enough for the rules on offers, moves,
+// histories and callers. Whether a change keeps `shown_hours_ignore_bookings` depends on the usual
+// hours that it's given, so that's proved from its code.
+pub spec fn is_routine(before: Diary, after: Diary) -> Bool {
+  (was, new) = (before.appointments, after.appointments)
+  nobody_moved(was, new)
+    and new_clients_start_afresh(was, new)
+    and moves_are_as_offered(was, new)
+    and histories_follow_moves(was, new)
+    and callers_stay_as_written(before, after)
+    and every author: Text { offers_are_clients_own(was, new, author) }
 }
 
-// The same for a client's change.
-pub spec fn is_own_offer(before: Diary, after: Diary, caller: Str) -> Bool {
+// What a client's change claims.
+pub spec fn is_own_offer(before: Diary, after: Diary, author: Str) -> Bool {
   same_hours(before, after)
     and identical(before.callers, after.callers)
     and every usual: Hours? { shown_hours_ignore_bookings(before, after, usual) }
@@ -313,6 +317,6 @@ pub spec fn is_own_offer(before: Diary, after: Diary, caller: Str) -> Bool {
     and new_clients_start_afresh(before.appointments, after.appointments)
     and moves_are_as_offered(before.appointments, after.appointments)
     and histories_follow_moves(before.appointments, after.appointments)
-    and only_own_offers_differ(before.appointments, after.appointments, caller)
-    and offers_are_clients_own(before.appointments, after.appointments, caller)
+    and only_own_offers_differ(before.appointments, after.appointments, author)
+    and offers_are_clients_own(before.appointments, after.appointments, author)
 }

@@ -65,8 +65,8 @@ pub fn try_move(diary: Diary, id: Str, start: Minute, elsewhere: [Span], elapsed
       and diary_rules.moves_have_notice(diary.appointments, moved.appointments, elapsed)
       and moved.largest_minutes(elapsed) > diary.largest_minutes(elapsed)
       and diary_rules.is_helpful_move(diary, moved, id, elapsed)
-      and every caller: Text {
-        diary_rules.offers_are_clients_own(diary.appointments, moved.appointments, caller)
+      and every author: Text {
+        diary_rules.offers_are_clients_own(diary.appointments, moved.appointments, author)
       }
   }
 

@@ -343,7 +343,7 @@ proof fn keeps_rules(
   require helps_whatever_is_added(before, moved, elapsed)
   require moved.has_added(after, id, db.usual_hours(place))
 
-  claim every caller: Text { diary_rules.offers_are_clients_own(was, now, caller) }
+  claim every author: Text { diary_rules.offers_are_clients_own(was, now, author) }
   claim diary_rules.no_offer_posted(was, now)
   claim diary_rules.usual_hours_are_kept(was, now, db.usual_hours(place))
   claim diary_rules.moves_are_as_offered(was, now)
