@@ -1,11 +1,12 @@
 // "Fit someone in", as the desk uses it.
-import test_tabs { BrowserTab, css }
+import test_tabs { BrowserTab, css, open_blank_tab }
 import server/scenarios { TestClient, move_clock, wait }
 import ../share/appointment { Details }
 import ./helpers/days { sold, unmoved, usual_day, works_only }
 import ./helpers/mailbox { once_mailed, wait_for_mail }
 import ./helpers/salon { Salon, offer_call, offer_times, salon, visit_of, wait_until }
 import ./helpers/samples { details_for }
+import ./helpers/users { sign_in_by_form }
 import ./main { play }
 import ./treatments { Terms }
 
@@ -159,6 +160,23 @@ test "the desk picks a way and confirms once, and the board then shows that day"
     expect tab.texts(css(".block b")) == ["09:00 Ann", "10:15 Cy", "12:30 Bo"]
     expect mia.booking_of("Cy").appointment.details
       == Details { ..details_for("Cy", 120), treatment: "Full body", price: 95.00 }
+  })
+}
+
+test "the caller is booked at the price that was searched for, however it's written"
+    with test_tabs {
+  play(() => {
+    ((mia, _, _), (language, price)) = (usual_day(), each(("en-GB", "1,234.50"), ("de", "1234,50")))
+    tab = open_blank_tab()
+    tab.set_language(language)
+    tab.visit("/board?day=2027-03-02")
+    sign_in_by_form(tab, "admin", "a-password")
+    search_from_board(tab, 180)
+    tab.type("Price (£)", price)
+    tab.click("Find times")
+    choose_for_cy(tab, "09:30")
+    tab.click("Move and book")
+    expect mia.booking_of("Cy").appointment.details.price == 1234.50
   })
 }
 

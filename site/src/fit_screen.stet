@@ -9,7 +9,8 @@ import ../../src/therapists { ListedTherapist }
 import ./details_fields { TreatmentFields }
 import ./layout { Field, Shell }
 import ./way_card { WayCard }
-import ./way_dialog { Choice, Typed, WayDialog }
+import ./way_dialog { Choice, WayDialog }
+import ./way_tries { Tries }
 
 // The list doesn't follow changes, so that it holds still while it's read out to the caller.
 data Found { wish: Wish, groups: List<Group> }
@@ -24,12 +25,11 @@ view FitScreen(day: time.Date) at "/board/fit-in/{day}" in Shell {
 
   var found: Found? = none
   var chosen: Choice? = none
-  var refused_caller: Typed? = none    // for the next way that's chosen from the fresh list
-  var day_in_doubt: time.Date? = none  // This outlasts a dialog, since the list may be wrong too.
+  var tries = Tries()
 
   fn search(wish: Wish) {
     @found = none
-    @day_in_doubt = none
+    @tries.forget_doubt()
     @found = Found { wish, groups: await Server.fitting.search(wish) }
   }
 
@@ -64,7 +64,7 @@ view FitScreen(day: time.Date) at "/board/fit-in/{day}" in Shell {
     >
       <WishFields wish={edit @draft} team={@team} currency={@studio.currency}/>
       <footer>
-        <button class="primary" on.click={@refused_caller = none}>"Find times"</button>
+        <button class="primary" on.click={@tries.forget_caller()}>"Find times"</button>
       </footer>
     </form>
     if @found is some(found) and @draft.value() == found.wish {
@@ -75,13 +75,12 @@ view FitScreen(day: time.Date) at "/board/fit-in/{day}" in Shell {
     <WayDialog
       choice={choice}
       currency={@studio.currency}
-      kept={@refused_caller else Typed {}}
-      day_in_doubt={edit @day_in_doubt}
+      tries={edit @tries}
       on.show_board={show_board(value)}
       on.close={
         @chosen = none
-        @refused_caller = value
-        if value is not none { search_again(choice.wish) }
+        if @tries.refusal is not none { search_again(choice.wish) }
+        @tries.leave_dialog(value)
       }
     />
   }
