@@ -46,7 +46,7 @@ pub Appointment is Bytes {
     claim (result.details, result.start, result.booked_start, result.discount)
       == (was.details, was.start, was.booked_start, was.discount)
     claim (result.offer, result.usual_hours) == (was.offer, was.usual_hours)
-    claim result.history.size == (if result.has_moved() { 1 } else { 0 })
+    claim result.history.size == (if result.is_moved_or_discounted() { 1 } else { 0 })
     claim every line in result.history { line.is_earlier }
 
     AppointmentV1 { details, start, booked_start, discount, offer, usual_hours } = take saved
@@ -82,7 +82,13 @@ pub spec fn Appointment.is_clear_of(self, span: Span) -> Bool {
   @start + @details.minutes <= span.start or span.end <= @start
 }
 
-pub fn Appointment.has_moved(self) -> Bool { @start != @booked_start or @discount > 0.00 }
+// This is false again once it has come back to its first time, with nothing off.
+pub fn Appointment.is_moved_or_discounted(self) -> Bool {
+  @start != @booked_start or @discount > 0.00
+}
+
+// This stays true even then.
+pub fn Appointment.has_recorded_moves(self) -> Bool { not @history.is_empty() }
 
 pub fn Appointment.to_pay(self) -> Money { @details.price - @discount }
 

@@ -143,7 +143,7 @@ pub fn Diary.correct(edit self, id: Str, details: Details, usual_hours: Hours? =
   booked = @find(id)
   @check_room(id, booked.start, details.minutes, "minutes")
   if details.client_email != booked.details.client_email {
-    if booked.has_moved() {
+    if booked.is_moved_or_discounted() {
       fail calls.invalid(
         "This was moved for {booked.details.client_name}. To change the email, cancel it and book again.",
         field: "client_email",
@@ -264,7 +264,7 @@ pub fn Diary.with_move(self, id: Str, start: Minute) -> Diary {
 
 // Records whom this appointment's latest move made room for.
 pub fn Diary.record_caller(edit self, id: Str, caller: Caller) {
-  proved require @appointments.get(id) is some(moved) and not moved.history.is_empty()
+  proved require @appointments.get(id) is some(moved) and moved.has_recorded_moves()
   claim identical(@appointments, old @appointments)
   claim same_hours(old self, self)
   claim every other: Text {

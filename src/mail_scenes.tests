@@ -68,7 +68,7 @@ fn Story.correct(edit self, edit rng: Rng) {
   if rng.below(4) == 0 { details.treatment = "Wax {rng.below(9)}" }
   if rng.below(4) == 0 { details.minutes = 20 + rng.below(40) }
   if rng.below(4) == 0 { details.price = Money.units(100 * (20 + rng.below(40))) }
-  if rng.below(2) == 0 and not was.appointment.has_moved() {
+  if rng.below(2) == 0 and not was.appointment.is_moved_or_discounted() {
     details.client_email = names.get(rng.below(3)).map(name => "{name}@example.com")
   }
 
@@ -93,7 +93,7 @@ fn Story.correct(edit self, edit rng: Rng) {
 fn Story.offer(self, clients: [TestClient]) {
   Booking { id, place, appointment } = @booking()
   owner = names.find_where(name => appointment.is_for("{name}@example.com")) else return
-  start = if appointment.has_moved() { "16:00" } else { "09:00" }
+  start = if appointment.is_moved_or_discounted() { "16:00" } else { "09:00" }
   clients[owner].send(offer_call(Visit { id, place, appointment }, [start], 5.00))
 }
 

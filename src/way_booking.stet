@@ -171,7 +171,7 @@ fn with_step(
 fn record_for_movers(edit diary: Diary, moves: Moves, caller: Caller) {
   proved require every id: Text {
     if has_mover(moves, id) {
-      diary.appointments.get(id) is some(moved) and not moved.history.is_empty()
+      diary.appointments.get(id) is some(moved) and moved.has_recorded_moves()
     }
   }
 

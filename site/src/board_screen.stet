@@ -45,7 +45,7 @@ fn summary(board: Board) -> Text {
     relative_text(board.date, board.today),
     booked.size.with_noun("appointment", "appointments"),
   ]
-  moved = booked.filter(it => it.has_moved())
+  moved = booked.filter(it => it.is_moved_or_discounted())
   if not moved.is_empty() {
     given = Money.units(moved.sum(it => it.discount.units))
     parts.push("{moved.size} moved, for {board.currency.text(given)} off")

@@ -95,7 +95,7 @@ pub view BookingEditor(
 }
 
 view MoveNotes(appointment: Appointment, callers: Callers?, currency: Currency, on.end_offer) {
-  if not appointment.history.is_empty() {
+  if appointment.has_recorded_moves() {
     <div class="note free">
       <p>
         "First booked for {time_text(appointment.booked_start)}, and moved for {currency.text(appointment.discount)} off. They pay {currency.text(appointment.to_pay())}."

@@ -87,7 +87,7 @@ view Block(booking: Booking, board: Board, ...button) {
       <span class="tag" data-tip="Would move for this much off">
         <Icon name={icons.arrow_up_down}/>{board.currency.text(@appointment.asked())}
       </span>
-    } else if @appointment.has_moved() {
+    } else if @appointment.is_moved_or_discounted() {
       <span class="tag moved" data-tip="Moved, for this much off">
         "−{board.currency.text(@appointment.discount)}"
       </span>

@@ -68,7 +68,7 @@ view VisitCard(listed: ListedVisit, today: time.Date, currency: Currency) {
         <b>{currency.text(@appointment.to_pay())}</b>
       </p>
     </div>
-    if not @appointment.history.is_empty() {
+    if @appointment.has_recorded_moves() {
       <div class="earned">
         <p class="moved">
           <Icon name={icons.circle_check}/>

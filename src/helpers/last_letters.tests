@@ -25,7 +25,7 @@ pub fn change_at_random(diary: Salon, clients: [TestClient], label: Str, edit rn
   name = appointment.details.client_name
   match rng.below(6) {
     0..=2 => diary.cancel(name)
-    3 => if not appointment.has_moved() { diary.change_address(name, address) }
+    3 => if not appointment.is_moved_or_discounted() { diary.change_address(name, address) }
     4 => diary.correct(name, was => Details { ..was, price: was.price + 1.00 })
     else => {
       offer = offer_call(Visit { id, place, appointment }, ["09:15", "12:30"], 1.00)
