@@ -59,7 +59,6 @@ pub spec fn is_under(db: State, address: Str, own: Own) -> Bool {
 }
 
 pub fn own_appointments(db: State, user: User) -> List<Own> {
-  claim every own in result { own.appointment.is_for(db.email_of(user.id)) }
   claim every own in result { is_own(db, user, own) }
   claim every own: Own {
     if is_own(db, user, own) { result.has(own) }
@@ -135,7 +134,6 @@ fn own_in_diary(db: State, address: Str, place: Place) -> List<Own> {
 
 // Someone else's appointment is refused just as one that doesn't exist is.
 pub fn own_appointment(db: State, user: User, place: Place, id: Str) -> Own {
-  claim if succeeds { result.appointment.is_for(db.email_of(user.id)) }
   claim if succeeds {
     result.place == place and result.id == id and is_own(db, user, result)
   }

@@ -28,46 +28,29 @@ pub fn try_move(diary: Diary, id: Str, start: Minute, elsewhere: [Span], elapsed
         span.end <= start or start + diary.appointments[id].details.minutes <= span.start
       })
 
+  // The result is the diary with that move made, and has the largest stretch that the rule gives.
   claim if result is :helps(moved) {
-    moved.largest_stretch(elapsed) is some(gained)
+    identical(moved, diary.with_move(id, start))
+      and moved.largest_stretch(elapsed) is some(gained)
       and worth.would_be_largest(diary, id, start, gained, elapsed)
   }
 
-  claim if result is :helps(moved) { identical(moved, diary.with_move(id, start)) }
-
-  // The client lands on nothing, and nobody else is disturbed.
+  // Whatever worth.stet says, the client isn't put in two rooms at once.
   claim if result is :helps(moved) {
     moved.appointments.get(id) is some(landed)
-      and landed.start == start
-      and identical(moved.hours, diary.hours)
-      and is_open_for(diary.hours, landed.span())
       and every span in elsewhere { landed.is_clear_of(span) }
-      and every other_id, other in diary.appointments {
-        other_id == id
-          or (moved.appointments.get(other_id) == other and other.is_clear_of(landed.span()))
-      }
   }
 
-  // The studio gets a free stretch that's longer than any that it had.
+  // It keeps the rules that every saved change has to. `is_helpful_move` says that the client lands
+  // on nothing, nobody else is disturbed, and a stretch is free that's longer than any before.
   claim if result is :helps(moved) {
-    moved.largest_stretch(elapsed) is some(gained)
-      and moved.is_free(gained, elapsed)
-      and every span: Span {
-        if diary.is_free(span, elapsed) { span.minutes() < gained.minutes() }
-      }
-  }
-
-  // A move that helps keeps the rules that every saved change has to.
-  claim if result is :helps(moved) {
-    diary_rules.moves_are_as_offered(diary.appointments, moved.appointments)
-      and diary_rules.new_clients_start_afresh(diary.appointments, moved.appointments)
-      and diary_rules.histories_follow_moves(diary.appointments, moved.appointments)
-      and diary_rules.moves_have_notice(diary.appointments, moved.appointments, elapsed)
-      and moved.largest_minutes(elapsed) > diary.largest_minutes(elapsed)
-      and diary_rules.is_helpful_move(diary, moved, id, elapsed)
-      and every author: Text {
-        diary_rules.offers_are_clients_own(diary.appointments, moved.appointments, author)
-      }
+    (was, new) = (diary.appointments, moved.appointments)
+    diary_rules.is_helpful_move(diary, moved, id, elapsed)
+      and diary_rules.moves_are_as_offered(was, new)
+      and diary_rules.new_clients_start_afresh(was, new)
+      and diary_rules.histories_follow_moves(was, new)
+      and diary_rules.moves_have_notice(was, new, elapsed)
+      and every author: Text { diary_rules.offers_are_clients_own(was, new, author) }
   }
 
   booked = diary.appointments.get(id) else return :ruled_out(:not_offered)

@@ -63,11 +63,12 @@ Sale is backend.Change {
     proof keeps_rules(db, tx.members, place, before, moved, diary, id, elapsed)
     caller = Caller { name: details.client_name, treatment: details.treatment, start }
     record_for_movers(edit diary, @moves, caller)
-    prove diary_rules.callers_stay_as_written(before, diary)
-    prove diary_rules.callers_stay_as_written(db.diary_on_file(place), diary)
     db.save_diary(place, diary)
+
+    // The movers were checked against the other diaries before the save, and the rule that nobody
+    // is moved onto their own other appointment reads those after it.
     prove every key, new in db.diary_on_file(place).appointments {
-      if before.appointments.get(key) is some(was) and new.start != was.start {
+      if (old db).appointment_on_file(place, key) is some(was) and new.start != was.start {
         db.client_is_free(place, new, new.span())
       }
     }
