@@ -28,7 +28,7 @@ These are proved, for every input, of what the server saves and answers.
 - **A client is moved only as they offer.** They get a time from their current offer, and exactly the discount that they asked for. Both times are at least an hour away on the studio's clock, and nobody is moved while their account is disabled.
 - **Every move helps.** When it's made, it lengthens the therapist's largest free stretch, and overlaps nothing, not even the client's own appointment with another therapist.
 - **The board suggests every such move, and no other,** with the right gain, unless the day has passed or the therapist has been removed. Accept works just when the move is still as the desk saw it and the client isn't disabled, and it changes no other appointment.
-- **"Fit someone in" misses nothing.** It lists every start that was asked for and that up to two suggested moves would free, if the price covers their discounts. Each comes with its cheapest moves. Booking one gives those clients the times and discounts that were shown, books the caller at the full price, and changes no other appointment. It's refused if those can no longer be had, or if there are now cheaper ones.
+- **"Fit someone in" misses nothing.** Within what was asked for, it lists every quarter-hour start that's free, or that up to two suggested moves would free, if the price covers their discounts. Each comes with its cheapest moves. Booking one gives those clients the times and discounts that were shown, books the caller at the full price, and changes no other appointment. It's refused if those can no longer be had, or if there are now cheaper ones.
 - **An offer is the client's own.** Only they can post it, and it's saved with just the times and discount that they sent. They can change nothing else in a therapist's day. Removing a therapist ends the offers on their appointments.
 - **Clients don't see each other.** A client is sent all of their own appointments. No answer about their appointments, offers or account depends on anyone else's booking, offer or move, however many offers they try. That doesn't cover signing in, how long an answer takes, or what NOTES.md lists under "What a client can learn".
 - **Every move is on record.** It's added to the appointment's history as it's made, and never rewritten. An appointment that's put under another email address keeps no discount, offer or history.
@@ -41,8 +41,8 @@ Double bookings, bookings out of hours and discounts above the price are also re
 The proofs don't cover the page or a call that crashes, and they take the library that stores the data at its word. They also rest on four things that are only tested: the time on the studio's clock, the hours that a usual week gives a date, which hours a client is shown, and which account has which address and role.
 
 - **The page** is tested by driving it against the real server. That includes lost replies, after which the desk mustn't be told that a booked caller isn't booked.
-- **The mail** is tested on a simulated relay that fails and delays, and on a small real one without TLS or a login. One part is proved: the appointments that a cancellation finds to be still booked are just that address's coming ones that day.
-- **The desk's entries** are tested to be saved as typed, on the appointment that was meant. So is the end of an offer when its terms change or its client is disabled.
+- **The mail** is tested on a simulated relay that fails and delays, and on a small real one without TLS or a login. One part is proved: given a cancellation's day, it finds just that address's coming appointments to call still booked.
+- **The desk's entries** are tested to be saved as typed, on the appointment or with the moves that it chose. So is the end of an offer when its terms change or its client is disabled.
 - **The order of suggestions and starts** is compared with a slow model, on random days. The reasons why a time doesn't help, and the treatment that a move makes room for, have plain tests.
 - **Crashes, failing disks, simultaneous changes and data from earlier releases** are played in simulations.
 - **Speed** is tested on the built server. Searching a busy fortnight for five therapists takes well under a second.
@@ -88,7 +88,7 @@ For a hosting service, run `stet release --verify --target x86_64-linux-gnu` and
 - ADMIN_EMAIL and ADMIN_PASSWORD add a manager. Use an address that's yours, since its mail can reset the password. If no manager can sign in, a new address adds another.
 - SMTP is the mail relay's HOST:PORT, and SMTP_LOGIN is user:password@HOST if it needs a login. MAIL_FROM is the sender's address, and SITE_URL is where a mail's links lead. Until SMTP, MAIL_FROM and SITE_URL are all set, the built server sends and prints no mail, and nobody can join, be invited or reset a password. Each address's latest letter about an appointment waits, and goes out once it can be sent. To try the built server on your own machine, set just SMTP=log, which prints each mail in the log, codes and all.
 
-The reviewers had no tools to try the Dockerfile, out/backup or `--verify`, so try those before you depend on them.
+The Dockerfile, out/backup and `--verify` haven't been tried on this app, so try them before you depend on them.
 
 ### Limits after an upgrade
 

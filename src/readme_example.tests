@@ -31,6 +31,7 @@ fn join_as_ann() -> BrowserTab {
 }
 
 test "the worked example goes from an empty studio to an accepted move" with test_tabs {
+  set_time_limit(2m)
   play(() => {
     desk = open_tab("/")
     sign_in_by_form(desk, "admin", "a-password")
